@@ -1,0 +1,15 @@
+// The seven children, in the order in which they ring the cake.
+
+pub const child_count = 7
+
+pub table Child | called: Str | act: Str {
+  olga          | "Olga"      | "the strongman’s daughter"
+  pip           | "Pip"       | "the juggler"
+  cinder        | "Cinder"    | "the fire-eater"
+  tuppence      | "Tuppence"  | "the smallest clown"
+  mimi          | "Mimi"      | "the clown’s flying sister"
+  presto        | "Presto"    | "the magician’s apprentice"
+  lofty         | "Lofty"     | "the stilt-walker"
+}
+
+claim Child.all.size == child_count
