@@ -1,0 +1,39 @@
+// One evening's puzzle, which is a cake and the tastes that the children bring to it. This file
+// keeps the rule that every cake has an honest division.
+import ./cake { Cake }
+import ./carving { Carving }
+import ./cast { Child, child_count }
+import ./taste { Taste }
+
+// There's one for each child, in the order of `Child.all`.
+pub type Tastes = List<Taste> where it.size == child_count
+
+// Whether every child finds their own slice bigger than any other, with no ties and no patter.
+pub fn is_seven_biggest(cake: Cake, tastes: Tastes, carving: Carving) -> Bool {
+  carving.is_finished() and carving.slices.all(own => {
+    taste = tastes[Int(own.owner)]
+    carving.slices.all(
+      other => other == own or taste.size_of(cake, other) < taste.size_of(cake, own)
+    )
+  })
+}
+
+// An evening can't be made without its answer. That's a Carving, so a player can cut it too.
+pub type Evening { pub readonly cake: Cake, tastes: Tastes, pub readonly honest_carving: Carving }
+  claim is_seven_biggest(@cake, @tastes, @honest_carving)
+
+// This is none unless the carving really does please everyone.
+pub fn Evening.checked(cake: Cake, tastes: Tastes, honest_carving: Carving) -> Evening? {
+  claim (result is not none) == is_seven_biggest(cake, tastes, honest_carving)
+
+  if not is_seven_biggest(cake, tastes, honest_carving) { return none }
+  Evening { cake, tastes, honest_carving }
+}
+
+pub fn Evening.taste_of(self, child: Child) -> Taste { @tastes[Int(child)] }
+
+// How big the judge finds what's on someone's plate. A plate is empty until its child is served.
+pub fn Evening.plate_size(self, carving: Carving, judge: Child, plate: Child) -> Size {
+  slice = carving.slice_of(plate) else return 0
+  @taste_of(judge).size_of(@cake, slice)
+}
