@@ -11,6 +11,7 @@ import ./taste { Taste }
 
 const most_tries = 1000
 const most_moves = 1500
+const tattler_count = 2
 const thinnest_share = 3
 const toppings_per_sliver = 2
 
@@ -45,7 +46,7 @@ fn try_a_cake(edit rng: Rng, tastes: Tastes) -> Evening? {
   }
 
   rearrange(edit rng, edit cake, tastes.filter(taste => not is_about_shape(taste)), carving)
-  Evening.checked(cake, tastes, carving)
+  Evening.checked(cake, tastes, carving, rng.sample(Child.all, tattler_count))
 }
 
 fn is_about_shape(taste: Taste) -> Bool { taste is :weight | :width | :length }

@@ -24,6 +24,7 @@ test "any cake is lopsided, has room for its toppings, and has one of each anima
   reaches = evening.cake.map(sliver => sliver.reach).sorted()
   expect reaches[34] - reaches[0] >= 5
   expect evening.cake.all(sliver => sliver.toppings.size <= 2)
+  expect Set.of(evening.tattlers).size == 2
   for animal in [Topping.elephant, :lion, :seal] { expect count_of(animal, evening.cake) == 1 }
   for child in Child.all { expect evening.taste_of(child).child == child }
 }

@@ -19,15 +19,25 @@ pub fn is_seven_biggest(cake: Cake, tastes: Tastes, carving: Carving) -> Bool {
 }
 
 // An evening can't be made without its answer. That's a Carving, so a player can cut it too.
-pub type Evening { pub readonly cake: Cake, tastes: Tastes, pub readonly honest_carving: Carving }
+pub type Evening {
+  pub readonly cake: Cake,
+  tastes: Tastes,
+  pub readonly honest_carving: Carving,
+  pub readonly tattlers: List<Child>,
+}
   claim is_seven_biggest(@cake, @tastes, @honest_carving)
 
 // This is none unless the carving really does please everyone.
-pub fn Evening.checked(cake: Cake, tastes: Tastes, honest_carving: Carving) -> Evening? {
+pub fn Evening.checked(
+  cake: Cake,
+  tastes: Tastes,
+  honest_carving: Carving,
+  tattlers: [Child],
+) -> Evening? {
   claim (result is not none) == is_seven_biggest(cake, tastes, honest_carving)
 
   if not is_seven_biggest(cake, tastes, honest_carving) { return none }
-  Evening { cake, tastes, honest_carving }
+  Evening { cake, tastes, honest_carving, tattlers }
 }
 
 pub fn Evening.taste_of(self, child: Child) -> Taste { @tastes[Int(child)] }

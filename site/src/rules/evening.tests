@@ -5,7 +5,7 @@ const order: List<Child> = [:pip, :lofty, :olga, :presto, :tuppence, :cinder, :m
 fn is_accepted(cuts: [Int]) -> Bool {
   var carving = Carving()
   for i, cut in cuts { expect carving.serve(order[i], cut) }
-  Evening.checked(house_evening.cake, house_evening.tastes, carving) is not none
+  Evening.checked(house_evening.cake, house_evening.tastes, carving, []) is not none
 }
 
 test "an evening needs a whole carving in which everyone wins outright" {

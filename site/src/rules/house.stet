@@ -5,6 +5,7 @@ import ./cast { Child }
 import ./evening { Evening, Tastes }
 
 const tastes: Tastes = [:weight, :cherries, :candles, :elephant, :width, :stars, :length]
+const tattlers: List<Child> = [:tuppence, :lofty]
 
 // Each child's honest share, clockwise from the notch.
 const shares: List<(Child, List<(Reach, List<Topping>)>)> = [
@@ -46,5 +47,5 @@ fn lay_out() -> Evening {
   }
 
   cake = Cake.of(slivers) else panic("the shares don't make one cake")
-  Evening.checked(cake, tastes, carving) else panic("the shares leave someone jealous")
+  Evening.checked(cake, tastes, carving, tattlers) else panic("the shares leave someone jealous")
 }

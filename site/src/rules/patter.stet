@@ -1,0 +1,32 @@
+// What the player says over a slice, and how much of it is believed.
+
+pub type Patter = praise | secret | fib
+
+// How big a child believes their own slice to be.
+pub type Belief = as_it_is | quarter_bigger | half_bigger | twice_as_big | unbeatable
+
+// A secret is worth less once someone else has one. After a fib is exposed, no patter is believed.
+pub table belief_in(patter: Patter, secrets_told: Int, is_exposed: Bool) -> Belief {
+  _       | _ | true => :as_it_is
+  :praise | _ | _    => :quarter_bigger
+  :secret | 1 | _    => :twice_as_big
+  :secret | 2 | _    => :half_bigger
+  :secret | _ | _    => :as_it_is
+  :fib    | _ | _    => :unbeatable
+}
+
+// The biggest plate that a child can look at calmly, given the true size of their own. It's none if
+// there's no limit.
+pub fn Belief.tolerates(self, own: Size) -> Int? {
+  // No patter makes a slice seem smaller than it is.
+  claim if result is some(limit) { own <= limit <= 2 * own }
+  claim (result is none) == (self == :unbeatable)
+
+  match self {
+    :as_it_is => own
+    :quarter_bigger => own + own / 4
+    :half_bigger => own + own / 2
+    :twice_as_big => 2 * own
+    :unbeatable => none
+  }
+}

@@ -1,0 +1,61 @@
+// One performance, from the whole cake to the last plate.
+import ./cake { Sliver }
+import ./carving { Carving }
+import ./cast { Child }
+import ./evening { Evening }
+import ./patter { Belief, Patter, belief_in }
+
+pub data Pitch { child: Child, patter: Patter }
+
+// The tattler has repeated aloud the fib that the dupe was told.
+pub data Exposure { tattler: Child, dupe: Child }
+
+pub type Show {
+  pub readonly evening: Evening,
+  pub readonly carving: Carving = Carving(),
+  pub readonly pitches: List<Pitch> = [],
+  pub readonly exposure: Exposure? = none,
+}
+  // The player is never accused of a fib that they didn't tell.
+  claim if @exposure is some(exposure) {
+    @pitches.has(Pitch { child: exposure.dupe, patter: :fib })
+  }
+
+pub fn Show.new(evening: Evening) -> Show { Show { evening } }
+
+// Cuts the next slice and hands it over. Returns false if the carving doesn't allow that.
+pub fn Show.serve(edit self, child: Child, cut: Int, patter: Patter) -> Bool {
+  claim if not result { identical(self, old self) }
+  claim identical(@evening, old @evening)
+
+  // A fib comes out just when a tattler is served after it, and is never forgotten.
+  spec would_tell = old (@evening.tattlers.has(child) and @has_fibbed())
+  claim (@exposure is not none) == (old @exposure is not none or (result and would_tell))
+
+  if not @carving.serve(child, cut) { return false }
+  if @exposure is none and @evening.tattlers.has(child) {
+    if @pitches.last_where(pitch => pitch.patter == :fib) is some(fib) {
+      @exposure = Exposure { tattler: child, dupe: fib.child }
+    }
+  }
+
+  @pitches.push(Pitch { child, patter })
+  true
+}
+
+pub fn Show.is_over(self) -> Bool { @carving.is_finished() }
+
+pub fn Show.has_fibbed(self) -> Bool { @pitches.any(pitch => pitch.patter == :fib) }
+
+pub fn Show.secrets_told(self) -> Int { @pitches.count(pitch => pitch.patter == :secret) }
+
+pub fn Show.belief_of(self, child: Child) -> Belief {
+  pitch = @pitches.first_where(pitch => pitch.child == child) else return :as_it_is
+  belief_in(pitch.patter, @secrets_told(), @exposure is not none)
+}
+
+pub fn Show.plate_size(self, judge: Child, plate: Child) -> Size {
+  @evening.plate_size(@carving, judge, plate)
+}
+
+pub fn Show.leftovers(self) -> [Sliver] { @evening.cake[@carving.edge..] }
