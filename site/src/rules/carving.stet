@@ -10,8 +10,12 @@ pub fn Slice.width(self) -> Int { @to - @from }
 pub fn Slice.holds(self, sliver: Int) -> Bool { @from <= sliver < @to }
 
 // The slices are in the order of serving, and the slivers from `edge` on are still on the stand.
-pub type Carving { pub readonly slices: List<Slice>, pub readonly edge: Cut }
-  claim @slices.size <= child_count
+pub type Carving {
+  pub readonly slices: List<Slice>,
+  pub readonly edge: Cut,
+  pub readonly waiting: List<Child>,
+}
+  claim @slices.size + @waiting.size == child_count
   claim @slices.sum(slice => slice.width()) == @edge
   // No sliver goes missing.
   claim every sliver in 0..@edge {
@@ -24,11 +28,15 @@ pub type Carving { pub readonly slices: List<Slice>, pub readonly edge: Cut }
       @slices[earlier].to <= @slices[later].from and @slices[earlier].owner != @slices[later].owner
     }
   }
+  // No child is forgotten.
+  claim every child: Child {
+    @waiting.has(child) or @slices.any(slice => slice.owner == child)
+  }
   // There's cake for everyone who is waiting, and none once nobody is.
   claim sliver_count - @edge >= child_count - @slices.size
   claim if @slices.size == child_count { @edge == sliver_count }
 
-pub fn Carving.new() -> Carving { Carving { slices: [], edge: 0 } }
+pub fn Carving.new() -> Carving { Carving { slices: [], edge: 0, waiting: Child.all } }
 
 pub fn Carving.is_finished(self) -> Bool { @slices.size == child_count }
 
@@ -62,11 +70,13 @@ pub fn Carving.serve(edit self, child: Child, cut: Int) -> Bool {
   if not (@nearest_cut() <= cut <= @farthest_cut()) { return false }
   @slices.push(Slice { owner: child, from: @edge, to: cut })
   @edge = cut
+  _ = @waiting.remove(@waiting.find(child) else panic("a child was forgotten"))
   true
 }
 
 pub proof fn slices_make_one_cake(carving: Carving) {
   require carving.is_finished()
+  claim every child: Child { carving.has_served(child) }
   claim carving.slices.sum(slice => slice.width()) == sliver_count
   claim every sliver in 0..sliver_count {
     any slice in carving.slices { slice.holds(sliver) }

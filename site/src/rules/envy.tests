@@ -1,0 +1,48 @@
+import ./bakery { bake }
+import ./house { house_evening }
+import ./patter { Patter }
+
+fn ends(show: Show) -> List<(Child, Child)> { ropes(show).map(rope => rope.ends()) }
+
+test "the first plate is coveted by just those who see something on it" {
+  var show = Show(house_evening)
+  expect ropes(show).is_empty()
+
+  // These two slivers have three cherries, and nothing else.
+  expect show.serve(:pip, 2, :praise)
+  expect ends(show) == [(:olga, :pip), (:mimi, :pip), (:lofty, :pip)]
+}
+
+test "a waiting child's rope tightens as the cake runs out" {
+  var show = Show(house_evening)
+
+  // Olga gets five of the ten cherries, so Pip could still just match her.
+  expect show.serve(:olga, 5, :praise)
+  expect ropes_from(show, :pip) == [Rope { child: :pip, plate: :olga, tension: 83 }]
+  expect show.serve(:lofty, 9, :praise)
+  expect ropes_from(show, :pip).map(rope => rope.tension) == [100, 20]
+  expect not is_jealous(show, :pip)
+}
+
+test "patter snaps a rope only if it closes the gap" {
+  for (patter, is_content) in [(Patter.praise, false), (Patter.secret, true), (Patter.fib, true)] {
+    var show = Show(house_evening)
+
+    // Olga gets three cherries, and Pip two.
+    expect show.serve(:olga, 2, :praise) and show.serve(:pip, 4, patter)
+    expect is_jealous(show, :pip) == not is_content
+    expect ropes_from(show, :pip).count(rope => rope.is_taut()) == if is_content { 0 } else { 1 }
+  }
+}
+
+test "the honest carving of any cake can be served, and leaves no ropes" (
+  number: u16,
+  patters: [Patter; 7],
+) {
+  var show = Show(bake(number))
+  for i, slice in copy show.evening.honest_carving.slices {
+    expect show.serve(slice.owner, slice.to, patters[i])
+  }
+
+  expect show.is_over() and ropes(show).is_empty()
+}
