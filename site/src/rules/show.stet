@@ -3,6 +3,7 @@ import ./cake { Sliver }
 import ./carving { Carving }
 import ./cast { Child }
 import ./evening { Evening }
+import ./notebook { Notebook, Question }
 import ./patter { Belief, Patter, belief_in }
 
 pub data Pitch { child: Child, patter: Patter }
@@ -13,15 +14,36 @@ pub data Exposure { tattler: Child, dupe: Child }
 pub type Show {
   pub readonly evening: Evening,
   pub readonly carving: Carving = Carving(),
+  pub readonly notebook: Notebook = Notebook(),
   pub readonly pitches: List<Pitch> = [],
   pub readonly exposure: Exposure? = none,
 }
+  claim @notebook.is_truthful(@evening)
   // The player is never accused of a fib that they didn't tell.
   claim if @exposure is some(exposure) {
     @pitches.has(Pitch { child: exposure.dupe, patter: :fib })
   }
 
 pub fn Show.new(evening: Evening) -> Show { Show { evening } }
+
+// The same cake, whole again. The player keeps their notes, and everyone will take a new question.
+pub fn Show.encore(self) -> Show { Show { evening: @evening, notebook: @notebook.for_encore() } }
+
+// Returns false if the child has already had a question, or has a mouth full of cake.
+pub fn Show.ask(edit self, child: Child, question: Question) -> Bool {
+  claim result == old (not @notebook.has_asked(child) and not @carving.has_served(child))
+  claim if result and question == :taste { @notebook.taste_of(child) == @evening.taste_of(child) }
+
+  // A question costs no cake, and nobody else's question, so every taste can be learned in time.
+  claim identical(@carving, old @carving) and identical(@evening, old @evening)
+  claim every other: Child {
+    other == child or @notebook.has_asked(other) == (old @notebook).has_asked(other)
+  }
+
+  if @notebook.has_asked(child) or @carving.has_served(child) { return false }
+  @notebook.ask(@evening, child, question)
+  true
+}
 
 // Cuts the next slice and hands it over. Returns false if the carving doesn't allow that.
 pub fn Show.serve(edit self, child: Child, cut: Int, patter: Patter) -> Bool {

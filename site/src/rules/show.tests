@@ -30,3 +30,36 @@ test "a tattler who has cake has a full mouth" {
   show = show_with([(:lofty, :praise), (:tuppence, :fib), (:olga, :fib), (:pip, :praise)])
   expect show.exposure is none and show.belief_of(:tuppence) == :unbeatable
 }
+
+test "all seven tastes can be learned before the first cut" {
+  var show = Show(house_evening)
+  for child in Child.all {
+    expect show.notebook.taste_of(child) is none
+    expect show.ask(child, :taste)
+  }
+
+  learned = Child.all.filter_map(child => show.notebook.taste_of(child))
+  expect learned == [:weight, :cherries, :candles, :elephant, :width, :stars, :length]
+}
+
+test "a child takes one question, and none once they have cake" {
+  var show = show_with([(:pip, :praise)])
+  expect not show.ask(:pip, :taste)
+  expect show.ask(:olga, :spot) and not show.ask(:olga, :taste)
+  expect show.notebook.spot_of(:olga) == 12 and show.notebook.taste_of(:olga) is none
+}
+
+test "two questions find both tattlers" {
+  var show = Show(house_evening)
+  expect show.ask(:olga, :tattler) and show.ask(:pip, :tattler)
+  expect Child.all.filter(child => show.notebook.knows_tattler(child)) == [:tuppence, :lofty]
+}
+
+test "an encore keeps the notes and nothing else" {
+  var show = show_with([(:pip, :fib), (:lofty, :praise)])
+  expect show.ask(:olga, :spot)
+  show = show.encore()
+  expect show.carving == Carving() and show.exposure is none and not show.has_fibbed()
+  expect show.notebook.spot_of(:olga) == 12 and show.notebook.latest_answer(:olga) is none
+  expect show.ask(:olga, :taste)
+}
