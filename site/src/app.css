@@ -1,0 +1,54 @@
+.poster {
+  --ray: #a51b19;
+  --other-ray: #bd2a1f;
+  --sun: 50% 22rem;
+  position: relative;
+  box-sizing: border-box;
+  display: grid;
+  grid-template-columns: minmax(0, 1fr);
+  align-content: start;
+  gap: 0.5rem 1rem;
+  min-height: 100dvh;
+  padding: 1rem 0.75rem;
+  overflow: clip;
+  color: var(--ink);
+  background:
+    radial-gradient(circle at var(--sun), #f0b63c66, transparent 38%, #3a080899),
+    repeating-conic-gradient(at var(--sun), var(--ray) 0 6deg, var(--other-ray) 0 12deg);
+  box-shadow: inset 0 0 0 3px var(--ink), inset 0 0 0 6px var(--gold), inset 0 0 0 8px var(--ink);
+}
+
+header { container-type: inline-size; font-family: var(--font-heading); text-align: center; text-transform: uppercase }
+
+header p {
+  margin: 0;
+  color: var(--paper);
+  font-size: clamp(0.6rem, 1.7cqi, 1.1rem);
+  font-weight: 700;
+  letter-spacing: 0.18em;
+}
+
+h1 {
+  margin: 0;
+  color: var(--gold);
+  font-size: min(6.2cqi, 7.5vh);
+  font-weight: 900;
+  line-height: 1.1;
+  letter-spacing: 0.02em;
+  text-shadow: 0 -1px var(--white), 0.03em 0.03em var(--ink), 0.06em 0.06em var(--ink), 0.09em 0.09em var(--ink);
+}
+
+/* On a wide screen, the whole poster fits in the window. */
+@media (min-width: 56rem) {
+  .poster {
+    --sun: calc(50% - 13rem) 56%;
+    grid-template-columns: minmax(0, 125vh) clamp(22rem, 32vw, 30rem);
+    grid-template-rows: auto minmax(0, 1fr);
+    justify-content: center;
+    height: max(100dvh, 36rem);
+    padding: 1.25rem 1.5rem;
+  }
+
+  .picture { grid-area: 2 / 1; container-type: size; display: grid; place-items: center }
+  .picture > :global(.stage) { width: min(100cqw, 100cqh * 11 / 9) }
+}

@@ -1,0 +1,71 @@
+// Where things are on the stage, in the units of its drawing.
+import math { tau }
+import ../rules/cake { Cake, Cut, sliver_count }
+
+pub const stage_width = 1100.0
+pub const stage_height = 900.0
+pub const stand = Point { x: 550.0, y: 462.0 }
+
+// The cake is seen from above and in front, which squashes its top and shows its side.
+pub const squash = 0.8
+pub const cake_depth = 46.0
+const units_per_centimeter = 11.8
+
+pub data Point { x: F64, y: F64 }
+
+pub fn Point.moved(self, across: F64, down: F64) -> Point { Point { x: @x + across, y: @y + down } }
+
+pub fn Point.toward(self, other: Point, share: F64) -> Point {
+  @moved((other.x - @x) * share, (other.y - @y) * share)
+}
+
+// As it's written in a path.
+pub fn Point.xy(self) -> Text { "{@x.to_fixed(1)} {@y.to_fixed(1)}" }
+
+pub data Bounds { center: Point, width: F64, height: F64 }
+
+// A point on top of the cake, measured from the hub where all the slivers meet. `around` counts
+// slivers clockwise from the notch, which is at the back.
+pub fn on_top(around: F64, radius: F64) -> Point {
+  angle = tau * around / F64(sliver_count)
+  Point { x: radius * angle.sin(), y: -radius * angle.cos() * squash }
+}
+
+pub fn radius_of(cake: Cake, sliver: Int) -> F64 {
+  F64(cake[sliver.floor_mod(sliver_count)].reach) * units_per_centimeter
+}
+
+// A cut's length is a blend of the slivers near it, which keeps the crust smooth.
+pub fn radius_at(cake: Cake, cut: Int) -> F64 {
+  near = radius_of(cake, cut - 1) + radius_of(cake, cut)
+  far = radius_of(cake, cut - 2) + radius_of(cake, cut + 1)
+  (3.0 * near + far) / 8.0
+}
+
+pub fn crust_at(cake: Cake, cut: Int) -> Point { on_top(F64(cut), radius_at(cake, cut)) }
+
+// The path round the top of a piece.
+pub fn outline(cake: Cake, from: Cut, to: Cut) -> Text {
+  var path = "M 0 0"
+  for cut in from..=to { path.add(" L {crust_at(cake, cut).xy()}") }
+  path + " Z"
+}
+
+// The box round a piece, with its side.
+pub fn bounds(cake: Cake, from: Cut, to: Cut) -> Bounds {
+  var left = 0.0, right = 0.0, top = 0.0, bottom = cake_depth
+  for cut in from..=to {
+    point = crust_at(cake, cut)
+    (left, right) = (min(left, point.x), max(right, point.x))
+    (top, bottom) = (min(top, point.y), max(bottom, point.y + cake_depth))
+  }
+
+  center = Point { x: (left + right) / 2.0, y: (top + bottom) / 2.0 }
+  Bounds { center, width: right - left, height: bottom - top }
+}
+
+// The hub is off center, by as much as it takes to keep a lopsided cake on its stand.
+pub fn hub(cake: Cake) -> Point {
+  center = bounds(cake, 0, sliver_count).center
+  stand.moved(-center.x, -center.y - cake_depth / 2.0)
+}

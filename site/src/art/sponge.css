@@ -1,0 +1,7 @@
+.bulbs { fill: none; stroke: var(--white); stroke-width: 8; stroke-dasharray: 0 1 }
+.doily { fill: #1d4a54 }
+.icing { fill: #fff3e0 }
+.drip { fill: #f3d9bd; stroke-width: 1.5 }
+.crumb { fill: #f2cd7c }
+.chocolate { fill: #6d3620; stroke: #6d3620; stroke-width: 1 }
+.score { stroke: #e2c29f; stroke-width: 1.2 }

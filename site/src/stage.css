@@ -1,0 +1,2 @@
+.stage { position: relative; user-select: none }
+svg { display: block; width: 100%; overflow: visible }
