@@ -19,6 +19,16 @@
 
 body { margin: 0; background: var(--ink) }
 
+.child-olga { --costume: #3f7fe0; --skin: #f6c9a4; --hair: #f3cf62 }
+.child-pip { --costume: #23b8a6; --skin: #a9683f; --hair: #33201a }
+.child-cinder { --costume: #ff8b2b; --skin: #d99a66; --hair: #4a2420 }
+.child-tuppence { --costume: #ffdf4a; --skin: #fff4e8; --hair: #ee7a2b }
+.child-mimi { --costume: #ff8fc0; --skin: #f9d3b8; --hair: #ee7a2b }
+.child-presto { --costume: #a274e8; --skin: #edc391; --hair: #211a26 }
+.child-lofty { --costume: #9adcf5; --skin: #c08152; --hair: #5a3419 }
+
+.costume { fill: var(--costume) }
+.skin { fill: var(--skin) }
 .ink { fill: var(--ink) }
 .red { fill: var(--red) }
 .gold { fill: var(--gold) }

@@ -9,3 +9,9 @@ test "the poster shows the whole house cake" {
   expect tab.count(css(".uncut .topping-cherry")) == 10
   expect tab.count(css(".uncut .topping-candle")) == 7
 }
+
+test "seven hopeful children ring the cake" {
+  tab = open_tab("/")
+  expect tab.texts(css(".booth[data-mood=hopeful] .name"))
+    == ["Olga", "Pip", "Cinder", "Tuppence", "Mimi", "Presto", "Lofty"]
+}

@@ -1,6 +1,7 @@
 // Where things are on the stage, in the units of its drawing.
 import math { tau }
 import ../rules/cake { Cake, Cut, sliver_count }
+import ../rules/cast { Child }
 
 pub const stage_width = 1100.0
 pub const stage_height = 900.0
@@ -69,3 +70,23 @@ pub fn hub(cake: Cake) -> Point {
   center = bounds(cake, 0, sliver_count).center
   stand.moved(-center.x, -center.y - cake_depth / 2.0)
 }
+
+// The middle of the floor on which a child and their plate stand.
+pub table booth_of(child: Child) -> Point {
+  :olga     => Point { x: 550.0, y: 160.0 }
+  :pip      => Point { x: 895.0, y: 236.0 }
+  :cinder   => Point { x: 970.0, y: 548.0 }
+  :tuppence => Point { x: 770.0, y: 838.0 }
+  :mimi     => Point { x: 330.0, y: 838.0 }
+  :presto   => Point { x: 130.0, y: 548.0 }
+  :lofty    => Point { x: 205.0, y: 236.0 }
+}
+
+// A plate is on the side of its child that's nearer the cake.
+fn inward(child: Child) -> F64 {
+  if booth_of(child).x > stand.x { -1.0 } else { 1.0 }
+}
+
+pub fn feet_of(child: Child) -> Point { booth_of(child).moved(-50.0 * inward(child), 0.0) }
+
+pub fn plate_of(child: Child) -> Point { booth_of(child).moved(54.0 * inward(child), -46.0) }

@@ -1,0 +1,11 @@
+.arch { fill: #4d0b0e99; stroke: var(--dark-gold); transition: fill 0.3s }
+.well { fill: #1d4a54; stroke-width: 1.5 }
+text { fill: var(--ink); stroke: none; text-anchor: middle }
+.name { font: 900 22px var(--font-heading); letter-spacing: 0.06em; text-transform: uppercase }
+.motto { font-size: 18px; font-style: italic }
+
+[data-mood="jealous"] .figure { animation: stamp 0.5s ease-in-out infinite alternate }
+[data-mood="smug"] .figure { animation: hop 0.3s ease-out 4 alternate }
+
+@keyframes stamp { from { rotate: -2.5deg } to { rotate: 2.5deg } }
+@keyframes hop { to { translate: 0 -14px } }

@@ -1,0 +1,43 @@
+// A child's place in the ring, with their plate and their name.
+import ./art/faces { Mood }
+import ./art/figures { Figure }
+import ./art/geometry { Point, booth_of, feet_of, plate_of, stand }
+import ./rules/cast { Child }
+import ./rules/envy { is_jealous, ropes_from }
+import ./rules/show { Show }
+
+pub fn mood_of(show: Show, child: Child) -> Mood {
+  if is_jealous(show, child) { return :jealous }
+  if show.carving.has_served(child) { return :smug }
+  if ropes_from(show, child).any(rope => rope.is_taut()) { :worried } else { :hopeful }
+}
+
+// A child stares at the plate that they covet most, or else at the cake.
+fn stared_at(show: Show, child: Child) -> Point {
+  rope = ropes_from(show, child).max_by(rope => rope.tension) else return stand
+  plate_of(rope.plate)
+}
+
+pub view Booth(show: Show, child: Child) {
+  live feet = feet_of(child)
+  live mood = mood_of(show, child)
+  live gaze = stared_at(show, child).moved(-@feet.x, 90.0 - @feet.y)
+
+  <g class="booth child-{child.name}" data-mood={@mood.name}>
+    <g transform="translate({booth_of(child).xy()})">
+      <path class="arch" d="M -108 0 V -42 a 108 108 0 0 1 216 0 V 0 Z"/>
+      <path class="costume" d="M -128 8 H 128 l -11 18 l 11 18 H -128 l 11 -18 Z"/>
+      <rect class="paper" x="-108" width="216" height="52" rx="3"/>
+      <text class="name" y="24">{child.called}</text>
+      <text class="motto" y="44">{child.act}</text>
+    </g>
+    <g transform="translate({plate_of(child).xy()})">
+      <path class="gold" d="M -8 20 H 8 q 0 20 18 26 H -26 q 18 -6 18 -26"/>
+      <ellipse class="costume" rx="58" ry="33"/>
+      <ellipse class="well" rx="48" ry="25"/>
+    </g>
+    <g transform="translate({@feet.xy()})">
+      <g class="figure"><Figure child={child} mood={@mood} gaze={@gaze}/></g>
+    </g>
+  </g>
+}
