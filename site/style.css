@@ -19,6 +19,27 @@
 
 body { margin: 0; background: var(--ink) }
 
+p { margin: 0 }
+
+button {
+  height: auto;
+  min-height: 0;
+  padding: 0.3em 0.7em;
+  border: 1.5px solid var(--ink);
+  background: var(--white);
+  box-shadow: 2px 2px 0 var(--ink);
+  color: var(--ink);
+  font: inherit;
+  white-space: normal;
+}
+
+button:hover { background: #ffe19a }
+button:active { box-shadow: none }
+button.primary { background: var(--red); color: var(--white); font-family: var(--font-heading); font-weight: 700 }
+button.primary:hover { background: var(--dark-red) }
+
+.aside { color: #6b4a3a; font-size: 0.92em; font-style: italic; text-align: center }
+
 .child-olga { --costume: #3f7fe0; --skin: #f6c9a4; --hair: #f3cf62 }
 .child-pip { --costume: #23b8a6; --skin: #a9683f; --hair: #33201a }
 .child-cinder { --costume: #ff8b2b; --skin: #d99a66; --hair: #4a2420 }

@@ -49,6 +49,7 @@ h1 {
     padding: 1.25rem 1.5rem;
   }
 
+  .poster > :global(aside) { grid-area: 1 / 2 / 3 }
   .picture { grid-area: 2 / 1; container-type: size; display: grid; place-items: center }
   .picture > :global(.stage) { width: min(100cqw, 100cqh * 11 / 9) }
 }

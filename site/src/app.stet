@@ -1,5 +1,6 @@
-import ./rules/bakery { bake }
-import ./rules/show { Show }
+import widgets/tooltips
+import ./game
+import ./playbill/playbill { Playbill }
 import ./stage { Stage }
 
 view Page() {
@@ -8,6 +9,8 @@ view Page() {
       <p>"Tonight’s most dangerous act is dessert"</p>
       <h1>"Seven Biggest Slices"</h1>
     </header>
-    <div class="picture"><Stage show={Show(bake(1))}/></div>
+    <div class="picture"><Stage show={game.show}/></div>
+    <Playbill/>
+    <tooltips.Tooltips/>
   </main>
 }

@@ -4,6 +4,9 @@ text { fill: var(--ink); stroke: none; text-anchor: middle }
 .name { font: 900 22px var(--font-heading); letter-spacing: 0.06em; text-transform: uppercase }
 .motto { font-size: 18px; font-style: italic }
 
+.figure { transition: scale 0.3s }
+.lit .figure { scale: 1.14 }
+.lit .arch { fill: #ffe9a8; stroke: var(--white) }
 [data-mood="jealous"] .figure { animation: stamp 0.5s ease-in-out infinite alternate }
 [data-mood="smug"] .figure { animation: hop 0.3s ease-out 4 alternate }
 

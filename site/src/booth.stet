@@ -18,12 +18,12 @@ fn stared_at(show: Show, child: Child) -> Point {
   plate_of(rope.plate)
 }
 
-pub view Booth(show: Show, child: Child) {
+pub view Booth(show: Show, child: Child, is_lit: Bool) {
   live feet = feet_of(child)
   live mood = mood_of(show, child)
   live gaze = stared_at(show, child).moved(-@feet.x, 90.0 - @feet.y)
 
-  <g class="booth child-{child.name}" data-mood={@mood.name}>
+  <g class="booth child-{child.name}" class.lit={is_lit} data-mood={@mood.name}>
     <g transform="translate({booth_of(child).xy()})">
       <path class="arch" d="M -108 0 V -42 a 108 108 0 0 1 216 0 V 0 Z"/>
       <path class="costume" d="M -128 8 H 128 l -11 18 l 11 18 H -128 l 11 -18 Z"/>

@@ -1,10 +1,14 @@
-// The poster's picture, with the cake in the middle.
-import ./art/geometry { hub, stage_height, stage_width }
+// The poster's picture, and the unseen controls that lie over it.
+import ./art/geometry { booth_of, bounds, hub, plate_of, stage_height, stage_width }
 import ./art/sponge { Piece, Stand }
 import ./booth { Booth }
-import ./rules/cake { sliver_count }
+import ./game
+import ./knife { Knife, SwingArea }
+import ./rules/cake { Cake, sliver_count }
+import ./rules/carving { Slice }
 import ./rules/cast { Child }
 import ./rules/show { Show }
+import ./script/wording { description }
 
 pub view Stage(show: Show) {
   <div class="stage">
@@ -14,13 +18,71 @@ pub view Stage(show: Show) {
       role="img"
       aria-label="Seven circus children ring a lopsided cake"
     >
-      for child in Child.all { <Booth show={show} child={child}/> }
-      <Stand/>
-      if not show.is_over() {
-        <g class="uncut" transform="translate({hub(show.evening.cake).xy()})">
-          <Piece cake={show.evening.cake} from={show.carving.edge} to={sliver_count}/>
-        </g>
+      for child in Child.all {
+        <Booth show={show} child={child} is_lit={game.in_spotlight == child}/>
       }
+      <Stand/>
+      if not show.is_over() { <Uncut show={show}/> }
+      for slice in show.carving.slices { <ServedSlice cake={show.evening.cake} slice={slice}/> }
     </svg>
+    for child in Child.all { <BoothButton show={show} child={child}/> }
+    if can_swing(show) { <SwingArea/> }
   </div>
+}
+
+fn can_swing(show: Show) -> Bool {
+  game.in_spotlight is not none and show.carving.waiting.size > 1
+}
+
+view Uncut(show: Show) {
+  live cake = show.evening.cake
+
+  <g
+    class="uncut child-{(game.in_spotlight else :olga).name}"
+    transform="translate({hub(@cake).xy()})"
+  >
+    <Piece
+      cake={@cake}
+      from={show.carving.edge}
+      to={sliver_count}
+      marked_to={game.in_spotlight.map(_ => game.knife)}
+    />
+    if can_swing(show) { <Knife cake={@cake} cut={game.knife}/> }
+  </g>
+}
+
+// It's drawn where it was cut, and then moved and shrunk, so that it can fly to its plate.
+view ServedSlice(cake: Cake, slice: Slice) {
+  live box = bounds(cake, slice.from, slice.to)
+  live scale = min(0.52, min(116.0 / @box.width, 100.0 / @box.height))
+  live start = hub(cake)
+  live flight = plate_of(slice.owner)
+    .moved(-@start.x - @scale * @box.center.x, -@start.y - @scale * @box.center.y - 12.0)
+
+  <g transform="translate({@start.xy()})">
+    <g
+      class="served"
+      data-owner={slice.owner.name}
+      transform="translate({@flight.xy()}) scale({@scale})"
+    >
+      <Piece cake={cake} from={slice.from} to={slice.to}/>
+    </g>
+  </g>
+}
+
+// Calls up a waiting child, or tells what's on the plate of one who has been served.
+view BoothButton(show: Show, child: Child) {
+  live plate =
+    show.carving.slice_of(child).map(slice => description(show.evening.cake[slice.from..slice.to]))
+
+  <button
+    class="booth-button"
+    aria-label={
+      if @plate is some(facts) { "{child.called}’s plate: {facts}" } else { "Call {child.called}" }
+    }
+    data-tip={@plate}
+    style.left="{100.0 * booth_of(child).x / stage_width}%"
+    style.top="{100.0 * booth_of(child).y / stage_height}%"
+    on.click={game.call_up(child)}
+  ></button>
 }

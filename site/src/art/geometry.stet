@@ -32,6 +32,14 @@ pub fn on_top(around: F64, radius: F64) -> Point {
   Point { x: radius * angle.sin(), y: -radius * angle.cos() * squash }
 }
 
+// Of the cuts from `first` to `last`, the one that points most nearly at a place on top of the
+// cake.
+pub fn cut_toward(place: Point, first: Int, last: Int) -> Int {
+  bearing = place.x.atan2(-place.y / squash)
+  cuts = List.filled_by(last - first + 1, i => first + i)
+  cuts.max_by(cut => (tau * F64(cut) / F64(sliver_count) - bearing).cos()) else first
+}
+
 pub fn radius_of(cake: Cake, sliver: Int) -> F64 {
   F64(cake[sliver.floor_mod(sliver_count)].reach) * units_per_centimeter
 }

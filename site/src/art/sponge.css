@@ -4,4 +4,5 @@
 .drip { fill: #f3d9bd; stroke-width: 1.5 }
 .crumb { fill: #f2cd7c }
 .chocolate { fill: #6d3620; stroke: #6d3620; stroke-width: 1 }
-.score { stroke: #e2c29f; stroke-width: 1.2 }
+.score { stroke: #6d362040; stroke-width: 1.2 }
+.marked { fill: color-mix(in srgb, var(--costume) 55%, white) }

@@ -15,7 +15,8 @@ pub view Stand() {
 }
 
 // A piece of the cake, with the hub at the origin. Its parts are drawn from the back to the front.
-pub view Piece(cake: Cake, from: Cut, to: Cut) {
+// The icing is tinted as far as `marked_to`.
+pub view Piece(cake: Cake, from: Cut, to: Cut, marked_to: Cut? = none) {
   live placed = placed_toppings(cake, from, to)
 
   <g class="piece">
@@ -25,6 +26,7 @@ pub view Piece(cake: Cake, from: Cut, to: Cut) {
       <Side start={crust_at(cake, sliver)} end={crust_at(cake, sliver + 1)}/>
     }
     <path class="icing" d={outline(cake, from, to)}/>
+    if marked_to is some(mark) { <path class="marked" d={outline(cake, from, mark)}/> }
     for cut in from + 1..to { <path class="score" d="M 0 0 L {crust_at(cake, cut).xy()}"/> }
     for i, (at, topping) in @placed key i {
       <g transform="translate({at.xy()})"><ToppingArt topping={topping}/></g>

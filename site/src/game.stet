@@ -1,0 +1,35 @@
+// The page's state, and everything that the player can do to it.
+import ./rules/bakery { bake }
+import ./rules/cake { Cut, sliver_count }
+import ./rules/cast { Child }
+import ./rules/show { Show }
+
+pub var show = Show(bake(1))
+
+// The child who has stepped up. It's none between scenes.
+pub var in_spotlight: Child? = none
+pub var knife: Cut = even_cut(@show)
+
+pub fn call_up(child: Child) {
+  if not @show.carving.has_served(child) { @in_spotlight = child }
+}
+
+pub fn send_back() { @in_spotlight = none }
+
+// The knife stops at the ends of its swing.
+pub fn swing_knife(cut: Int) {
+  @knife = cut.clamp(@show.carving.nearest_cut(), @show.carving.farthest_cut())
+}
+
+pub fn serve() {
+  child = @in_spotlight else return
+  if not @show.serve(child, @knife, :praise) { panic("the knife is outside its swing") }
+  @in_spotlight = none
+  @knife = even_cut(@show)
+}
+
+// The knife starts at an equal share of what's left.
+fn even_cut(state: Show) -> Cut {
+  if state.is_over() { return sliver_count }
+  state.carving.edge + state.leftovers().size / state.carving.waiting.size
+}

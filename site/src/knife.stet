@@ -1,0 +1,58 @@
+// The knife, which swings about the cake's hub like the hand of a clock.
+import ./art/geometry {
+  Point, cut_toward, hub, radius_at, squash, stage_height, stage_width, stand,
+}
+import ./game
+import ./rules/cake { Cake, Cut, sliver_count }
+
+const swing_width = 640.0
+const swing_height = 560.0
+
+// This is drawn with the hub at the origin.
+pub view Knife(cake: Cake, cut: Cut) {
+  live length = radius_at(cake, cut) + 8.0
+
+  <g transform="scale(1 {squash})">
+    <g class="knife" style.rotate="{360.0 * F64(cut) / F64(sliver_count)}deg">
+      <path class="blade" d="M 0 0 V {-@length} h 17 V -70 Q 15 -24 0 0"/>
+      <g transform="translate(8 {-@length})">
+        <rect class="ink" x="-10" y="-64" width="20" height="64" rx="8"/>
+        <rect class="gold" x="-20" y="-8" width="40" height="10" rx="5"/>
+        <circle class="gold" cy="-64" r="15"/>
+        <path class="line" d="M -4 -69 l -5 5 l 5 5 M 4 -69 l 5 5 l -5 5"/>
+      </g>
+    </g>
+  </g>
+}
+
+// An unseen oval over the cake, in which a press or a drag swings the knife.
+pub view SwingArea() {
+  var is_held = false
+
+  <div
+    class="swing-area"
+    class.held={@is_held}
+    style.left="{100.0 * stand.x / stage_width}%"
+    style.top="{100.0 * stand.y / stage_height}%"
+    style.width="{100.0 * swing_width / stage_width}%"
+    style.height="{100.0 * swing_height / stage_height}%"
+    on.pointerdown={
+      @is_held = event.button == 0
+      if @is_held { follow(event) }
+    }
+    on.pointermove={if @is_held { follow(event) }}
+    on.pointerup={@is_held = false}
+    on.pointercancel={@is_held = false}
+  ></div>
+}
+
+fn follow(event: PointerEvent) {
+  center = hub(game.show.evening.cake)
+  pointer = Point {
+    x: stand.x - center.x + (event.x / event.width - 0.5) * swing_width,
+    y: stand.y - center.y + (event.y / event.height - 0.5) * swing_height,
+  }
+
+  carving = game.show.carving
+  game.swing_knife(cut_toward(pointer, carving.nearest_cut(), carving.farthest_cut()))
+}

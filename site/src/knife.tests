@@ -1,0 +1,62 @@
+import test_tabs { BrowserTab, css, open_tab }
+import ./helpers { serve }
+
+with test_tabs
+
+fn facts(tab: BrowserTab) -> Text { tab.texts(css(".facts li")).join(", ") }
+
+// Points at a place in the swing area, given as shares of its width and height.
+fn point(tab: BrowserTab, across: F64, down: F64) {
+  box = tab.bounding_box(css(".swing-area"))
+  tab.point_at(css(".swing-area"), across * box.width, down * box.height)
+}
+
+test "the slice under the knife is described, and then lands on the child's plate" {
+  tab = open_tab("/")
+  tab.click("Call Pip")
+  expect facts(tab) == "5 slivers wide (1 bare), 22 cm long, 200 g, 5 cherries, 1 star"
+  tab.click("Thinner")
+  tab.click("Thinner")
+  expect facts(tab) == "3 slivers wide (0 bare), 20 cm long, 108 g, 3 cherries, 1 star"
+  tab.click("Cut and serve")
+  expect tab.count(css("[data-owner=pip] .topping-cherry")) == 3
+  expect tab.count(css(".uncut .topping-cherry")) == 7
+  expect tab.is_visible("1 served, 6 to go")
+
+  tab.click("Pip’s plate: 3 slivers wide (0 bare), 20 cm long, 108 g, 3 cherries, 1 star")
+  expect tab.is_visible("1 served, 6 to go")
+}
+
+test "the knife leaves a sliver for everyone" {
+  tab = open_tab("/")
+  tab.click("Call Olga")
+  tab.type("Knife", "29")
+  tab.click("Wider")
+  expect tab.value("Knife") == "29"
+  tab.click("Cut and serve")
+  tab.click("Call Pip")
+  expect tab.is_visible("There’s only a sliver left for each child.")
+  expect facts(tab) == "1 sliver wide (0 bare), 14 cm long, 19 g, 1 cherry"
+}
+
+test "a child who is sent back gets no cake" {
+  tab = open_tab("/")
+  tab.click("Call Mimi")
+  tab.click("Not yet")
+  expect tab.count(css(".queue button")) == 7 and tab.count(css(".served")) == 0
+}
+
+test "the knife follows a drag until it's let go, and stays out of what has been served" {
+  tab = open_tab("/")
+  serve(tab, "Pip", 5)
+  tab.click("Call Olga")
+  point(tab, 0.9, 0.41)
+  tab.pointer_down()
+  expect tab.value("Knife") == "9"
+  point(tab, 0.5, 0.2)
+  expect tab.value("Knife") == "6"
+  point(tab, 0.1, 0.41)
+  tab.pointer_up()
+  point(tab, 0.5, 0.8)
+  expect tab.value("Knife") == "26"
+}

@@ -1,0 +1,30 @@
+section {
+  display: flex;
+  flex-direction: column;
+  gap: 0.65em;
+  padding: 0.7em 0.9em 0;
+  overflow-y: auto;
+  animation: appear 0.25s;
+}
+
+h2, h3 { margin: 0; font-family: var(--font-heading); text-align: center; text-transform: uppercase }
+h2 { color: var(--red); font-size: 1.35em; font-weight: 900; outline: none }
+h3 { display: flex; align-items: center; gap: 0.7em; font-size: 0.75em; font-weight: 700; letter-spacing: 0.12em }
+h3::before, h3::after { content: ""; flex: 1; border-top: 3px double var(--dark-gold) }
+
+.step { display: grid; gap: 0.35em }
+
+.actions {
+  position: sticky;
+  bottom: 0;
+  display: flex;
+  flex-wrap: wrap;
+  gap: 0.5em;
+  margin-top: auto;
+  padding: 0.4em 0 0.7em;
+  background: var(--paper);
+}
+
+.actions :global(button) { flex: auto; padding-block: 0.55em }
+
+@keyframes appear { from { opacity: 0.3 } }

@@ -1,0 +1,29 @@
+// What the playbill's sheets are made of.
+
+// A sheet takes the focus as it appears, since the button that led to it has gone.
+pub view Sheet(title: Str, children: view()) {
+  <section>
+    <h2 tabindex="-1" autofocus>{title}</h2>
+    children()
+  </section>
+}
+
+pub view Step(title: Str, children: view()) {
+  <div class="step" role="group" aria-label={title}>
+    <h3>{title}</h3>
+    children()
+  </div>
+}
+
+// These stay in view at the foot of the sheet.
+pub view Actions(children: view()) {
+  <div class="actions">children()</div>
+}
+
+// A button for what can't be undone. It ignores the second half of a double click, which would
+// otherwise land on it just after it has appeared.
+pub view FinalButton(on.press, children: view(), ...button) {
+  <button on.click={if event.click_count <= 1 { on.press() }} ...>
+    children()
+  </button>
+}

@@ -1,0 +1,13 @@
+aside {
+  position: relative;
+  display: grid;
+  grid-template: minmax(0, 1fr) auto / minmax(0, 1fr);
+  border: 2px solid var(--ink);
+  outline: 1px solid var(--dark-gold);
+  outline-offset: -7px;
+  padding: 7px;
+  background: var(--paper);
+  box-shadow: 5px 5px 0 #2b141188;
+  font-size: clamp(0.95rem, 2vh, 1.15rem);
+  line-height: 1.3;
+}

@@ -1,0 +1,29 @@
+// Turns plain facts into words.
+import ../rules/cake { Sliver, Topping }
+import ../rules/cast { Child }
+import ../rules/taste { Taste, count_of }
+
+// Such as "Olga, Pip and Mimi".
+pub fn names(children: [Child]) -> Text {
+  last = children.last() else return "nobody"
+  others = children[..children.size - 1].map(child => child.called)
+  if others.is_empty() { last.called } else { "{others.join(", ")} and {last.called}" }
+}
+
+// All that any child could care about in a piece of cake.
+pub fn facts_about(piece: [Sliver]) -> List<Text> {
+  var facts: List<Text> = [
+    "{Taste.width.amount(piece.size)} wide ({Taste.bareness.measure(piece)} bare)",
+    "{Taste.length.measure(piece)} cm long",
+    "{Taste.weight.measure(piece)} g",
+  ]
+
+  for topping in Topping.all {
+    count = count_of(topping, piece)
+    if count > 0 { facts.push(count.with_noun(topping.one, topping.many)) }
+  }
+
+  facts
+}
+
+pub fn description(piece: [Sliver]) -> Text { facts_about(piece).join(", ") }
