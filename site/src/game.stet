@@ -2,9 +2,14 @@
 import ./rules/bakery { bake }
 import ./rules/cake { Cut, sliver_count }
 import ./rules/cast { Child }
+import ./rules/envy { snapped_ropes }
 import ./rules/show { Show }
 
 pub var show = Show(bake(1))
+
+// The show as it was before the latest slice.
+var before = @show
+pub live snapped = snapped_ropes(@before, @show)
 
 // The child who has stepped up. It's none between scenes.
 pub var in_spotlight: Child? = none
@@ -23,6 +28,7 @@ pub fn swing_knife(cut: Int) {
 
 pub fn serve() {
   child = @in_spotlight else return
+  @before = @show
   if not @show.serve(child, @knife, :praise) { panic("the knife is outside its swing") }
   @in_spotlight = none
   @knife = even_cut(@show)

@@ -1,7 +1,22 @@
-import test_tabs { BrowserTab }
+import test_tabs { BrowserTab, css }
+import ./rules/cast { Child }
 
 pub fn serve(tab: BrowserTab, name: Str, cut: Int) {
   tab.click("Call {name}")
   if cut < 35 { tab.type("Knife", "{cut}") }
   tab.click("Cut and serve")
+}
+
+// The ropes that match the selector, each written as "child>plate".
+pub fn drawn_ropes(tab: BrowserTab, selector: Str) -> List<Text> {
+  var found = List<Text>()
+  for child in Child.all {
+    for plate in Child.all {
+      for _ in 0..tab.count(css("{selector}[data-from={child.name}][data-to={plate.name}]")) {
+        found.push("{child.name}>{plate.name}")
+      }
+    }
+  }
+
+  found
 }

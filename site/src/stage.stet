@@ -7,8 +7,10 @@ import ./knife { Knife, SwingArea }
 import ./rules/cake { Cake, sliver_count }
 import ./rules/carving { Slice }
 import ./rules/cast { Child }
+import ./rules/envy { ropes }
 import ./rules/show { Show }
 import ./script/wording { description }
+import ./tightropes { SnappedRope, Tightropes }
 
 pub view Stage(show: Show) {
   <div class="stage">
@@ -24,6 +26,8 @@ pub view Stage(show: Show) {
       <Stand/>
       if not show.is_over() { <Uncut show={show}/> }
       for slice in show.carving.slices { <ServedSlice cake={show.evening.cake} slice={slice}/> }
+      <Tightropes ropes={ropes(show)} in_spotlight={game.in_spotlight}/>
+      for rope in game.snapped key rope.ends() { <SnappedRope rope={rope}/> }
     </svg>
     for child in Child.all { <BoothButton show={show} child={child}/> }
     if can_swing(show) { <SwingArea/> }

@@ -48,6 +48,10 @@ pub fn ropes_from(show: Show, child: Child) -> List<Rope> {
   coveted.map(plate => rope_between(show, child, plate))
 }
 
+pub fn snapped_ropes(before: Show, after: Show) -> List<Rope> {
+  ropes(before).filter(rope => not covets(after, rope.child, rope.plate))
+}
+
 fn rope_between(show: Show, child: Child, plate: Child) -> Rope {
   Rope { child, plate, tension: tension(show, child, plate) }
 }

@@ -1,0 +1,35 @@
+import test_tabs { BrowserTab, css, open_tab }
+import ./helpers { drawn_ropes, serve }
+
+with test_tabs
+
+fn path_of(tab: BrowserTab, from: Str, to: Str) -> Text? {
+  tab.attribute(css("[data-from={from}][data-to={to}] .strand"), "d")
+}
+
+test "a rope runs from the child to the plate, and loses its sag as the cherries run out" {
+  tab = open_tab("/")
+  serve(tab, "Olga", 5)
+  expect drawn_ropes(tab, ".rope") == ["pip>olga", "mimi>olga", "presto>olga", "lofty>olga"]
+  expect path_of(tab, "pip", "olga") == "M 945.0 200.0 Q 774.5 220.0 604.0 144.0"
+  expect tab.count(css(".monster")) == 0
+
+  serve(tab, "Lofty", 9)
+  expect path_of(tab, "pip", "olga") == "M 945.0 200.0 Q 774.5 172.0 604.0 144.0"
+  expect drawn_ropes(tab, ".taut") == ["pip>olga"] and tab.count(css(".monster")) == 1
+  expect tab.texts(css("[data-mood=worried] .name")) == ["Pip"]
+}
+
+test "a good slice snaps its child's ropes, and a poor one pulls them tight" {
+  tab = open_tab("/")
+  serve(tab, "Pip", 5)
+  serve(tab, "Lofty", 9)
+  expect tab.count(css(".snapped.child-lofty")) == 1 and tab.count(css(".snapped")) == 1
+  expect tab.count(css(".rope[data-from=lofty]")) == 0
+
+  serve(tab, "Olga", 11)
+  expect tab.count(css(".snapped")) == 0
+  expect drawn_ropes(tab, ".taut") == ["olga>pip", "olga>lofty"]
+  expect tab.texts(css("[data-mood=jealous] .name")) == ["Olga"]
+  expect tab.texts(css("[data-mood=smug] .name")) == ["Pip", "Lofty"]
+}
