@@ -2,7 +2,9 @@
 .well { fill: #1d4a54; stroke-width: 1.5 }
 text { fill: var(--ink); stroke: none; text-anchor: middle }
 .name { font: 900 22px var(--font-heading); letter-spacing: 0.06em; text-transform: uppercase }
-.motto { font-size: 18px; font-style: italic }
+.motto { font-size: 17px; font-style: italic }
+.known { fill: var(--red); font-weight: 700 }
+.tattler text { fill: var(--gold); font-size: 17px; font-weight: 700 }
 
 .figure { transition: scale 0.3s }
 .lit .figure { scale: 1.14 }

@@ -2,6 +2,7 @@
 import ./art/faces { Mood }
 import ./art/figures { Figure }
 import ./art/geometry { Point, booth_of, feet_of, plate_of, stand }
+import ./clues { watched_animal }
 import ./rules/cast { Child }
 import ./rules/envy { is_jealous, ropes_from }
 import ./rules/show { Show }
@@ -14,8 +15,11 @@ pub fn mood_of(show: Show, child: Child) -> Mood {
 
 // A child stares at the plate that they covet most, or else at the cake.
 fn stared_at(show: Show, child: Child) -> Point {
-  rope = ropes_from(show, child).max_by(rope => rope.tension) else return stand
-  plate_of(rope.plate)
+  if ropes_from(show, child).max_by(rope => rope.tension) is some(rope) {
+    return plate_of(rope.plate)
+  }
+
+  if child == :mimi { watched_animal(show) else stand } else { stand }
 }
 
 pub view Booth(show: Show, child: Child, is_lit: Bool) {
@@ -29,7 +33,12 @@ pub view Booth(show: Show, child: Child, is_lit: Bool) {
       <path class="costume" d="M -128 8 H 128 l -11 18 l 11 18 H -128 l 11 -18 Z"/>
       <rect class="paper" x="-108" width="216" height="52" rx="3"/>
       <text class="name" y="24">{child.called}</text>
-      <text class="motto" y="44">{child.act}</text>
+      if show.notebook.taste_of(child) is some(taste) {
+        <text class="motto known" y="44">"wants {taste.motto}"</text>
+      } else {
+        <text class="motto" y="44">{child.act}</text>
+      }
+      if show.notebook.knows_tattler(child) or show.exposure?.tattler == child { <TattlerBadge/> }
     </g>
     <g transform="translate({plate_of(child).xy()})">
       <path class="gold" d="M -8 20 H 8 q 0 20 18 26 H -26 q 18 -6 18 -26"/>
@@ -39,5 +48,12 @@ pub view Booth(show: Show, child: Child, is_lit: Bool) {
     <g transform="translate({@feet.xy()})">
       <g class="figure"><Figure child={child} mood={@mood} gaze={@gaze}/></g>
     </g>
+  </g>
+}
+
+view TattlerBadge() {
+  <g class="tattler" transform="translate(98 2) rotate(14)">
+    <rect class="ink" x="-34" y="-12" width="68" height="23" rx="11"/>
+    <text y="5">"tattler"</text>
   </g>
 }

@@ -3,6 +3,7 @@ import ./rules/bakery { bake }
 import ./rules/cake { Cut, sliver_count }
 import ./rules/cast { Child }
 import ./rules/envy { snapped_ropes }
+import ./rules/notebook { Question }
 import ./rules/show { Show }
 
 pub var show = Show(bake(1))
@@ -20,6 +21,11 @@ pub fn call_up(child: Child) {
 }
 
 pub fn send_back() { @in_spotlight = none }
+
+pub fn ask(question: Question) {
+  child = @in_spotlight else return
+  _ = @show.ask(child, question)
+}
 
 // The knife stops at the ends of its swing.
 pub fn swing_knife(cut: Int) {

@@ -1,5 +1,12 @@
 import test_tabs { BrowserTab, css }
 import ./rules/cast { Child }
+import ./rules/notebook { Question }
+import ./script/interview { wording_of }
+
+pub fn ask(tab: BrowserTab, name: Str, question: Question) {
+  tab.click("Call {name}")
+  tab.click(wording_of(question))
+}
 
 pub fn serve(tab: BrowserTab, name: Str, cut: Int) {
   tab.click("Call {name}")

@@ -2,6 +2,7 @@
 import ./art/geometry { booth_of, bounds, hub, plate_of, stage_height, stage_width }
 import ./art/sponge { Piece, Stand }
 import ./booth { Booth }
+import ./clues { Clues }
 import ./game
 import ./knife { Knife, SwingArea }
 import ./rules/cake { Cake, sliver_count }
@@ -25,6 +26,7 @@ pub view Stage(show: Show) {
       }
       <Stand/>
       if not show.is_over() { <Uncut show={show}/> }
+      <Clues show={show}/>
       for slice in show.carving.slices { <ServedSlice cake={show.evening.cake} slice={slice}/> }
       <Tightropes ropes={ropes(show)} in_spotlight={game.in_spotlight}/>
       for rope in game.snapped key rope.ends() { <SnappedRope rope={rope}/> }

@@ -42,7 +42,7 @@ view Tightrope(rope: Rope, is_faded: Bool) {
 
 // The green-eyed monster walks any rope that's tight enough.
 view Monster(from: Point, to: Point) {
-  live seconds = 3.0 + (to.x - from.x).hypot(to.y - from.y) / 50.0
+  live seconds = 3.0 + from.distance_to(to) / 50.0
 
   <g transform="translate({from.xy()})">
     <g

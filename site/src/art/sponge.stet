@@ -67,7 +67,7 @@ fn wall(start: Point, end: Point, top: F64, bottom: F64) -> Text {
 }
 
 // Toppings stand on the middle line of their sliver. Neighbors are staggered to give them room.
-fn placed_toppings(cake: Cake, from: Cut, to: Cut) -> List<(Point, Topping)> {
+pub fn placed_toppings(cake: Cake, from: Cut, to: Cut) -> List<(Point, Topping)> {
   var placed = List<(Point, Topping)>()
   for sliver in from..to {
     for row, topping in cake[sliver].toppings {

@@ -3,3 +3,4 @@ ul { display: grid; gap: 0.4em; margin: 0; padding-left: 1.3em; list-style: "★
 li::marker { color: var(--red) }
 .queue { --portrait-size: 3.2em; display: flex; flex-wrap: wrap; justify-content: center; gap: 0.45em; padding-bottom: 0.8em }
 .queue button { flex: 0 0 calc(25% - 0.4em); flex-direction: column; gap: 0.2em; padding: 0.4em 0; font-size: 0.9em }
+.queue small { color: var(--red); font-size: 0.85em; font-style: italic; line-height: 1 }

@@ -20,6 +20,7 @@ pub view Interval() {
           <button on.click={game.call_up(child)}>
             <Portrait child={child} mood={mood_of(game.show, child)}/>
             {child.called}
+            <small>{game.show.notebook.taste_of(child)?.motto else "wants… ?"}</small>
           </button>
         }
       </div>

@@ -14,6 +14,10 @@ h3::before, h3::after { content: ""; flex: 1; border-top: 3px double var(--dark-
 
 .step { display: grid; gap: 0.35em }
 
+.speech { --portrait-size: 3em; display: flex; align-items: start; gap: 0.45em }
+.speech p { padding: 0.35em 0.7em; border: 1.5px solid var(--ink); border-radius: 0.2em 0.9em 0.9em; background: var(--white) }
+.speech b { font: 700 0.8em var(--font-heading); text-transform: uppercase }
+
 .actions {
   position: sticky;
   bottom: 0;

@@ -1,4 +1,8 @@
 // What the playbill's sheets are made of.
+import ../art/faces { Portrait }
+import ../booth { mood_of }
+import ../game
+import ../rules/cast { Child }
 
 // A sheet takes the focus as it appears, since the button that led to it has gone.
 pub view Sheet(title: Str, children: view()) {
@@ -12,6 +16,13 @@ pub view Step(title: Str, children: view()) {
   <div class="step" role="group" aria-label={title}>
     <h3>{title}</h3>
     children()
+  </div>
+}
+
+pub view Speech(child: Child, children: view()) {
+  <div class="speech">
+    <Portrait child={child} mood={mood_of(game.show, child)}/>
+    <p><b>"{child.called}: "</b>children()</p>
   </div>
 }
 

@@ -2,10 +2,12 @@
 import ../game
 import ../rules/cast { Child }
 import ../script/wording { facts_about }
+import ./asking { Asking }
 import ./parts { Actions, FinalButton, Sheet, Step }
 
 pub view Scene(child: Child) {
   <Sheet title="{child.called} steps up">
+    <Asking child={child}/>
     <Step title="Swing the knife"><KnifeControls/></Step>
     <Actions>
       <button on.click={game.send_back()}>"Not yet"</button>

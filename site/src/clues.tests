@@ -1,0 +1,56 @@
+import test_tabs { BrowserTab, css, open_tab }
+import ./helpers { ask, serve }
+
+with test_tabs
+
+test "a taste stays private until it's asked for, and there's only one question" {
+  tab = open_tab("/")
+  tab.click("Call Lofty")
+  expect tab.count(css(".motto.known")) == 0 and tab.count(css(".question")) == 3
+  tab.click("What makes a slice the biggest?")
+  expect tab.has_text(css("#reply"), "The longest, from the point to the farthest crust.")
+  expect tab.texts(css(".child-lofty .motto.known")) == ["wants the longest"]
+
+  tab.click("Not yet")
+  tab.click("Call Lofty")
+  expect tab.count(css(".question")) == 0
+  tab.click("Call Olga")
+  expect tab.count(css(".question")) == 3
+}
+
+test "a flag stands in the cake until that part is served" {
+  tab = open_tab("/")
+  ask(tab, "Pip", :spot)
+  expect tab.texts(css(".flag")) == ["P"]
+  serve(tab, "Olga", 2)
+  expect tab.texts(css(".flag")) == ["P"]
+  serve(tab, "Mimi", 3)
+  expect tab.count(css(".flag")) == 0
+
+  serve(tab, "Pip", 8)
+  ask(tab, "Lofty", :spot)
+  expect tab.is_visible("The flag has landed in a slice that you’ve already served.")
+}
+
+test "a tattler who is named gets a badge" {
+  tab = open_tab("/")
+  expect tab.count(css(".tattler")) == 0
+  ask(tab, "Mimi", :tattler)
+  expect tab.has_text(css("#reply"), "Unlike Tuppence.")
+  expect tab.count(css(".tattler")) == 1 and tab.count(css(".child-tuppence .tattler")) == 1
+  ask(tab, "Lofty", :tattler)
+  expect tab.has_text(css("#reply"), "Me. I can’t help it.")
+}
+
+fn is_ringed(tab: BrowserTab, animal: Str) -> Bool {
+  ring = tab.bounding_box(css("circle.glance"))
+  box = tab.bounding_box(css(".uncut .topping-{animal}"))
+  (box.x - ring.x).hypot(box.y - ring.y) < ring.width / 2.0
+}
+
+test "Tuppence gives away what his sister was looking at" {
+  tab = open_tab("/")
+  expect tab.count(css(".glance")) == 0
+  ask(tab, "Tuppence", :taste)
+  expect is_ringed(tab, "elephant") and not is_ringed(tab, "lion")
+}

@@ -1,0 +1,37 @@
+// The first part of a scene, in which the child takes a question.
+import ../game
+import ../rules/cast { Child }
+import ../rules/notebook { Question }
+import ../script/interview { greeting, reply, use_of, wording_of }
+import ./parts { FinalButton, Speech, Step }
+
+pub view Asking(child: Child) {
+  live answer = game.show.notebook.latest_answer(child)
+  live words =
+    @answer.map(given => reply(child, given)) else greeting(game.show.evening.taste_of(child))
+
+  <div id="reply" tabindex="-1"><Speech child={child}>{@words}</Speech></div>
+  if @answer is none {
+    <Step title="Ask one question">
+      for question in Question.all {
+        <FinalButton
+          class="question"
+          aria-label={wording_of(question)}
+          on.press={
+            game.ask(question)
+            Window.focus("reply")
+          }
+        >
+          {wording_of(question)}
+          <small>{use_of(question)}</small>
+        </FinalButton>
+      }
+    </Step>
+  } else if @answer is some(:spot(sliver)) and sliver < game.show.carving.edge {
+    <p class="aside">"The flag has landed in a slice that you’ve already served."</p>
+  } else if @answer is some(:tattler(tattler)) {
+    <p class="aside">
+      "{tattler.called} is one of tonight’s two tattlers. Fibs are safe once both have cake."
+    </p>
+  }
+}
