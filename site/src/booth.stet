@@ -4,13 +4,13 @@ import ./art/figures { Figure }
 import ./art/geometry { Point, booth_of, feet_of, plate_of, stand }
 import ./clues { watched_animal }
 import ./rules/cast { Child }
-import ./rules/envy { is_jealous, ropes_from }
+import ./rules/envy { is_jealous, is_shortchanged, ropes_from }
 import ./rules/show { Show }
 
 pub fn mood_of(show: Show, child: Child) -> Mood {
   if is_jealous(show, child) { return :jealous }
   if show.carving.has_served(child) { return :smug }
-  if ropes_from(show, child).any(rope => rope.is_taut()) { :worried } else { :hopeful }
+  if is_shortchanged(show, child) { :worried } else { :hopeful }
 }
 
 // A child stares at the plate that they covet most, or else at the cake.
@@ -38,12 +38,12 @@ pub view Booth(show: Show, child: Child, is_lit: Bool) {
       } else {
         <text class="motto" y="44">{child.act}</text>
       }
-      if show.notebook.knows_tattler(child) or show.exposure?.tattler == child { <TattlerBadge/> }
     </g>
     <g transform="translate({plate_of(child).xy()})">
       <path class="gold" d="M -8 20 H 8 q 0 20 18 26 H -26 q 18 -6 18 -26"/>
       <ellipse class="costume" rx="58" ry="33"/>
       <ellipse class="well" rx="48" ry="25"/>
+      if show.notebook.knows_tattler(child) or show.exposure?.tattler == child { <TattlerBadge/> }
     </g>
     <g transform="translate({@feet.xy()})">
       <g class="figure"><Figure child={child} mood={@mood} gaze={@gaze}/></g>
@@ -52,7 +52,7 @@ pub view Booth(show: Show, child: Child, is_lit: Bool) {
 }
 
 view TattlerBadge() {
-  <g class="tattler" transform="translate(98 2) rotate(14)">
+  <g class="tattler" transform="translate(0 -80) rotate(-6)">
     <rect class="ink" x="-34" y="-12" width="68" height="23" rx="11"/>
     <text y="5">"tattler"</text>
   </g>

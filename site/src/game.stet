@@ -4,6 +4,7 @@ import ./rules/cake { Cut, sliver_count }
 import ./rules/cast { Child }
 import ./rules/envy { snapped_ropes }
 import ./rules/notebook { Question }
+import ./rules/patter { Patter }
 import ./rules/show { Show }
 
 pub var show = Show(bake(1))
@@ -15,9 +16,12 @@ pub live snapped = snapped_ropes(@before, @show)
 // The child who has stepped up. It's none between scenes.
 pub var in_spotlight: Child? = none
 pub var knife: Cut = even_cut(@show)
+pub var patter = Patter.praise
 
 pub fn call_up(child: Child) {
-  if not @show.carving.has_served(child) { @in_spotlight = child }
+  if @show.carving.has_served(child) or @in_spotlight == child { return }
+  @in_spotlight = child
+  @patter = :praise
 }
 
 pub fn send_back() { @in_spotlight = none }
@@ -32,10 +36,12 @@ pub fn swing_knife(cut: Int) {
   @knife = cut.clamp(@show.carving.nearest_cut(), @show.carving.farthest_cut())
 }
 
+pub fn pick_patter(picked: Patter) { @patter = picked }
+
 pub fn serve() {
   child = @in_spotlight else return
   @before = @show
-  if not @show.serve(child, @knife, :praise) { panic("the knife is outside its swing") }
+  if not @show.serve(child, @knife, @patter) { panic("the knife is outside its swing") }
   @in_spotlight = none
   @knife = even_cut(@show)
 }

@@ -8,9 +8,10 @@ pub fn ask(tab: BrowserTab, name: Str, question: Question) {
   tab.click(wording_of(question))
 }
 
-pub fn serve(tab: BrowserTab, name: Str, cut: Int) {
+pub fn serve(tab: BrowserTab, name: Str, cut: Int, patter: Str = "Praise it") {
   tab.click("Call {name}")
   if cut < 35 { tab.type("Knife", "{cut}") }
+  tab.click(patter)
   tab.click("Cut and serve")
 }
 

@@ -1,6 +1,6 @@
 .rope, .snapped { --thickness: 2.5px; transition: opacity 0.3s }
 .taut { --thickness: 5px }
-.faded { opacity: 0.16 }
+.faded { opacity: 0.3 }
 
 .casing, .strand, .twist { fill: none; stroke-width: var(--thickness); transition: d 0.9s cubic-bezier(0.3, 1.8, 0.5, 1) 0.4s }
 .casing { stroke-width: calc(var(--thickness) + 2.5px) }

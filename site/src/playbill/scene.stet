@@ -1,14 +1,24 @@
 // One child's scene, from stepping up to being served.
 import ../game
 import ../rules/cast { Child }
+import ../rules/forecast { forecast }
 import ../script/wording { facts_about }
 import ./asking { Asking }
+import ./outlook { Gauges, Outlook }
 import ./parts { Actions, FinalButton, Sheet, Step }
+import ./pitching { Pitching }
 
 pub view Scene(child: Child) {
+  live expected = forecast(game.show, child, game.knife, game.patter)
+
   <Sheet title="{child.called} steps up">
     <Asking child={child}/>
-    <Step title="Swing the knife"><KnifeControls/></Step>
+    <Step title="Swing the knife">
+      <KnifeControls/>
+      if @expected.scales is some(scales) { <Gauges child={child} scales={scales}/> }
+    </Step>
+    <Step title="Pick your patter"><Pitching child={child}/></Step>
+    <Outlook forecast={@expected}/>
     <Actions>
       <button on.click={game.send_back()}>"Not yet"</button>
       <FinalButton class="primary" on.press={game.serve()}>"Cut and serve"</FinalButton>

@@ -68,6 +68,11 @@ pub fn is_jealous(show: Show, child: Child) -> Bool {
   show.carving.has_served(child) and Child.all.any(plate => covets(show, child, plate))
 }
 
+// A child is shortchanged if they're waiting, and all that's left couldn't match some plate.
+pub fn is_shortchanged(show: Show, child: Child) -> Bool {
+  not show.carving.has_served(child) and ropes_from(show, child).any(rope => rope.is_taut())
+}
+
 pub fn jealous_children(show: Show) -> List<Child> {
   Child.all.filter(child => is_jealous(show, child))
 }

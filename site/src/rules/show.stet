@@ -65,6 +65,14 @@ pub fn Show.serve(edit self, child: Child, cut: Int, patter: Patter) -> Bool {
   true
 }
 
+// The show as the player can expect it to be after this slice, so an unknown tattler keeps quiet.
+pub fn Show.rehearse(self, child: Child, cut: Int, patter: Patter) -> Show {
+  var after = self
+  _ = after.serve(child, cut, patter)
+  if @exposure is none and not @notebook.knows_tattler(child) { after.exposure = none }
+  after
+}
+
 pub fn Show.is_over(self) -> Bool { @carving.is_finished() }
 
 pub fn Show.has_fibbed(self) -> Bool { @pitches.any(pitch => pitch.patter == :fib) }

@@ -1,0 +1,19 @@
+.choices { display: flex; gap: 0.4em }
+
+label {
+  display: flex;
+  flex: auto;
+  align-items: center;
+  justify-content: center;
+  gap: 0.35em;
+  padding: 0.35em 0.2em;
+  border: 1.5px solid var(--ink);
+  border-radius: var(--radius);
+  background: var(--white);
+  font: inherit;
+  cursor: pointer;
+}
+
+label:has(:checked) { background: var(--gold) }
+input { margin: 0 }
+.effect { display: grid; place-items: center; min-height: 2.6em }

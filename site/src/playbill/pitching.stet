@@ -1,0 +1,60 @@
+// The choice of patter, with what it would do.
+import ../game
+import ../rules/cast { Child }
+import ../rules/patter { Patter }
+import ../rules/show { Show }
+import ../script/wording { names }
+
+table label_of(patter: Patter) -> Str {
+  :praise => "Praise it"
+  :secret => "Tell a secret"
+  :fib    => "Risk a fib"
+}
+
+pub view Pitching(child: Child) {
+  <div class="choices">
+    for patter in Patter.all {
+      <label>
+        <input
+          type="radio"
+          name="patter"
+          checked={game.patter == patter}
+          on.change={game.pick_patter(patter)}
+        />
+        {label_of(patter)}
+      </label>
+    }
+  </div>
+  <p class="aside effect">{effect(game.show, child, game.patter)}</p>
+}
+
+fn effect(show: Show, child: Child, patter: Patter) -> Text {
+  if show.exposure is not none { return "You’ve been caught fibbing. Nobody believes a word." }
+  if show.has_fibbed() and show.notebook.knows_tattler(child) {
+    return "{child.called} is about to repeat your fib, and then no patter will work."
+  }
+
+  match patter {
+    :praise => "The slice will seem a quarter bigger."
+    :secret => effect_of_secret(show.secrets_told())
+    :fib => "The slice will seem unbeatable. {risk_of_fib(show, child)}"
+  }
+}
+
+table effect_of_secret(already_told: Int) -> Str {
+  0    => "The slice will seem twice as big, while it’s the only one with a secret."
+  1    => "With two secrets about, each slice will seem only half as big again."
+  else => "Three secrets are an announcement. None of them will work."
+}
+
+fn risk_of_fib(show: Show, child: Child) -> Text {
+  later = show.carving.waiting.filter(other => other != child)
+  threats = later.filter(other => show.notebook.knows_tattler(other))
+  knows_both = show.evening.tattlers.all(tattler => show.notebook.knows_tattler(tattler))
+  if not threats.is_empty() {
+    return "But {names(threats)} will repeat it, and spoil all your patter."
+  }
+
+  if knows_both or later.is_empty() { return "No tattler is left to repeat it." }
+  "But if a tattler is served later, all your patter is spoiled."
+}

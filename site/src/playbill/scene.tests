@@ -1,0 +1,73 @@
+import test_tabs { BrowserTab, css, open_tab }
+import ../helpers { ask, serve }
+
+with test_tabs
+
+fn outlook(tab: BrowserTab) -> Text { tab.texts(css(".outlook")).join("") }
+
+fn effect(tab: BrowserTab) -> Text { tab.texts(css(".effect")).join("") }
+
+test "the gauges appear with the taste, and follow the knife and the patter" {
+  tab = open_tab("/")
+  serve(tab, "Olga", 2)
+  tab.click("Call Pip")
+  expect tab.count(css(".amount")) == 0
+  expect outlook(tab) == "You know nobody’s taste, so you’re cutting blind."
+
+  ask(tab, "Pip", :taste)
+  expect tab.texts(css(".amount")) == ["2 cherries", "3 cherries", "5 cherries"]
+  expect outlook(tab) == "Pip would be jealous. 6 tastes are still a mystery."
+  tab.click("Tell a secret")
+  expect outlook(tab) == "No trouble, going by your notes. 6 tastes are still a mystery."
+  for part in ["bar", "puff"] {
+    expect (tab.attribute(css("dd:first-of-type .{part}"), "style") else "").contains("width: 40%")
+  }
+
+  tab.type("Knife", "8")
+  expect tab.texts(css(".amount")) == ["3 cherries", "3 cherries", "4 cherries"]
+}
+
+test "the outlook warns before a known favorite goes to someone else" {
+  tab = open_tab("/")
+  ask(tab, "Tuppence", :taste)
+  tab.click("Call Olga")
+  tab.type("Knife", "20")
+  expect outlook(tab).starts_with("No trouble")
+  tab.click("Wider")
+  expect outlook(tab).starts_with("What’s left is too little for Tuppence.")
+}
+
+test "the outlook doesn't give away a tattler who hasn't been named" {
+  tab = open_tab("/")
+  ask(tab, "Olga", :taste)
+  serve(tab, "Olga", 1, patter: "Risk a fib")
+  tab.click("Call Tuppence")
+  expect outlook(tab).starts_with("No trouble") and tab.is_checked("Praise it")
+  expect effect(tab) == "The slice will seem a quarter bigger."
+
+  ask(tab, "Tuppence", :tattler)
+  expect outlook(tab).starts_with("Olga would be jealous.")
+  expect effect(tab).starts_with("Tuppence is about to repeat your fib")
+}
+
+test "a fib is only called safe once both tattlers are known and fed" {
+  tab = open_tab("/")
+  ask(tab, "Olga", :tattler)
+  tab.click("Risk a fib")
+  expect effect(tab).ends_with("But Tuppence will repeat it, and spoil all your patter.")
+  serve(tab, "Tuppence", 3)
+  serve(tab, "Lofty", 9)
+  tab.click("Call Pip")
+  tab.click("Risk a fib")
+  expect effect(tab).ends_with("But if a tattler is served later, all your patter is spoiled.")
+  ask(tab, "Pip", :tattler)
+  expect effect(tab).ends_with("No tattler is left to repeat it.")
+}
+
+test "a fib that was picked for one child isn't told to the next" {
+  tab = open_tab("/")
+  tab.click("Call Pip")
+  tab.click("Risk a fib")
+  tab.click("Call Olga")
+  expect tab.is_checked("Praise it")
+}
