@@ -6,12 +6,14 @@ import ./rules/envy { snapped_ropes }
 import ./rules/notebook { Question }
 import ./rules/patter { Patter }
 import ./rules/show { Show }
+import ./script/squabble { squabble }
 
 pub var show = Show(bake(1))
 
 // The show as it was before the latest slice.
 var before = @show
 pub live snapped = snapped_ropes(@before, @show)
+pub live latest_squabble = squabble(@before, @show)
 
 // The child who has stepped up. It's none between scenes.
 pub var in_spotlight: Child? = none

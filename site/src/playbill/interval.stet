@@ -2,6 +2,7 @@
 import ../art/faces { Portrait }
 import ../booth { mood_of }
 import ../game
+import ./dialogue { Dialogue }
 import ./parts { Sheet, Step }
 
 pub view Interval() {
@@ -13,7 +14,7 @@ pub view Interval() {
   }
 
   <Sheet title={@title}>
-    if @carving.slices.is_empty() { <Welcome/> }
+    if @carving.slices.is_empty() { <Welcome/> } else { <Dialogue/> }
     <Step title="Who steps up?">
       <div class="queue">
         for child in @carving.waiting {

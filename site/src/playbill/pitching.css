@@ -16,4 +16,4 @@ label {
 
 label:has(:checked) { background: var(--gold) }
 input { margin: 0 }
-.effect { display: grid; place-items: center; min-height: 2.6em }
+.pitch { display: grid; place-items: center; min-height: 2.6em; color: var(--dark-red); font-weight: 700; text-align: center; text-wrap: balance }

@@ -3,6 +3,7 @@ import ../game
 import ../rules/cast { Child }
 import ../rules/patter { Patter }
 import ../rules/show { Show }
+import ../script/lines { pitch }
 import ../script/wording { names }
 
 table label_of(patter: Patter) -> Str {
@@ -25,6 +26,7 @@ pub view Pitching(child: Child) {
       </label>
     }
   </div>
+  <p class="pitch">"“{pitch(child, game.patter)}”"</p>
   <p class="aside effect">{effect(game.show, child, game.patter)}</p>
 }
 

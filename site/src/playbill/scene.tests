@@ -71,3 +71,14 @@ test "a fib that was picked for one child isn't told to the next" {
   tab.click("Call Olga")
   expect tab.is_checked("Praise it")
 }
+
+test "the patter that was offered is what's said, and the child answers" {
+  tab = open_tab("/")
+  tab.click("Call Pip")
+  tab.click("Tell a secret")
+  expect tab.is_visible("“Psst. I nearly dropped this one just now, and I caught it.”")
+  tab.click("Cut and serve")
+  said = tab.texts(css(".dialogue li"))
+  expect said[0] == "You: Psst. I nearly dropped this one just now, and I caught it."
+  expect said[1].starts_with("Pip: Mine’s the biggest!")
+}

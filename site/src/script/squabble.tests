@@ -1,0 +1,49 @@
+import ../rules/house { house_evening }
+import ../rules/patter { Patter }
+
+// The squabble after the last of these slices.
+fn transcript(servings: [(Child, Int, Patter)]) -> List<Text> {
+  var show = Show(house_evening), said = List<Line>()
+  for (child, cut, patter) in servings {
+    before = show
+    expect show.serve(child, cut, patter)
+    said = squabble(before, show)
+  }
+
+  said.map(line => "{line.speaker?.called else "You"}: {line.words}")
+}
+
+test "nothing is said until a slice is served" {
+  expect squabble(Show(house_evening), Show(house_evening)).is_empty()
+}
+
+test "a jealous child quotes the true figures, and doesn't claim to have won" {
+  said = transcript([(:pip, 5, :praise), (:olga, 7, :praise)])
+  expect said.size == 3 and said[2].starts_with("Pip: ")
+  expect said[1].starts_with("Olga: Pip got 200 grams, and I got 109!")
+}
+
+test "a waiting child complains once, when the cake can no longer satisfy them" {
+  said = transcript([(:olga, 9, :praise)])
+  expect said[2].starts_with("Pip: Olga got 6 cherries, and the whole rest of the cake has 4!")
+  expect said[3].starts_with(
+    "Lofty: Olga got 25 centimeters, and the whole rest of the cake has 23!"
+  )
+  expect not transcript([(:olga, 9, :praise), (:presto, 19, :praise)])
+    .any(line => line.contains("Olga got"))
+}
+
+test "a tattler repeats the very fib that was told" {
+  expect transcript([(:olga, 2, :fib)])[0]
+    == "You: This slice, Olga, has a cannonball baked inside it."
+  said = transcript([(:olga, 2, :fib), (:lofty, 9, :praise)])
+  expect said[1].starts_with(
+    "Lofty: Guess what, everybody! Olga’s slice has a cannonball baked inside it!"
+  )
+  expect said[2].starts_with("Olga: I have squeezed it.")
+}
+
+test "whoever had the last secret notices the next" {
+  said = transcript([(:pip, 5, :secret), (:lofty, 9, :secret)])
+  expect said[1].starts_with("Pip: Are you whispering?")
+}
