@@ -38,6 +38,26 @@ h1 {
   text-shadow: 0 -1px var(--white), 0.03em 0.03em var(--ink), 0.06em 0.06em var(--ink), 0.09em 0.09em var(--ink);
 }
 
+/* A long name is set in smaller type. */
+h1.long { font-size: min(5cqi, 7.5vh) }
+
+.marvel { --ray: #c1281d; --other-ray: #e39a2b }
+.riot { --ray: #2b1411; --other-ray: #701114 }
+.marvel header { padding: 0.35rem; background: var(--dark-red); box-shadow: 0 0 0 2px var(--gold), 0 0 0 4px var(--ink) }
+
+/* A blank sheet covers the old poster, and an inked roller runs down it to print the new one. */
+.press {
+  position: fixed;
+  inset: 0;
+  z-index: 2;
+  translate: 0 100%;
+  background: linear-gradient(var(--ink), var(--red) 1.2rem, var(--gold) 1.6rem, var(--red) 2.2rem, var(--ink) 4.5rem, var(--paper) 0);
+  pointer-events: none;
+  animation: print 1.5s ease-in-out;
+}
+
+@keyframes print { from { translate: 0 0 } }
+
 /* On a wide screen, the whole poster fits in the window. */
 @media (min-width: 56rem) {
   .poster {

@@ -1,16 +1,30 @@
+// Seven Biggest Slices: a poster, with a playbill beside it.
 import widgets/tooltips
 import ./game
 import ./playbill/playbill { Playbill }
+import ./script/notices { boast }
 import ./stage { Stage }
 
 view Page() {
-  <main class="poster light">
-    <header>
-      <p>"Tonight’s most dangerous act is dessert"</p>
-      <h1>"Seven Biggest Slices"</h1>
-    </header>
-    <div class="picture"><Stage show={game.show}/></div>
+  live is_marvel = game.billing?.is_marvel
+
+  <main class="poster light" class.marvel={@is_marvel == true} class.riot={@is_marvel == false}>
+    <Masthead/>
+    <div class="picture"><Stage show={game.show} billing={game.billing}/></div>
     <Playbill/>
+    if game.billing is not none { <div class="press"></div> }
     <tooltips.Tooltips/>
   </main>
+}
+
+view Masthead() {
+  <header>
+    if game.billing is some(billing) {
+      <p>{boast(billing)}</p>
+      <h1 class.long={game.stage_name.char_count() > 17}>{game.stage_name}</h1>
+    } else {
+      <p>"Tonight’s most dangerous act is dessert"</p>
+      <h1>"Seven Biggest Slices"</h1>
+    }
+  </header>
 }

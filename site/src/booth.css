@@ -1,4 +1,4 @@
-.arch { fill: #4d0b0e99; stroke: var(--dark-gold); transition: fill 0.3s }
+.arch { fill: #741415; stroke: var(--dark-gold); transition: fill 0.3s }
 .well { fill: #1d4a54; stroke-width: 1.5 }
 text { fill: var(--ink); stroke: none; text-anchor: middle }
 .name { font: 900 22px var(--font-heading); letter-spacing: 0.06em; text-transform: uppercase }

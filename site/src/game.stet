@@ -1,5 +1,6 @@
 // The page's state, and everything that the player can do to it.
 import ./rules/bakery { bake }
+import ./rules/billing { Billing, billing_of }
 import ./rules/cake { Cut, sliver_count }
 import ./rules/cast { Child }
 import ./rules/envy { snapped_ropes }
@@ -7,6 +8,8 @@ import ./rules/notebook { Question }
 import ./rules/patter { Patter }
 import ./rules/show { Show }
 import ./script/squabble { squabble }
+
+pub const default_name = "The Great Slicini"
 
 pub var show = Show(bake(1))
 
@@ -19,6 +22,11 @@ pub live latest_squabble = squabble(@before, @show)
 pub var in_spotlight: Child? = none
 pub var knife: Cut = even_cut(@show)
 pub var patter = Patter.praise
+
+// This is none until the player has taken their bow.
+pub var billing: Billing? = none
+pub var typed_name = ""
+pub live stage_name: Text = if @typed_name.is_blank() { default_name } else { @typed_name.trim() }
 
 pub fn call_up(child: Child) {
   if @show.carving.has_served(child) or @in_spotlight == child { return }
@@ -47,6 +55,12 @@ pub fn serve() {
   @in_spotlight = none
   @knife = even_cut(@show)
 }
+
+pub fn take_bow() {
+  if @show.is_over() { @billing = billing_of(@show) }
+}
+
+pub fn set_name(name: Str) { @typed_name = name }
 
 // The knife starts at an equal share of what's left.
 fn even_cut(state: Show) -> Cut {

@@ -15,6 +15,15 @@ pub fn serve(tab: BrowserTab, name: Str, cut: Int, patter: Str = "Praise it") {
   tab.click("Cut and serve")
 }
 
+// Serves everyone, in the order that suits the house cake, and takes a bow.
+pub fn perform(tab: BrowserTab, cuts: [Int]) {
+  for i, name in ["Pip", "Lofty", "Olga", "Presto", "Tuppence", "Cinder", "Mimi"] {
+    serve(tab, name, cuts[i])
+  }
+
+  tab.click("Take your bow")
+}
+
 // The ropes that match the selector, each written as "child>plate".
 pub fn drawn_ropes(tab: BrowserTab, selector: Str) -> List<Text> {
   var found = List<Text>()

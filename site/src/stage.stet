@@ -5,6 +5,8 @@ import ./booth { Booth }
 import ./clues { Clues }
 import ./game
 import ./knife { Knife, SwingArea }
+import ./reprint { Banner, Medallion }
+import ./rules/billing { Billing }
 import ./rules/cake { Cake, sliver_count }
 import ./rules/carving { Slice }
 import ./rules/cast { Child }
@@ -13,7 +15,7 @@ import ./rules/show { Show }
 import ./script/wording { description }
 import ./tightropes { SnappedRope, Tightropes }
 
-pub view Stage(show: Show) {
+pub view Stage(show: Show, billing: Billing?) {
   <div class="stage">
     <svg
       class="outlined"
@@ -26,10 +28,12 @@ pub view Stage(show: Show) {
       }
       <Stand/>
       if not show.is_over() { <Uncut show={show}/> }
+      if billing is some(earned) { <Medallion billing={earned}/> }
       <Clues show={show}/>
       for slice in show.carving.slices { <ServedSlice cake={show.evening.cake} slice={slice}/> }
       <Tightropes ropes={ropes(show)} in_spotlight={game.in_spotlight}/>
       for rope in game.snapped key rope.ends() { <SnappedRope rope={rope}/> }
+      if billing is some(earned) { <Banner billing={earned}/> }
     </svg>
     for child in Child.all { <BoothButton show={show} child={child}/> }
     if can_swing(show) { <SwingArea/> }

@@ -3,7 +3,7 @@ import ../game
 import ../rules/cast { Child }
 import ../rules/notebook { Question }
 import ../script/interview { greeting, reply, use_of, wording_of }
-import ./parts { FinalButton, Speech, Step }
+import ./parts { SheetButton, Speech, Step }
 
 pub view Asking(child: Child) {
   live answer = game.show.notebook.latest_answer(child)
@@ -14,7 +14,7 @@ pub view Asking(child: Child) {
   if @answer is none {
     <Step title="Ask one question">
       for question in Question.all {
-        <FinalButton
+        <SheetButton
           class="question"
           aria-label={wording_of(question)}
           on.press={
@@ -24,7 +24,7 @@ pub view Asking(child: Child) {
         >
           {wording_of(question)}
           <small>{use_of(question)}</small>
-        </FinalButton>
+        </SheetButton>
       }
     </Step>
   } else if @answer is some(:spot(sliver)) and sliver < game.show.carving.edge {

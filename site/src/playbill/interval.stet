@@ -2,31 +2,49 @@
 import ../art/faces { Portrait }
 import ../booth { mood_of }
 import ../game
+import ../rules/cast { child_count }
 import ./dialogue { Dialogue }
-import ./parts { Sheet, Step }
+import ./parts { Actions, SheetButton, Sheet, Step }
 
 pub view Interval() {
-  live carving = game.show.carving
-  live title = if @carving.slices.is_empty() {
-    "Roll up! Roll up!"
-  } else {
-    "{@carving.slices.size} served, {@carving.waiting.size} to go"
-  }
+  live served = game.show.carving.slices.size
 
-  <Sheet title={@title}>
-    if @carving.slices.is_empty() { <Welcome/> } else { <Dialogue/> }
-    <Step title="Who steps up?">
-      <div class="queue">
-        for child in @carving.waiting {
-          <button on.click={game.call_up(child)}>
-            <Portrait child={child} mood={mood_of(game.show, child)}/>
-            {child.called}
-            <small>{game.show.notebook.taste_of(child)?.motto else "wants… ?"}</small>
-          </button>
-        }
-      </div>
-    </Step>
+  <Sheet title={title(@served)}>
+    if @served == 0 { <Welcome/> } else { <Dialogue/> }
+    if game.show.is_over() {
+      <Actions>
+        <SheetButton class="primary" on.press={game.take_bow()}>"Take your bow"</SheetButton>
+      </Actions>
+    } else {
+      <Step title="Who steps up?"><Queue/></Step>
+      if @served > 0 {
+        <p class="aside footnote">
+          "A slack rope is a waiting child who can still match that plate. A tight one is trouble."
+        </p>
+      }
+    }
   </Sheet>
+}
+
+fn title(served: Int) -> Text {
+  if served == 0 { return "Roll up! Roll up!" }
+  if served == child_count {
+    "Not a crumb left"
+  } else {
+    "{served} served, {child_count - served} to go"
+  }
+}
+
+view Queue() {
+  <div class="queue">
+    for child in game.show.carving.waiting {
+      <SheetButton class="caller" on.press={game.call_up(child)}>
+        <Portrait child={child} mood={mood_of(game.show, child)}/>
+        {child.called}
+        <small>{game.show.notebook.taste_of(child)?.motto else "wants… ?"}</small>
+      </SheetButton>
+    }
+  </div>
 }
 
 view Welcome() {

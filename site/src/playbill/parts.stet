@@ -31,9 +31,9 @@ pub view Actions(children: view()) {
   <div class="actions">children()</div>
 }
 
-// A button for what can't be undone. It ignores the second half of a double click, which would
-// otherwise land on it just after it has appeared.
-pub view FinalButton(on.press, children: view(), ...button) {
+// This ignores the second half of a double click, which would otherwise press whatever the first
+// half had brought under the pointer.
+pub view SheetButton(on.press, children: view(), ...button) {
   <button on.click={if event.click_count <= 1 { on.press() }} ...>
     children()
   </button>

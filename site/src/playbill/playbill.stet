@@ -1,11 +1,14 @@
 // The sheet beside the picture, on which the scenes are played.
 import ../game
+import ./finale { Finale }
 import ./interval { Interval }
 import ./scene { Scene }
 
 pub view Playbill() {
   <aside aria-label="Playbill">
-    if game.in_spotlight is some(child) {
+    if game.billing is some(billing) {
+      <Finale billing={billing}/>
+    } else if game.in_spotlight is some(child) {
       <Scene key={child} child={child}/>
     } else {
       <Interval/>

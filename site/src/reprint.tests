@@ -1,0 +1,47 @@
+import test_tabs { css, open_tab }
+import ./helpers { drawn_ropes, perform }
+
+with test_tabs
+
+test "an honest carving reprints the poster with the top billing, under the player's name" {
+  tab = open_tab("/")
+  perform(tab, [5, 9, 15, 19, 23, 27, 35])
+  expect tab.texts(css(".banner text")) == ["The eighth", "marvel of the world"]
+  expect tab.count(css(".earned")) == 5 and tab.count(css(".rope")) == 0
+  expect tab.texts(css("h1")) == ["The Great Slicini"]
+  tab.type("Your name on the poster", " Madame Ada ")
+  expect tab.texts(css("h1")) == ["Madame Ada"]
+}
+
+test "a riot names its leaders, and leaves their ropes up" {
+  tab = open_tab("/")
+  perform(tab, [5, 9, 12, 21, 23, 30, 35])
+  expect tab.texts(css(".banner text")) == ["Sole cause of the", "great cake riot"]
+  expect tab.count(css(".earned")) == 1
+  expect tab.has_text(css(".review"), "led by Olga, Tuppence and Mimi.")
+
+  // Cinder has 184 grams, which is within the quarter that praise adds to Olga's 156.
+  expect drawn_ropes(tab, ".rope") == [
+    "olga>pip",  "olga>presto", "olga>lofty", "tuppence>presto", "mimi>cinder",
+    "mimi>presto",
+  ]
+  expect tab.texts(css(".verdicts li")) == [
+    "Olga has 156 grams, and envies Pip, Presto and Lofty.",
+    "Pip wins, with 5 cherries.",
+    "Cinder wins, with 4 candles.",
+    "Tuppence has 0 elephants, and envies Presto.",
+    "Mimi has 5 slivers, and envies Cinder and Presto.",
+    "Presto wins, with 4 stars.",
+    "Lofty wins, with 25 centimeters.",
+  ]
+}
+
+test "the plates hold the whole cake, and the stand none" {
+  tab = open_tab("/")
+  toppings = tab.count(css(".uncut .topping"))
+  perform(tab, [1, 9, 10, 21, 23, 33, 35])
+  expect tab.count(css(".uncut")) == 0 and tab.count(css(".served .topping")) == toppings
+
+  // A slice has one more sliver than it has score lines.
+  expect tab.count(css(".served .score")) + tab.count(css(".served")) == 35
+}
