@@ -10,7 +10,9 @@ view Page() {
 
   <main class="poster light" class.marvel={@is_marvel == true} class.riot={@is_marvel == false}>
     <Masthead/>
-    <div class="picture"><Stage show={game.show} billing={game.billing}/></div>
+    <div class="picture">
+      <Stage show={game.pictured} billing={if game.is_answer_shown { none } else { game.billing }}/>
+    </div>
     <Playbill/>
     if game.billing is not none { <div class="press"></div> }
     <tooltips.Tooltips/>
@@ -19,7 +21,10 @@ view Page() {
 
 view Masthead() {
   <header>
-    if game.billing is some(billing) {
+    if game.is_answer_shown {
+      <p>"No ties, no tricks and no patter"</p>
+      <h1>"The honest division"</h1>
+    } else if game.billing is some(billing) {
       <p>{boast(billing)}</p>
       <h1 class.long={game.stage_name.char_count() > 17}>{game.stage_name}</h1>
     } else {

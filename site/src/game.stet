@@ -1,4 +1,5 @@
 // The page's state, and everything that the player can do to it.
+import router
 import ./rules/bakery { bake }
 import ./rules/billing { Billing, billing_of }
 import ./rules/cake { Cut, sliver_count }
@@ -11,7 +12,13 @@ import ./script/squabble { squabble }
 
 pub const default_name = "The Great Slicini"
 
-pub var show = Show(bake(1))
+const last_cake = 999_999
+
+// The cake's number is in the address, so that a friend can be sent the same one.
+pub live cake_number = read_cake_number(router.query("cake") else "")
+pub live next_cake_number = @cake_number % last_cake + 1
+
+pub var show = Show(bake(@cake_number))
 
 // The show as it was before the latest slice.
 var before = @show
@@ -25,8 +32,34 @@ pub var patter = Patter.praise
 
 // This is none until the player has taken their bow.
 pub var billing: Billing? = none
+pub var is_answer_shown = false
+
+// What the poster shows, which after the bow may be the honest carving in place of the player's.
+pub live pictured = if @is_answer_shown { @show.as_it_could_have_been() } else { @show }
+
 pub var typed_name = ""
 pub live stage_name: Text = if @typed_name.is_blank() { default_name } else { @typed_name.trim() }
+
+task bring_out_cake {
+  restart on @cake_number
+
+  begin(Show(bake(@cake_number)))
+}
+
+fn read_cake_number(text: Str) -> Int {
+  if text.to_int() is some(number) and 1 <= number <= last_cake { number } else { 1 }
+}
+
+fn begin(fresh: Show) {
+  @show = fresh
+  @before = fresh
+  @in_spotlight = none
+  @knife = even_cut(fresh)
+  @billing = none
+  @is_answer_shown = false
+}
+
+pub fn encore() { begin(@show.encore()) }
 
 pub fn call_up(child: Child) {
   if @show.carving.has_served(child) or @in_spotlight == child { return }
@@ -58,6 +91,10 @@ pub fn serve() {
 
 pub fn take_bow() {
   if @show.is_over() { @billing = billing_of(@show) }
+}
+
+pub fn toggle_answer() {
+  @is_answer_shown = @billing is not none and not @is_answer_shown
 }
 
 pub fn set_name(name: Str) { @typed_name = name }

@@ -30,7 +30,9 @@ pub view Stage(show: Show, billing: Billing?) {
       if not show.is_over() { <Uncut show={show}/> }
       if billing is some(earned) { <Medallion billing={earned}/> }
       <Clues show={show}/>
-      for slice in show.carving.slices { <ServedSlice cake={show.evening.cake} slice={slice}/> }
+      for slice in show.carving.slices key (slice.owner, slice.from, slice.to) {
+        <ServedSlice cake={show.evening.cake} slice={slice}/>
+      }
       <Tightropes ropes={ropes(show)} in_spotlight={game.in_spotlight}/>
       for rope in game.snapped key rope.ends() { <SnappedRope rope={rope}/> }
       if billing is some(earned) { <Banner billing={earned}/> }

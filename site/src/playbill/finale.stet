@@ -1,4 +1,5 @@
 // The morning after.
+import router
 import ../art/faces { Portrait }
 import ../booth { mood_of }
 import ../game
@@ -8,7 +9,7 @@ import ../rules/envy { ropes_from }
 import ../rules/show { Show }
 import ../script/notices { review }
 import ../script/wording { names }
-import ./parts { Sheet, Step }
+import ./parts { Actions, Sheet, SheetButton, Step }
 
 pub view Finale(billing: Billing) {
   <Sheet title={if billing.is_marvel { "A marvel!" } else { "A riot!" }}>
@@ -22,7 +23,20 @@ pub view Finale(billing: Billing) {
         on.input={game.set_name(value)}
       />
     </label>
-    <Step title="The verdicts"><Verdicts show={game.show}/></Step>
+    <Step title={if game.is_answer_shown { "How it could have gone" } else { "The verdicts" }}>
+      <Verdicts show={game.pictured}/>
+    </Step>
+    <div class="evidence">
+      <SheetButton on.press={game.toggle_answer()}>
+        if game.is_answer_shown { "See your own division" } else { "See the honest division" }
+      </SheetButton>
+    </div>
+    <Actions>
+      <SheetButton on.press={game.encore()}>"Cut this cake again"</SheetButton>
+      <SheetButton class="primary" on.press={router.push("?cake={game.next_cake_number}")}>
+        "Next cake"
+      </SheetButton>
+    </Actions>
   </Sheet>
 }
 

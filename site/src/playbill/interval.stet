@@ -21,6 +21,11 @@ pub view Interval() {
         <p class="aside footnote">
           "A slack rope is a waiting child who can still match that plate. A tight one is trouble."
         </p>
+      } else {
+        <p class="aside footnote">
+          "This is cake no. {game.cake_number}. "
+          <a href="?cake={game.next_cake_number}">"Send for another"</a>
+        </p>
       }
     }
   </Sheet>

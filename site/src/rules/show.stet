@@ -29,6 +29,11 @@ pub fn Show.new(evening: Evening) -> Show { Show { evening } }
 // The same cake, whole again. The player keeps their notes, and everyone will take a new question.
 pub fn Show.encore(self) -> Show { Show { evening: @evening, notebook: @notebook.for_encore() } }
 
+// The same cake, cut honestly and served without a word.
+pub fn Show.as_it_could_have_been(self) -> Show {
+  Show { evening: @evening, carving: @evening.honest_carving, notebook: @notebook }
+}
+
 // Returns false if the child has already had a question, or has a mouth full of cake.
 pub fn Show.ask(edit self, child: Child, question: Question) -> Bool {
   claim result == old (not @notebook.has_asked(child) and not @carving.has_served(child))

@@ -1,0 +1,59 @@
+import test_tabs { css, open_tab }
+import ./helpers { perform }
+
+with test_tabs
+
+test "after a riot, the honest division can be seen, and then put away" {
+  tab = open_tab("/")
+  perform(tab, [5, 9, 12, 21, 23, 30, 35])
+  tab.click("See the honest division")
+  expect tab.count(css(".rope")) == 0 and tab.count(css("[data-mood=smug]")) == 7
+  expect tab.texts(css(".verdicts li"))[0] == "Olga wins, with 296 grams."
+  expect tab.count(css("[data-owner=tuppence] .topping-elephant")) == 1
+  tab.click("See your own division")
+  expect tab.count(css(".rope")) == 6
+}
+
+test "an encore brings back the whole cake, with the notes and fresh questions" {
+  tab = open_tab("/")
+  helpers.ask(tab, "Olga", :taste)
+  perform(tab, [5, 9, 12, 21, 23, 30, 35])
+  tab.click("See the honest division")
+  tab.click("Cut this cake again")
+  expect tab.texts(css("h1")) == ["Seven Biggest Slices"]
+  expect tab.count(css(".served, .rope, .snapped")) == 0 and tab.count(css(".uncut .score")) == 34
+  expect tab.texts(css(".motto.known")) == ["wants the heaviest"]
+  tab.click("Call Olga")
+  expect tab.count(css(".question")) == 3 and tab.value("Knife") == "5"
+}
+
+test "the next cake has its own address, and starts with no notes" {
+  tab = open_tab("/")
+  helpers.ask(tab, "Olga", :taste)
+  perform(tab, [5, 9, 15, 19, 23, 27, 35])
+  tab.click("Next cake")
+  expect tab.address() == "/?cake=2" and tab.count(css(".motto.known")) == 0
+  expect tab.count(css(".uncut .topping-cherry")) == 13
+
+  tab.click("Call Pip")
+  tab.back()
+  expect tab.is_visible("Roll up! Roll up!") and tab.count(css(".uncut .topping-cherry")) == 10
+}
+
+test "an address that names no cake gets the first" {
+  tab = open_tab("/?cake={each("pie", "0", "-4", "9223372036854775807")}")
+  expect tab.has_text(css(".footnote"), "This is cake no. 1.")
+}
+
+test "a baked cake can be won with the page's own controls" {
+  number = each(2, 3, 41, 999_999)
+  tab = open_tab("/?cake={number}")
+  for slice in bake(number).honest_carving.slices {
+    helpers.serve(tab, slice.owner.called, slice.to)
+  }
+
+  tab.click("Take your bow")
+  expect tab.count(css(".earned")) == 5
+}
+
+test "random play never breaks the page" { open_tab("/?cake=5").run_random_steps(150) }
