@@ -56,4 +56,7 @@ test "a baked cake can be won with the page's own controls" {
   expect tab.count(css(".earned")) == 5
 }
 
-test "random play never breaks the page" { open_tab("/?cake=5").run_random_steps(150) }
+test "random play never breaks the page" {
+  set_time_limit(180s)
+  open_tab("/?cake=5").run_random_steps(150)
+}

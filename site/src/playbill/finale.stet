@@ -9,9 +9,12 @@ import ../rules/envy { ropes_from }
 import ../rules/show { Show }
 import ../script/notices { review }
 import ../script/wording { names }
+import ./figures { Figures }
 import ./parts { Actions, Sheet, SheetButton, Step }
 
 pub view Finale(billing: Billing) {
+  var is_checking = false
+
   <Sheet title={if billing.is_marvel { "A marvel!" } else { "A riot!" }}>
     <p class="review">"“{review(game.show, billing)}” " <cite>"The Morning Trumpet"</cite></p>
     <label>
@@ -30,6 +33,7 @@ pub view Finale(billing: Billing) {
       <SheetButton on.press={game.toggle_answer()}>
         if game.is_answer_shown { "See your own division" } else { "See the honest division" }
       </SheetButton>
+      <SheetButton on.press={@is_checking = true}>"Check the figures"</SheetButton>
     </div>
     <Actions>
       <SheetButton on.press={game.encore()}>"Cut this cake again"</SheetButton>
@@ -38,6 +42,9 @@ pub view Finale(billing: Billing) {
       </SheetButton>
     </Actions>
   </Sheet>
+  if @is_checking {
+    <Figures show={game.pictured} on.close={@is_checking = false}/>
+  }
 }
 
 view Verdicts(show: Show) {
