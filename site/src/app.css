@@ -1,14 +1,15 @@
+/* The poster fills the window, and only the playbill scrolls, so the cake is always in view. */
 .poster {
   --ray: #a51b19;
   --other-ray: #bd2a1f;
-  --sun: 50% 22rem;
+  --sun: 50% 28%;
   position: relative;
   box-sizing: border-box;
   display: grid;
-  grid-template-columns: minmax(0, 1fr);
-  align-content: start;
+  grid-template: auto min(78vw, 46dvh) minmax(0, 1fr) / minmax(0, 1fr);
   gap: 0.5rem 1rem;
-  min-height: 100dvh;
+  height: 100dvh;
+  min-height: 36rem;
   padding: 1rem 0.75rem;
   overflow: clip;
   color: var(--ink);
@@ -17,6 +18,9 @@
     repeating-conic-gradient(at var(--sun), var(--ray) 0 6deg, var(--other-ray) 0 12deg);
   box-shadow: inset 0 0 0 3px var(--ink), inset 0 0 0 6px var(--gold), inset 0 0 0 8px var(--ink);
 }
+
+.picture { container-type: size; grid-area: 2 / 1; display: grid; place-items: center }
+.picture > :global(.stage) { width: min(100cqw, 100cqh * 11 / 9) }
 
 header { container-type: inline-size; font-family: var(--font-heading); text-align: center; text-transform: uppercase }
 
@@ -58,18 +62,15 @@ h1.long { font-size: min(5cqi, 7.5vh) }
 
 @keyframes print { from { translate: 0 0 } }
 
-/* On a wide screen, the whole poster fits in the window. */
-@media (min-width: 56rem) {
+/* On a wide screen, the playbill moves from under the picture to beside it. */
+@media (min-width: 40rem) and (orientation: landscape) {
   .poster {
-    --sun: calc(50% - 13rem) 56%;
-    grid-template-columns: minmax(0, 125vh) clamp(22rem, 32vw, 30rem);
-    grid-template-rows: auto minmax(0, 1fr);
+    --sun: calc(50% - min(16vw, 15rem)) 56%;
+    grid-template: auto minmax(0, 1fr) / minmax(0, 125vh) clamp(20rem, 33vw, 31rem);
     justify-content: center;
-    height: max(100dvh, 36rem);
-    padding: 1.25rem 1.5rem;
+    min-height: 20rem;
+    padding: min(1.25rem, 3.5vh) 1.5rem;
   }
 
   .poster > :global(aside) { grid-area: 1 / 2 / 3 }
-  .picture { grid-area: 2 / 1; container-type: size; display: grid; place-items: center }
-  .picture > :global(.stage) { width: min(100cqw, 100cqh * 11 / 9) }
 }

@@ -15,3 +15,31 @@ test "seven hopeful children ring the cake" {
   expect tab.texts(css(".booth[data-mood=hopeful] .name"))
     == ["Olga", "Pip", "Cinder", "Tuppence", "Mimi", "Presto", "Lofty"]
 }
+
+test "on any screen, the cake and the button that serves it are in view together" {
+  (width, height) = each((360, 640), (844, 390), (820, 1180), (1366, 768))
+  tab = open_tab("/")
+  tab.resize(width, height)
+  tab.click("Call Pip")
+  expect not tab.overflows_horizontally(css("html"))
+    and not tab.overflows_horizontally(css("aside section"))
+  for part in [".stage", ".actions .primary"] {
+    box = tab.bounding_box(css(part))
+    expect box.y >= 0.0 and box.y + box.height <= F64(height)
+  }
+}
+
+test "a double click on a child's button asks no question, and one on serve skips no squabble" {
+  tab = open_tab("/")
+  tab.resize(1366, 768)
+
+  // Asking for a box moves the test to a real browser, where the second click lands on what's
+  // there.
+  _ = tab.bounding_box(css(".stage"))
+  for _ in 0..7 {
+    tab.double_click(css(".caller:first-child"))
+    expect tab.count(css(".question")) == 3 and tab.is_checked("Praise it")
+    tab.double_click("Cut and serve")
+    expect tab.count(css(".dialogue")) == 1
+  }
+}

@@ -13,7 +13,7 @@ svg { display: block; width: 100%; overflow: visible }
 }
 
 .booth-button[data-tip] { cursor: help }
-.booth-button:not([data-tip]):hover { background: #ffe9a826 }
+.booth-button:hover { background: #ffe9a826 }
 .booth-button:focus-visible { outline: 3px solid var(--white) }
 
 @keyframes fly { from { transform: none } }

@@ -4,6 +4,7 @@ section {
   gap: 0.65em;
   padding: 0.7em 0.9em 0;
   overflow-y: auto;
+  scroll-padding-bottom: 7em;
   animation: appear 0.25s;
 }
 
@@ -24,8 +25,8 @@ h3::before, h3::after { content: ""; flex: 1; border-top: 3px double var(--dark-
   display: flex;
   flex-wrap: wrap;
   gap: 0.5em;
-  margin-top: auto;
-  padding: 0.4em 0 0.7em;
+  margin: auto -0.3em 0;
+  padding: 0.4em 0.3em 0.7em;
   background: var(--paper);
 }
 

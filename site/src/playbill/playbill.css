@@ -8,6 +8,6 @@ aside {
   padding: 7px;
   background: var(--paper);
   box-shadow: 5px 5px 0 #2b141188;
-  font-size: clamp(0.95rem, 2.1vh, 1.15rem);
+  font-size: clamp(0.92rem, min(2.1vh, 1.3vw), 1.15rem);
   line-height: 1.3;
 }

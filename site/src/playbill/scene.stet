@@ -18,8 +18,8 @@ pub view Scene(child: Child) {
       if @expected.scales is some(scales) { <Gauges child={child} scales={scales}/> }
     </Step>
     <Step title="Pick your patter"><Pitching child={child}/></Step>
-    <Outlook forecast={@expected}/>
     <Actions>
+      <Outlook forecast={@expected}/>
       <button on.click={game.send_back()}>"Not yet"</button>
       <SheetButton class="primary" on.press={game.serve()}>"Cut and serve"</SheetButton>
     </Actions>
