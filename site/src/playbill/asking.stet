@@ -3,7 +3,7 @@ import ../game
 import ../rules/cast { Child }
 import ../rules/notebook { Question }
 import ../script/interview { greeting, reply, use_of, wording_of }
-import ./parts { SheetButton, Speech, Step }
+import ./parts { Speech, Step }
 
 pub view Asking(child: Child) {
   live answer = game.show.notebook.latest_answer(child)
@@ -14,17 +14,17 @@ pub view Asking(child: Child) {
   if @answer is none {
     <Step title="Ask one question">
       for question in Question.all {
-        <SheetButton
+        <button
           class="question"
           aria-label={wording_of(question)}
-          on.press={
+          on.click={
             game.ask(question)
             Window.focus("reply")
           }
         >
           {wording_of(question)}
           <small>{use_of(question)}</small>
-        </SheetButton>
+        </button>
       }
     </Step>
   } else if @answer is some(:spot(sliver)) and sliver < game.show.carving.edge {

@@ -10,7 +10,7 @@ import ../rules/show { Show }
 import ../script/notices { review }
 import ../script/wording { names }
 import ./figures { Figures }
-import ./parts { Actions, Sheet, SheetButton, Step }
+import ./parts { Actions, Sheet, Step }
 
 pub view Finale(billing: Billing) {
   var is_checking = false
@@ -30,16 +30,16 @@ pub view Finale(billing: Billing) {
       <Verdicts show={game.pictured}/>
     </Step>
     <div class="evidence">
-      <SheetButton on.press={game.toggle_answer()}>
+      <button on.click={game.toggle_answer()}>
         if game.is_answer_shown { "See your own division" } else { "See the honest division" }
-      </SheetButton>
-      <SheetButton on.press={@is_checking = true}>"Check the figures"</SheetButton>
+      </button>
+      <button on.click={@is_checking = true}>"Check the figures"</button>
     </div>
     <Actions>
-      <SheetButton on.press={game.encore()}>"Cut this cake again"</SheetButton>
-      <SheetButton class="primary" on.press={router.push("?cake={game.next_cake_number}")}>
+      <button on.click={game.encore()}>"Cut this cake again"</button>
+      <button class="primary" on.click={router.push("?cake={game.next_cake_number}")}>
         "Next cake"
-      </SheetButton>
+      </button>
     </Actions>
   </Sheet>
   if @is_checking {

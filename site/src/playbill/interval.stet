@@ -4,7 +4,7 @@ import ../booth { mood_of }
 import ../game
 import ../rules/cast { child_count }
 import ./dialogue { Dialogue }
-import ./parts { Actions, SheetButton, Sheet, Step }
+import ./parts { Actions, Sheet, Step }
 
 pub view Interval() {
   live served = game.show.carving.slices.size
@@ -13,7 +13,7 @@ pub view Interval() {
     if @served == 0 { <Welcome/> } else { <Dialogue/> }
     if game.show.is_over() {
       <Actions>
-        <SheetButton class="primary" on.press={game.take_bow()}>"Take your bow"</SheetButton>
+        <button class="primary" on.click={game.take_bow()}>"Take your bow"</button>
       </Actions>
     } else {
       <Step title="Who steps up?"><Queue/></Step>
@@ -43,11 +43,11 @@ fn title(served: Int) -> Text {
 view Queue() {
   <div class="queue">
     for child in game.show.carving.waiting {
-      <SheetButton class="caller" on.press={game.call_up(child)}>
+      <button class="caller" on.click={game.call_up(child)}>
         <Portrait child={child} mood={mood_of(game.show, child)}/>
         {child.called}
         <small>{game.show.notebook.taste_of(child)?.motto else "wants… ?"}</small>
-      </SheetButton>
+      </button>
     }
   </div>
 }

@@ -30,11 +30,3 @@ pub view Speech(child: Child, children: view()) {
 pub view Actions(children: view()) {
   <div class="actions">children()</div>
 }
-
-// This ignores the second half of a double click, which would otherwise press whatever the first
-// half had brought under the pointer.
-pub view SheetButton(on.press, children: view(), ...button) {
-  <button on.click={if event.click_count <= 1 { on.press() }} ...>
-    children()
-  </button>
-}

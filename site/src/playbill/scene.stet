@@ -5,7 +5,7 @@ import ../rules/forecast { forecast }
 import ../script/wording { facts_about }
 import ./asking { Asking }
 import ./outlook { Gauges, Outlook }
-import ./parts { Actions, SheetButton, Sheet, Step }
+import ./parts { Actions, Sheet, Step }
 import ./pitching { Pitching }
 
 pub view Scene(child: Child) {
@@ -21,7 +21,7 @@ pub view Scene(child: Child) {
     <Actions>
       <Outlook forecast={@expected}/>
       <button on.click={game.send_back()}>"Not yet"</button>
-      <SheetButton class="primary" on.press={game.serve()}>"Cut and serve"</SheetButton>
+      <button class="primary" on.click={game.serve()}>"Cut and serve"</button>
     </Actions>
   </Sheet>
 }
