@@ -43,3 +43,11 @@ test "a double click on a child's button asks no question, and one on serve skip
     expect tab.count(css(".dialogue")) == 1
   }
 }
+
+test "the band can be silenced, and stays so for the next cake" {
+  tab = open_tab("/")
+  expect tab.attribute("Sound", "aria-pressed") == "true"
+  tab.click("Sound")
+  tab.click("Send for another")
+  expect tab.attribute("Sound", "aria-pressed") == "false" and tab.address() == "/?cake=2"
+}

@@ -1,10 +1,11 @@
 // The page's state, and everything that the player can do to it.
 import router
+import ./band
 import ./rules/bakery { bake }
 import ./rules/billing { Billing, billing_of }
 import ./rules/cake { Cut, sliver_count }
 import ./rules/cast { Child }
-import ./rules/envy { snapped_ropes }
+import ./rules/envy { jealous_children, snapped_ropes }
 import ./rules/notebook { Question }
 import ./rules/patter { Patter }
 import ./rules/show { Show }
@@ -76,7 +77,9 @@ pub fn ask(question: Question) {
 
 // The knife stops at the ends of its swing.
 pub fn swing_knife(cut: Int) {
-  @knife = cut.clamp(@show.carving.nearest_cut(), @show.carving.farthest_cut())
+  allowed = cut.clamp(@show.carving.nearest_cut(), @show.carving.farthest_cut())
+  if allowed != @knife { band.play(:tick) }
+  @knife = allowed
 }
 
 pub fn pick_patter(picked: Patter) { @patter = picked }
@@ -87,10 +90,16 @@ pub fn serve() {
   if not @show.serve(child, @knife, @patter) { panic("the knife is outside its swing") }
   @in_spotlight = none
   @knife = even_cut(@show)
+  band.play(:chop)
+  if not @snapped.is_empty() { band.play(:snap) }
+  if jealous_children(@show).size > jealous_children(@before).size { band.play(:growl) }
 }
 
 pub fn take_bow() {
-  if @show.is_over() { @billing = billing_of(@show) }
+  if not @show.is_over() { return }
+  earned = billing_of(@show)
+  @billing = earned
+  band.play(if earned.is_marvel { :fanfare } else { :disgrace })
 }
 
 pub fn toggle_answer() {

@@ -1,7 +1,7 @@
 aside {
   position: relative;
   display: grid;
-  grid-template: minmax(0, 1fr) auto / minmax(0, 1fr);
+  grid-template: minmax(0, 1fr) / minmax(0, 1fr);
   border: 2px solid var(--ink);
   outline: 1px solid var(--dark-gold);
   outline-offset: -7px;
@@ -11,3 +11,5 @@ aside {
   font-size: clamp(0.92rem, min(2.1vh, 1.3vw), 1.15rem);
   line-height: 1.3;
 }
+
+.band-switch { position: absolute; top: -0.6rem; right: -0.5rem; padding: 0.45rem; border-radius: 50%; background: var(--gold) }

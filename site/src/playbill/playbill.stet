@@ -1,4 +1,5 @@
 // The sheet beside the picture, on which the scenes are played.
+import ../band { BandSwitch }
 import ../game
 import ./finale { Finale }
 import ./interval { Interval }
@@ -13,5 +14,6 @@ pub view Playbill() {
     } else {
       <Interval/>
     }
+    <BandSwitch class="band-switch"/>
   </aside>
 }
