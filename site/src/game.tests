@@ -46,6 +46,7 @@ test "an address that names no cake gets the first" {
 }
 
 test "a baked cake can be won with the page's own controls" {
+  set_time_limit(120s)
   number = each(2, 3, 41, 999_999)
   tab = open_tab("/?cake={number}")
   for slice in bake(number).honest_carving.slices {

@@ -54,12 +54,13 @@ pub fn Carving.nearest_cut(self) -> Int {
   if @slices.size >= child_count - 1 { sliver_count } else { @edge + 1 }
 }
 
+pub spec fn Carving.allows(self, child: Child, cut: Int) -> Bool {
+  not @is_finished() and not @has_served(child) and @nearest_cut() <= cut <= @farthest_cut()
+}
+
 // Gives the child everything from the last cut up to this one. Returns false if that's not allowed.
 pub fn Carving.serve(edit self, child: Child, cut: Int) -> Bool {
-  claim result
-    == old (not @is_finished()
-      and not @has_served(child)
-      and @nearest_cut() <= cut <= @farthest_cut())
+  claim result == old @allows(child, cut)
   claim if result {
     @edge == cut and @slices == old @slices + [Slice { owner: child, from: old @edge, to: @edge }]
   }

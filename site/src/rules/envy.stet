@@ -23,6 +23,11 @@ pub fn covets(show: Show, child: Child, plate: Child) -> Bool {
   claim if result { is_truly_bigger(show, child, plate) }
   claim if show.belief_of(child) == :as_it_is { result == is_truly_bigger(show, child, plate) }
 
+  // It takes a fib to hide a plate that's more than twice as big.
+  claim if show.plate_size(child, plate) > 2 * show.plate_size(child, child) {
+    result or show.has_fibbed()
+  }
+
   limit = show.belief_of(child).tolerates(show.plate_size(child, child)) else return false
   show.plate_size(child, plate) > limit
 }

@@ -24,7 +24,13 @@ pub type Show {
     @pitches.has(Pitch { child: exposure.dupe, patter: :fib })
   }
 
-pub fn Show.new(evening: Evening) -> Show { Show { evening } }
+pub fn Show.new(evening: Evening) -> Show {
+  claim every child: Child {
+    not result.notebook.has_asked(child) and not result.carving.has_served(child)
+  }
+
+  Show { evening }
+}
 
 // The same cake, whole again. The player keeps their notes, and everyone will take a new question.
 pub fn Show.encore(self) -> Show { Show { evening: @evening, notebook: @notebook.for_encore() } }
@@ -45,6 +51,8 @@ pub fn Show.ask(edit self, child: Child, question: Question) -> Bool {
     other == child or @notebook.has_asked(other) == (old @notebook).has_asked(other)
   }
 
+  claim every note in old @notebook.notes { @notebook.notes.has(note) }
+
   if @notebook.has_asked(child) or @carving.has_served(child) { return false }
   @notebook.ask(@evening, child, question)
   true
@@ -52,8 +60,10 @@ pub fn Show.ask(edit self, child: Child, question: Question) -> Bool {
 
 // Cuts the next slice and hands it over. Returns false if the carving doesn't allow that.
 pub fn Show.serve(edit self, child: Child, cut: Int, patter: Patter) -> Bool {
+  claim result == old @carving.allows(child, cut)
+  claim if result { @carving.edge == cut and @carving.has_served(child) }
   claim if not result { identical(self, old self) }
-  claim identical(@evening, old @evening)
+  claim identical(@evening, old @evening) and identical(@notebook, old @notebook)
 
   // A fib comes out just when a tattler is served after it, and is never forgotten.
   spec would_tell = old (@evening.tattlers.has(child) and @has_fibbed())
