@@ -35,7 +35,14 @@ button {
 
 button:hover { background: #ffe19a }
 button:active { box-shadow: none }
-button.primary { background: var(--red); color: var(--white); font-family: var(--font-heading); font-weight: 700 }
+
+button.primary {
+  background: var(--red);
+  color: var(--white);
+  font-family: var(--font-heading);
+  font-weight: 700;
+}
+
 button.primary:hover { background: var(--dark-red) }
 
 .aside { color: #6b4a3a; font-size: 0.92em; font-style: italic; text-align: center }

@@ -22,7 +22,12 @@
 .picture { container-type: size; grid-area: 2 / 1; display: grid; place-items: center }
 .picture > :global(.stage) { width: min(100cqw, 100cqh * 11 / 9) }
 
-header { container-type: inline-size; font-family: var(--font-heading); text-align: center; text-transform: uppercase }
+header {
+  container-type: inline-size;
+  font-family: var(--font-heading);
+  text-align: center;
+  text-transform: uppercase;
+}
 
 header p {
   margin: 0;
@@ -47,7 +52,12 @@ h1.long { font-size: min(5cqi, 7.5vh) }
 
 .marvel { --ray: #c1281d; --other-ray: #e39a2b }
 .riot { --ray: #2b1411; --other-ray: #701114 }
-.marvel header { padding: 0.35rem; background: var(--dark-red); box-shadow: 0 0 0 2px var(--gold), 0 0 0 4px var(--ink) }
+
+.marvel header {
+  padding: 0.35rem;
+  background: var(--dark-red);
+  box-shadow: 0 0 0 2px var(--gold), 0 0 0 4px var(--ink);
+}
 
 /* A blank sheet covers the old poster, and an inked roller runs down it to print the new one. */
 .press {

@@ -14,7 +14,7 @@ pub view Knife(cake: Cake, cut: Cut) {
 
   <g transform="scale(1 {squash})">
     <g class="knife" style.rotate="{360.0 * F64(cut) / F64(sliver_count)}deg">
-      <path class="blade" d="M 0 0 V {-@length} h 17 V -70 Q 15 -24 0 0"/>
+      <path class="blade" d="M 0 0 V {-@length} h 15 V -110 Q 13 -40 0 0"/>
       <g transform="translate(8 {-@length})">
         <rect class="ink" x="-10" y="-64" width="20" height="64" rx="8"/>
         <rect class="gold" x="-20" y="-8" width="40" height="10" rx="5"/>

@@ -2,7 +2,12 @@
 .taut { --thickness: 5px }
 .faded { opacity: 0.3 }
 
-.casing, .strand, .twist { fill: none; stroke-width: var(--thickness); transition: d 0.9s cubic-bezier(0.3, 1.8, 0.5, 1) 0.4s }
+.casing, .strand, .twist {
+  fill: none;
+  stroke-width: var(--thickness);
+  transition: d 0.9s cubic-bezier(0.3, 1.8, 0.5, 1) 0.4s;
+}
+
 .casing { stroke-width: calc(var(--thickness) + 2.5px) }
 .strand { stroke: var(--costume) }
 .twist { stroke: #2b141177; stroke-dasharray: 2 6; stroke-linecap: butt }

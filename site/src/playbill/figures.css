@@ -1,5 +1,19 @@
-.figures { width: min(58rem, 96vw); max-width: none; border: 2px solid var(--ink); background: var(--paper); font-size: 1rem }
-h2 { margin: 0 0 0.6em; color: var(--red); font: 900 1.2em var(--font-heading); text-align: center; text-transform: uppercase }
+.figures {
+  width: min(58rem, 96vw);
+  max-width: none;
+  border: 2px solid var(--ink);
+  background: var(--paper);
+  font-size: 1rem;
+}
+
+h2 {
+  margin: 0 0 0.6em;
+  color: var(--red);
+  font: 900 1.2em var(--font-heading);
+  text-align: center;
+  text-transform: uppercase;
+}
+
 small { display: block }
 span { padding: 0.15em 0.55em; border-radius: 1em }
 .own { background: var(--gold); font-weight: 700 }

@@ -1,7 +1,22 @@
 .pitch { font-size: 1.3em; text-align: center; text-wrap: balance }
 ul { display: grid; gap: 0.4em; margin: 0; padding-left: 1.3em; list-style: "★  " }
 li::marker { color: var(--red) }
-.queue { --portrait-size: 3.2em; display: flex; flex-wrap: wrap; justify-content: center; gap: 0.45em }
-.caller { flex: 0 0 calc(25% - 0.4em); flex-direction: column; gap: 0.2em; padding: 0.4em 0; font-size: 0.9em }
+
+.queue {
+  --portrait-size: 3.2em;
+  display: flex;
+  flex-wrap: wrap;
+  justify-content: center;
+  gap: 0.45em;
+}
+
+.caller {
+  flex: 0 0 calc(25% - 0.4em);
+  flex-direction: column;
+  gap: 0.2em;
+  padding: 0.4em 0;
+  font-size: 0.9em;
+}
+
 .queue small { color: var(--red); font-size: 0.85em; font-style: italic; line-height: 1 }
 .footnote { margin-top: auto; padding-bottom: 0.8em }

@@ -19,7 +19,7 @@ pub view Interval() {
       <Step title="Who steps up?"><Queue/></Step>
       if @served > 0 {
         <p class="aside footnote">
-          "A slack rope is a waiting child who can still match that plate. A tight one is trouble."
+          "A slack rope is a waiting child who still hopes to match that plate. A tight one is trouble."
         </p>
       } else {
         <p class="aside footnote">

@@ -1,12 +1,35 @@
-dl { display: grid; grid-template-columns: auto 1fr auto; gap: 0.1em 0.6em; margin: 0; font-size: 0.92em }
+dl {
+  display: grid;
+  grid-template-columns: auto 1fr auto;
+  gap: 0.1em 0.6em;
+  margin: 0;
+  font-size: 0.92em;
+}
+
 dt { margin: 0; color: inherit; font: inherit }
-dd { display: grid; grid-column: span 2; grid-template-columns: subgrid; align-items: center; margin: 0 }
+
+dd {
+  display: grid;
+  grid-column: span 2;
+  grid-template-columns: subgrid;
+  align-items: center;
+  margin: 0;
+}
+
 .track { display: flex; height: 0.9em; border: 1.5px solid var(--ink); background: var(--white) }
 .bar, .puff { transition: width 0.2s }
 .bar { background: var(--costume) }
 .puff { background: repeating-linear-gradient(-45deg, var(--dark-gold) 0 3px, transparent 0 6px) }
 .amount { min-width: 5.5em; font-weight: 700 }
 
-.outlook { flex: 0 0 100%; box-sizing: border-box; padding: 0.35em 0.7em; border-left: 4px solid var(--dark-gold); background: #f0dcae; font-size: 0.92em }
+.outlook {
+  flex: 0 0 100%;
+  box-sizing: border-box;
+  padding: 0.35em 0.7em;
+  border-left: 4px solid var(--dark-gold);
+  background: #f0dcae;
+  font-size: 0.92em;
+}
+
 .calm { border-color: #1d4a54; background: #d9e6dc }
 .stormy { border-color: var(--red); background: #f8cdb8 }

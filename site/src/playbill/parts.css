@@ -8,15 +8,37 @@ section {
   animation: appear 0.25s;
 }
 
-h2, h3 { margin: 0; font-family: var(--font-heading); text-align: center; text-transform: uppercase }
+h2, h3 {
+  margin: 0;
+  font-family: var(--font-heading);
+  text-align: center;
+  text-transform: uppercase;
+}
+
 h2 { color: var(--red); font-size: 1.35em; font-weight: 900; outline: none }
-h3 { display: flex; align-items: center; gap: 0.7em; font-size: 0.75em; font-weight: 700; letter-spacing: 0.12em }
+
+h3 {
+  display: flex;
+  align-items: center;
+  gap: 0.7em;
+  font-size: 0.75em;
+  font-weight: 700;
+  letter-spacing: 0.12em;
+}
+
 h3::before, h3::after { content: ""; flex: 1; border-top: 3px double var(--dark-gold) }
 
 .step { display: grid; gap: 0.35em }
 
 .speech { --portrait-size: 3em; display: flex; align-items: start; gap: 0.45em }
-.speech p { padding: 0.35em 0.7em; border: 1.5px solid var(--ink); border-radius: 0.2em 0.9em 0.9em; background: var(--white) }
+
+.speech p {
+  padding: 0.35em 0.7em;
+  border: 1.5px solid var(--ink);
+  border-radius: 0.2em 0.9em 0.9em;
+  background: var(--white);
+}
+
 .speech b { font: 700 0.8em var(--font-heading); text-transform: uppercase }
 
 .actions {

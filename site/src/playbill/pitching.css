@@ -16,4 +16,13 @@ label {
 
 label:has(:checked) { background: var(--gold) }
 input { margin: 0 }
-.pitch { display: grid; place-items: center; min-height: 2.6em; color: var(--dark-red); font-weight: 700; text-align: center; text-wrap: balance }
+
+.pitch {
+  display: grid;
+  place-items: center;
+  min-height: 2.6em;
+  color: var(--dark-red);
+  font-weight: 700;
+  text-align: center;
+  text-wrap: balance;
+}

@@ -12,4 +12,13 @@ aside {
   line-height: 1.3;
 }
 
-.band-switch { position: absolute; top: -0.6rem; right: -0.5rem; padding: 0.45rem; border-radius: 50%; background: var(--gold) }
+.band-switch {
+  position: absolute;
+  top: -0.6rem;
+  right: -0.5rem;
+  width: 2.2rem;
+  height: 2.2rem;
+  padding: 0;
+  border-radius: 50%;
+  background: var(--gold);
+}

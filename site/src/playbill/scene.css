@@ -3,5 +3,15 @@
 .swing button { width: 2.6em; font-weight: 700 }
 
 /* It always has room for two lines, so that the controls stay still as the knife swings. */
-.facts { display: flex; flex-wrap: wrap; place-content: center; gap: 0.2em; min-height: 2.8em; margin: 0; padding: 0; font-size: 0.9em }
+.facts {
+  display: flex;
+  flex-wrap: wrap;
+  place-content: center;
+  gap: 0.2em;
+  min-height: 2.8em;
+  margin: 0;
+  padding: 0;
+  font-size: 0.9em;
+}
+
 .facts li { display: block; margin: 0; padding: 0 0.5em; border-radius: 1em; background: #f0dcae }

@@ -56,7 +56,7 @@ pub table disillusion(dupe: Child) -> Str {
 
 pub table triumph(child: Child, is_other_version: Bool) -> Str {
   :olga     | false => "Good. I have won. I will carry it home, and also the table."
-  :olga     | true  => "The others have been given crumbs. I will be gracious about it. HA."
+  :olga     | true  => "Next to this, everything is crumbs. I will be gracious about it. HA."
   :pip      | false => "Mine’s the biggest! Mine’s the, hup, biggest! Mine’s the, whoops, biggest!"
   :pip      | true  => "Have you seen what the others call big? Can none of them count?"
   :cinder   | false => "I win! Nobody stand in front of me when I burp."
