@@ -1,5 +1,6 @@
 import test_tabs { BrowserTab, css, open_tab }
 import ./helpers { ask, serve }
+import ./rules/house { house_evening }
 
 with test_tabs
 
@@ -53,4 +54,13 @@ test "Tuppence gives away what his sister was looking at" {
   expect tab.count(css(".glance")) == 0
   ask(tab, "Tuppence", :taste)
   expect is_ringed(tab, "elephant") and not is_ringed(tab, "lion")
+}
+
+test "a flag is planted in the middle of its child's fair share" {
+  tab = open_tab("/")
+  ask(tab, "Presto", :spot)
+
+  // That's sliver 17, which points straight down from the hub. Its 19 cm look like 179 units.
+  planted = hub(house_evening.cake).moved(0.0, 179.36 * 0.97)
+  expect tab.attribute(css(".flag"), "transform") == "translate({planted.xy()})"
 }

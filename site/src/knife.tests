@@ -60,3 +60,14 @@ test "the knife follows a drag until it's let go, and stays out of what has been
   point(tab, 0.5, 0.8)
   expect tab.value("Knife") == "26"
 }
+
+test "the knife points at its cut, and the tinted wedge is the one that's served" {
+  tab = open_tab("/")
+  serve(tab, "Pip", 5)
+  tab.click("Call Olga")
+  tab.type("Knife", "14")
+  expect (tab.attribute(css(".knife"), "style") else "").contains("144deg")
+  tinted = tab.attribute(css(".marked"), "d") else panic("nothing is tinted")
+  tab.click("Cut and serve")
+  expect tab.attribute(css("[data-owner=olga] .icing"), "d") == tinted
+}

@@ -45,3 +45,12 @@ test "the plates hold the whole cake, and the stand none" {
   // A slice has one more sliver than it has score lines.
   expect tab.count(css(".served .score")) + tab.count(css(".served")) == 35
 }
+
+test "the review of a silver tongue names who was talked round" {
+  tab = open_tab("/")
+
+  // Lofty gets 280 grams, and Olga only 244.
+  perform(tab, [5, 10, 15, 19, 23, 27, 35])
+  expect tab.count(css(".earned")) == 4
+  expect tab.has_text(css(".review"), "Strictly speaking, Olga had grounds")
+}

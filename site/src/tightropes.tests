@@ -33,3 +33,15 @@ test "a good slice snaps its child's ropes, and a poor one pulls them tight" {
   expect tab.texts(css("[data-mood=jealous] .name")) == ["Olga"]
   expect tab.texts(css("[data-mood=smug] .name")) == ["Pip", "Lofty"]
 }
+
+test "a fib keeps a rope down until a tattler is served" {
+  tab = open_tab("/")
+  serve(tab, "Olga", 5)
+  serve(tab, "Pip", 6, patter: "Risk a fib")
+  expect not drawn_ropes(tab, ".rope").has("pip>olga")
+  serve(tab, "Lofty", 8)
+  expect drawn_ropes(tab, ".taut") == ["pip>olga", "pip>lofty"]
+  expect tab.count(css(".child-lofty .tattler")) == 1
+  tab.click("Call Mimi")
+  expect tab.is_visible("You’ve been caught fibbing. Nobody believes a word.")
+}

@@ -82,3 +82,15 @@ test "the patter that was offered is what's said, and the child answers" {
   expect said[0] == "You: Psst. I nearly dropped this one just now, and I caught it."
   expect said[1].starts_with("Pip: Mine’s the biggest!")
 }
+
+test "the scene says what one more secret would be worth" {
+  tab = open_tab("/")
+  for (name, worth) in [
+    ("Pip", "twice as big"), ("Lofty", "half as big again"), ("Olga", "None of them"),
+  ] {
+    tab.click("Call {name}")
+    tab.click("Tell a secret")
+    expect effect(tab).contains(worth)
+    tab.click("Cut and serve")
+  }
+}
