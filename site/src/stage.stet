@@ -5,6 +5,7 @@ import ./booth { Booth }
 import ./clues { Clues }
 import ./game
 import ./knife { Knife, SwingArea }
+import ./plan { Plan }
 import ./reprint { Banner, Medallion }
 import ./rules/billing { Billing }
 import ./rules/cake { Cake, sliver_count }
@@ -29,6 +30,7 @@ pub view Stage(show: Show, billing: Billing?) {
       <Stand/>
       if not show.is_over() { <Uncut show={show}/> }
       if billing is some(earned) { <Medallion billing={earned}/> }
+      if game.is_answer_shown { <Plan cake={show.evening.cake} carving={show.carving}/> }
       <Clues show={show}/>
       for slice in show.carving.slices key (slice.owner, slice.from, slice.to) {
         <ServedSlice cake={show.evening.cake} slice={slice}/>

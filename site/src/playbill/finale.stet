@@ -28,6 +28,9 @@ pub view Finale(billing: Billing) {
     </label>
     <Step title={if game.is_answer_shown { "How it could have gone" } else { "The verdicts" }}>
       <Verdicts show={game.pictured}/>
+      if game.is_answer_shown {
+        <p class="aside">"The stand shows each child’s slivers, clockwise from the notch."</p>
+      }
     </Step>
     <div class="evidence">
       <button on.click={game.toggle_answer()}>

@@ -1,0 +1,1 @@
+text { font: 900 30px var(--font-heading); text-anchor: middle }
