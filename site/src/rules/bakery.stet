@@ -5,13 +5,12 @@ import random { Rng }
 import ./cake { Cake, Sliver, Topping, sliver_count }
 import ./carving { Carving }
 import ./cast { Child, child_count }
-import ./evening { Evening, Tastes }
+import ./evening { Evening, Tastes, tattler_count }
 import ./house { house_evening }
 import ./taste { Taste }
 
 const most_tries = 1000
 const most_moves = 1500
-const tattler_count = 2
 const thinnest_share = 3
 const toppings_per_sliver = 2
 

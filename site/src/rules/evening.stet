@@ -1,9 +1,11 @@
 // One evening's puzzle, which is a cake and the tastes that the children bring to it. This file
-// keeps the rule that every cake has an honest division.
+// keeps the rules that every cake has an honest division, and that no two children share a taste.
 import ./cake { Cake }
 import ./carving { Carving }
 import ./cast { Child, child_count }
 import ./taste { Taste }
+
+pub const tattler_count = 2
 
 // There's one for each child, in the order of `Child.all`.
 pub type Tastes = List<Taste> where it.size == child_count
@@ -26,21 +28,49 @@ pub type Evening {
   pub readonly tattlers: List<Child>,
 }
   claim is_seven_biggest(@cake, @tastes, @honest_carving)
+  claim every child: Child { @tastes[Int(child)].child == child }
+  // The page speaks of "tonight's two tattlers".
+  claim @tattlers.size == 2 and @tattlers[0] != @tattlers[1]
 
-// This is none unless the carving really does please everyone.
+// Whether each child has a taste of their own, and two different children tattle.
+fn is_well_cast(tastes: Tastes, tattlers: [Child]) -> Bool {
+  Child.all.all(child => tastes[Int(child)].child == child)
+    and tattlers.size == tattler_count
+    and tattlers[0] != tattlers[1]
+}
+
+// This is none unless the parts are well cast, and the carving really does please everyone.
 pub fn Evening.checked(
   cake: Cake,
   tastes: Tastes,
   honest_carving: Carving,
   tattlers: [Child],
 ) -> Evening? {
-  claim (result is not none) == is_seven_biggest(cake, tastes, honest_carving)
+  claim (result is not none)
+    == (is_well_cast(tastes, tattlers) and is_seven_biggest(cake, tastes, honest_carving))
 
+  if not is_well_cast(tastes, tattlers) { return none }
   if not is_seven_biggest(cake, tastes, honest_carving) { return none }
   Evening { cake, tastes, honest_carving, tattlers }
 }
 
-pub fn Evening.taste_of(self, child: Child) -> Taste { @tastes[Int(child)] }
+pub fn Evening.taste_of(self, child: Child) -> Taste {
+  claim result.child == child
+
+  @tastes[Int(child)]
+}
+
+pub proof fn each_child_has_a_different_biggest(evening: Evening) {
+  claim every child: Child {
+    every other: Child {
+      other == child or evening.taste_of(other) != evening.taste_of(child)
+    }
+  }
+
+  // The brief gives these three their tastes.
+  claim evening.taste_of(:olga) == :weight and evening.taste_of(:pip) == :cherries
+  claim evening.taste_of(:tuppence) is :elephant | :lion | :seal
+}
 
 // How big the judge finds what's on someone's plate. A plate is empty until its child is served.
 pub fn Evening.plate_size(self, carving: Carving, judge: Child, plate: Child) -> Size {

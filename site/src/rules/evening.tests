@@ -5,7 +5,8 @@ const order: List<Child> = [:pip, :lofty, :olga, :presto, :tuppence, :cinder, :m
 fn is_accepted(cuts: [Int]) -> Bool {
   var carving = Carving()
   for i, cut in cuts { expect carving.serve(order[i], cut) }
-  Evening.checked(house_evening.cake, house_evening.tastes, carving, []) is not none
+  Evening.checked(house_evening.cake, house_evening.tastes, carving, house_evening.tattlers)
+    is not none
 }
 
 test "an evening needs a whole carving in which everyone wins outright" {
@@ -15,6 +16,30 @@ test "an evening needs a whole carving in which everyone wins outright" {
 
   // Here Mimi's slice is only as wide as Olga's and Cinder's.
   expect not is_accepted([5, 9, 15, 19, 23, 29, 35])
+}
+
+fn can_cast(tastes: Tastes, tattlers: [Child]) -> Bool {
+  (cake, carving) = (house_evening.cake, house_evening.honest_carving)
+
+  // The carving still pleases everyone, so only the casting can be at fault.
+  expect is_seven_biggest(cake, tastes, carving)
+  Evening.checked(cake, tastes, carving, tattlers) is not none
+}
+
+fn tastes_with(child: Child, taste: Taste) -> Tastes {
+  Child.all.map(other => if other == child { taste } else { house_evening.taste_of(other) })
+}
+
+test "a child can't have another's taste, even one that nobody holds tonight" {
+  expect not can_cast(tastes_with(:olga, :lion), [:pip, :mimi])
+  expect not can_cast(tastes_with(:mimi, :seal), [:pip, :mimi])
+}
+
+test "an evening has two different tattlers" {
+  tastes = house_evening.tastes
+  expect can_cast(tastes, [:pip, :mimi])
+  expect not can_cast(tastes, []) and not can_cast(tastes, [:pip])
+  expect not can_cast(tastes, [:pip, :pip]) and not can_cast(tastes, [:pip, :mimi, :olga])
 }
 
 test "a plate is measured by the judge's taste, and not its owner's" {
