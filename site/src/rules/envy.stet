@@ -23,6 +23,16 @@ pub fn covets(show: Show, child: Child, plate: Child) -> Bool {
   claim if result { is_truly_bigger(show, child, plate) }
   claim if show.belief_of(child) == :as_it_is { result == is_truly_bigger(show, child, plate) }
 
+  // Nothing is hidden from a child who is still waiting, or from anyone once a fib is exposed.
+  claim if show.exposure is not none or not show.carving.has_served(child) {
+    result == is_truly_bigger(show, child, plate)
+  }
+
+  // Patter hides a plate just when it closes the gap.
+  claim result
+    == (show.belief_of(child).tolerates(show.plate_size(child, child)) is some(most)
+      and show.plate_size(child, plate) > most)
+
   // It takes a fib to hide a plate that's more than twice as big.
   claim if show.plate_size(child, plate) > 2 * show.plate_size(child, child) {
     result or show.has_fibbed()

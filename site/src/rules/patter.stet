@@ -22,6 +22,16 @@ pub fn Belief.tolerates(self, own: Size) -> Int? {
   claim if result is some(limit) { own <= limit <= 2 * own }
   claim (result is none) == (self == :unbeatable)
 
+  // Each adds just what the playbill promises, rounded down.
+  claim if result is some(limit) {
+    match self {
+      :quarter_bigger => 4 * limit <= 5 * own < 4 * (limit + 1)
+      :half_bigger => 2 * limit <= 3 * own < 2 * (limit + 1)
+      :twice_as_big => limit == 2 * own
+      else => limit == own
+    }
+  }
+
   match self {
     :as_it_is => own
     :quarter_bigger => own + own / 4

@@ -1,6 +1,6 @@
 // One performance, from the whole cake to the last plate.
 import ./cake { Sliver }
-import ./carving { Carving }
+import ./carving { Carving, Slice }
 import ./cast { Child }
 import ./evening { Evening }
 import ./notebook { Notebook, Question }
@@ -19,9 +19,15 @@ pub type Show {
   pub readonly exposure: Exposure? = none,
 }
   claim @notebook.is_truthful(@evening)
-  // The player is never accused of a fib that they didn't tell.
+  // Patter only comes with a slice, so no child hears it twice.
+  claim every pitch in @pitches { @carving.has_served(pitch.child) }
+  claim every later in 0..@pitches.size {
+    every earlier in 0..later { @pitches[earlier].child != @pitches[later].child }
+  }
+  // The player is never accused of a fib that they didn't tell, or by anyone but a tattler.
   claim if @exposure is some(exposure) {
     @pitches.has(Pitch { child: exposure.dupe, patter: :fib })
+      and @evening.tattlers.has(exposure.tattler)
   }
 
 pub fn Show.new(evening: Evening) -> Show {
@@ -62,12 +68,22 @@ pub fn Show.ask(edit self, child: Child, question: Question) -> Bool {
 pub fn Show.serve(edit self, child: Child, cut: Int, patter: Patter) -> Bool {
   claim result == old @carving.allows(child, cut)
   claim if result { @carving.edge == cut and @carving.has_served(child) }
+
+  // The slice and the patter that were picked go on record, after all the earlier ones.
+  claim if result {
+    @carving.slices
+      == old @carving.slices + [Slice { owner: child, from: old @carving.edge, to: @carving.edge }]
+  }
+
+  claim if result { @pitches == old @pitches + [Pitch { child, patter }] }
   claim if not result { identical(self, old self) }
   claim identical(@evening, old @evening) and identical(@notebook, old @notebook)
 
   // A fib comes out just when a tattler is served after it, and is never forgotten.
   spec would_tell = old (@evening.tattlers.has(child) and @has_fibbed())
   claim (@exposure is not none) == (old @exposure is not none or (result and would_tell))
+  claim if old @exposure is not none { @exposure == old @exposure }
+  claim if old @exposure is none and @exposure is some(exposure) { exposure.tattler == child }
 
   if not @carving.serve(child, cut) { return false }
   if @exposure is none and @evening.tattlers.has(child) {
@@ -95,6 +111,24 @@ pub fn Show.has_fibbed(self) -> Bool { @pitches.any(pitch => pitch.patter == :fi
 pub fn Show.secrets_told(self) -> Int { @pitches.count(pitch => pitch.patter == :secret) }
 
 pub fn Show.belief_of(self, child: Child) -> Belief {
+  // An exposed fib ends all of the night's patter, whether it came before or after.
+  claim if @exposure is not none { result == :as_it_is }
+
+  // Until then, a child is swayed by what was said over their own slice, and by nothing else.
+  claim if every pitch in @pitches { pitch.child != child } { result == :as_it_is }
+  spec secrets = @pitches.count(pitch => pitch.patter == :secret)
+  claim every pitch in @pitches {
+    if pitch.child == child and @exposure is none {
+      match pitch.patter {
+        :praise => result == :quarter_bigger
+        :secret if secrets == 1 => result == :twice_as_big
+        :secret if secrets == 2 => result == :half_bigger
+        :secret => result == :as_it_is
+        :fib => result == :unbeatable
+      }
+    }
+  }
+
   pitch = @pitches.first_where(pitch => pitch.child == child) else return :as_it_is
   belief_in(pitch.patter, @secrets_told(), @exposure is not none)
 }
