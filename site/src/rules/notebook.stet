@@ -43,10 +43,18 @@ fn Notebook.tattler_to_name(self, evening: Evening) -> Child {
 }
 
 pub fn Notebook.taste_of(self, child: Child) -> Taste? {
+  claim (result is not none)
+    == any note in @notes { note.child == child and note.answer is :taste(_) }
+  claim if result is some(taste) { @notes.has(Note { child, answer: :taste(taste) }) }
+
   Taste.all.first_where(taste => @notes.has(Note { child, answer: :taste(taste) }))
 }
 
 pub fn Notebook.spot_of(self, child: Child) -> Int? {
+  claim (result is not none)
+    == any note in @notes { note.child == child and note.answer is :spot(_) }
+  claim if result is some(sliver) { @notes.has(Note { child, answer: :spot(sliver) }) }
+
   for note in @notes {
     if note.child == child and note.answer is :spot(sliver) { return sliver }
   }
@@ -56,6 +64,10 @@ pub fn Notebook.spot_of(self, child: Child) -> Int? {
 
 pub fn Notebook.knows_tattler(self, child: Child) -> Bool {
   @notes.any(note => note.answer == :tattler(child))
+}
+
+pub spec fn Notebook.tattlers_known(self, evening: Evening) -> Int {
+  evening.tattlers.count(tattler => @knows_tattler(tattler))
 }
 
 // What the child answered in this performance.

@@ -30,29 +30,56 @@ pub type Show {
       and @evening.tattlers.has(exposure.tattler)
   }
 
-pub fn Show.new(evening: Evening) -> Show {
-  claim every child: Child {
-    not result.notebook.has_asked(child) and not result.carving.has_served(child)
+// The cake is whole, and nothing has been asked or said.
+spec fn Show.is_about_to_begin(self) -> Bool {
+  @carving.edge == 0 and @pitches.is_empty() and @exposure is none and every child: Child {
+    not @notebook.has_asked(child) and not @carving.has_served(child)
   }
+}
+
+pub fn Show.new(evening: Evening) -> Show {
+  claim result.is_about_to_begin()
+  claim identical(result.evening, evening) and result.notebook.notes.is_empty()
 
   Show { evening }
 }
 
 // The same cake, whole again. The player keeps their notes, and everyone will take a new question.
-pub fn Show.encore(self) -> Show { Show { evening: @evening, notebook: @notebook.for_encore() } }
+pub fn Show.encore(self) -> Show {
+  claim result.is_about_to_begin()
+  claim identical(result.evening, @evening) and result.notebook.notes == @notebook.notes
+
+  Show { evening: @evening, notebook: @notebook.for_encore() }
+}
 
 // The same cake, cut honestly and served without a word.
 pub fn Show.as_it_could_have_been(self) -> Show {
+  claim identical(result.evening, @evening) and result.carving == @evening.honest_carving
+  claim result.pitches.is_empty()
+
   Show { evening: @evening, carving: @evening.honest_carving, notebook: @notebook }
 }
 
 // Returns false if the child has already had a question, or has a mouth full of cake.
 pub fn Show.ask(edit self, child: Child, question: Question) -> Bool {
   claim result == old (not @notebook.has_asked(child) and not @carving.has_served(child))
-  claim if result and question == :taste { @notebook.taste_of(child) == @evening.taste_of(child) }
+  claim if result { @notebook.has_asked(child) } else { identical(self, old self) }
+
+  // The child answers the question that was put, and gives away nothing more.
+  claim if result {
+    match question {
+      :taste => @notebook.taste_of(child) == @evening.taste_of(child)
+      :spot => any note in @notebook.notes { note.child == child and note.answer is :spot(_) }
+      :tattler =>
+        @notebook.tattlers_known(@evening) == min(old @notebook.tattlers_known(@evening) + 1, 2)
+    }
+  }
+
+  claim if result { @notebook.notes.size == old @notebook.notes.size + 1 }
 
   // A question costs no cake, and nobody else's question, so every taste can be learned in time.
   claim identical(@carving, old @carving) and identical(@evening, old @evening)
+  claim @pitches == old @pitches and @exposure == old @exposure
   claim every other: Child {
     other == child or @notebook.has_asked(other) == (old @notebook).has_asked(other)
   }

@@ -63,3 +63,13 @@ test "an encore keeps the notes and nothing else" {
   expect show.notebook.spot_of(:olga) == 12 and show.notebook.latest_answer(:olga) is none
   expect show.ask(:olga, :taste)
 }
+
+test "in an encore, a child's reply is to the new question, and both notes stand" {
+  var show = Show(house_evening)
+  expect show.ask(:olga, :spot) and show.ask(:pip, :tattler)
+  show = show.encore()
+  expect show.ask(:olga, :taste) and show.ask(:pip, :tattler)
+  expect show.notebook.latest_answer(:olga) == :taste(:weight)
+  expect show.notebook.latest_answer(:pip) == :tattler(:lofty)
+  expect show.notebook.spot_of(:olga) == 12 and show.notebook.knows_tattler(:tuppence)
+}
