@@ -42,7 +42,22 @@ pub fn covets(show: Show, child: Child, plate: Child) -> Bool {
   show.plate_size(child, plate) > limit
 }
 
+// The child has their slice, or else all the cake on the stand would be smaller than the plate.
+spec fn is_past_hope(show: Show, child: Child, plate: Child) -> Bool {
+  on_the_stand = show.evening.cake[show.carving.edge..]
+  show.carving.has_served(child)
+    or show.evening.taste_of(child).measure(on_the_stand) < show.plate_size(child, plate)
+}
+
+spec fn has_no_twins(strung: [Rope]) -> Bool {
+  every later in 0..strung.size {
+    every earlier in 0..later { strung[earlier].ends() != strung[later].ends() }
+  }
+}
+
 pub fn ropes(show: Show) -> List<Rope> {
+  claim has_no_twins(result)
+  claim every rope in result { rope.is_taut() == is_past_hope(show, rope.child, rope.plate) }
   claim every rope in result { covets(show, rope.child, rope.plate) }
   claim every child in Child.all {
     every plate in Child.all {
@@ -54,7 +69,9 @@ pub fn ropes(show: Show) -> List<Rope> {
 }
 
 pub fn ropes_from(show: Show, child: Child) -> List<Rope> {
-  claim every rope in result { covets(show, rope.child, rope.plate) }
+  claim has_no_twins(result)
+  claim every rope in result { rope.is_taut() == is_past_hope(show, rope.child, rope.plate) }
+  claim every rope in result { rope.child == child and covets(show, rope.child, rope.plate) }
   claim every plate in Child.all {
     if covets(show, child, plate) { result.has(rope_between(show, child, plate)) }
   }
@@ -64,14 +81,25 @@ pub fn ropes_from(show: Show, child: Child) -> List<Rope> {
 }
 
 pub fn snapped_ropes(before: Show, after: Show) -> List<Rope> {
+  claim every rope in result {
+    covets(before, rope.child, rope.plate) and not covets(after, rope.child, rope.plate)
+  }
+
+  claim every rope in ropes(before) { covets(after, rope.child, rope.plate) or result.has(rope) }
+
   ropes(before).filter(rope => not covets(after, rope.child, rope.plate))
 }
 
 fn rope_between(show: Show, child: Child, plate: Child) -> Rope {
+  claim result.child == child and result.plate == plate
+
   Rope { child, plate, tension: tension(show, child, plate) }
 }
 
 fn tension(show: Show, child: Child, plate: Child) -> Int {
+  claim 0 <= result <= taut
+  claim (result == taut) == is_past_hope(show, child, plate)
+
   wanted = show.plate_size(child, plate)
   left = show.evening.taste_of(child).measure(show.leftovers())
   if show.carving.has_served(child) or wanted > left { return taut }
@@ -80,11 +108,24 @@ fn tension(show: Show, child: Child, plate: Child) -> Int {
 
 // A child is jealous if they have a slice, and would rather have another.
 pub fn is_jealous(show: Show, child: Child) -> Bool {
+  claim result
+    == (show.carving.has_served(child) and any plate: Child { covets(show, child, plate) })
+
   show.carving.has_served(child) and Child.all.any(plate => covets(show, child, plate))
 }
 
 // A child is shortchanged if they're waiting, and all that's left couldn't match some plate.
 pub fn is_shortchanged(show: Show, child: Child) -> Bool {
+  claim result
+    == (not show.carving.has_served(child)
+      and any plate: Child { is_past_hope(show, child, plate) })
+
+  prove every plate: Child {
+    if not show.carving.has_served(child) and is_past_hope(show, child, plate) {
+      covets(show, child, plate) and ropes_from(show, child).has(rope_between(show, child, plate))
+    }
+  }
+
   not show.carving.has_served(child) and ropes_from(show, child).any(rope => rope.is_taut())
 }
 
