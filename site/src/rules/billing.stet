@@ -1,7 +1,7 @@
 // How the poster bills the player once the cake is gone.
 import ./carving { slices_make_one_cake }
 import ./cast { Child }
-import ./envy { covets, is_truly_bigger, jealous_children }
+import ./envy { covets, is_jealous, is_truly_bigger, jealous_children }
 import ./show { Show }
 
 pub table Billing | is_marvel: Bool | stars: Int {
@@ -12,6 +12,8 @@ pub table Billing | is_marvel: Bool | stars: Int {
   scuffle         | false           | 2
   riot            | false           | 1
 }
+
+claim every billing: Billing { (billing.stars >= 5) == (billing == :wonder) }
 
 table billing_for(jealous: Int, has_fibbed: Bool, is_truly_fair: Bool) -> Billing {
   0     | false | true  => :wonder
@@ -28,12 +30,22 @@ pub fn billing_of(show: Show) -> Billing {
     every plate: Child { not covets(show, child, plate) }
   }
 
-  // No amount of talk wins the top billing.
-  claim if result == :wonder {
-    not show.has_fibbed() and every child: Child {
-      every plate: Child { not is_truly_bigger(show, child, plate) }
-    }
+  spec is_fair = every child: Child {
+    every plate: Child { not is_truly_bigger(show, child, plate) }
   }
+
+  spec has_lied = any pitch in show.pitches { pitch.patter == :fib }
+
+  // A fair division with no fib always wins the top billing, and no amount of talk does.
+  claim (result == :wonder) == (is_fair and not has_lied)
+
+  // The poster doesn't call an honest player a liar, or a fair knife unfair.
+  claim (result == :needless_fibber) == (is_fair and has_lied)
+  claim if result == :silver_tongue { not is_fair and not has_lied }
+  claim if result == :humbug { not is_fair and has_lied }
+
+  // It takes three to make a great riot.
+  claim (result == :riot) == (Child.all.count(child => is_jealous(show, child)) >= 3)
 
   proof slices_make_one_cake(show.carving)
   is_truly_fair =
