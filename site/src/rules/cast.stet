@@ -13,3 +13,9 @@ pub table Child | called: Str | act: Str {
 }
 
 claim Child.all.size == child_count
+
+pub fn children_where(is_wanted: fn(Child) -> Bool) -> List<Child> {
+  claim every child: Child { result.has(child) == is_wanted(child) }
+
+  Child.all.filter(is_wanted)
+}

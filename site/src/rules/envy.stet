@@ -133,6 +133,14 @@ pub fn jealous_children(show: Show) -> List<Child> {
   Child.all.filter(child => is_jealous(show, child))
 }
 
+// If two shows differ at most in that a fib came out in the second, nobody is happier in that one.
+pub proof fn exposure_only_adds_envy(quiet: Show, exposed: Show, child: Child) {
+  require identical(quiet.evening, exposed.evening) and identical(quiet.carving, exposed.carving)
+  require identical(quiet, exposed) or exposed.exposure is not none
+  claim is_shortchanged(quiet, child) == is_shortchanged(exposed, child)
+  claim if is_jealous(quiet, child) { is_jealous(exposed, child) }
+}
+
 // Whatever patter goes with it, the honest carving of any cake leaves no ropes.
 pub proof fn honest_carving_leaves_no_envy(show: Show, child: Child, plate: Child) {
   require show.carving == show.evening.honest_carving

@@ -1,7 +1,7 @@
 // What the player's notes say about a slice that hasn't been cut yet. It gives away no taste and no
 // tattler that they haven't learned.
-import ./cast { Child }
-import ./envy { is_jealous, is_shortchanged }
+import ./cast { Child, children_where }
+import ./envy { exposure_only_adds_envy, is_jealous, is_shortchanged }
 import ./patter { Patter }
 import ./show { Show }
 import ./taste { Taste }
@@ -23,29 +23,89 @@ pub data Forecast {
   unknown: List<Child>,
 }
 
+// Whether the forecast says all that's true of the show by the tastes in its notes, and no more.
+spec fn Forecast.describes(self, show: Show, child: Child) -> Bool {
+  opaque
+  (every other: Child { @is_right_about(show, other) })
+    and (@scales is none) == (show.notebook.taste_of(child) is none)
+    and if @scales is some(told) { told.are_right(show, child) }
+}
+
+spec fn Forecast.is_right_about(self, show: Show, child: Child) -> Bool {
+  is_known = show.notebook.taste_of(child) is not none
+  @jealous.has(child) == (is_known and is_jealous(show, child))
+    and @shortchanged.has(child) == (is_known and is_shortchanged(show, child))
+    and @unknown.has(child) == not is_known
+}
+
+spec fn Scales.are_right(self, show: Show, child: Child) -> Bool {
+  @taste == show.evening.taste_of(child)
+    and @slice == show.plate_size(child, child)
+    and @with_patter == show.belief_of(child).tolerates(@slice)
+    and is_best_other_plate(show, child, @best_plate)
+    and @left_over == @taste.measure(show.evening.cake[show.carving.edge..])
+}
+
+spec fn is_best_other_plate(show: Show, child: Child, size: Int) -> Bool {
+  opaque
+  (every rival: Child { rival == child or show.plate_size(child, rival) <= size })
+    and any rival: Child { rival != child and show.plate_size(child, rival) == size }
+}
+
 pub fn forecast(show: Show, child: Child, cut: Int, patter: Patter) -> Forecast {
   claim every named in result.jealous { show.notebook.taste_of(named) is not none }
   claim every named in result.shortchanged { show.notebook.taste_of(named) is not none }
   claim (result.scales is none) == (show.notebook.taste_of(child) is none)
 
-  after = show.rehearse(child, cut, patter)
-  known = Child.all.filter(other => show.notebook.taste_of(other) is not none)
+  // It tells what serving the slice will do, or in an ambush, what that would do with no tattling.
+  claim show.is_ambush(child) or result.describes(show.after_serving(child, cut, patter), child)
+  claim result.describes(show.rehearse(child, cut, patter), child)
+
+  describe(show.rehearse(child, cut, patter), child)
+}
+
+fn describe(after: Show, child: Child) -> Forecast {
+  claim every other: Child { result.is_right_about(after, other) }
+  claim (result.scales is none) == (after.notebook.taste_of(child) is none)
+  claim if result.scales is some(told) { told.are_right(after, child) }
+
+  known = children_where(other => after.notebook.taste_of(other) is not none)
   Forecast {
-    scales: show.notebook.taste_of(child).map(taste => scales(after, child, taste)),
-    jealous: known.filter(other => is_jealous(after, other)),
-    shortchanged: known.filter(other => is_shortchanged(after, other)),
-    unknown: Child.all.filter(other => not known.has(other)),
+    scales: after.notebook.taste_of(child).map(taste => scales(after, child, taste)),
+    jealous: children_where(other => known.has(other) and is_jealous(after, other)),
+    shortchanged: children_where(other => known.has(other) and is_shortchanged(after, other)),
+    unknown: children_where(other => not known.has(other)),
   }
 }
 
 fn scales(after: Show, child: Child, taste: Taste) -> Scales {
+  require taste == after.evening.taste_of(child)
+  claim result.are_right(after, child)
+
   slice = after.plate_size(child, child)
-  rivals = Child.all.filter(other => other != child)
   Scales {
     taste,
     slice,
     with_patter: after.belief_of(child).tolerates(slice),
-    best_plate: rivals.map(rival => after.plate_size(child, rival)).max() else 0,
+    best_plate: best_other_plate(after, child),
     left_over: taste.measure(after.leftovers()),
   }
+}
+
+fn best_other_plate(show: Show, child: Child) -> Size {
+  claim is_best_other_plate(show, child, result)
+
+  rivals = children_where(other => other != child)
+  rivals.map(rival => show.plate_size(child, rival)).max() else 0
+}
+
+// Even in an ambush, there's no false alarm.
+pub proof fn warnings_come_true(show: Show, child: Child, cut: Int, patter: Patter, named: Child) {
+  spec told = forecast(show, child, cut, patter)
+  spec served = show.after_serving(child, cut, patter)
+  claim if told.jealous.has(named) { is_jealous(served, named) }
+  claim if told.shortchanged.has(named) { is_shortchanged(served, named) }
+
+  prove told.is_right_about(show.rehearse(child, cut, patter), named)
+  exposure_only_adds_envy(show.rehearse(child, cut, patter), served, named)
 }

@@ -123,8 +123,30 @@ pub fn Show.serve(edit self, child: Child, cut: Int, patter: Patter) -> Bool {
   true
 }
 
+// What serving really does, for claims to compare a forecast with.
+pub fn Show.after_serving(self, child: Child, cut: Int, patter: Patter) -> Show {
+  var after = self
+  _ = after.serve(child, cut, patter)
+  after
+}
+
+// The child is about to repeat a fib, and the notes don't say that they tattle.
+pub spec fn Show.is_ambush(self, child: Child) -> Bool {
+  @exposure is none
+    and @has_fibbed()
+    and @evening.tattlers.has(child)
+    and not @notebook.knows_tattler(child)
+}
+
 // The show as the player can expect it to be after this slice, so an unknown tattler keeps quiet.
 pub fn Show.rehearse(self, child: Child, cut: Int, patter: Patter) -> Show {
+  spec served = @after_serving(child, cut, patter)
+  claim if @is_ambush(child) {
+    identical(result, Show { ..served, exposure: none })
+  } else {
+    identical(result, served)
+  }
+
   var after = self
   _ = after.serve(child, cut, patter)
   if @exposure is none and not @notebook.knows_tattler(child) { after.exposure = none }
