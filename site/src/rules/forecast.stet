@@ -109,3 +109,56 @@ pub proof fn warnings_come_true(show: Show, child: Child, cut: Int, patter: Patt
   prove told.is_right_about(show.rehearse(child, cut, patter), named)
   exposure_only_adds_envy(show.rehearse(child, cut, patter), served, named)
 }
+
+// The player can't tell these shows apart, though unlearned tastes and tattlers may differ.
+spec fn look_alike(a: Show, b: Show) -> Bool {
+  a.evening.cake == b.evening.cake
+    and a.carving.slices == b.carving.slices
+    and a.carving.edge == b.carving.edge
+    and identical(a.notebook, b.notebook)
+    and a.pitches == b.pitches
+    and (a.exposure is none) == (b.exposure is none)
+}
+
+proof fn rehearsals_look_alike(a: Show, b: Show, child: Child, cut: Int, patter: Patter) {
+  require look_alike(a, b)
+  claim look_alike(a.rehearse(child, cut, patter), b.rehearse(child, cut, patter))
+}
+
+proof fn known_child_feels_alike(a: Show, b: Show, child: Child) {
+  require look_alike(a, b) and a.notebook.taste_of(child) is not none
+  claim a.evening.taste_of(child) == b.evening.taste_of(child)
+  claim a.belief_of(child) == b.belief_of(child)
+  claim every plate: Child { a.plate_size(child, plate) == b.plate_size(child, plate) }
+  claim is_jealous(a, child) == is_jealous(b, child)
+  claim is_shortchanged(a, child) == is_shortchanged(b, child)
+}
+
+pub proof fn forecast_gives_nothing_away(
+  a: Show,
+  b: Show,
+  child: Child,
+  cut: Int,
+  patter: Patter,
+  named: Child,
+) {
+  require look_alike(a, b)
+
+  spec told_a = forecast(a, child, cut, patter)
+  spec told_b = forecast(b, child, cut, patter)
+  claim told_a.jealous.has(named) == told_b.jealous.has(named)
+  claim told_a.shortchanged.has(named) == told_b.shortchanged.has(named)
+  claim told_a.scales == told_b.scales
+
+  after_a = a.rehearse(child, cut, patter)
+  after_b = b.rehearse(child, cut, patter)
+  rehearsals_look_alike(a, b, child, cut, patter)
+  prove told_a.is_right_about(after_a, named) and told_b.is_right_about(after_b, named)
+  if after_a.notebook.taste_of(child) is not none {
+    known_child_feels_alike(after_a, after_b, child)
+  }
+
+  if after_a.notebook.taste_of(named) is not none {
+    known_child_feels_alike(after_a, after_b, named)
+  }
+}
