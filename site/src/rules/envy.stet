@@ -15,6 +15,9 @@ pub fn Rope.ends(self) -> (Child, Child) { (@child, @plate) }
 
 // Whether the plate is bigger than the child's own, by the child's taste and with no patter.
 pub fn is_truly_bigger(show: Show, child: Child, plate: Child) -> Bool {
+  // Nobody envies their own plate, or an empty one.
+  claim if result { plate != child and show.carving.has_served(plate) }
+
   show.plate_size(child, plate) > show.plate_size(child, child)
 }
 

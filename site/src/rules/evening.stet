@@ -74,6 +74,13 @@ pub proof fn each_child_has_a_different_biggest(evening: Evening) {
 
 // How big the judge finds what's on someone's plate. A plate is empty until its child is served.
 pub fn Evening.plate_size(self, carving: Carving, judge: Child, plate: Child) -> Size {
+  claim if not carving.has_served(plate) { result == 0 }
+  claim every served in carving.slices {
+    if served.owner == plate {
+      result == @taste_of(judge).measure(@cake[served.from..served.to])
+    }
+  }
+
   slice = carving.slice_of(plate) else return 0
   @taste_of(judge).size_of(@cake, slice)
 }

@@ -13,6 +13,30 @@ test "every taste sees its own size in the same piece" {
   ]
 }
 
+test "a taste for one topping counts that topping, and no other" {
+  (taste, wanted) = each(
+    (Taste.cherries, Topping.cherry),
+    (:candles, :candle),
+    (:elephant, :elephant),
+    (:lion, :lion),
+    (:seal, :seal),
+    (:roses, :rose),
+    (:stars, :star),
+  )
+  for topping in Topping.all {
+    slivers = [
+      Sliver { reach: 20, toppings: [topping, topping] },
+      Sliver { reach: 20, toppings: [topping] },
+    ]
+    expect taste.measure(slivers) == if topping == wanted { 3 } else { 0 }
+  }
+}
+
+test "every topping adds to a crowd, is a kind of its own, and spoils bare icing" {
+  toppings = Topping.all.map(topping => Sliver { reach: 20, toppings: [topping, topping] })
+  expect [Taste.crowd, :variety, :bareness].map(taste => taste.measure(toppings)) == [14, 7, 0]
+}
+
 test "an empty plate has no size" (taste: Taste) { expect taste.measure([]) == 0 }
 
 test "more cake is never smaller" (taste: Taste, slivers: List<Sliver>) {
