@@ -3,7 +3,7 @@ import router
 import ./band
 import ./rules/bakery { bake }
 import ./rules/billing { Billing, billing_of }
-import ./rules/cake { Cut, sliver_count }
+import ./rules/cake { Cut }
 import ./rules/cast { Child }
 import ./rules/envy { jealous_children, snapped_ropes }
 import ./rules/notebook { Question }
@@ -28,7 +28,7 @@ pub live latest_squabble = squabble(@before, @show)
 
 // The child who has stepped up. It's none between scenes.
 pub var in_spotlight: Child? = none
-pub var knife: Cut = even_cut(@show)
+pub var knife: Cut = @show.carving.even_cut()
 pub var patter = Patter.praise
 
 // This is none until the player has taken their bow.
@@ -40,6 +40,13 @@ pub live pictured = if @is_answer_shown { @show.as_it_could_have_been() } else {
 
 pub var typed_name = ""
 pub live stage_name: Text = if @typed_name.is_blank() { default_name } else { @typed_name.trim() }
+
+// Whoever has stepped up can be served where the knife stands.
+tested claim if @in_spotlight is some(child) { @show.carving.allows(child, @knife) }
+
+// The billing is the one that this show earned, and the answer stays hidden until there is one.
+tested claim if @billing is some(billing) { @show.is_over() and billing == billing_of(@show) }
+tested claim if @is_answer_shown { @billing is not none }
 
 task bring_out_cake {
   restart on @cake_number
@@ -55,7 +62,7 @@ fn begin(fresh: Show) {
   @show = fresh
   @before = fresh
   @in_spotlight = none
-  @knife = even_cut(fresh)
+  @knife = fresh.carving.even_cut()
   @billing = none
   @is_answer_shown = false
 }
@@ -75,9 +82,8 @@ pub fn ask(question: Question) {
   _ = @show.ask(child, question)
 }
 
-// The knife stops at the ends of its swing.
 pub fn swing_knife(cut: Int) {
-  allowed = cut.clamp(@show.carving.nearest_cut(), @show.carving.farthest_cut())
+  allowed = @show.carving.within_swing(cut)
   if allowed != @knife { band.play(:tick) }
   @knife = allowed
 }
@@ -89,7 +95,7 @@ pub fn serve() {
   @before = @show
   if not @show.serve(child, @knife, @patter) { panic("the knife is outside its swing") }
   @in_spotlight = none
-  @knife = even_cut(@show)
+  @knife = @show.carving.even_cut()
   band.play(:chop)
   if not @snapped.is_empty() { band.play(:snap) }
   if jealous_children(@show).size > jealous_children(@before).size { band.play(:growl) }
@@ -107,9 +113,3 @@ pub fn toggle_answer() {
 }
 
 pub fn set_name(name: Str) { @typed_name = name }
-
-// The knife starts at an equal share of what's left.
-fn even_cut(state: Show) -> Cut {
-  if state.is_over() { return sliver_count }
-  state.carving.edge + state.leftovers().size / state.carving.waiting.size
-}

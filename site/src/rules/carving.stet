@@ -32,6 +32,11 @@ pub type Carving {
   claim every child: Child {
     @waiting.has(child) or @slices.any(slice => slice.owner == child)
   }
+  // Nobody is in the queue twice, or once they've been served.
+  claim every slice in @slices { not @waiting.has(slice.owner) }
+  claim every later in 0..@waiting.size {
+    every earlier in 0..later { @waiting[earlier] != @waiting[later] }
+  }
   // There's cake for everyone who is waiting, and none once nobody is.
   claim sliver_count - @edge >= child_count - @slices.size
   claim if @slices.size == child_count { @edge == sliver_count }
@@ -54,8 +59,31 @@ pub fn Carving.nearest_cut(self) -> Int {
   if @slices.size >= child_count - 1 { sliver_count } else { @edge + 1 }
 }
 
-pub spec fn Carving.allows(self, child: Child, cut: Int) -> Bool {
-  not @is_finished() and not @has_served(child) and @nearest_cut() <= cut <= @farthest_cut()
+// A waiting child may have any slice that leaves a sliver for each of the others, and wastes none.
+// Only claims call this, so that they don't take the knife's limits from the code that they judge.
+pub fn Carving.allows(self, child: Child, cut: Int) -> Bool {
+  others = @waiting.size - 1
+  @waiting.has(child)
+    and @edge < cut <= sliver_count - others
+    and (others > 0 or cut == sliver_count)
+}
+
+// An equal share of what's left, which is where the knife starts.
+pub fn Carving.even_cut(self) -> Cut {
+  claim every child in @waiting { @allows(child, result) }
+
+  if @is_finished() { return sliver_count }
+  @edge + (sliver_count - @edge) / @waiting.size
+}
+
+// The knife stops at the ends of its swing.
+pub fn Carving.within_swing(self, cut: Int) -> Cut {
+  claim every child in @waiting { @allows(child, result) }
+  claim every child: Child {
+    if @allows(child, cut) { result == cut }
+  }
+
+  cut.clamp(@nearest_cut(), @farthest_cut())
 }
 
 // Gives the child everything from the last cut up to this one. Returns false if that's not allowed.
