@@ -56,6 +56,17 @@ test "Tuppence gives away what his sister was looking at" {
   expect is_ringed(tab, "elephant") and not is_ringed(tab, "lion")
 }
 
+test "Tuppence's greeting, his answer and his sister's glance all point to tonight's animal" {
+  (number, animal, hint) =
+    each((1, "elephant", "long nose"), (2, "seal", "a ball"), (3, "lion", "big hair"))
+  tab = open_tab("/?cake={number}")
+  tab.click("Call Tuppence")
+  expect tab.has_text(css("#reply"), hint)
+  tab.click("What makes a slice the biggest?")
+  expect tab.has_text(css("#reply"), "the sugar {animal}")
+  for other in ["elephant", "lion", "seal"] { expect is_ringed(tab, other) == (other == animal) }
+}
+
 test "a flag is planted in the middle of its child's fair share" {
   tab = open_tab("/")
   ask(tab, "Presto", :spot)

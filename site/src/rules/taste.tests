@@ -45,3 +45,21 @@ test "more cake is never smaller" (taste: Taste, slivers: List<Sliver>) {
     expect taste.measure(slivers[cut..]) <= taste.measure(slivers)
   }
 }
+
+test "each taste's motto says what it measures" {
+  expect Taste.all.map(taste => "{taste.name}: {taste.motto}") == [
+    "weight: the heaviest",
+    "cherries: most cherries",
+    "candles: most candles",
+    "crowd: most toppings",
+    "elephant: the elephant",
+    "lion: the lion",
+    "seal: the seal",
+    "width: the widest",
+    "roses: most roses",
+    "stars: most stars",
+    "variety: most kinds",
+    "length: the longest",
+    "bareness: most bare icing",
+  ]
+}
