@@ -54,3 +54,20 @@ test "the review of a silver tongue names who was talked round" {
   expect tab.count(css(".earned")) == 4
   expect tab.has_text(css(".review"), "Strictly speaking, Olga had grounds")
 }
+
+test "each billing between the best and the worst has its own banner, stars and review" {
+  set_time_limit(120s)
+  (cut, patter, title, stars, review) = each(
+    (30, "Tell a secret", "The silver-tongued marvel of the age", 4, "Mimi had grounds"),
+    (30, "Risk a fib", "A marvel, and a shameless humbug", 3, "the matter with Mimi,"),
+    (27, "Risk a fib", "A marvel, and a needless fibber", 3, "perfect fairness"),
+    (30, "Praise it", "The cause of a small but sticky riot", 2, "when Mimi took"),
+  )
+
+  tab = open_tab("/")
+  tab.click("Sound")
+  perform(tab, [5, 9, 15, 19, 23, cut, 35], last_patter: patter)
+  expect tab.texts(css(".banner text")).join(" ") == title
+  expect tab.count(css(".earned")) == stars and tab.has_text(css(".review"), review)
+  expect tab.texts(css("h2")) == [if stars > 2 { "A marvel!" } else { "A riot!" }]
+}

@@ -1,5 +1,9 @@
 import test_tabs { BrowserTab, css, open_tab }
 import ./helpers { drawn_ropes, serve }
+import ./rules/bakery { bake }
+import ./rules/envy { ropes }
+import ./rules/patter { Patter }
+import ./rules/show { Show }
 
 with test_tabs
 
@@ -44,4 +48,25 @@ test "a fib keeps a rope down until a tattler is served" {
   expect tab.count(css(".child-lofty .tattler")) == 1
   tab.click("Call Mimi")
   expect tab.is_visible("You’ve been caught fibbing. Nobody believes a word.")
+}
+
+fn spelled(strung: [Rope]) -> List<Text> {
+  strung.map(rope => "{rope.child.name}>{rope.plate.name}")
+}
+
+test "on a baked cake, the poster has just the rules' ropes after every slice" {
+  set_time_limit(120s)
+  number = each(2, 3, 7)
+  tab = open_tab("/?cake={number}")
+
+  // With no sound, the test needs no real browser.
+  tab.click("Sound")
+  var show = Show(bake(number))
+  for i, cut in [3, 10, 14, 20, 22, 29, 35] {
+    (child, pick) = (Child.all[(i + number) % 7], (i + number) % 3)
+    serve(tab, child.called, cut, patter: ["Praise it", "Tell a secret", "Risk a fib"][pick])
+    expect show.serve(child, cut, Patter.all[pick])
+    expect drawn_ropes(tab, ".rope") == spelled(ropes(show))
+    expect drawn_ropes(tab, ".taut") == spelled(ropes(show).filter(rope => rope.is_taut()))
+  }
 }

@@ -1,3 +1,5 @@
+import random
+import ../rules/bakery { bake }
 import ../rules/house { house_evening }
 import ../rules/patter { Patter }
 
@@ -46,4 +48,36 @@ test "a tattler repeats the very fib that was told" {
 test "whoever had the last secret notices the next" {
   said = transcript([(:pip, 5, :secret), (:lofty, 9, :secret)])
   expect said[1].starts_with("Pip: Are you whispering?")
+}
+
+test "on any night, a child boasts or complains as the ropes say, with true figures" (
+  number: u8,
+  seed: Int,
+) {
+  set_time_limit(120s)
+  var show = Show(bake(number)), rng = random.new(seed)
+  for child in rng.sample(Child.all, 7) {
+    before = show
+    cut = show.carving.within_swing(show.carving.edge + rng.below(10))
+    expect show.serve(child, cut, Patter.all[rng.below(3)])
+    said = squabble(before, show)
+    taut_ropes = ropes(show).filter(rope => rope.is_taut()).map(rope => rope.ends())
+    var has_complained = false
+    for line in said {
+      plate =
+        Child.all.first_where(other => line.words.starts_with("{other.called} got ")) else continue
+      speaker = line.speaker else panic("the player complained")
+      expect taut_ropes.has((speaker, plate))
+      expect speaker == :tuppence
+        or line.words.starts_with(
+          "{plate.called} got {show.plate_size(speaker, plate).with_commas()} "
+        )
+      if speaker == child { has_complained = true }
+    }
+
+    has_boasted =
+      said.any(line => [true, false].any(other => line.words == lines.triumph(child, other)))
+    expect has_complained == taut_ropes.any(((from, _)) => from == child)
+    expect has_boasted == not has_complained
+  }
 }
