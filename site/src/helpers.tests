@@ -15,7 +15,8 @@ pub fn serve(tab: BrowserTab, name: Str, cut: Int, patter: Str = "Praise it") {
   tab.click("Cut and serve")
 }
 
-// Serves everyone, in the order that suits the house cake, and takes a bow. All but the last are praised.
+// Serves everyone, in the order that suits the house cake, and takes a bow. All but the last are
+// praised.
 pub fn perform(tab: BrowserTab, cuts: [Int], last_patter: Str = "Praise it") {
   for i, name in ["Pip", "Lofty", "Olga", "Presto", "Tuppence", "Cinder", "Mimi"] {
     serve(tab, name, cuts[i], patter: if name == "Mimi" { last_patter } else { "Praise it" })

@@ -123,6 +123,7 @@ pub fn is_shortchanged(show: Show, child: Child) -> Bool {
     == (not show.carving.has_served(child)
       and any plate: Child { is_past_hope(show, child, plate) })
 
+  // A plate that beats all that's left isn't empty, so it has a rope.
   prove every plate: Child {
     if not show.carving.has_served(child) and is_past_hope(show, child, plate) {
       covets(show, child, plate) and ropes_from(show, child).has(rope_between(show, child, plate))
@@ -150,4 +151,12 @@ pub proof fn honest_carving_leaves_no_envy(show: Show, child: Child, plate: Chil
   claim not is_truly_bigger(show, child, plate) and not covets(show, child, plate)
 
   slices_make_one_cake(show.carving)
+
+  // Each has a slice, and the evening's own claim compares the two.
+  if show.carving.slice_of(child) is some(own) and show.carving.slice_of(plate) is some(other) {
+    taste = show.evening.taste_of(child)
+    prove show.evening.honest_carving.slices.has(own)
+      and show.evening.honest_carving.slices.has(other)
+    prove taste.size_of(show.evening.cake, other) <= taste.size_of(show.evening.cake, own)
+  }
 }

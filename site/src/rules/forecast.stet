@@ -79,7 +79,7 @@ fn describe(after: Show, child: Child) -> Forecast {
 }
 
 fn scales(after: Show, child: Child, taste: Taste) -> Scales {
-  require taste == after.evening.taste_of(child)
+  proved require taste == after.evening.taste_of(child)
   claim result.are_right(after, child)
 
   slice = after.plate_size(child, child)
@@ -106,7 +106,6 @@ pub proof fn warnings_come_true(show: Show, child: Child, cut: Int, patter: Patt
   claim if told.jealous.has(named) { is_jealous(served, named) }
   claim if told.shortchanged.has(named) { is_shortchanged(served, named) }
 
-  prove told.is_right_about(show.rehearse(child, cut, patter), named)
   exposure_only_adds_envy(show.rehearse(child, cut, patter), served, named)
 }
 
@@ -134,6 +133,15 @@ proof fn known_child_feels_alike(a: Show, b: Show, child: Child) {
   claim is_shortchanged(a, child) == is_shortchanged(b, child)
 }
 
+proof fn scales_read_alike(a: Show, b: Show, child: Child, of_a: Scales, of_b: Scales) {
+  require look_alike(a, b) and a.notebook.taste_of(child) is not none
+  require of_a.are_right(a, child) and of_b.are_right(b, child)
+  claim of_a == of_b
+
+  known_child_feels_alike(a, b, child)
+}
+
+// Changing a taste or a tattler that the player hasn't learned makes no difference to a forecast.
 pub proof fn forecast_gives_nothing_away(
   a: Show,
   b: Show,
@@ -154,8 +162,8 @@ pub proof fn forecast_gives_nothing_away(
   after_b = b.rehearse(child, cut, patter)
   rehearsals_look_alike(a, b, child, cut, patter)
   prove told_a.is_right_about(after_a, named) and told_b.is_right_about(after_b, named)
-  if after_a.notebook.taste_of(child) is not none {
-    known_child_feels_alike(after_a, after_b, child)
+  if told_a.scales is some(scales_a) and told_b.scales is some(scales_b) {
+    scales_read_alike(after_a, after_b, child, scales_a, scales_b)
   }
 
   if after_a.notebook.taste_of(named) is not none {
