@@ -65,7 +65,7 @@ pub fn Show.ask(edit self, child: Child, question: Question) -> Bool {
   claim result == old (not @notebook.has_asked(child) and not @carving.has_served(child))
   claim if result { @notebook.has_asked(child) } else { identical(self, old self) }
 
-  // The child answers the question that was put, and gives away nothing more.
+  // The child answers the question that was put.
   claim if result {
     match question {
       :taste => @notebook.taste_of(child) == @evening.taste_of(child)
@@ -75,7 +75,13 @@ pub fn Show.ask(edit self, child: Child, question: Question) -> Bool {
     }
   }
 
+  // That's one more note, and a taste stays private until its child is asked for it.
   claim if result { @notebook.notes.size == old @notebook.notes.size + 1 }
+  claim every other: Child {
+    if other != child or question != :taste {
+      @notebook.taste_of(other) == (old @notebook).taste_of(other)
+    }
+  }
 
   // A question costs no cake, and nobody else's question, so every taste can be learned in time.
   claim identical(@carving, old @carving) and identical(@evening, old @evening)

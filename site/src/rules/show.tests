@@ -55,6 +55,12 @@ test "two questions find both tattlers" {
   expect Child.all.filter(child => show.notebook.knows_tattler(child)) == [:tuppence, :lofty]
 }
 
+test "a third question about tattlers accuses nobody new" {
+  var show = Show(house_evening)
+  for child in [Child.olga, :pip, :mimi] { expect show.ask(child, :tattler) }
+  expect show.notebook.latest_answer(:mimi) == :tattler(:tuppence)
+}
+
 test "an encore keeps the notes and nothing else" {
   var show = show_with([(:pip, :fib), (:lofty, :praise)])
   expect show.ask(:olga, :spot)
