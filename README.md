@@ -24,21 +24,43 @@ A cake's number is in the address, as in `?cake=12`, so you can send it to a fri
 
 ## The rules that it keeps
 
+The proofs are about the code in site/src/rules, and about calls that return. None says that the page can't panic, or what it draws.
+
 **The slices add up to exactly one cake** (`carving.stet`). A cake is 35 slivers, and the knife falls between them.
-- Proved: there's always a sliver left for each waiting child. At the end, each child has one slice, and each sliver is in exactly one slice.
+- Proved: there's always a sliver left for each waiting child, and the queue holds each of them once. At the end, each child has one slice, and each sliver is in exactly one slice.
+- Proved: a waiting child can be served just those slices that leave a sliver for each of the others, or if they're last, all that's left. The knife's start and its stops are such cuts, and it can swing to any of them.
+
+**Each child has a different biggest** (`evening.stet`).
+- Proved: no two children share a taste, and none has another's. Olga goes by weight, Pip by cherries and Tuppence by one of the animals. There are always two different tattlers.
 
 **Every cake has an honest division** (`evening.stet`, `envy.stet`).
-- Checked as each cake is made: it comes with a carving in which each child finds their own slice bigger than any other, with no patter. The baker searches until the check passes, and falls back on a handmade cake.
-- Proved: no cake comes into play without such a carving, and that carving leaves no envy, whatever patter goes with it.
-- That the search succeeds is only tested, and so is cutting its answer with the page's controls.
+- Checked as each cake is made: it comes with a carving in which each child finds their own slice bigger than any other, with no patter. So are its tastes and tattlers. The baker searches until the check passes, and falls back on a handmade cake.
+- Proved: no cake comes into play without passing, and its carving leaves no envy, whatever patter goes with it.
+- That the search succeeds is only tested, and so is cutting its answer with the page's controls. In one run outside the browser, it succeeded for every number up to 999,999.
 
 **Every rope follows from tastes you could have discovered** (`envy.stet`, `show.stet`).
-- Proved: a rope only runs to a plate that really is bigger by that child's taste, so patter never causes envy. If no patter is working on a child, each such plate has a rope. Unless you've fibbed, a plate that's more than twice as big always has one.
-- Proved: each child will answer a question before the first cut, and asking costs no cake and nobody else's question. Asking for a taste puts the true one in your notes, and no note is ever false.
+- Proved: a child has one rope to each plate that's bigger, by their taste, than the patter makes their own seem, and has no others. Patter never causes envy. Unless you've fibbed, a plate that's more than twice as big always has a rope.
+- Proved: a rope is taut just when its child has been served, or all the cake on the stand is smaller than that plate. The ropes that snap are just those whose plates are no longer coveted.
+- Proved: each child will answer a question before the first cut, and asking costs no cake and nobody else's question. Asking for a taste puts the true one in your notes, and no other question does. Asking for a spot gets one, and asking for a tattler gets a new one until both are in your notes. No note is ever false.
+- Proved: cutting a cake again keeps the cake, its tastes and tattlers, and your notes. The slices, questions and patter start afresh.
 
-Also proved: a fib comes out just when a tattler is served after it. You're billed as a marvel just when nobody covets a plate, and never get the top billing after a fib or an unfair division. The forecast for a slice names no child as jealous or shortchanged unless you've learned their taste.
+**Patter does what the playbill says** (`patter.stet`, `show.stet`).
+- Proved: serving records the slice and the patter that it's given, and keeps the earlier ones. Praise, secrets and fibs add just what "How to play" says, and only to the slice that they came with.
+- Proved: a fib comes out just when a tattler is served after it. From then on no patter works, whether it came before or after.
 
-**Only tested:** how each taste measures a slice, on which all the proofs about envy rely; just how much each patter adds; how slack a rope is; the forecast's figures; and what the page draws and says, including that a child's words match their taste. The sounds and the motion of the animations aren't tested.
+**The forecast is true, and keeps secrets** (`forecast.stet`).
+- Proved: of the children whose tastes you've learned, it names just those whom the slice will leave jealous or shortchanged, and its figures are what serving will give. The exception is when a tattler you haven't unmasked is about to repeat a fib. It then counts on patter that will fail, so it may miss a jealous child, but each warning that it gives still comes true.
+- Proved: it names no other child in a warning. Its warnings and figures would be the same if the tastes and tattlers that you haven't learned were different.
+
+**The billing is earned** (`billing.stet`).
+- Proved: you're a marvel just when nobody covets a plate, and get five stars just when the division is fair without patter and you told no fib. You're only called a fibber or a humbug if you fibbed, and a great riot takes three or more jealous children.
+
+**Only tested:**
+- How each taste measures a slice, on which all the proofs about envy rely, and how slack a slack rope is. `model.tests` plays whole evenings against a plain model of these and of the rules above.
+- That the page hands the rules the child, cut and patter that you picked. After each event of a page test, three claims in `game.stet` check that the knife is at a cut that can be served, that the billing is this show's, and that the honest division is hidden until the bow.
+- What the page draws and says, including that a child's greeting, answer and motto match their taste, and that a complaint quotes the true figures.
+
+The sounds and the motion of the animations aren't tested.
 
 ## The code
 
