@@ -43,6 +43,29 @@ test "a tattler who is named gets a badge" {
   expect tab.has_text(css("#reply"), "Me. I can’t help it.")
 }
 
+test "a question isn't wasted on a tattler who has just tattled" {
+  tab = open_tab("/")
+  tab.click("Sound")
+  serve(tab, "Pip", 5, patter: "Risk a fib")
+  serve(tab, "Tuppence", 9)
+  expect tab.count(css(".child-tuppence .tattler")) == 1
+  ask(tab, "Mimi", :tattler)
+  expect tab.has_text(css("#reply"), "Unlike Lofty.") and tab.count(css(".tattler")) == 2
+}
+
+test "a tattler who repeats a fib keeps their badge in an encore" {
+  tab = open_tab("/")
+  tab.click("Sound")
+  serve(tab, "Pip", 5, patter: "Risk a fib")
+  for i, name in ["Lofty", "Olga", "Presto", "Tuppence", "Cinder", "Mimi"] {
+    serve(tab, name, 10 + 5 * i)
+  }
+
+  tab.click("Take your bow")
+  tab.click("Cut this cake again")
+  expect tab.count(css(".tattler")) == 1 and tab.count(css(".child-lofty .tattler")) == 1
+}
+
 fn is_ringed(tab: BrowserTab, animal: Str) -> Bool {
   ring = tab.bounding_box(css("circle.glance"))
   box = tab.bounding_box(css(".uncut .topping-{animal}"))
