@@ -29,6 +29,8 @@ pub type Show {
     @pitches.has(Pitch { child: exposure.dupe, patter: :fib })
       and @evening.tattlers.has(exposure.tattler)
   }
+  // A tattler whom the player has heard is in the notes, which questions and encores go by.
+  claim if @exposure is some(exposure) { @notebook.knows_tattler(exposure.tattler) }
 
 // The cake is whole, and nothing has been asked or said.
 spec fn Show.is_about_to_begin(self) -> Bool {
@@ -48,6 +50,9 @@ pub fn Show.new(evening: Evening) -> Show {
 pub fn Show.encore(self) -> Show {
   claim result.is_about_to_begin()
   claim identical(result.evening, @evening) and result.notebook.notes == @notebook.notes
+  claim every child: Child {
+    result.notebook.knows_tattler(child) == @notebook.knows_tattler(child)
+  }
 
   Show { evening: @evening, notebook: @notebook.for_encore() }
 }
