@@ -14,7 +14,7 @@ Slices come off clockwise from the notch, and you choose who steps up for each.
 
 1. **Ask one question.** Learn how the child measures a slice, have them flag a spot in their fair share, or unmask one of the night's two tattlers. You can ask, and send them back to wait. Their greeting is a free hint.
 2. **Swing the knife.** Drag on the cake, or use the slider. The playbill warns you of trouble, but only from the tastes that you've learned.
-3. **Pick your patter.** Praise makes a slice seem a quarter bigger. One secret doubles it, two secrets add half each, and three are worth nothing. These round down. A fib makes a slice unbeatable, but if a tattler is served later they repeat it, and then none of the night's patter works.
+3. **Pick your patter.** Praise makes a slice seem a quarter bigger. One secret doubles it, two secrets add half each, and three are worth nothing. These round down. A fib makes a slice unbeatable, but if a tattler is served later they repeat it, and then none of the night's patter works. That tattler goes in your notes.
 
 A rope runs from each child to every plate that seems bigger than their own. A tie is no cause for envy. A waiting child's plate is empty, so they have ropes too, which are slack until all the remaining cake couldn't match the plate.
 
@@ -46,7 +46,7 @@ The proofs are about the code in site/src/rules, and about calls that return. No
 
 **Patter does what the playbill says** (`patter.stet`, `show.stet`).
 - Proved: serving records the slice and the patter that it's given, and keeps the earlier ones. Praise, secrets and fibs add just what "How to play" says, and only to the slice that they came with.
-- Proved: a fib comes out just when a tattler is served after it. From then on no patter works, whether it came before or after.
+- Proved: a fib comes out just when a tattler is served after it. From then on no patter works, whether it came before or after. The tattler goes in your notes, and serving adds nothing else to them.
 
 **The forecast is true, and keeps secrets** (`forecast.stet`).
 - Proved: of the children whose tastes you've learned, it names just those whom the slice will leave jealous or shortchanged, and its figures are what serving will give. The exception is when a tattler you haven't unmasked is about to repeat a fib. It then counts on patter that will fail, so it may miss a jealous child, but each warning that it gives still comes true.

@@ -43,7 +43,7 @@ pub view Booth(show: Show, child: Child, is_lit: Bool) {
       <path class="gold" d="M -8 20 H 8 q 0 20 18 26 H -26 q 18 -6 18 -26"/>
       <ellipse class="costume" rx="58" ry="33"/>
       <ellipse class="well" rx="48" ry="25"/>
-      if show.notebook.knows_tattler(child) or show.exposure?.tattler == child { <TattlerBadge/> }
+      if show.notebook.knows_tattler(child) { <TattlerBadge/> }
     </g>
     <g transform="translate({@feet.xy()})">
       <g class="figure"><Figure child={child} mood={@mood} gaze={@gaze}/></g>

@@ -11,14 +11,19 @@ pub type Answer = taste(Taste) | spot(Int) | tattler(Child)
 pub data Note { child: Child, answer: Answer }
 
 // The notes outlast a performance, so that a second try at a cake builds on the first.
-pub type Notebook { pub readonly notes: List<Note> = [], asked: List<Child> = [] }
+pub type Notebook {
+  pub readonly notes: List<Note> = [],
+  // These tattlers gave themselves away by repeating a fib.
+  overheard: List<Child> = [],
+  asked: List<Child> = [],
+}
 
 pub fn Notebook.new() -> Notebook { Notebook {} }
 
 // Each child answers one question in a performance.
 pub fn Notebook.has_asked(self, child: Child) -> Bool { @asked.has(child) }
 
-pub fn Notebook.for_encore(self) -> Notebook { Notebook { notes: @notes } }
+pub fn Notebook.for_encore(self) -> Notebook { Notebook { ..self, asked: [] } }
 
 pub fn Notebook.ask(edit self, evening: Evening, child: Child, question: Question) {
   answer: Answer = match question {
@@ -29,6 +34,10 @@ pub fn Notebook.ask(edit self, evening: Evening, child: Child, question: Questio
 
   @notes.push(Note { child, answer })
   @asked.push(child)
+}
+
+pub fn Notebook.overhear(edit self, tattler: Child) {
+  if not @knows_tattler(tattler) { @overheard.push(tattler) }
 }
 
 fn middle_of_share(evening: Evening, child: Child) -> Int {
@@ -63,7 +72,7 @@ pub fn Notebook.spot_of(self, child: Child) -> Int? {
 }
 
 pub fn Notebook.knows_tattler(self, child: Child) -> Bool {
-  @notes.any(note => note.answer == :tattler(child))
+  @overheard.has(child) or @notes.any(note => note.answer == :tattler(child))
 }
 
 pub spec fn Notebook.tattlers_known(self, evening: Evening) -> Int {
@@ -77,7 +86,7 @@ pub fn Notebook.latest_answer(self, child: Child) -> Answer? {
 }
 
 pub fn Notebook.is_truthful(self, evening: Evening) -> Bool {
-  @notes.all(note => match note.answer {
+  @overheard.all(tattler => evening.tattlers.has(tattler)) and @notes.all(note => match note.answer {
     :taste(taste) => taste == evening.taste_of(note.child)
     :spot(sliver) =>
       evening.honest_carving.slice_of(note.child) is some(share) and share.holds(sliver)

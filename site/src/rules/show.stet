@@ -115,7 +115,17 @@ pub fn Show.serve(edit self, child: Child, cut: Int, patter: Patter) -> Bool {
 
   claim if result { @pitches == old @pitches + [Pitch { child, patter }] }
   claim if not result { identical(self, old self) }
-  claim identical(@evening, old @evening) and identical(@notebook, old @notebook)
+  claim identical(@evening, old @evening)
+
+  // All that it can add to the notebook is a tattler who gives themselves away.
+  spec is_unmasked = result and old @is_ambush(child)
+  claim is_unmasked or identical(@notebook, old @notebook)
+  claim @notebook.notes == old @notebook.notes
+  claim every other: Child {
+    @notebook.has_asked(other) == (old @notebook).has_asked(other)
+      and @notebook.knows_tattler(other)
+        == ((old @notebook).knows_tattler(other) or (is_unmasked and other == child))
+  }
 
   // A fib comes out just when a tattler is served after it, and is never forgotten.
   spec would_tell = old (@evening.tattlers.has(child) and @has_fibbed())
@@ -127,6 +137,7 @@ pub fn Show.serve(edit self, child: Child, cut: Int, patter: Patter) -> Bool {
   if @exposure is none and @evening.tattlers.has(child) {
     if @pitches.last_where(pitch => pitch.patter == :fib) is some(fib) {
       @exposure = Exposure { tattler: child, dupe: fib.child }
+      @notebook.overhear(child)
     }
   }
 
@@ -153,14 +164,18 @@ pub spec fn Show.is_ambush(self, child: Child) -> Bool {
 pub fn Show.rehearse(self, child: Child, cut: Int, patter: Patter) -> Show {
   spec served = @after_serving(child, cut, patter)
   claim if @is_ambush(child) {
-    identical(result, Show { ..served, exposure: none })
+    identical(result, Show { ..served, exposure: none, notebook: @notebook })
   } else {
     identical(result, served)
   }
 
   var after = self
   _ = after.serve(child, cut, patter)
-  if @exposure is none and not @notebook.knows_tattler(child) { after.exposure = none }
+  if @exposure is none and not @notebook.knows_tattler(child) {
+    after.exposure = none
+    after.notebook = @notebook
+  }
+
   after
 }
 
