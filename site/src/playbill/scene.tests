@@ -64,6 +64,25 @@ test "a fib is only called safe once both tattlers are known and fed" {
   expect effect(tab).ends_with("No tattler is left to repeat it.")
 }
 
+test "the last child isn't called safe while they may repeat an earlier fib" {
+  tab = open_tab("/")
+  tab.click("Sound")
+  ask(tab, "Tuppence", :taste)
+  serve(tab, "Lofty", 9)
+  for i, name in ["Pip", "Olga", "Presto", "Cinder", "Mimi"] {
+    serve(tab, name, 13 + 4 * i, patter: "Risk a fib")
+  }
+
+  tab.click("Call Tuppence")
+  tab.click("Risk a fib")
+  expect effect(tab)
+    == "The slice will seem unbeatable. If Tuppence repeats your earlier fib, no patter will work."
+  expect outlook(tab) == "Tuppence may repeat your fib. 6 tastes are still a mystery."
+  expect tab.count(css(".calm")) == 0
+  tab.click("Cut and serve")
+  expect tab.has_text(css(".dialogue"), "Guess what, everybody!")
+}
+
 test "a fib that was picked for one child isn't told to the next" {
   tab = open_tab("/")
   tab.click("Call Pip")
