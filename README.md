@@ -49,8 +49,8 @@ The proofs are about the code in site/src/rules, and about calls that return. No
 - Proved: a fib comes out just when a tattler is served after it. From then on no patter works, whether it came before or after. The tattler goes in your notes, and serving adds nothing else to them.
 
 **The forecast is true, and keeps secrets** (`forecast.stet`).
-- Proved: of the children whose tastes you've learned, it names just those whom the slice will leave jealous or shortchanged, and its figures are what serving will give. The exception is when a tattler you haven't unmasked is about to repeat a fib. It then counts on patter that will fail, so it may miss a jealous child, but each warning that it gives still comes true.
-- Proved: it names no other child in a warning. Its warnings and figures would be the same if the tastes and tattlers that you haven't learned were different.
+- Proved: of the children whose tastes you've learned, it names just those whom the slice will leave jealous or shortchanged, and its figures are what serving will give. The exception is when a tattler you haven't unmasked is about to repeat a fib. It then counts on patter that will fail, so it may miss a jealous child, but each warning that it gives still comes true, and it always says that this child may repeat your fib.
+- Proved: it calls no other child jealous or shortchanged. Its warnings, suspicions and figures would be the same if the tastes and tattlers that you haven't learned were different.
 
 **The billing is earned** (`billing.stet`).
 - Proved: you're a marvel just when nobody covets a plate, and get five stars just when the division is fair without patter and you told no fib. You're only called a fibber or a humbug if you fibbed, and a great riot takes three or more jealous children.

@@ -39,7 +39,7 @@ pub view Outlook(forecast: Forecast) {
 
   <p
     class="outlook"
-    class.calm={@is_calm and forecast.scales is not none}
+    class.calm={@is_calm and forecast.scales is not none and forecast.suspect is none}
     class.stormy={not @is_calm}
     role="status"
   >
@@ -48,11 +48,12 @@ pub view Outlook(forecast: Forecast) {
 }
 
 fn warnings(forecast: Forecast) -> List<Text> {
+  var said = List<Text>()
+  if forecast.suspect is some(child) { said.push("{child.called} may repeat your fib.") }
   if forecast.unknown.size == child_count {
-    return ["You know nobody’s taste, so you’re cutting blind."]
+    return said + ["You know nobody’s taste, so you’re cutting blind."]
   }
 
-  var said = List<Text>()
   if not forecast.jealous.is_empty() { said.push("{names(forecast.jealous)} would be jealous.") }
   if not forecast.shortchanged.is_empty() {
     said.push("What’s left is too little for {names(forecast.shortchanged)}.")

@@ -36,11 +36,21 @@ fn effect(show: Show, child: Child, patter: Patter) -> Text {
     return "{child.called} is about to repeat your fib, and then no patter will work."
   }
 
-  match patter {
+  var said: Text = match patter {
     :praise => "The slice will seem a quarter bigger."
     :secret => effect_of_secret(show.secrets_told())
-    :fib => "The slice will seem unbeatable. {risk_of_fib(show, child)}"
+    :fib => "The slice will seem unbeatable."
   }
+
+  risk = later_risk(show, child)
+  if patter == :fib and risk is some(words) { said.add(" {words}") }
+  if show.could_be_ambush(child) {
+    said.add(" If {child.called} repeats your earlier fib, no patter will work.")
+  } else if patter == :fib and risk is none {
+    said.add(" No tattler is left to repeat it.")
+  }
+
+  said
 }
 
 table effect_of_secret(already_told: Int) -> Str {
@@ -49,14 +59,14 @@ table effect_of_secret(already_told: Int) -> Str {
   else => "Three secrets are an announcement. None of them will work."
 }
 
-fn risk_of_fib(show: Show, child: Child) -> Text {
+// The danger to a fib from those who would still be waiting.
+fn later_risk(show: Show, child: Child) -> Text? {
   later = show.carving.waiting.filter(other => other != child)
   threats = later.filter(other => show.notebook.knows_tattler(other))
-  knows_both = show.evening.tattlers.all(tattler => show.notebook.knows_tattler(tattler))
   if not threats.is_empty() {
     return "But {names(threats)} will repeat it, and spoil all your patter."
   }
 
-  if knows_both or later.is_empty() { return "No tattler is left to repeat it." }
+  if show.notebook.knows_both_tattlers() or later.is_empty() { return none }
   "But if a tattler is served later, all your patter is spoiled."
 }

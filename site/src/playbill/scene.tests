@@ -41,13 +41,24 @@ test "the outlook doesn't give away a tattler who hasn't been named" {
   tab = open_tab("/")
   ask(tab, "Olga", :taste)
   serve(tab, "Olga", 1, patter: "Risk a fib")
-  tab.click("Call Tuppence")
-  expect outlook(tab).starts_with("No trouble") and tab.is_checked("Praise it")
-  expect effect(tab) == "The slice will seem a quarter bigger."
+
+  // Tuppence tattles, and Mimi doesn't.
+  for name in ["Tuppence", "Mimi"] {
+    tab.click("Call {name}")
+    expect outlook(tab) == "{name} may repeat your fib. 6 tastes are still a mystery."
+    expect tab.is_checked("Praise it")
+    expect effect(tab)
+      == "The slice will seem a quarter bigger. If {name} repeats your earlier fib, no patter will work."
+  }
 
   ask(tab, "Tuppence", :tattler)
   expect outlook(tab).starts_with("Olga would be jealous.")
   expect effect(tab).starts_with("Tuppence is about to repeat your fib")
+
+  // Naming the second tattler clears everyone else.
+  ask(tab, "Mimi", :tattler)
+  expect outlook(tab).starts_with("No trouble")
+  expect effect(tab) == "The slice will seem a quarter bigger."
 }
 
 test "a fib is only called safe once both tattlers are known and fed" {

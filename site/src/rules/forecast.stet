@@ -21,6 +21,8 @@ pub data Forecast {
   jealous: List<Child>,
   shortchanged: List<Child>,
   unknown: List<Child>,
+  // This is the child who'd be served, if the rest only holds so long as they aren't a tattler.
+  suspect: Child? = none,
 }
 
 // Whether the forecast says all that's true of the show by the tastes in its notes, and no more.
@@ -61,7 +63,12 @@ pub fn forecast(show: Show, child: Child, cut: Int, patter: Patter) -> Forecast 
   claim show.is_ambush(child) or result.describes(show.after_serving(child, cut, patter), child)
   claim result.describes(show.rehearse(child, cut, patter), child)
 
-  describe(show.rehearse(child, cut, patter), child)
+  // It never passes for certain when it isn't.
+  claim if show.is_ambush(child) { result.suspect == child }
+
+  var told = describe(show.rehearse(child, cut, patter), child)
+  if show.could_be_ambush(child) { told.suspect = child }
+  told
 }
 
 fn describe(after: Show, child: Child) -> Forecast {
@@ -157,6 +164,7 @@ pub proof fn forecast_gives_nothing_away(
   claim told_a.jealous.has(named) == told_b.jealous.has(named)
   claim told_a.shortchanged.has(named) == told_b.shortchanged.has(named)
   claim told_a.scales == told_b.scales
+  claim told_a.suspect == told_b.suspect
 
   after_a = a.rehearse(child, cut, patter)
   after_b = b.rehearse(child, cut, patter)

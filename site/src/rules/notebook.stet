@@ -1,6 +1,6 @@
 // The questions that the player can ask, and what has been learned from them. Children never lie.
 import ./cast { Child }
-import ./evening { Evening }
+import ./evening { Evening, tattler_count }
 import ./taste { Taste }
 
 pub type Question = taste | spot | tattler
@@ -73,6 +73,10 @@ pub fn Notebook.spot_of(self, child: Child) -> Int? {
 
 pub fn Notebook.knows_tattler(self, child: Child) -> Bool {
   @overheard.has(child) or @notes.any(note => note.answer == :tattler(child))
+}
+
+pub fn Notebook.knows_both_tattlers(self) -> Bool {
+  Child.all.count(child => @knows_tattler(child)) == tattler_count
 }
 
 pub spec fn Notebook.tattlers_known(self, evening: Evening) -> Int {

@@ -160,6 +160,13 @@ pub spec fn Show.is_ambush(self, child: Child) -> Bool {
     and not @notebook.knows_tattler(child)
 }
 
+// For all that the notes say, this child could be about to repeat a fib.
+pub fn Show.could_be_ambush(self, child: Child) -> Bool {
+  claim if @is_ambush(child) { result }
+
+  @exposure is none and @has_fibbed() and not @notebook.knows_tattler(child) and not @notebook.knows_both_tattlers()
+}
+
 // The show as the player can expect it to be after this slice, so an unknown tattler keeps quiet.
 pub fn Show.rehearse(self, child: Child, cut: Int, patter: Patter) -> Show {
   spec served = @after_serving(child, cut, patter)
