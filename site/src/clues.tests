@@ -33,6 +33,13 @@ test "a flag stands in the cake until that part is served" {
   expect tab.is_visible("The flag has landed in a slice that you’ve already served.")
 }
 
+test "Pip's flag can be told from Presto's" {
+  tab = open_tab("/")
+  ask(tab, "Pip", :spot)
+  ask(tab, "Presto", :spot)
+  expect tab.texts(css(".flag.child-pip")) != tab.texts(css(".flag.child-presto"))
+}
+
 test "a tattler who is named gets a badge" {
   tab = open_tab("/")
   expect tab.count(css(".tattler")) == 0
