@@ -1,5 +1,5 @@
 import test_tabs { BrowserTab, css, open_tab }
-import ./helpers { ask, serve }
+import ./helpers { ask, perform, serve }
 import ./rules/house { house_evening }
 
 with test_tabs
@@ -38,6 +38,25 @@ test "Pip's flag can be told from Presto's" {
   ask(tab, "Pip", :spot)
   ask(tab, "Presto", :spot)
   expect tab.texts(css(".flag.child-pip")) != tab.texts(css(".flag.child-presto"))
+}
+
+// The children whose names begin with the first word of a mark.
+fn named_by(tab: BrowserTab, mark: Str) -> List<Child> {
+  label = tab.texts(css(mark)).join("")
+  Child.all.filter(child => child.called.starts_with(label.cut(' ').0))
+}
+
+test "each flag and each wedge of the honest division says whose it is, without its color" {
+  tab = open_tab("/")
+  tab.click("Sound")
+  for child in Child.all {
+    ask(tab, child.called, :spot)
+    expect named_by(tab, ".flag.child-{child.name}") == [child]
+  }
+
+  perform(tab, [5, 9, 15, 19, 23, 27, 35])
+  tab.click("See the honest division")
+  for child in Child.all { expect named_by(tab, ".plan .child-{child.name}") == [child] }
 }
 
 test "a tattler who is named gets a badge" {
