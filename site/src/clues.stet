@@ -38,7 +38,7 @@ pub view Clues(show: Show) {
     at = on_top(F64(sliver) + 0.5, radius_of(@cake, sliver) * 0.97)
     <g class="flag child-{child.name}" transform="translate({hub(@cake).moved(at.x, at.y).xy()})">
       <path class="costume" d="M 0 0 V -54 H 36 l -7 13 l 7 13 H 0"/>
-      <text class="ink flat" x="15" y="-34">{child.called.first_bytes(1)}</text>
+      <text class="ink flat" x="15" y="-35">{child.monogram()}</text>
     </g>
   }
 }

@@ -22,9 +22,9 @@ test "a taste stays private until it's asked for, and there's only one question"
 test "a flag stands in the cake until that part is served" {
   tab = open_tab("/")
   ask(tab, "Pip", :spot)
-  expect tab.texts(css(".flag")) == ["P"]
+  expect tab.texts(css(".flag")) == ["Pi"]
   serve(tab, "Olga", 2)
-  expect tab.texts(css(".flag")) == ["P"]
+  expect tab.texts(css(".flag")) == ["Pi"]
   serve(tab, "Mimi", 3)
   expect tab.count(css(".flag")) == 0
 

@@ -10,8 +10,8 @@ test "after a riot, the honest division can be seen, and then put away" {
   expect tab.count(css(".rope")) == 0 and tab.count(css("[data-mood=smug]")) == 7
   expect tab.texts(css(".verdicts li"))[0] == "Olga wins, with 296 grams."
   expect tab.count(css("[data-owner=tuppence] .topping-elephant")) == 1
-  expect tab.texts(css(".plan text")) == ["5", "4", "6", "4", "4", "4", "8"]
-  expect tab.texts(css(".plan .child-mimi")) == ["8"]
+  expect tab.texts(css(".plan text")) == ["Pi 5", "Lo 4", "Ol 6", "Pr 4", "Tu 4", "Ci 4", "Mi 8"]
+  expect tab.texts(css(".plan .child-mimi")) == ["Mi 8"]
   tab.click("See your own division")
   expect tab.count(css(".plan")) == 0
   expect tab.count(css(".rope")) == 6

@@ -1,1 +1,1 @@
-text { font: 900 30px var(--font-heading); text-anchor: middle }
+text { font: 900 21px var(--font-heading); text-anchor: middle }

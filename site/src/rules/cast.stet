@@ -14,6 +14,9 @@ pub table Child | called: Str | act: Str {
 
 claim Child.all.size == child_count
 
+// For a mark with no room for a name. One letter wouldn't tell Pip from Presto.
+pub fn Child.monogram(self) -> Text { @called.first_bytes(2) }
+
 pub fn children_where(is_wanted: fn(Child) -> Bool) -> List<Child> {
   claim every child: Child { result.has(child) == is_wanted(child) }
 
