@@ -1,4 +1,4 @@
-import test_tabs { BrowserTab, css, open_tab }
+import test_tabs { BrowserTab, css, open_tab, wait }
 import ./helpers { serve }
 
 with test_tabs
@@ -70,4 +70,32 @@ test "the knife points at its cut, and the tinted wedge is the one that's served
   tinted = tab.attribute(css(".marked"), "d") else panic("nothing is tinted")
   tab.click("Cut and serve")
   expect tab.attribute(css("[data-owner=olga] .icing"), "d") == tinted
+}
+
+// Presses the middle of something in the picture, whichever unseen control lies over it.
+fn press_on(tab: BrowserTab, part: Str) {
+  // The knife takes a moment to settle, and a press that came sooner would count as a double one.
+  wait(1s)
+  (stage, box) = (tab.bounding_box(css(".stage")), tab.bounding_box(css(part)))
+  tab.point_at(css(".stage"), box.x + box.width / 2.0 - stage.x, box.y + box.height / 2.0 - stage.y)
+  tab.pointer_down()
+}
+
+test "a press on Olga's name calls her up, and leaves the knife where it was" {
+  tab = open_tab("/")
+  tab.click("Call Mimi")
+  tab.type("Knife", "12")
+  press_on(tab, ".child-olga .motto")
+  tab.pointer_up()
+  expect (tab.texts(css("h2")), tab.value("Knife")) == (["Olga steps up"], "12")
+}
+
+test "the knife can be dragged by its knob where the cake is longest" {
+  tab = open_tab("/")
+  tab.click("Call Mimi")
+  tab.type("Knife", "7")
+  press_on(tab, ".knife circle")
+  point(tab, 0.5, 0.9)
+  tab.pointer_up()
+  expect tab.value("Knife") == "18"
 }
