@@ -1,5 +1,6 @@
 import test_tabs { BrowserTab, css, open_tab, wait }
 import ./helpers { serve }
+import ./rules/cast { Child }
 
 with test_tabs
 
@@ -98,4 +99,35 @@ test "the knife can be dragged by its knob where the cake is longest" {
   point(tab, 0.5, 0.9)
   tab.pointer_up()
   expect tab.value("Knife") == "18"
+}
+
+test "in a scene, a press on any child, their plate or their name calls them up" {
+  set_time_limit(180s)
+  tab = open_tab("/")
+  tab.click("Call Lofty")
+
+  // Here the knife's handle is between two booths.
+  tab.type("Knife", "18")
+  for part in ["figure", "well", "name", "motto"] {
+    for child in Child.all {
+      press_on(tab, ".booth.child-{child.name} .{part}")
+      tab.pointer_up()
+      expect (tab.texts(css("h2")), tab.value("Knife")) == (["{child.called} steps up"], "18")
+    }
+  }
+}
+
+test "wherever the knife stands, a press on its knob takes hold of it there" {
+  set_time_limit(180s)
+  tab = open_tab("/?cake={each(1, 3)}")
+  tab.click("Call Mimi")
+  var missed = List<Int>()
+  for cut in 1..=29 {
+    tab.type("Knife", "{cut}")
+    press_on(tab, ".knife circle")
+    if tab.count(css(".held")) == 0 or tab.value("Knife") != "{cut}" { missed.push(cut) }
+    tab.pointer_up()
+  }
+
+  expect missed == []
 }
