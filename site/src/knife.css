@@ -3,10 +3,12 @@
 
 .swing-area {
   position: absolute;
-  translate: -50% -50%;
   border-radius: 42%;
   cursor: grab;
   touch-action: none;
 }
+
+/* This rises above the booths, while the rest of the area stays under them. */
+.grip { position: absolute; z-index: 1; translate: -50% -50%; border-radius: 50% }
 
 .held { cursor: grabbing }

@@ -1,12 +1,16 @@
 // The knife, which swings about the cake's hub like the hand of a clock.
 import ./art/geometry {
-  Point, cut_toward, hub, radius_at, squash, stage_height, stage_width, stand,
+  Point, cut_toward, hub, on_top, radius_at, squash, stage_height, stage_width, stand,
 }
 import ./game
 import ./rules/cake { Cake, Cut, sliver_count }
 
 const swing_width = 640.0
 const swing_height = 560.0
+const swing_corner = stand.moved(-swing_width / 2.0, -swing_height / 2.0)
+
+// From the crust to the far side of the knob.
+const handle_length = 88.0
 
 // This is drawn with the hub at the origin.
 pub view Knife(cake: Cake, cut: Cut) {
@@ -25,15 +29,18 @@ pub view Knife(cake: Cake, cut: Cut) {
   </g>
 }
 
-// An unseen oval over the cake, in which a press or a drag swings the knife.
-pub view SwingArea() {
+// An unseen oval over the cake, in which a press or a drag swings the knife. The handle can stick
+// out of it or lie over a booth, so a smaller one follows the handle.
+pub view SwingArea(cake: Cake, cut: Cut) {
   var is_held = false
+  live handle = on_top(F64(cut), radius_at(cake, cut) + handle_length / 2.0)
+  live grip = hub(cake).moved(@handle.x - swing_corner.x, @handle.y - swing_corner.y)
 
   <div
     class="swing-area"
     class.held={@is_held}
-    style.left="{100.0 * stand.x / stage_width}%"
-    style.top="{100.0 * stand.y / stage_height}%"
+    style.left="{100.0 * swing_corner.x / stage_width}%"
+    style.top="{100.0 * swing_corner.y / stage_height}%"
     style.width="{100.0 * swing_width / stage_width}%"
     style.height="{100.0 * swing_height / stage_height}%"
     on.pointerdown={
@@ -43,7 +50,15 @@ pub view SwingArea() {
     on.pointermove={if @is_held { follow(event) }}
     on.pointerup={@is_held = false}
     on.pointercancel={@is_held = false}
-  ></div>
+  >
+    <div
+      class="grip"
+      style.left="{100.0 * @grip.x / swing_width}%"
+      style.top="{100.0 * @grip.y / swing_height}%"
+      style.width="{100.0 * handle_length / swing_width}%"
+      style.height="{100.0 * handle_length * squash / swing_height}%"
+    ></div>
+  </div>
 }
 
 fn follow(event: PointerEvent) {

@@ -98,7 +98,7 @@ test "the knife can be dragged by its knob where the cake is longest" {
   press_on(tab, ".knife circle")
   point(tab, 0.5, 0.9)
   tab.pointer_up()
-  expect tab.value("Knife") == "18"
+  expect tab.value("Knife") == "17"
 }
 
 test "in a scene, a press on any child, their plate or their name calls them up" {

@@ -39,8 +39,9 @@ pub view Stage(show: Show, billing: Billing?) {
       for rope in game.snapped key rope.ends() { <SnappedRope rope={rope}/> }
       if billing is some(earned) { <Banner billing={earned}/> }
     </svg>
+    // The booths come last, so that they get a press where the two overlap.
+    if can_swing(show) { <SwingArea cake={show.evening.cake} cut={game.knife}/> }
     for child in Child.all { <BoothButton show={show} child={child}/> }
-    if can_swing(show) { <SwingArea/> }
   </div>
 }
 
