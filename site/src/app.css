@@ -44,6 +44,7 @@ h1 {
   font-weight: 900;
   line-height: 1.1;
   letter-spacing: 0.02em;
+  overflow-wrap: anywhere;
   text-shadow: 0 -1px var(--white), 0.03em 0.03em var(--ink), 0.06em 0.06em var(--ink), 0.09em 0.09em var(--ink);
 }
 
