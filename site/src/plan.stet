@@ -10,7 +10,9 @@ pub view Plan(cake: Cake, carving: Carving) {
       label = on_top(middle, 0.72 * radius_of(cake, (slice.from + slice.to) / 2))
       <g class="child-{slice.owner.name}">
         <path class="costume" d={outline(cake, slice.from, slice.to)}/>
-        <text class="ink flat" x={label.x} y={label.y + 7.0}>"{slice.owner.monogram()} {slice.width()}"</text>
+        <text class="ink flat" x={label.x} y={label.y + 7.0}>
+          "{slice.owner.monogram()} {slice.width()}"
+        </text>
       </g>
     }
   </g>

@@ -90,10 +90,11 @@ pub fn Notebook.latest_answer(self, child: Child) -> Answer? {
 }
 
 pub fn Notebook.is_truthful(self, evening: Evening) -> Bool {
-  @overheard.all(tattler => evening.tattlers.has(tattler)) and @notes.all(note => match note.answer {
-    :taste(taste) => taste == evening.taste_of(note.child)
-    :spot(sliver) =>
-      evening.honest_carving.slice_of(note.child) is some(share) and share.holds(sliver)
-    :tattler(tattler) => evening.tattlers.has(tattler)
-  })
+  @overheard.all(tattler => evening.tattlers.has(tattler))
+    and @notes.all(note => match note.answer {
+      :taste(taste) => taste == evening.taste_of(note.child)
+      :spot(sliver) =>
+        evening.honest_carving.slice_of(note.child) is some(share) and share.holds(sliver)
+      :tattler(tattler) => evening.tattlers.has(tattler)
+    })
 }

@@ -164,7 +164,10 @@ pub spec fn Show.is_ambush(self, child: Child) -> Bool {
 pub fn Show.could_be_ambush(self, child: Child) -> Bool {
   claim if @is_ambush(child) { result }
 
-  @exposure is none and @has_fibbed() and not @notebook.knows_tattler(child) and not @notebook.knows_both_tattlers()
+  @exposure is none
+    and @has_fibbed()
+    and not @notebook.knows_tattler(child)
+    and not @notebook.knows_both_tattlers()
 }
 
 // The show as the player can expect it to be after this slice, so an unknown tattler keeps quiet.
