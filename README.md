@@ -35,7 +35,7 @@ The proofs are about the code in site/src/rules, and about calls that return. No
 
 **Every cake has an honest division** (`evening.stet`, `envy.stet`).
 - Checked as each cake is made: it comes with a carving in which each child finds their own slice bigger than any other, with no patter. So are its tastes and tattlers. The baker searches until the check passes, and falls back on a handmade cake.
-- Proved: no cake comes into play without passing, and its carving leaves no envy, whatever patter goes with it.
+- Proved: no cake comes into play without passing. Its carving has seven winners and no ties, and leaves no envy, whatever patter goes with it.
 - That the search succeeds is only tested, and so is cutting its answer with the page's controls. In one run outside the browser, it succeeded for every number up to 999,999.
 
 **Every rope follows from tastes you could have discovered** (`envy.stet`, `show.stet`).
@@ -53,7 +53,7 @@ The proofs are about the code in site/src/rules, and about calls that return. No
 - Proved: it calls no other child jealous or shortchanged. Its warnings, suspicions and figures would be the same if the tastes and tattlers that you haven't learned were different.
 
 **The billing is earned** (`billing.stet`).
-- Proved: you're a marvel just when nobody covets a plate, and get five stars just when the division is fair without patter and you told no fib. You're only called a fibber or a humbug if you fibbed, and a great riot takes three or more jealous children.
+- Proved: you're a marvel just when nobody covets a plate, and get five stars just when the division is fair without patter and you told no fib. A marvel always has more stars than a riot. You're only called a fibber or a humbug if you fibbed, and a great riot takes three or more jealous children.
 
 **Only tested:**
 - How each taste measures a slice, on which all the proofs about envy rely, and how slack a slack rope is. `model.tests` plays whole evenings against a plain model of these and of the rules above.

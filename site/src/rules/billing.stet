@@ -14,6 +14,7 @@ pub table Billing | is_marvel: Bool | stars: Int {
 }
 
 claim every billing: Billing { (billing.stars >= 5) == (billing == :wonder) }
+claim every billing: Billing { (billing.stars >= 3) == billing.is_marvel }
 
 table billing_for(jealous: Int, has_fibbed: Bool, is_truly_fair: Bool) -> Billing {
   0     | false | true  => :wonder

@@ -15,6 +15,8 @@ pub fn Rope.ends(self) -> (Child, Child) { (@child, @plate) }
 
 // Whether the plate is bigger than the child's own, by the child's taste and with no patter.
 pub fn is_truly_bigger(show: Show, child: Child, plate: Child) -> Bool {
+  claim result == (show.size_as_served(child, plate) > show.size_as_served(child, child))
+
   // Nobody envies their own plate, or an empty one.
   claim if result { plate != child and show.carving.has_served(plate) }
 

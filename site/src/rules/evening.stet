@@ -72,6 +72,19 @@ pub proof fn each_child_has_a_different_biggest(evening: Evening) {
   claim evening.taste_of(:tuppence) is :elephant | :lion | :seal
 }
 
+// The poster says of the honest division that it has no ties.
+pub proof fn honest_carving_has_seven_winners(evening: Evening) {
+  spec slices = evening.honest_carving.slices
+  claim slices.size == 7
+  claim every own in slices {
+    every other in slices {
+      other.owner == own.owner
+        or evening.taste_of(own.owner).measure(evening.cake[other.from..other.to])
+          < evening.taste_of(own.owner).measure(evening.cake[own.from..own.to])
+    }
+  }
+}
+
 // How big the judge finds what's on someone's plate. A plate is empty until its child is served.
 pub fn Evening.plate_size(self, carving: Carving, judge: Child, plate: Child) -> Size {
   claim if not carving.has_served(plate) { result == 0 }

@@ -218,7 +218,15 @@ pub fn Show.belief_of(self, child: Child) -> Belief {
   belief_in(pitch.patter, @secrets_told(), @exposure is not none)
 }
 
+// The judge's measure of the slivers that were really served, for claims to hold the figures to.
+pub spec fn Show.size_as_served(self, judge: Child, plate: Child) -> Int {
+  served = @carving.slices.first_where(slice => slice.owner == plate) else return 0
+  @evening.taste_of(judge).measure(@evening.cake[served.from..served.to])
+}
+
 pub fn Show.plate_size(self, judge: Child, plate: Child) -> Size {
+  claim result == @size_as_served(judge, plate)
+
   @evening.plate_size(@carving, judge, plate)
 }
 
