@@ -41,7 +41,7 @@ The proofs are about the code in site/src/rules, and about calls that return. No
 **Every rope follows from tastes you could have discovered** (`envy.stet`, `show.stet`).
 - Proved: a child has one rope to each plate that's bigger, by their taste, than the patter makes their own seem, and has no others. Patter never causes envy. Unless you've fibbed, a plate that's more than twice as big always has a rope.
 - Proved: a rope is taut just when its child has been served, or all the cake on the stand is smaller than that plate. The ropes that snap are just those whose plates are no longer coveted.
-- Proved: each child will answer a question before the first cut, and asking costs no cake and nobody else's question. Asking for a taste puts the true one in your notes, and no other question does. Asking for a spot gets one, and asking for a tattler gets a new one until both are in your notes. No note is ever false.
+- Proved: each child will answer a question before the first cut, and asking costs no cake and nobody else's question. Asking for a taste puts the true one in your notes, and no other question does. Asking for a spot gets one, and asking for a tattler gets a new one until both are in your notes. The reply is to the question that was just put, no note is ever false, and no innocent child is unmasked.
 - Proved: cutting a cake again keeps the cake, its tastes and tattlers, and your notes. The slices, questions and patter start afresh.
 
 **Patter does what the playbill says** (`patter.stet`, `show.stet`).

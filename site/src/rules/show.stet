@@ -80,6 +80,22 @@ pub fn Show.ask(edit self, child: Child, question: Question) -> Bool {
     }
   }
 
+  // The reply that the scene reads out is to this question, and not one from an earlier
+  // performance.
+  claim if result {
+    @notebook.latest_answer(child) is some(answer) and match answer {
+      :taste(taste) => question == :taste and taste == @evening.taste_of(child)
+      :spot(_) => question == :spot
+      :tattler(tattler) => question == :tattler and @evening.tattlers.has(tattler)
+    }
+  }
+
+  // Only a tattler is ever unmasked, and only by asking for one.
+  claim every other: Child {
+    @notebook.knows_tattler(other) == (old @notebook).knows_tattler(other)
+      or (question == :tattler and @evening.tattlers.has(other))
+  }
+
   // That's one more note, and a taste stays private until its child is asked for it.
   claim if result { @notebook.notes.size == old @notebook.notes.size + 1 }
   claim every other: Child {
