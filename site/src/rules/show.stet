@@ -42,6 +42,7 @@ spec fn Show.is_about_to_begin(self) -> Bool {
 pub fn Show.new(evening: Evening) -> Show {
   claim result.is_about_to_begin()
   claim identical(result.evening, evening) and result.notebook.notes.is_empty()
+  claim every child: Child { not result.notebook.knows_tattler(child) }
 
   Show { evening }
 }
