@@ -8,12 +8,21 @@ It's a page of HTML and SVG, written in Stet. Stet's pages are experimental, and
     stet test           # some tests need Chromium
     stet prove
 
+## Open questions for the owner
+
+The brief settles none of these.
+
+1. **Should an evening be saved?** A reload loses the slices, the notes, your name and the sound switch. Back, Forward and "Send for another" lose the slices and notes, with no warning. The browser could keep them for each cake.
+2. **Should fibs be able to win nearly any cake?** Give one tattler 29 slivers and a secret, then give the other tattler and everyone else one sliver and a fib. That's a three-star marvel on 972 of the first 1,000 cakes. Fibs could wear thin, as secrets do.
+3. **Is a tie a win?** A child whose slice only equals another's isn't jealous, boasts of the biggest, and lets you have five stars. If "certain they won" means outright, five stars could require no ties, which every cake allows.
+4. **When should a waiting child lose hope?** Their rope is slack while the whole stand could match a plate, though the others still need a sliver each. On cake 1, 17 slivers for Olga is "no trouble", yet Mimi can then get 13 at most, and needs a secret or a fib. The rope could go by the biggest slice that can still be cut.
+
 ## How to play
 
 Slices come off clockwise from the notch, and you choose who steps up for each.
 
 1. **Ask one question.** Learn how the child measures a slice, have them flag a spot in their fair share, or unmask one of the night's two tattlers. You can ask, and send them back to wait. Their greeting is a free hint.
-2. **Swing the knife.** Drag on the cake, or use the slider. The playbill warns you of trouble, but only from the tastes that you've learned.
+2. **Swing the knife.** Drag its handle, drag on the cake, or use the slider. The playbill warns you of trouble, but only from the tastes that you've learned. Once you've fibbed, it also warns of anyone who might be a tattler.
 3. **Pick your patter.** Praise makes a slice seem a quarter bigger. One secret doubles it, two secrets add half each, and three are worth nothing. These round down. A fib makes a slice unbeatable, but if a tattler is served later they repeat it, and then none of the night's patter works. That tattler goes in your notes.
 
 A rope runs from each child to every plate that seems bigger than their own. A tie is no cause for envy. A waiting child's plate is empty, so they have ropes too, which are slack until all the remaining cake couldn't match the plate.
@@ -58,7 +67,7 @@ The proofs are about the code in site/src/rules, and about calls that return. No
 **Only tested:**
 - How each taste measures a slice, on which all the proofs about envy rely, and how slack a slack rope is. `model.tests` plays whole evenings against a plain model of these and of the rules above.
 - That the page hands the rules the child, cut and patter that you picked. After each event of a page test, three claims in `game.stet` check that the knife is at a cut that can be served, that the billing is this show's, and that the honest division is hidden until the bow.
-- What the page draws and says, including that a child's greeting, answer and motto match their taste, and that a complaint quotes the true figures.
+- What the page draws and says, including that a child's greeting, answer and motto match their taste, that a complaint quotes the true figures, and that no fib comes out without a warning beside the patter.
 
 The sounds and the motion of the animations aren't tested.
 
