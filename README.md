@@ -8,28 +8,32 @@ It's a page of HTML and SVG, written in Stet. Stet's pages are experimental, and
     stet test           # some tests need Chromium
     stet prove
 
-## Open questions for the owner
-
-The brief settles none of these.
-
-1. **Should an evening be saved?** A reload loses the slices, the notes, your name and the sound switch. Back, Forward and "Send for another" lose the slices and notes, with no warning. The browser could keep them for each cake.
-2. **Should fibs be able to win nearly any cake?** Give one tattler 29 slivers and a secret, then give the other tattler and everyone else one sliver and a fib. That's a three-star marvel on 972 of the first 1,000 cakes. Fibs could wear thin, as secrets do.
-3. **Is a tie a win?** A child whose slice only equals another's isn't jealous, boasts of the biggest, and lets you have five stars. If "certain they won" means outright, five stars could require no ties, which every cake allows.
-4. **When should a waiting child lose hope?** Their rope is slack while the whole stand could match a plate, though the others still need a sliver each. On cake 1, 17 slivers for Olga is "no trouble", yet Mimi can then get 13 at most, and needs a secret or a fib. The rope could go by the biggest slice that can still be cut.
-
 ## How to play
 
 Slices come off clockwise from the notch, and you choose who steps up for each.
 
 1. **Ask one question.** Learn how the child measures a slice, have them flag a spot in their fair share, or unmask one of the night's two tattlers. You can ask, and send them back to wait. Their greeting is a free hint.
 2. **Swing the knife.** Drag its handle, drag on the cake, or use the slider. The playbill warns you of trouble, but only from the tastes that you've learned. Once you've fibbed, it also warns of anyone who might be a tattler.
-3. **Pick your patter.** Praise makes a slice seem a quarter bigger. One secret doubles it, two secrets add half each, and three are worth nothing. These round down. A fib makes a slice unbeatable, but if a tattler is served later they repeat it, and then none of the night's patter works. That tattler goes in your notes.
+3. **Pick your patter.** Praise makes a slice seem a quarter bigger. One secret doubles it, two secrets add half each, and three are worth nothing. These round down. One fib makes its slice unbeatable, two fibs double each of theirs, and three or more add nothing. Twice nothing is nothing. Secrets and fibs are counted apart, and a new one weakens the earlier ones of its kind at once. If a tattler is served after a fib, even a worn-out one, they repeat it, and then none of the night's patter works. That tattler goes in your notes.
 
-A rope runs from each child to every plate that seems bigger than their own. A tie is no cause for envy. A waiting child's plate is empty, so they have ropes too, which are slack until all the remaining cake couldn't match the plate.
+A rope runs from each child to every plate that seems bigger than their own. A tie is a win: it's no cause for envy, and five stars allow it.
 
-Finish with no ropes, and the poster bills you as a marvel. Five stars take a division that needed no patter, and no fib. Afterward you can see the honest division, check every figure, or cut the same cake again with your notes.
+A waiting child's plate is empty, so they have ropes too. Their *hope* is the best slice, by their taste, that they could still be served, at any place in the order, with at least a sliver for every other waiting child. Their rope tightens as their hope falls, and is taut once the plate is bigger. A tie leaves it slack. The playbill's warning and the child's complaint go by the same figure, while "Left on the stand" measures the whole stand.
 
-A cake's number is in the address, as in `?cake=12`, so you can send it to a friend. Nothing is saved, and a reload starts the cake again.
+Finish with no ropes, and the poster bills you as a marvel. Five stars take a division that needed no patter, and no fib. Any fib, even a worn-out one, limits you to three. Afterward you can see the honest division and check every figure.
+
+"Cut this cake again" is offered after the bow, and between scenes once a slice has been served. You keep your notes, and the slices, questions and patter start afresh.
+
+A cake's number is in the address, as in `?cake=12`, so you can send it to a friend. An address without one opens cake 1.
+
+## What the browser keeps
+
+Each cake's evening is kept: the slices and their patter, the notes, who has had their question, a fib that came out, and whether you took your bow. Coming back to that cake by any route carries on from there. It changes no slice, rope, note or billing, and earns no extra question. Your stage name and the sound switch are kept once, for all cakes.
+
+- You come back between scenes, to the latest squabble, or to your billing if you had bowed. Who had stepped up, the knife's place and unserved patter aren't kept.
+- If a kept evening can't be read, or couldn't have come from playing that cake, that cake starts afresh, with no notes. Whatever was kept, no note is false and the slices add up to one cake.
+- If the browser won't keep an evening, the game still plays, and says so between scenes. The evening then lasts until the page is reloaded or closed.
+- Two tabs on one cake share its evening, and each follows the other's moves.
 
 ## The rules that it keeps
 
