@@ -1,5 +1,5 @@
-import test_tabs { css, open_tab }
-import ./helpers { drawn_ropes, perform }
+import test_tabs { BrowserTab, css, open_tab }
+import ./helpers { drawn_ropes, perform, serve }
 
 with test_tabs
 
@@ -83,4 +83,50 @@ test "each billing between the best and the worst has its own banner, stars and 
   expect tab.texts(css(".banner text")).join(" ") == title
   expect tab.count(css(".earned")) == stars and tab.has_text(css(".review"), review)
   expect tab.texts(css("h2")) == [if stars > 2 { "A marvel!" } else { "A riot!" }]
+}
+
+fn jealous(tab: BrowserTab) -> List<Text> { tab.texts(css("[data-mood=jealous] .name")) }
+
+test "one huge slice and six fibs are a great riot" {
+  tab = open_tab("/")
+  tab.click("Sound")
+  serve(tab, "Lofty", 29, patter: "Tell a secret")
+  for name in ["Tuppence", "Olga", "Pip", "Cinder", "Mimi", "Presto"] {
+    for control in ["Call {name}", "Risk a fib", "Cut and serve"] { tab.click(control) }
+    if name == "Tuppence" { expect jealous(tab) == [] }
+    if name == "Olga" { expect jealous(tab) == ["Olga", "Tuppence"] }
+  }
+
+  tab.click("Take your bow")
+  expect jealous(tab) == ["Olga", "Pip", "Cinder", "Tuppence", "Mimi", "Presto"]
+  expect tab.count(css(".earned")) == 1
+}
+
+// The ropes and the stars of a night that's honest but for Cinder's cut, and fibs to the last few.
+fn end_with_fibs(cinders_cut: Int, fibs: Int) -> (List<Text>, Int) {
+  tab = open_tab("/", browser: "{fibs} fibs")
+  tab.click("Sound")
+  cuts = [5, 9, 15, 19, 23, cinders_cut, 35]
+  for i, name in ["Pip", "Lofty", "Olga", "Presto", "Tuppence", "Cinder", "Mimi"] {
+    serve(tab, name, cuts[i], patter: if i < 7 - fibs { "Praise it" } else { "Risk a fib" })
+  }
+
+  tab.click("Take your bow")
+  (drawn_ropes(tab, ".rope"), tab.count(css(".earned")))
+}
+
+test "one fib hides Cinder's nine slivers from Mimi's three, and two fibs don't" {
+  set_time_limit(120s)
+  expect end_with_fibs(32, 1) == ([], 3)
+  expect end_with_fibs(32, 2) == (["mimi>cinder"], 2)
+}
+
+test "with two fibs Mimi's four slivers tie Cinder's eight, and with three they're only four" {
+  set_time_limit(120s)
+  expect end_with_fibs(31, 2) == ([], 3)
+  expect end_with_fibs(31, 3) == (["mimi>olga", "mimi>pip", "mimi>cinder"], 2)
+}
+
+test "fibs that add nothing still limit a fair division to three stars" {
+  expect end_with_fibs(27, 3) == ([], 3)
 }

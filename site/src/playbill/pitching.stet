@@ -38,8 +38,8 @@ fn effect(show: Show, child: Child, patter: Patter) -> Text {
 
   var said: Text = match patter {
     :praise => "The slice will seem a quarter bigger."
-    :secret => effect_of_secret(show.secrets_told())
-    :fib => "The slice will seem unbeatable."
+    :secret => effect_of_secret(show.times_told(:secret))
+    :fib => effect_of_fib(show.times_told(:fib))
   }
 
   risk = later_risk(show, child)
@@ -57,6 +57,12 @@ table effect_of_secret(already_told: Int) -> Str {
   0    => "The slice will seem twice as big, while it’s the only one with a secret."
   1    => "With two secrets about, each slice will seem only half as big again."
   else => "Three secrets are an announcement. None of them will work."
+}
+
+table effect_of_fib(already_told: Int) -> Str {
+  0    => "The slice will seem unbeatable."
+  1    => "With two fibs about, each of those slices will seem only twice as big."
+  else => "With three fibs or more, none of them will add anything."
 }
 
 // The danger to a fib from those who would still be waiting.

@@ -80,14 +80,16 @@ test "the last child isn't called safe while they may repeat an earlier fib" {
   tab.click("Sound")
   ask(tab, "Tuppence", :taste)
   serve(tab, "Lofty", 9)
+
+  // The elephant is left for Tuppence, so his tattling is all that there is to warn of.
   for i, name in ["Pip", "Olga", "Presto", "Cinder", "Mimi"] {
-    serve(tab, name, 13 + 4 * i, patter: "Risk a fib")
+    serve(tab, name, 10 + 2 * i, patter: "Risk a fib")
   }
 
   tab.click("Call Tuppence")
   tab.click("Risk a fib")
   expect effect(tab)
-    == "The slice will seem unbeatable. If Tuppence repeats your earlier fib, no patter will work."
+    == "With three fibs or more, none of them will add anything. If Tuppence repeats your earlier fib, no patter will work."
   expect outlook(tab) == "Tuppence may repeat your fib. 6 tastes are still a mystery."
   expect tab.count(css(".calm")) == 0
   tab.click("Cut and serve")
@@ -121,6 +123,27 @@ test "the scene says what one more secret would be worth" {
     tab.click("Call {name}")
     tab.click("Tell a secret")
     expect effect(tab).contains(worth)
+    tab.click("Cut and serve")
+  }
+}
+
+test "the scene says what one more fib would do, and the outlook allows for it" {
+  tab = open_tab("/")
+  tab.click("Sound")
+  ask(tab, "Mimi", :taste)
+  serve(tab, "Lofty", 4)
+
+  // Mimi's two slivers match Lofty's four for as long as they seem twice as big.
+  for i, (name, worth) in [
+    ("Mimi", "The slice will seem unbeatable."),
+    ("Pip", "With two fibs about, each of those slices will seem only twice as big."),
+    ("Olga", "With three fibs or more, none of them will add anything."),
+  ] {
+    tab.click("Call {name}")
+    tab.type("Knife", "{6 + 2 * i}")
+    tab.click("Risk a fib")
+    expect effect(tab).starts_with(worth)
+    expect outlook(tab).contains("Mimi would be jealous.") == (name == "Olga")
     tab.click("Cut and serve")
   }
 }

@@ -35,6 +35,16 @@ test "patter snaps a rope only if it closes the gap" {
   }
 }
 
+test "twice nothing is nothing" {
+  var show = Show(house_evening)
+
+  // Olga gets three cherries, and Pip none.
+  expect show.serve(:olga, 2, :praise) and show.serve(:pip, 3, :fib)
+  expect not is_jealous(show, :pip)
+  expect show.serve(:mimi, 4, :fib)
+  expect ropes_from(show, :pip).map(rope => rope.plate) == [:olga, :mimi]
+}
+
 test "the honest carving of any cake can be served, and leaves no ropes" (
   number: u16,
   patters: [Patter; 7],

@@ -39,14 +39,16 @@ fn Model.is_caught(self) -> Bool {
   @plates[first_fib + 1..].any(plate => @evening.tattlers.has(plate.child))
 }
 
-// How big the patter makes a slice seem, in percent. A fib has no limit.
+// How big the patter makes a slice seem, in percent. A lone fib has no limit.
 fn Model.puff(self, patter: Patter) -> Int? {
   if @is_caught() { return 100 }
   secrets = @plates.count(plate => plate.patter == :secret)
+  fibs = @plates.count(plate => plate.patter == :fib)
   match patter {
     :praise => 125
     :secret => if secrets < 3 { 100 + 100 / secrets } else { 100 }
-    :fib => none
+    :fib if fibs == 1 => none
+    :fib => if fibs == 2 { 200 } else { 100 }
   }
 }
 

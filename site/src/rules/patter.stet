@@ -5,14 +5,17 @@ pub type Patter = praise | secret | fib
 // How big a child believes their own slice to be.
 pub type Belief = as_it_is | quarter_bigger | half_bigger | twice_as_big | unbeatable
 
-// A secret is worth less once someone else has one. After a fib is exposed, no patter is believed.
-pub table belief_in(patter: Patter, secrets_told: Int, is_exposed: Bool) -> Belief {
+// A secret or a fib is worth less once someone else has been told one. After a fib is exposed, no
+// patter is believed.
+pub table belief_in(patter: Patter, times_told: Int, is_exposed: Bool) -> Belief {
   _       | _ | true => :as_it_is
   :praise | _ | _    => :quarter_bigger
   :secret | 1 | _    => :twice_as_big
   :secret | 2 | _    => :half_bigger
   :secret | _ | _    => :as_it_is
-  :fib    | _ | _    => :unbeatable
+  :fib    | 1 | _    => :unbeatable
+  :fib    | 2 | _    => :twice_as_big
+  :fib    | _ | _    => :as_it_is
 }
 
 // The biggest plate that a child can look at calmly, given the true size of their own. It's none if

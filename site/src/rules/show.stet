@@ -210,7 +210,9 @@ pub fn Show.is_over(self) -> Bool { @carving.is_finished() }
 
 pub fn Show.has_fibbed(self) -> Bool { @pitches.any(pitch => pitch.patter == :fib) }
 
-pub fn Show.secrets_told(self) -> Int { @pitches.count(pitch => pitch.patter == :secret) }
+pub fn Show.times_told(self, patter: Patter) -> Int {
+  @pitches.count(pitch => pitch.patter == patter)
+}
 
 pub fn Show.belief_of(self, child: Child) -> Belief {
   // An exposed fib ends all of the night's patter, whether it came before or after.
@@ -219,6 +221,7 @@ pub fn Show.belief_of(self, child: Child) -> Belief {
   // Until then, a child is swayed by what was said over their own slice, and by nothing else.
   claim if every pitch in @pitches { pitch.child != child } { result == :as_it_is }
   spec secrets = @pitches.count(pitch => pitch.patter == :secret)
+  spec fibs = @pitches.count(pitch => pitch.patter == :fib)
   claim every pitch in @pitches {
     if pitch.child == child and @exposure is none {
       match pitch.patter {
@@ -226,13 +229,15 @@ pub fn Show.belief_of(self, child: Child) -> Belief {
         :secret if secrets == 1 => result == :twice_as_big
         :secret if secrets == 2 => result == :half_bigger
         :secret => result == :as_it_is
-        :fib => result == :unbeatable
+        :fib if fibs == 1 => result == :unbeatable
+        :fib if fibs == 2 => result == :twice_as_big
+        :fib => result == :as_it_is
       }
     }
   }
 
   pitch = @pitches.first_where(pitch => pitch.child == child) else return :as_it_is
-  belief_in(pitch.patter, @secrets_told(), @exposure is not none)
+  belief_in(pitch.patter, @times_told(pitch.patter), @exposure is not none)
 }
 
 // The judge's measure of the slivers that were really served, for claims to hold the figures to.

@@ -18,9 +18,30 @@ test "each secret cheapens the ones before it" {
     == :as_it_is
 }
 
+test "each fib wears the earlier ones thin, and leaves praise and secrets alone" {
+  var show = show_with([(:lofty, :secret), (:tuppence, :praise)])
+  dupes = [Child.pip, :olga, :mimi, :cinder]
+  for i, belief in [Belief.unbeatable, :twice_as_big, :as_it_is, :as_it_is] {
+    expect show.serve(dupes[i], show.carving.edge + 2, :fib)
+    expect dupes[..i + 1].all(dupe => show.belief_of(dupe) == belief)
+    expect (show.belief_of(:lofty), show.belief_of(:tuppence)) == (:twice_as_big, :quarter_bigger)
+  }
+}
+
+test "secrets don't wear a fib thin" {
+  expect show_with([(:pip, :fib), (:olga, :secret), (:mimi, :secret)]).belief_of(:pip)
+    == :unbeatable
+}
+
+test "a worn-out fib is still repeated" {
+  show = show_with([(:pip, :fib), (:olga, :fib), (:mimi, :fib), (:lofty, :praise)])
+  expect show.exposure == Exposure { tattler: :lofty, dupe: :mimi }
+  expect show.belief_of(:lofty) == :as_it_is
+}
+
 test "a later tattler repeats the latest fib, and that spoils all patter" {
   var show = show_with([(:pip, :praise), (:olga, :fib), (:mimi, :fib)])
-  expect (show.belief_of(:pip), show.belief_of(:olga)) == (:quarter_bigger, :unbeatable)
+  expect (show.belief_of(:pip), show.belief_of(:olga)) == (:quarter_bigger, :twice_as_big)
   expect show.serve(:lofty, 9, :fib) and show.serve(:tuppence, 11, :secret)
   expect show.exposure == Exposure { tattler: :lofty, dupe: :mimi }
   expect Child.all.all(child => show.belief_of(child) == :as_it_is)
@@ -28,7 +49,7 @@ test "a later tattler repeats the latest fib, and that spoils all patter" {
 
 test "a tattler who has cake has a full mouth" {
   show = show_with([(:lofty, :praise), (:tuppence, :fib), (:olga, :fib), (:pip, :praise)])
-  expect show.exposure is none and show.belief_of(:tuppence) == :unbeatable
+  expect show.exposure is none and show.belief_of(:tuppence) == :twice_as_big
 }
 
 test "all seven tastes can be learned before the first cut" {

@@ -39,9 +39,9 @@ fn backfire(before: Show, after: Show) -> List<Line> {
     ]
   }
 
-  if after.secrets_told() == before.secrets_told() { return [] }
+  if after.times_told(:secret) == before.times_told(:secret) { return [] }
   confidant = before.pitches.last_where(pitch => pitch.patter == :secret) else return []
-  words = if after.secrets_told() == 2 {
+  words = if after.times_told(:secret) == 2 {
     "Are you whispering? I thought whispering was our thing."
   } else {
     "Oh, so EVERYBODY gets a secret. That’s just news."
