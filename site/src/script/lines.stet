@@ -54,6 +54,16 @@ pub table disillusion(dupe: Child) -> Str {
   :lofty    => "Hang on. If it’s very far away, how am I holding it?"
 }
 
+// What a child says on hearing their own kind of patter used again. A fourth fib has nothing left
+// to spoil.
+pub table misgiving(patter: Patter, times_told: Int) -> Str? {
+  :secret | 2 => "Are you whispering? I thought whispering was our thing."
+  :secret | _ => "Oh, so EVERYBODY gets a secret. That’s just news."
+  :fib    | 2 => "TWO miracles in one cake? That story about my slice is wearing thin."
+  :fib    | 3 => "Another one? That story about my slice has worn right through. It’s just cake."
+  _       | _ => none
+}
+
 pub table triumph(child: Child, is_other_version: Bool) -> Str {
   :olga     | false => "Good. I have won. I will carry it home, and also the table."
   :olga     | true  => "Next to this, everything is crumbs. I will be gracious about it. HA."

@@ -1,6 +1,7 @@
 // Writes the squabble that follows a slice, from what that slice changed.
 import ../rules/cast { Child }
 import ../rules/envy { Rope, is_jealous, ropes, ropes_from }
+import ../rules/patter { Patter }
 import ../rules/show { Show }
 import ./lines
 
@@ -12,7 +13,7 @@ pub data Line { speaker: Child?, words: Text }
 pub fn squabble(before: Show, after: Show) -> List<Line> {
   pitch = after.pitches.get(before.pitches.size) else return []
   var said: List<Line> = [Line { speaker: none, words: lines.pitch(pitch.child, pitch.patter) }]
-  said += backfire(before, after)
+  said += backfire(before, after, pitch.patter)
   if not is_jealous(after, pitch.child) {
     said.push(Line { speaker: pitch.child, words: lines.triumph(pitch.child, version(after)) })
   }
@@ -29,8 +30,8 @@ pub fn squabble(before: Show, after: Show) -> List<Line> {
 // This varies the lines from one carving to another.
 fn version(show: Show) -> Bool { show.carving.edge % 2 == 0 }
 
-// What's said when a fib comes out, or a secret turns out not to be the only one.
-fn backfire(before: Show, after: Show) -> List<Line> {
+// What's said when a fib comes out, or a secret or a fib turns out not to be the only one.
+fn backfire(before: Show, after: Show, patter: Patter) -> List<Line> {
   if before.exposure is not none { return [] }
   if after.exposure is some(exposure) {
     return [
@@ -39,15 +40,9 @@ fn backfire(before: Show, after: Show) -> List<Line> {
     ]
   }
 
-  if after.times_told(:secret) == before.times_told(:secret) { return [] }
-  confidant = before.pitches.last_where(pitch => pitch.patter == :secret) else return []
-  words = if after.times_told(:secret) == 2 {
-    "Are you whispering? I thought whispering was our thing."
-  } else {
-    "Oh, so EVERYBODY gets a secret. That’s just news."
-  }
-
-  [Line { speaker: confidant.child, words }]
+  earlier = before.pitches.last_where(pitch => pitch.patter == patter) else return []
+  words = lines.misgiving(patter, after.times_told(patter)) else return []
+  [Line { speaker: earlier.child, words }]
 }
 
 // Each child's worst rope that has only now become a grievance. Whoever was served speaks first.

@@ -50,6 +50,29 @@ test "whoever had the last secret notices the next" {
   expect said[1].starts_with("Pip: Are you whispering?")
 }
 
+test "whoever had the last fib says so when it wears thin" {
+  servings: List<(Child, Int, Patter)> = [
+    (:pip, 5, :fib), (:mimi, 9, :secret), (:olga, 15, :fib), (:presto, 19, :fib),
+    (:cinder, 27, :fib),
+  ]
+  said = List.filled_by(
+    5,
+    i => transcript(servings[..i + 1]).filter(line => line.contains("That story")),
+  )
+  expect said == [
+    [],
+    [],
+    ["Pip: TWO miracles in one cake? That story about my slice is wearing thin."],
+    ["Olga: Another one? That story about my slice has worn right through. It’s just cake."],
+    [],
+  ]
+}
+
+test "a fib that has come out can't wear thin" {
+  said = transcript([(:pip, 5, :fib), (:lofty, 9, :praise), (:olga, 15, :fib)])
+  expect not said.any(line => line.contains("That story"))
+}
+
 test "on any night, a child boasts or complains as the ropes say, with true figures" (
   number: u8,
   seed: Int,
