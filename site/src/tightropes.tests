@@ -1,5 +1,5 @@
 import test_tabs { BrowserTab, css, open_tab }
-import ./helpers { drawn_ropes, serve }
+import ./helpers { ask, drawn_ropes, serve }
 import ./rules/bakery { bake }
 import ./rules/envy { ropes }
 import ./rules/patter { Patter }
@@ -22,6 +22,30 @@ test "a rope runs from the child to the plate, and loses its sag as the cherries
   expect path_of(tab, "pip", "olga") == "M 945.0 200.0 Q 774.5 172.0 604.0 144.0"
   expect drawn_ropes(tab, ".taut") == ["pip>olga"] and tab.count(css(".monster")) == 1
   expect tab.texts(css("[data-mood=worried] .name")) == ["Pip"]
+}
+
+test "a waiting child hopes only for a slice that leaves the others a sliver each" {
+  tab = open_tab("/")
+  tab.click("Sound")
+  ask(tab, "Mimi", :taste)
+  tab.click("Call Olga")
+  for (cut, outlook) in [
+    (15, "No trouble, going by your notes."),
+    (16, "What’s left is too little for Mimi."),
+    (17, "What’s left is too little for Mimi."),
+  ] {
+    tab.type("Knife", "{cut}")
+    expect tab.texts(css(".outlook")) == ["{outlook} 6 tastes are still a mystery."]
+  }
+
+  tab.click("Cut and serve")
+  expect drawn_ropes(tab, ".taut") == ["pip>olga", "mimi>olga", "presto>olga", "lofty>olga"]
+  expect drawn_ropes(tab, ".rope:not(.taut)") == ["cinder>olga"]
+
+  // The last gauge is the whole stand, whoever else needs some of it.
+  tab.click("Call Mimi")
+  tab.type("Knife", "18")
+  expect tab.texts(css(".amount")) == ["1 sliver", "17 slivers", "17 slivers"]
 }
 
 test "a good slice snaps its child's ropes, and a poor one pulls them tight" {

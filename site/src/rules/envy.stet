@@ -6,7 +6,7 @@ import ./show { Show }
 pub const taut = 100
 
 // A waiting child's plate is empty, so they covet any plate with something that they like on it.
-// Their rope has some slack for as long as the cake on the stand could match that plate.
+// Their rope has some slack for as long as a slice that can still be cut could match that plate.
 pub data Rope { child: Child, plate: Child, tension: Int }
 
 pub fn Rope.is_taut(self) -> Bool { @tension == taut }
@@ -47,11 +47,9 @@ pub fn covets(show: Show, child: Child, plate: Child) -> Bool {
   show.plate_size(child, plate) > limit
 }
 
-// The child has their slice, or else all the cake on the stand would be smaller than the plate.
+// The child has their slice, or else the plate is bigger than any that they can hope for.
 spec fn is_past_hope(show: Show, child: Child, plate: Child) -> Bool {
-  on_the_stand = show.evening.cake[show.carving.edge..]
-  show.carving.has_served(child)
-    or show.evening.taste_of(child).measure(on_the_stand) < show.plate_size(child, plate)
+  show.carving.has_served(child) or show.hope_of(child) < show.plate_size(child, plate)
 }
 
 spec fn has_no_twins(strung: [Rope]) -> Bool {
@@ -105,10 +103,10 @@ fn tension(show: Show, child: Child, plate: Child) -> Int {
   claim 0 <= result <= taut
   claim (result == taut) == is_past_hope(show, child, plate)
 
-  wanted = show.plate_size(child, plate)
-  left = show.evening.taste_of(child).measure(show.leftovers())
-  if show.carving.has_served(child) or wanted > left { return taut }
-  wanted * taut / (left + 1)
+  if show.carving.has_served(child) { return taut }
+  (wanted, hope) = (show.plate_size(child, plate), show.hope_of(child))
+  if wanted > hope { return taut }
+  wanted * taut / (hope + 1)
 }
 
 // A child is jealous if they have a slice, and would rather have another.
@@ -119,13 +117,13 @@ pub fn is_jealous(show: Show, child: Child) -> Bool {
   show.carving.has_served(child) and Child.all.any(plate => covets(show, child, plate))
 }
 
-// A child is shortchanged if they're waiting, and all that's left couldn't match some plate.
+// A child is shortchanged if they're waiting, and some plate is beyond their hope.
 pub fn is_shortchanged(show: Show, child: Child) -> Bool {
   claim result
     == (not show.carving.has_served(child)
       and any plate: Child { is_past_hope(show, child, plate) })
 
-  // A plate that beats all that's left isn't empty, so it has a rope.
+  // A plate that beats their hope isn't empty, so it has a rope.
   prove every plate: Child {
     if not show.carving.has_served(child) and is_past_hope(show, child, plate) {
       covets(show, child, plate) and ropes_from(show, child).has(rope_between(show, child, plate))

@@ -24,6 +24,23 @@ test "a waiting child's rope tightens as the cake runs out" {
   expect not is_jealous(show, :pip)
 }
 
+test "a rope hangs by the child's hope, and a tie leaves it slack" {
+  (cut, tension) = each((10, 47), (15, 93), (16, 100))
+  var show = Show(house_evening)
+
+  // Mimi could still get 20, 15 or 14 slivers.
+  expect show.serve(:olga, cut, :praise)
+  expect ropes_from(show, :mimi) == [Rope { child: :mimi, plate: :olga, tension }]
+}
+
+test "each waiting child hopes by their own taste" {
+  var show = Show(house_evening)
+  expect show.serve(:olga, 17, :praise)
+  expect [Child.mimi, :presto, :cinder].map(
+    child => (show.plate_size(child, :olga), show.hope_of(child))
+  ) == [(17, 13), (4, 3), (2, 5)]
+}
+
 test "patter snaps a rope only if it closes the gap" {
   for (patter, is_content) in [(Patter.praise, false), (Patter.secret, true), (Patter.fib, true)] {
     var show = Show(house_evening)

@@ -52,11 +52,34 @@ fn Model.puff(self, patter: Patter) -> Int? {
   }
 }
 
+// Whether that many children can share that many slivers, with some for each and none left over.
+fn can_share(children: Int, slivers: Int) -> Bool {
+  if children == 0 { slivers == 0 } else { slivers >= children }
+}
+
+// Tries every piece of the stand, at every place in the order.
+fn Model.hope(self, child: Child) -> Int {
+  others = 6 - @plates.size
+  var best = 0
+  for from in 0..@stand.size {
+    for to in from + 1..=@stand.size {
+      for ahead in 0..=others {
+        if can_share(ahead, from) and can_share(others - ahead, @stand.size - to) {
+          best = max(best, size_by(@evening.taste_of(child), @stand[from..to]))
+          break
+        }
+      }
+    }
+  }
+
+  best
+}
+
 fn Model.tension(self, child: Child, rival: Plate) -> Int? {
   taste = @evening.taste_of(child)
-  (wanted, left) = (size_by(taste, rival.piece), size_by(taste, @stand))
+  wanted = size_by(taste, rival.piece)
   own = @plates.first_where(plate => plate.child == child) else {
-    return if wanted == 0 { none } else { min(100 * wanted / (left + 1), 100) }
+    return if wanted == 0 { none } else { min(100 * wanted / (@hope(child) + 1), 100) }
   }
 
   percent = try @puff(own.patter)

@@ -3,6 +3,7 @@ import ./cake { Sliver }
 import ./carving { Carving, Slice }
 import ./cast { Child }
 import ./evening { Evening }
+import ./hope { hope }
 import ./notebook { Notebook, Question }
 import ./patter { Belief, Patter, belief_in }
 
@@ -253,3 +254,8 @@ pub fn Show.plate_size(self, judge: Child, plate: Child) -> Size {
 }
 
 pub fn Show.leftovers(self) -> [Sliver] { @evening.cake[@carving.edge..] }
+
+// The size of the best slice that a waiting child could still be served.
+pub fn Show.hope_of(self, child: Child) -> Size {
+  hope(@evening.taste_of(child), @evening.cake, @carving)
+}

@@ -60,13 +60,18 @@ fn new_grievances(before: Show, after: Show, served: Child) -> List<Rope> {
 
 fn complaint(show: Show, rope: Rope) -> Text {
   taste = show.evening.taste_of(rope.child)
-  theirs = taste.amount(show.plate_size(rope.child, rope.plate))
-  figures = if rope.child == :tuppence {
+  theirs = if rope.child == :tuppence {
     "{taste.motto}, and Mimi was LOOKING at it"
-  } else if show.carving.has_served(rope.child) {
-    "{theirs}, and I got {or_none(show.plate_size(rope.child, rope.child))}"
   } else {
-    "{theirs}, and the whole rest of the cake has {or_none(taste.measure(show.leftovers()))}"
+    taste.amount(show.plate_size(rope.child, rope.plate))
+  }
+
+  figures = if not show.carving.has_served(rope.child) {
+    "{theirs}, and the most I can still get is {or_none(show.hope_of(rope.child))}"
+  } else if rope.child == :tuppence {
+    theirs
+  } else {
+    "{theirs}, and I got {or_none(show.plate_size(rope.child, rope.child))}"
   }
 
   "{rope.plate.called} got {figures}! {lines.outrage(rope.child, version(show))}"

@@ -27,12 +27,22 @@ test "a jealous child quotes the true figures, and doesn't claim to have won" {
 
 test "a waiting child complains once, when the cake can no longer satisfy them" {
   said = transcript([(:olga, 9, :praise)])
-  expect said[2].starts_with("Pip: Olga got 6 cherries, and the whole rest of the cake has 4!")
-  expect said[3].starts_with(
-    "Lofty: Olga got 25 centimeters, and the whole rest of the cake has 23!"
-  )
+  expect said[2].starts_with("Pip: Olga got 6 cherries, and the most I can still get is 4!")
+  expect said[3].starts_with("Lofty: Olga got 25 centimeters, and the most I can still get is 23!")
   expect not transcript([(:olga, 9, :praise), (:presto, 19, :praise)])
     .any(line => line.contains("Olga got"))
+}
+
+test "a waiting child quotes the best slice that can be cut, and not the whole stand" {
+  said = transcript([(:pip, 5, :praise), (:lofty, 9, :praise), (:presto, 21, :praise)])
+  expect said.any(
+    line => line.starts_with("Olga: Presto got 520 grams, and the most I can still get is 301!")
+  )
+  expect said.any(
+    line => line.starts_with(
+      "Tuppence: Presto got the elephant, and Mimi was LOOKING at it, and the most I can still get is none!"
+    )
+  )
 }
 
 test "a tattler repeats the very fib that was told" {
@@ -95,6 +105,10 @@ test "on any night, a child boasts or complains as the ropes say, with true figu
         or line.words.starts_with(
           "{plate.called} got {show.plate_size(speaker, plate).with_commas()} "
         )
+      if not show.carving.has_served(speaker) {
+        expect line.words.contains("the most I can still get is {or_none(show.hope_of(speaker))}!")
+      }
+
       if speaker == child { has_complained = true }
     }
 
