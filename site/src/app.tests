@@ -44,6 +44,16 @@ test "a double click on a child's button asks no question, and one on serve skip
   }
 }
 
+test "a double click on Not yet doesn't start the cake again" {
+  tab = open_tab("/")
+  tab.resize(1366, 768)
+  for control in ["Call Pip", "Cut and serve", "Call Olga"] { tab.click(control) }
+  not_yet = tab.bounding_box("Not yet")
+  tab.double_click("Not yet")
+  expect tab.count(css(".served")) == 1
+    and tab.bounding_box("Cut this cake again").overlaps(not_yet)
+}
+
 test "the band can be silenced, and stays so for the next cake" {
   tab = open_tab("/")
   expect tab.attribute("Sound", "aria-pressed") == "true"

@@ -30,6 +30,28 @@ test "an encore brings back the whole cake, with the notes and fresh questions" 
   expect tab.count(css(".question")) == 3 and tab.value("Knife") == "5"
 }
 
+test "an encore is offered between scenes, from the first slice to the last" {
+  served = each(1, 7)
+  tab = open_tab("/")
+  tab.click("Sound")
+  helpers.ask(tab, "Olga", :taste)
+  tab.click("Not yet")
+  expect not tab.is_visible("Cut this cake again")
+  for _ in 0..served {
+    tab.click(css(".caller:last-child"))
+    expect not tab.is_visible("Cut this cake again")
+    tab.click("Cut and serve")
+  }
+
+  tab.click("Cut this cake again")
+  expect tab.is_focused(css("h2", text: "Roll up! Roll up!"))
+  expect not tab.is_visible("Cut this cake again")
+  expect tab.count(css(".served, .rope, .snapped")) == 0 and tab.count(css(".uncut .score")) == 34
+  expect tab.texts(css(".motto.known")) == ["wants the heaviest"]
+  tab.click("Call Olga")
+  expect tab.count(css(".question")) == 3 and tab.value("Knife") == "5"
+}
+
 test "the next cake has its own address, and starts with no notes" {
   tab = open_tab("/")
   helpers.ask(tab, "Olga", :taste)

@@ -10,7 +10,7 @@ import ../rules/show { Show }
 import ../script/notices { review }
 import ../script/wording { names }
 import ./figures { Figures }
-import ./parts { Actions, Sheet, Step }
+import ./parts { Actions, EncoreButton, Sheet, Step }
 
 pub view Finale(billing: Billing) {
   var is_checking = false
@@ -39,7 +39,7 @@ pub view Finale(billing: Billing) {
       <button on.click={@is_checking = true}>"Check the figures"</button>
     </div>
     <Actions>
-      <button on.click={game.encore()}>"Cut this cake again"</button>
+      <EncoreButton/>
       <button class="primary" on.click={router.push("?cake={game.next_cake_number}")}>
         "Next cake"
       </button>

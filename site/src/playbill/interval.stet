@@ -4,15 +4,17 @@ import ../booth { mood_of }
 import ../game
 import ../rules/cast { child_count }
 import ./dialogue { Dialogue }
-import ./parts { Actions, Sheet, Step }
+import ./parts { Actions, EncoreButton, Sheet, Step }
 
 pub view Interval() {
   live served = game.show.carving.slices.size
 
-  <Sheet title={title(@served)}>
+  // Starting again brings a new sheet, which takes the focus from the button that has gone.
+  <Sheet key={@served} title={title(@served)}>
     if @served == 0 { <Welcome/> } else { <Dialogue/> }
     if game.show.is_over() {
       <Actions>
+        <EncoreButton/>
         <button class="primary" on.click={game.take_bow()}>"Take your bow"</button>
       </Actions>
     } else {
@@ -21,6 +23,8 @@ pub view Interval() {
         <p class="aside footnote">
           "A slack rope is a waiting child who still hopes to match that plate. A tight one is trouble."
         </p>
+        // The paragraph keeps the button from stretching to where "Cut and serve" just was.
+        <Actions><p><EncoreButton/></p></Actions>
       } else {
         <p class="aside footnote">
           "This is cake no. {game.cake_number}. "

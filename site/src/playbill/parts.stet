@@ -30,3 +30,7 @@ pub view Speech(child: Child, children: view()) {
 pub view Actions(children: view()) {
   <div class="actions">children()</div>
 }
+
+pub view EncoreButton() {
+  <button on.click={game.encore()}>"Cut this cake again"</button>
+}
