@@ -5,10 +5,10 @@ import ./rules/bakery { bake }
 import ./rules/billing { Billing, billing_of }
 import ./rules/cake { Cut }
 import ./rules/cast { Child }
+import ./rules/diary { Diary }
 import ./rules/envy { jealous_children, snapped_ropes }
 import ./rules/notebook { Question }
 import ./rules/patter { Patter }
-import ./rules/show { Show }
 import ./script/squabble { squabble }
 
 pub const default_name = "The Great Slicini"
@@ -19,10 +19,11 @@ const last_cake = 999_999
 pub live cake_number = read_cake_number(router.query("cake") else "")
 pub live next_cake_number = @cake_number % last_cake + 1
 
-pub var show = Show(bake(@cake_number))
+var diary = Diary(bake(@cake_number))
+pub live show = @diary.progress.show
 
 // The show as it was before the latest slice.
-var before = @show
+live before = @diary.progress.before
 pub live snapped = snapped_ropes(@before, @show)
 pub live latest_squabble = squabble(@before, @show)
 
@@ -32,7 +33,7 @@ pub var knife: Cut = @show.carving.even_cut()
 pub var patter = Patter.praise
 
 // This is none until the player has taken their bow.
-pub var billing: Billing? = none
+pub live billing: Billing? = if @diary.progress.has_bowed { billing_of(@show) } else { none }
 pub var is_answer_shown = false
 
 // What the poster shows, which after the bow may be the honest carving in place of the player's.
@@ -51,23 +52,23 @@ tested claim if @is_answer_shown { @billing is not none }
 task bring_out_cake {
   restart on @cake_number
 
-  begin(Show(bake(@cake_number)))
+  @diary = Diary(bake(@cake_number))
+  clear_stage()
 }
 
 fn read_cake_number(text: Str) -> Int {
   if text.to_int() is some(number) and 1 <= number <= last_cake { number } else { 1 }
 }
 
-fn begin(fresh: Show) {
-  @show = fresh
-  @before = fresh
+fn clear_stage() {
   @in_spotlight = none
-  @knife = fresh.carving.even_cut()
-  @billing = none
+  @knife = @show.carving.even_cut()
   @is_answer_shown = false
 }
 
-pub fn encore() { begin(@show.encore()) }
+pub fn encore() {
+  if @diary.play(:encore) { clear_stage() }
+}
 
 pub fn call_up(child: Child) {
   if @show.carving.has_served(child) or @in_spotlight == child { return }
@@ -79,7 +80,7 @@ pub fn send_back() { @in_spotlight = none }
 
 pub fn ask(question: Question) {
   child = @in_spotlight else return
-  _ = @show.ask(child, question)
+  _ = @diary.play(:ask(child, question))
 }
 
 pub fn swing_knife(cut: Int) {
@@ -92,20 +93,16 @@ pub fn pick_patter(picked: Patter) { @patter = picked }
 
 pub fn serve() {
   child = @in_spotlight else return
-  @before = @show
-  if not @show.serve(child, @knife, @patter) { panic("the knife is outside its swing") }
-  @in_spotlight = none
-  @knife = @show.carving.even_cut()
+  if not @diary.play(:serve(child, @knife, @patter)) { panic("the knife is outside its swing") }
+  clear_stage()
   band.play(:chop)
   if not @snapped.is_empty() { band.play(:snap) }
   if jealous_children(@show).size > jealous_children(@before).size { band.play(:growl) }
 }
 
 pub fn take_bow() {
-  if not @show.is_over() { return }
-  earned = billing_of(@show)
-  @billing = earned
-  band.play(if earned.is_marvel { :fanfare } else { :disgrace })
+  if not @diary.play(:bow) { return }
+  band.play(if billing_of(@show).is_marvel { :fanfare } else { :disgrace })
 }
 
 pub fn toggle_answer() {

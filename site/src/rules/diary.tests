@@ -1,0 +1,67 @@
+import random { Rng }
+import ./bakery { bake }
+import ./house { house_evening }
+
+const two_slices = `{"serve":["pip",5,"fib"]},{"serve":["lofty",9,"praise"]}`
+
+const other_five = `{"serve":["olga",15,"secret"]},{"serve":["presto",19,"praise"]},`
+  + `{"serve":["tuppence",23,"praise"]},{"serve":["cinder",27,"praise"]},`
+  + `{"serve":["mimi",35,"praise"]}`
+
+fn resume_from(moves: [Str]) -> Diary { resume(house_evening, "\{\"moves\":[{moves.join(",")}]}") }
+
+test "kept moves give back the slices, the notes, a fib that came out and the bow" {
+  progress = resume_from([`{"ask":["mimi","taste"]}`, two_slices, other_five, `"bow"`]).progress
+  show = progress.show
+  expect progress.has_bowed and show.carving == house_evening.honest_carving
+  expect show.notebook.taste_of(:mimi) == :width and show.notebook.has_asked(:mimi)
+  expect show.exposure?.dupe == :pip and show.notebook.knows_tattler(:lofty)
+  expect progress.before.carving.waiting == [:mimi]
+}
+
+test "one move that couldn't have been made starts the cake afresh" {
+  asked = `{"ask":["mimi","taste"]}`
+  for (allowed, refused) in [
+    (two_slices, `{"serve":["olga",99,"praise"]}`),
+    (two_slices, `{"serve":["olga",-9223372036854775808,"praise"]}`),
+    (two_slices, `{"serve":["olga",9,"praise"]}`),
+    (two_slices, `{"serve":["olga",32,"praise"]}`),
+    (two_slices, `{"serve":["pip",15,"praise"]}`),
+    (two_slices, `{"serve":["bozo",15,"praise"]}`),
+    (two_slices, `{"ask":["pip","taste"]}`),
+    (two_slices, `"bow"`),
+    (asked, `{"ask":["mimi","spot"]}`),
+    (asked, `"encore"`),
+  ] {
+    expect resume_from([allowed]) != Diary(house_evening)
+    expect resume_from([allowed, refused]) == Diary(house_evening)
+  }
+
+  expect resume_from([two_slices, other_five, `"bow"`, `"bow"`]) == Diary(house_evening)
+}
+
+test "nonsense starts the cake afresh" {
+  text = each("", "pie", "null", "[]", `{}`, `{"moves":7}`, `{"moves":[{"serve":["pip",5`)
+  expect resume(house_evening, text) == Diary(house_evening)
+}
+
+// Most of these are allowed, so that a night often reaches its bow.
+fn random_move(show: Show, edit rng: Rng) -> Move {
+  child = rng.choice(show.carving.waiting) else :olga
+  match rng.below(20) {
+    0 => :encore
+    1..=3 => :bow
+    4..=8 => :ask(child, Question.all[rng.below(3)])
+    else => :serve(child, min(show.carving.edge + rng.below(10), 35), Patter.all[rng.below(3)])
+  }
+}
+
+test "after any move on any cake, coming back changes nothing" (number: u8, seed: Int) {
+  set_time_limit(120s)
+  evening = bake(number)
+  var diary = Diary(evening), rng = random.new(seed)
+  for _ in 0..40 {
+    _ = diary.play(random_move(diary.progress.show, edit rng))
+    expect resume(evening, diary.to_text()) == diary
+  }
+}
