@@ -13,7 +13,7 @@ view Page() {
     <div class="picture">
       <Stage show={game.pictured} billing={if game.is_answer_shown { none } else { game.billing }}/>
     </div>
-    <Playbill/>
+    <Playbill key={game.cake_number}/>
     if game.billing is not none { <div class="press"></div> }
     <tooltips.Tooltips/>
   </main>

@@ -1,15 +1,18 @@
 // The page's state, and everything that the player can do to it.
 import router
+import storage
+import tab
 import ./band
 import ./rules/bakery { bake }
 import ./rules/billing { Billing, billing_of }
 import ./rules/cake { Cut }
 import ./rules/cast { Child }
-import ./rules/diary { Diary }
-import ./rules/envy { jealous_children, snapped_ropes }
+import ./rules/diary { Diary, Move, resume }
+import ./rules/envy { Rope, jealous_children, snapped_ropes }
 import ./rules/notebook { Question }
 import ./rules/patter { Patter }
 import ./script/squabble { squabble }
+import ./shelf
 
 pub const default_name = "The Great Slicini"
 
@@ -19,13 +22,15 @@ const last_cake = 999_999
 pub live cake_number = read_cake_number(router.query("cake") else "")
 pub live next_cake_number = @cake_number % last_cake + 1
 
-var diary = Diary(bake(@cake_number))
+var diary = kept_diary()
 pub live show = @diary.progress.show
 
 // The show as it was before the latest slice.
 live before = @diary.progress.before
-pub live snapped = snapped_ropes(@before, @show)
 pub live latest_squabble = squabble(@before, @show)
+
+// Ropes snap as a slice is served, and not again when the player comes back.
+pub var snapped = List<Rope>()
 
 // The child who has stepped up. It's none between scenes.
 pub var in_spotlight: Child? = none
@@ -52,8 +57,37 @@ tested claim if @is_answer_shown { @billing is not none }
 task bring_out_cake {
   restart on @cake_number
 
-  @diary = Diary(bake(@cake_number))
+  @diary = kept_diary()
   clear_stage()
+}
+
+live other_tabs = storage.watch(shelf.key_prefix, on.outside_change: follow_other_tab())
+
+// A hidden tab may have been asleep, and heard nothing.
+task catch_up {
+  run while tab.visible
+
+  follow_other_tab()
+}
+
+// A move on another cake mustn't end the scene that's being played here.
+fn follow_other_tab() {
+  kept = kept_diary()
+  if kept.moves == @diary.moves { return }
+  @diary = kept
+  clear_stage()
+}
+
+fn kept_diary() -> Diary {
+  evening = bake(@cake_number)
+  if shelf.fetch(@cake_number) is some(text) { resume(evening, text) } else { Diary(evening) }
+}
+
+// Makes a move and keeps it at once. Returns false if it isn't allowed.
+fn play(move: Move) -> Bool {
+  if not @diary.play(move) { return false }
+  shelf.keep(@cake_number, @diary.to_text())
+  true
 }
 
 fn read_cake_number(text: Str) -> Int {
@@ -61,13 +95,14 @@ fn read_cake_number(text: Str) -> Int {
 }
 
 fn clear_stage() {
+  @snapped = []
   @in_spotlight = none
   @knife = @show.carving.even_cut()
   @is_answer_shown = false
 }
 
 pub fn encore() {
-  if @diary.play(:encore) { clear_stage() }
+  if play(:encore) { clear_stage() }
 }
 
 pub fn call_up(child: Child) {
@@ -80,7 +115,7 @@ pub fn send_back() { @in_spotlight = none }
 
 pub fn ask(question: Question) {
   child = @in_spotlight else return
-  _ = @diary.play(:ask(child, question))
+  _ = play(:ask(child, question))
 }
 
 pub fn swing_knife(cut: Int) {
@@ -93,15 +128,16 @@ pub fn pick_patter(picked: Patter) { @patter = picked }
 
 pub fn serve() {
   child = @in_spotlight else return
-  if not @diary.play(:serve(child, @knife, @patter)) { panic("the knife is outside its swing") }
+  if not play(:serve(child, @knife, @patter)) { panic("the knife is outside its swing") }
   clear_stage()
+  @snapped = snapped_ropes(@before, @show)
   band.play(:chop)
   if not @snapped.is_empty() { band.play(:snap) }
   if jealous_children(@show).size > jealous_children(@before).size { band.play(:growl) }
 }
 
 pub fn take_bow() {
-  if not @diary.play(:bow) { return }
+  if not play(:bow) { return }
   band.play(if billing_of(@show).is_marvel { :fanfare } else { :disgrace })
 }
 

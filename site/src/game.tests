@@ -62,7 +62,7 @@ test "the next cake has its own address, and starts with no notes" {
 
   tab.click("Call Pip")
   tab.back()
-  expect tab.is_visible("Roll up! Roll up!") and tab.count(css(".uncut .topping-cherry")) == 10
+  expect tab.is_visible("A marvel!") and tab.count(css(".served .topping-cherry")) == 10
 }
 
 test "an address that names no cake gets the first" {

@@ -3,6 +3,7 @@ import ../art/faces { Portrait }
 import ../booth { mood_of }
 import ../game
 import ../rules/cast { child_count }
+import ../shelf
 import ./dialogue { Dialogue }
 import ./parts { Actions, EncoreButton, Sheet, Step }
 
@@ -11,6 +12,9 @@ pub view Interval() {
 
   // Starting again brings a new sheet, which takes the focus from the button that has gone.
   <Sheet key={@served} title={title(@served)}>
+    if shelf.refused.has(game.cake_number) {
+      <p class="aside">"This browser won’t keep your evening, so a reload would set you back."</p>
+    }
     if @served == 0 { <Welcome/> } else { <Dialogue/> }
     if game.show.is_over() {
       <Actions>

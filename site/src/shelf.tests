@@ -1,0 +1,143 @@
+import test_tabs { BrowserTab, css, open_tab }
+import ./helpers { ask, drawn_ropes, perform, serve }
+
+with test_tabs
+
+const honest_cuts = [5, 9, 15, 19, 23, 27, 35]
+
+// With no sound, a test needs no real browser.
+fn open_quietly() -> BrowserTab {
+  tab = open_tab("/")
+  tab.click("Sound")
+  tab
+}
+
+fn takes_a_question(tab: BrowserTab, name: Str) -> Bool {
+  tab.click("Call {name}")
+  tab.count(css(".question")) == 3
+}
+
+test "a reload keeps the plates, ropes, notes, questions and a fib that came out" {
+  tab = open_quietly()
+  ask(tab, "Mimi", :taste)
+  serve(tab, "Pip", 5, patter: "Risk a fib")
+  serve(tab, "Lofty", 9)
+  (strung, said) = (drawn_ropes(tab, ".rope"), tab.texts(css(".dialogue li")))
+  expect tab.count(css(".snapped")) == 1
+
+  tab.reload()
+  expect tab.count(css(".served")) == 2 and drawn_ropes(tab, ".rope") == strung
+  expect tab.texts(css(".dialogue li")) == said and tab.count(css(".snapped")) == 0
+  expect tab.texts(css(".motto.known")) == ["wants the widest"]
+  expect tab.count(css(".child-lofty .tattler")) == 1
+  expect not takes_a_question(tab, "Mimi") and tab.value("Knife") == "14"
+  expect tab.is_visible("You’ve been caught fibbing. Nobody believes a word.")
+
+  tab.click("Not yet")
+  tab.click("Cut this cake again")
+  tab.reload()
+  expect tab.count(css(".served")) == 0 and tab.count(css(".uncut .score")) == 34
+  expect tab.texts(css(".motto.known")) == ["wants the widest"]
+  expect tab.count(css(".child-lofty .tattler")) == 1
+  expect takes_a_question(tab, "Mimi") and tab.is_visible("The slice will seem a quarter bigger.")
+}
+
+test "sending for another cake earns no second question, and a bare address is still cake 1" {
+  tab = open_quietly()
+  ask(tab, "Pip", :spot)
+  tab.click("Not yet")
+  tab.click("Send for another")
+  expect tab.count(css(".flag")) == 0
+  ask(tab, "Olga", :taste)
+  tab.visit("/")
+  expect tab.texts(css(".flag")) == ["Pi"] and tab.count(css(".motto.known")) == 0
+  expect not takes_a_question(tab, "Pip") and takes_a_question(tab, "Olga")
+}
+
+test "Back and Forward find each cake as it was left" {
+  tab = open_quietly()
+  perform(tab, honest_cuts)
+  tab.click("Next cake")
+  expect tab.count(css(".uncut .score")) == 34 and tab.count(css(".motto.known")) == 0
+  serve(tab, "Olga", 4)
+  tab.reload()
+  tab.back()
+  expect tab.count(css(".earned")) == 5
+  tab.forward()
+  expect tab.address() == "/?cake=2" and tab.count(css(".served")) == 1
+}
+
+test "the figures and the honest division of one cake are put away for the next" {
+  tab = open_quietly()
+  perform(tab, honest_cuts)
+  tab.click("Next cake")
+  perform(tab, honest_cuts)
+  tab.click("See the honest division")
+  tab.click("Check the figures")
+  tab.back()
+  expect tab.count(css("td, .plan")) == 0 and tab.count(css(".earned")) == 5
+}
+
+test "an evening that was altered by hand starts afresh, and spoils no other cake" {
+  set_time_limit(120s)
+  (part, altered) = each((`"lofty",9`, `"lofty",99`), ("lofty", "pip"), (`{"moves":`, "pie"))
+  tab = open_quietly()
+  ask(tab, "Mimi", :taste)
+  serve(tab, "Pip", 5)
+  serve(tab, "Lofty", 9)
+  tab.visit("/?cake=2")
+  serve(tab, "Olga", 4)
+  kept = tab.stored(:local, "evening/1") else panic("nothing was kept")
+  tab.store(:local, "evening/1", kept.replace(part, altered))
+
+  tab.visit("/")
+  expect tab.count(css(".served, .motto.known")) == 0 and tab.count(css(".uncut .score")) == 34
+  perform(tab, honest_cuts)
+  tab.reload()
+  expect tab.count(css(".earned")) == 5
+  tab.visit("/?cake=2")
+  expect tab.count(css(".served")) == 1
+}
+
+test "a browser that keeps nothing still plays, and says so until it does" {
+  warning = "This browser won’t keep your evening, so a reload would set you back."
+  tab = open_quietly()
+  tab.set_storage_full(true)
+  serve(tab, "Pip", 5)
+  expect tab.is_visible(warning)
+  tab.click("Cut this cake again")
+  perform(tab, honest_cuts)
+  tab.click("Next cake")
+  tab.back()
+  expect tab.count(css(".earned")) == 5 and tab.stored(:local, "evening/1") is none
+
+  tab.set_storage_full(false)
+  tab.click("Cut this cake again")
+  serve(tab, "Pip", 5)
+  expect not tab.is_visible(warning)
+  tab.reload()
+  expect tab.count(css(".served")) == 1
+}
+
+test "two tabs on one cake share its evening, and a third on another cake isn't disturbed" {
+  (first, second, third) = (open_quietly(), open_tab("/"), open_tab("/?cake=2"))
+  third.click("Call Olga")
+  second.click("Call Pip")
+  ask(first, "Mimi", :taste)
+  serve(first, "Pip", 5)
+  expect second.is_visible("1 served, 6 to go") and not takes_a_question(second, "Mimi")
+  serve(second, "Lofty", 9)
+  expect first.count(css(".served")) == 2
+
+  third.click("Cut and serve")
+  for tab in [first, second, third] { tab.reload() }
+  expect [first, second, third].map(tab => tab.count(css(".served"))) == [2, 2, 1]
+}
+
+test "a tab that was asleep catches up with the moves that were made meanwhile" {
+  tab = open_quietly()
+  tab.hide()
+  tab.store(:local, "evening/1", `{"moves":[{"serve":["pip",5,"praise"]}]}`, is_heard: false)
+  tab.show()
+  expect tab.count(css(".served")) == 1
+}
