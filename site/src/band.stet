@@ -1,13 +1,15 @@
 // The circus band, which plays a few notes on cue.
 import browser
 import icons { Icon }
+import storage
 
 pub type Cue = tick | chop | snap | growl | fanfare | disgrace
 
 // The pitch is in semitones from middle C, and slides by `bend`. The times are in seconds.
 data Note { pitch: Int, start: F64, length: F64, bend: Int = 0 }
 
-var is_playing = true
+live switch = storage.slot("sound", true, shows_notice: false)
+live is_playing = @switch.value
 
 // A browser allows sound only after a click or a key press, so this is made for the first note.
 var audio: AudioContext? = none
@@ -16,7 +18,7 @@ pub view BandSwitch(...button) {
   <button
     aria-label="Sound"
     aria-pressed={@is_playing}
-    on.click={@is_playing = not @is_playing}
+    on.click={@switch.set(not @is_playing)}
     ...
   >
     <Icon name={if @is_playing { icons.volume_2 } else { icons.volume_x }}/>

@@ -1,4 +1,5 @@
 // The page's state, and everything that the player can do to it.
+import json
 import router
 import storage
 import tab
@@ -15,6 +16,7 @@ import ./script/squabble { squabble }
 import ./shelf
 
 pub const default_name = "The Great Slicini"
+pub const longest_name = 20
 
 const last_cake = 999_999
 
@@ -44,7 +46,8 @@ pub var is_answer_shown = false
 // What the poster shows, which after the bow may be the honest carving in place of the player's.
 pub live pictured = if @is_answer_shown { @show.as_it_could_have_been() } else { @show }
 
-pub var typed_name = ""
+live kept_name = storage.slot("stage-name", "", from_text: read_name, shows_notice: false)
+pub live typed_name = @kept_name.value
 pub live stage_name: Text = if @typed_name.is_blank() { default_name } else { @typed_name.trim() }
 
 // Whoever has stepped up can be served where the knife stands.
@@ -92,6 +95,12 @@ fn play(move: Move) -> Bool {
 
 fn read_cake_number(text: Str) -> Int {
   if text.to_int() is some(number) and 1 <= number <= last_cake { number } else { 1 }
+}
+
+// A name that couldn't have been typed might cover the poster.
+fn read_name(kept: Str) -> Text? {
+  name = try json.try_decode<Text>(kept)
+  if name.char_count() <= longest_name { name } else { none }
 }
 
 fn clear_stage() {
@@ -145,4 +154,4 @@ pub fn toggle_answer() {
   @is_answer_shown = @billing is not none and not @is_answer_shown
 }
 
-pub fn set_name(name: Str) { @typed_name = name }
+pub fn set_name(name: Str) { @kept_name.set(name) }

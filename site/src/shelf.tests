@@ -54,17 +54,34 @@ test "sending for another cake earns no second question, and a bare address is s
   expect not takes_a_question(tab, "Pip") and takes_a_question(tab, "Olga")
 }
 
-test "Back and Forward find each cake as it was left" {
+test "Back and Forward find each cake as it was left, with one name and sound switch for all" {
   tab = open_quietly()
   perform(tab, honest_cuts)
+  tab.type("Your name on the poster", "Madame Crumb")
   tab.click("Next cake")
   expect tab.count(css(".uncut .score")) == 34 and tab.count(css(".motto.known")) == 0
   serve(tab, "Olga", 4)
   tab.reload()
   tab.back()
-  expect tab.count(css(".earned")) == 5
+  expect tab.texts(css("h1")) == ["Madame Crumb"] and tab.count(css(".earned")) == 5
+  expect tab.attribute("Sound", "aria-pressed") == "false"
   tab.forward()
   expect tab.address() == "/?cake=2" and tab.count(css(".served")) == 1
+}
+
+test "a kept name or switch that couldn't have been set is ignored" {
+  tab = open_quietly()
+  perform(tab, honest_cuts)
+  for (kept, billed) in [
+    (`"Señorita Éclair XVII"`, "Señorita Éclair XVII"),
+    (`"Señorita Éclair XVIII"`, "The Great Slicini"),
+    ("7", "The Great Slicini"),
+  ] {
+    tab.store(:local, "stage-name", kept)
+    tab.store(:local, "sound", kept)
+    tab.reload()
+    expect tab.texts(css("h1")) == [billed] and tab.attribute("Sound", "aria-pressed") == "true"
+  }
 }
 
 test "the figures and the honest division of one cake are put away for the next" {
@@ -101,14 +118,20 @@ test "an evening that was altered by hand starts afresh, and spoils no other cak
 
 test "a browser that keeps nothing still plays, and says so until it does" {
   warning = "This browser won’t keep your evening, so a reload would set you back."
-  tab = open_quietly()
+  tab = open_tab("/")
   tab.set_storage_full(true)
+  tab.click("Sound")
   serve(tab, "Pip", 5)
   expect tab.is_visible(warning)
   tab.click("Cut this cake again")
   perform(tab, honest_cuts)
+  tab.type("Your name on the poster", "Madame Crumb")
   tab.click("Next cake")
+  tab.hide()
+  tab.show()
   tab.back()
+  expect tab.texts(css("h1")) == ["Madame Crumb"]
+    and tab.attribute("Sound", "aria-pressed") == "false"
   expect tab.count(css(".earned")) == 5 and tab.stored(:local, "evening/1") is none
 
   tab.set_storage_full(false)

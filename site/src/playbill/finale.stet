@@ -20,7 +20,7 @@ pub view Finale(billing: Billing) {
     <label>
       "Your name on the poster"
       <input
-        maxlength="20"
+        maxlength={game.longest_name}
         placeholder={game.default_name}
         value={game.typed_name}
         on.input={game.set_name(value)}
