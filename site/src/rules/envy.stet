@@ -43,6 +43,11 @@ pub fn covets(show: Show, child: Child, plate: Child) -> Bool {
     result or show.has_fibbed()
   }
 
+  // Nor does any fib do that, unless it leaves the slice seeming unbeatable.
+  claim if show.plate_size(child, plate) > 2 * show.plate_size(child, child) {
+    result or show.belief_of(child) == :unbeatable
+  }
+
   limit = show.belief_of(child).tolerates(show.plate_size(child, child)) else return false
   show.plate_size(child, plate) > limit
 }

@@ -241,6 +241,12 @@ pub fn Show.belief_of(self, child: Child) -> Belief {
   belief_in(pitch.patter, @times_told(pitch.patter), @exposure is not none)
 }
 
+// However many fibs are told, they can't win the whole night.
+pub proof fn at_most_one_slice_is_unbeatable(show: Show, child: Child, other: Child) {
+  require show.belief_of(child) == :unbeatable and other != child
+  claim show.belief_of(other) != :unbeatable
+}
+
 // The judge's measure of the slivers that were really served, for claims to hold the figures to.
 pub spec fn Show.size_as_served(self, judge: Child, plate: Child) -> Int {
   served = @carving.slices.first_where(slice => slice.owner == plate) else return 0
