@@ -15,12 +15,7 @@ live is_playing = @switch.value
 var audio: AudioContext? = none
 
 pub view BandSwitch(...button) {
-  <button
-    aria-label="Sound"
-    aria-pressed={@is_playing}
-    on.click={@switch.set(not @is_playing)}
-    ...
-  >
+  <button aria-label="Sound" aria-pressed={@is_playing} on.click={@switch.set(not @is_playing)} ...>
     <Icon name={if @is_playing { icons.volume_2 } else { icons.volume_x }}/>
   </button>
 }

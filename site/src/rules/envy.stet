@@ -1,6 +1,8 @@
 // The tightropes. This file keeps the rule that every rope follows from a child's taste.
+import ./cake { Cut }
 import ./carving { slices_make_one_cake }
 import ./cast { Child }
+import ./hope { can_be_cut }
 import ./show { Show }
 
 pub const taut = 100
@@ -140,6 +142,20 @@ pub fn is_shortchanged(show: Show, child: Child) -> Bool {
 
 pub fn jealous_children(show: Show) -> List<Child> {
   Child.all.filter(child => is_jealous(show, child))
+}
+
+// A slack rope is never a false hope, and no child despairs while there's a slice that would do.
+pub proof fn slack_means_a_slice_would_match(show: Show, rope: Rope) {
+  require ropes(show).has(rope) and not show.carving.has_served(rope.child)
+
+  spec taste = show.evening.taste_of(rope.child)
+  claim (not rope.is_taut()) == any from: Cut {
+    any to: Cut {
+      can_be_cut(show.carving.edge, show.carving.waiting.size, from, to)
+        and taste.measure(show.evening.cake[from..to])
+          >= show.size_as_served(rope.child, rope.plate)
+    }
+  }
 }
 
 // If two shows differ at most in that a fib came out in the second, nobody is happier in that one.

@@ -34,9 +34,40 @@ pub fn Taste.measure(self, piece: [Sliver]) -> Size {
     :width => piece.size
     :roses => count_of(:rose, piece)
     :stars => count_of(:star, piece)
-    :variety => Topping.all.count(topping => count_of(topping, piece) > 0)
+    :variety => Topping.all.count(topping => has_topping(topping, piece))
     :length => piece.map(sliver => sliver.reach).max() else 0
     :bareness => piece.count(sliver => sliver.toppings.is_empty())
+  }
+}
+
+pub proof fn more_cake_is_never_smaller(taste: Taste, piece: [Sliver], from: Int, to: Int) {
+  require 0 <= from <= to <= piece.size
+  claim if taste.measure(piece) returns whole and taste.measure(piece[from..to]) returns size {
+    size <= whole
+  }
+
+  part = piece[from..to]
+  prove piece == piece[..from] + part + piece[to..]
+  match taste {
+    :length => {
+      prove every sliver in piece { sliver.reach <= taste.measure(piece) }
+      prove every sliver in part { sliver.reach <= taste.measure(piece) }
+      prove taste.measure(part) <= taste.measure(piece)
+    }
+    :variety => {
+      prove every topping: Topping {
+        if has_topping(topping, part) { has_topping(topping, piece) }
+      }
+
+      prove taste.measure(part) <= taste.measure(piece)
+    }
+    :weight => prove taste.measure(part) <= taste.measure(piece)
+    :width => prove taste.measure(part) <= taste.measure(piece)
+    :bareness => prove taste.measure(part) <= taste.measure(piece)
+    :crowd => prove part.sum(sliver => sliver.toppings.size) <= piece.sum(sliver => sliver.toppings.size)
+    else => prove every topping: Topping {
+      if count_of(topping, part) returns few and count_of(topping, piece) returns all { few <= all }
+    }
   }
 }
 
@@ -49,4 +80,8 @@ pub fn Taste.amount(self, size: Int) -> Text { size.with_noun(@unit, @units) }
 
 pub fn count_of(topping: Topping, piece: [Sliver]) -> Size {
   piece.sum(sliver => sliver.toppings.count(other => other == topping))
+}
+
+fn has_topping(topping: Topping, piece: [Sliver]) -> Bool {
+  piece.any(sliver => sliver.toppings.has(topping))
 }
