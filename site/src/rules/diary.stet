@@ -18,8 +18,28 @@ pub data Progress { show: Show, before: Show, has_bowed: Bool = false }
 
 fn start_of(show: Show) -> Progress { Progress { show, before: show } }
 
+// Whether the page offers this move.
+spec fn Progress.allows(self, move: Move) -> Bool {
+  match move {
+    :ask(child, _) => not @show.notebook.has_asked(child) and not @show.carving.has_served(child)
+    :serve(child, cut, _) => @show.carving.allows(child, cut)
+    :bow => @show.carving.waiting.is_empty() and not @has_bowed
+    :encore => @show.carving.slices.size > 0
+  }
+}
+
 // This is none if the move isn't allowed.
 fn Progress.after(take self, move: Move) -> Progress? {
+  claim (result is not none) == old @allows(move)
+  claim if result is some(next) { identical(next.show.evening, old @show.evening) }
+
+  // Only an encore earns a child a new question.
+  claim if result is some(next) and move != :encore {
+    every child: Child {
+      next.show.notebook.has_asked(child) or not (old @show.notebook).has_asked(child)
+    }
+  }
+
   match move {
     :ask(child, question) => if not @show.ask(child, question) { return none }
     :serve(child, cut, patter) => {
@@ -40,24 +60,78 @@ fn Progress.after(take self, move: Move) -> Progress? {
   self
 }
 
+// Where these moves lead from a whole cake. It's none if any of them couldn't have been made.
+spec fn outcome(evening: Evening, moves: [Move]) -> Progress? {
+  last = moves.last() else return start_of(Show(evening))
+  (try outcome(evening, moves[..moves.size - 1])).after(last)
+}
+
+proof fn no_move_mends_a_bad_one(evening: Evening, moves: [Move], count: Int) {
+  require 0 <= count <= moves.size and outcome(evening, moves[..count]) is none
+  claim outcome(evening, moves) is none
+
+  if count < moves.size {
+    no_move_mends_a_bad_one(evening, moves[..moves.size - 1], count)
+  }
+}
+
 pub type Diary { pub readonly moves: List<Move> = [], pub readonly progress: Progress }
+  // Nothing happens to a show without being written down.
+  claim identical(outcome(@progress.show.evening, @moves), some(@progress))
 
 pub fn Diary.new(evening: Evening) -> Diary { Diary { progress: start_of(Show(evening)) } }
 
 // Makes the move and writes it down. Returns false if it isn't allowed.
 pub fn Diary.play(edit self, move: Move) -> Bool {
+  claim result == old @progress.allows(move)
+  claim if result { @moves == old @moves + [move] } else { identical(self, old self) }
+
   @progress = (copy @progress).after(move) else return false
   @moves.push(move)
   true
 }
 
-pub fn Diary.to_text(self) -> Text { json.encode(Kept { moves: @moves }) }
+pub fn Diary.to_text(self) -> Text {
+  claim json.spells(result, Kept { moves: @moves })
+
+  json.encode(Kept { moves: @moves })
+}
 
 // Carries on from what `to_text` gave. If that can't be read, or has a move that couldn't have been
 // made, the cake starts afresh.
 pub fn resume(evening: Evening, text: Str) -> Diary {
+  claim identical(result.progress.show.evening, evening)
+  claim every found: Kept {
+    if json.means(text, found) and outcome(evening, found.moves) is not none {
+      identical(result.moves, found.moves)
+    }
+  }
+
+  claim json.means(text, Kept { moves: result.moves }) or identical(result, Diary(evening))
+
   kept = json.try_decode<Kept>(text) else return Diary(evening)
   var progress = start_of(Show(evening))
-  for move in kept.moves { progress = progress.after(move) else return Diary(evening) }
+  for at, move in kept.moves {
+    invariant identical(outcome(evening, kept.moves[..at]), some(progress))
+    invariant identical(progress.show.evening, evening)
+
+    progress = progress.after(move) else {
+      proof no_move_mends_a_bad_one(evening, kept.moves, at + 1)
+      return Diary(evening)
+    }
+  }
+
   Diary { moves: kept.moves, progress }
+}
+
+// The slices, ropes, notes, questions and billing all follow from a diary's progress.
+pub proof fn coming_back_changes_nothing(diary: Diary, text: Str) {
+  // This is what `to_text` claims.
+  require json.spells(text, Kept { moves: diary.moves })
+  claim identical(resume(diary.progress.show.evening, text), diary)
+}
+
+// The text may be anything at all. That the slices make one cake is a claim of every Carving.
+pub proof fn no_kept_text_makes_a_false_note(evening: Evening, text: Str) {
+  claim resume(evening, text).progress.show.notebook.is_truthful(evening)
 }
