@@ -40,6 +40,7 @@ pub fn Taste.measure(self, piece: [Sliver]) -> Size {
   }
 }
 
+// This is why a child's hope need only try the widest slice at each place.
 pub proof fn more_cake_is_never_smaller(taste: Taste, piece: [Sliver], from: Int, to: Int) {
   require 0 <= from <= to <= piece.size
   claim if taste.measure(piece) returns whole and taste.measure(piece[from..to]) returns size {
@@ -47,7 +48,6 @@ pub proof fn more_cake_is_never_smaller(taste: Taste, piece: [Sliver], from: Int
   }
 
   part = piece[from..to]
-  prove piece == piece[..from] + part + piece[to..]
   match taste {
     :length => {
       prove every sliver in piece { sliver.reach <= taste.measure(piece) }
@@ -61,9 +61,7 @@ pub proof fn more_cake_is_never_smaller(taste: Taste, piece: [Sliver], from: Int
 
       prove taste.measure(part) <= taste.measure(piece)
     }
-    :weight => prove taste.measure(part) <= taste.measure(piece)
-    :width => prove taste.measure(part) <= taste.measure(piece)
-    :bareness => prove taste.measure(part) <= taste.measure(piece)
+    :weight | :width | :bareness => prove taste.measure(part) <= taste.measure(piece)
     :crowd => prove part.sum(sliver => sliver.toppings.size) <= piece.sum(sliver => sliver.toppings.size)
     else => prove every topping: Topping {
       if count_of(topping, part) returns few and count_of(topping, piece) returns all { few <= all }
