@@ -10,6 +10,7 @@ import ./rules/cake { Cut }
 import ./rules/cast { Child }
 import ./rules/diary { Diary, Move, resume }
 import ./rules/envy { Rope, jealous_children, snapped_ropes }
+import ./rules/evening { Evening }
 import ./rules/notebook { Question }
 import ./rules/patter { Patter }
 import ./script/squabble { squabble }
@@ -24,7 +25,7 @@ const last_cake = 999_999
 pub live cake_number = read_cake_number(router.query("cake") else "")
 pub live next_cake_number = @cake_number % last_cake + 1
 
-var diary = kept_diary()
+var diary = kept_diary(bake(@cake_number))
 pub live show = @diary.progress.show
 
 // The show as it was before the latest slice.
@@ -60,7 +61,7 @@ tested claim if @is_answer_shown { @billing is not none }
 task bring_out_cake {
   restart on @cake_number
 
-  @diary = kept_diary()
+  @diary = kept_diary(bake(@cake_number))
   clear_stage()
 }
 
@@ -75,14 +76,13 @@ task catch_up {
 
 // A move on another cake mustn't end the scene that's being played here.
 fn follow_other_tab() {
-  kept = kept_diary()
+  kept = kept_diary(@show.evening)
   if kept.moves == @diary.moves { return }
   @diary = kept
   clear_stage()
 }
 
-fn kept_diary() -> Diary {
-  evening = bake(@cake_number)
+fn kept_diary(evening: Evening) -> Diary {
   if shelf.fetch(@cake_number) is some(text) { resume(evening, text) } else { Diary(evening) }
 }
 
