@@ -1,5 +1,4 @@
 // The page's state, and everything that the player can do to it.
-import json
 import router
 import storage
 import tab
@@ -47,8 +46,10 @@ pub var is_answer_shown = false
 // What the poster shows, which after the bow may be the honest carving in place of the player's.
 pub live pictured = if @is_answer_shown { @show.as_it_could_have_been() } else { @show }
 
-live kept_name = storage.slot("stage-name", "", from_text: read_name, shows_notice: false)
-pub live typed_name = @kept_name.value
+live kept_name = storage.slot("stage-name", "", shows_notice: false)
+
+// A longer name than the field takes might cover the poster.
+pub live typed_name: Text = @kept_name.value.first_chars(longest_name)
 pub live stage_name: Text = if @typed_name.is_blank() { default_name } else { @typed_name.trim() }
 
 // Whoever has stepped up can be served where the knife stands.
@@ -95,12 +96,6 @@ fn play(move: Move) -> Bool {
 
 fn read_cake_number(text: Str) -> Int {
   if text.to_int() is some(number) and 1 <= number <= last_cake { number } else { 1 }
-}
-
-// A name that couldn't have been typed might cover the poster.
-fn read_name(kept: Str) -> Text? {
-  name = try json.try_decode<Text>(kept)
-  if name.char_count() <= longest_name { name } else { none }
 }
 
 fn clear_stage() {

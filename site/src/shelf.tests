@@ -69,12 +69,12 @@ test "Back and Forward find each cake as it was left, with one name and sound sw
   expect tab.address() == "/?cake=2" and tab.count(css(".served")) == 1
 }
 
-test "a kept name or switch that couldn't have been set is ignored" {
+test "a kept name is cut to fit, and a name or switch that can't be read is ignored" {
   tab = open_quietly()
   perform(tab, honest_cuts)
   for (kept, billed) in [
     (`"Señorita Éclair XVII"`, "Señorita Éclair XVII"),
-    (`"Señorita Éclair XVIII"`, "The Great Slicini"),
+    (`"Señorita Éclair XVIII"`, "Señorita Éclair XVII"),
     ("7", "The Great Slicini"),
   ] {
     tab.store(:local, "stage-name", kept)
