@@ -51,9 +51,10 @@ The proofs are about the code in site/src/rules, and about calls that return. No
 - Proved: no cake comes into play without passing. Its carving has seven winners and no ties, and leaves no envy, whatever patter goes with it.
 - That the search succeeds is only tested, and so is cutting its answer with the page's controls. In one run outside the browser, it succeeded for every number up to 999,999.
 
-**Every rope follows from tastes you could have discovered** (`envy.stet`, `show.stet`).
-- Proved: a child has one rope to each plate that's bigger, by their taste, than the patter makes their own seem, and has no others. Patter never causes envy. Unless you've fibbed, a plate that's more than twice as big always has a rope.
-- Proved: a rope is taut just when its child has been served, or all the cake on the stand is smaller than that plate. The ropes that snap are just those whose plates are no longer coveted.
+**Every rope follows from tastes you could have discovered** (`envy.stet`, `hope.stet`, `show.stet`).
+- Proved: a child has one rope to each plate that's bigger, by their taste, than the patter makes their own seem, and has no others. Patter never causes envy.
+- Proved: at most one slice in a night seems unbeatable, and it takes a fib. Every other child has a rope to any plate that's more than twice as big as their own.
+- Proved: a served child's ropes are taut. A waiting child's hope is the best of all the slices that they could still be served, and their rope is slack just when one of those would match the plate. The ropes that snap are just those whose plates are no longer coveted.
 - Proved: each child will answer a question before the first cut, and asking costs no cake and nobody else's question. Asking for a taste puts the true one in your notes, and no other question does. Asking for a spot gets one, and asking for a tattler gets a new one until both are in your notes. The reply is to the question that was just put, no note is ever false, and no innocent child is unmasked.
 - Proved: cutting a cake again keeps the cake, its tastes and tattlers, and your notes. The slices, questions and patter start afresh.
 
@@ -68,12 +69,19 @@ The proofs are about the code in site/src/rules, and about calls that return. No
 **The billing is earned** (`billing.stet`).
 - Proved: you're a marvel just when nobody covets a plate, and get five stars just when the division is fair without patter and you told no fib. A marvel always has more stars than a riot. You're only called a fibber or a humbug if you fibbed, and a great riot takes three or more jealous children.
 
+**An evening is kept** (`diary.stet`). What's kept is the list of your moves, which are made again when you come back.
+- Proved: resuming from the text of that list gives just the evening that wrote it, so the same slices, ropes, notes, questions and bow. Only cutting the cake again gives a child a new question, and that takes a served slice.
+- Proved: any text at all gives either a fresh cake, or the moves that it lists, each of which the rules allow. So no note is false, and the rules about slices hold.
+
 **Only tested:**
 - How each taste measures a slice, on which all the proofs about envy rely, and how slack a slack rope is. `model.tests` plays whole evenings against a plain model of these and of the rules above.
 - That the page hands the rules the child, cut and patter that you picked. After each event of a page test, three claims in `game.stet` check that the knife is at a cut that can be served, that the billing is this show's, and that the honest division is hidden until the bow.
-- What the page draws and says, including that a child's greeting, answer and motto match their taste, that a complaint quotes the true figures, and that no fib comes out without a warning beside the patter.
+- That the page saves each move under the right cake and reads it back, keeps your name and the sound switch, follows other tabs, and plays on when storage is full.
+- What the page draws and says, including that a child's greeting, answer and motto match their taste, that a complaint quotes the true figures, that a child says when their fib wears thin, and that no fib comes out without a warning beside the patter.
 
 The sounds and the motion of the animations aren't tested.
+
+A cake's list of moves grows by under 500 bytes each time that it's cut. Timed by hand, a cake that had been cut 1,000 times opened without a noticeable wait, but 11,000 times, which about fills the browser's storage, took over 30 seconds.
 
 ## The code
 
@@ -86,6 +94,7 @@ All of it is in site/src.
 | art/ | The cake, the toppings and the children, and where they stand |
 | playbill/ | The sheet on which the scenes are played |
 | game.stet | The page's state |
+| shelf.stet | Where the browser keeps each cake's moves |
 | The other files | The poster, its ropes and knife, and the band |
 
 It uses Stet's look, dialog, tooltips, icons and data table. It leaves out widgets/shortcuts, since everything can be done with native controls that already have their keys, and widgets/tabs, since switching to the honest division changes the whole poster and not one panel.
