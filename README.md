@@ -20,20 +20,36 @@ A rope runs from each child to every plate that seems bigger than their own. A t
 
 A waiting child's plate is empty, so they have ropes too. Their *hope* is the best slice, by their taste, that they could still be served, at any place in the order, with at least a sliver for every other waiting child. Their rope tightens as their hope falls, and is taut once the plate is bigger. A tie leaves it slack. The playbill's warning and the child's complaint go by the same figure, while "Left on the stand" measures the whole stand.
 
-Finish with no ropes, and the poster bills you as a marvel. Five stars take a division that needed no patter, and no fib. Any fib, even a worn-out one, limits you to three. Afterward you can see the honest division and check every figure.
+Finish with no ropes, and the poster bills you as a marvel. Five stars take a division that needed no patter, and no fib. Any fib, even a worn-out one, limits you to three. Afterward you can see the honest division and check every figure. A child's verdict says if it took patter to win them over, and which.
 
-"Cut this cake again" is offered after the bow, and between scenes once a slice has been served. You keep your notes, and the slices, questions and patter start afresh.
+"Cut this cake again" is offered after the bow, and between scenes once a slice has been served. It asks for no confirmation. You keep your notes and your plan, and the slices, questions and patter start afresh.
 
-A cake's number is in the address, as in `?cake=12`, so you can send it to a friend. An address without one opens cake 1.
+A cake's number is in the address, as in `?cake=12`, so you can send it to a friend. A number always bakes the same cake, and an address without one opens cake 1. "Send for another" is offered between all scenes.
+
+### The chalk
+
+Between scenes, while two or more children wait, "Chalk a plan" marks out the whole cake. Served slices are fixed in it. The waiting children start in the queue's order, with shares as even as can be, the wider ones last. You can swap any two of them, move any mark between them, or rub the plan out. A swap leaves the marks where they are, and a mark stops a sliver short of its neighbors. Chalking changes no slice, rope, note, question or billing.
+
+For each child whose taste is in your notes, served or waiting, the plan gives their slice's measure, and each bigger slice with its measure. It ignores patter, and a tie is a win. The other children are unknown. The plan is called fair only when all seven are known and content.
+
+The queue points out who's next in the plan, and when that child steps up, the knife starts on their mark. You may still serve anyone, anywhere. The other waiting children then keep their order and the marks that end their slices, except that the last ends at the notch, and a mark that would leave less than a sliver is pushed clockwise just far enough. Slices that return to the stand turn to chalk.
+
+### The slip
+
+After a bow with under five stars, and never before, the playbill names the slip: the first serving that put five stars out of reach. It came with a fib, or it left no way to finish fairly without patter, and the playbill says which, or both. Every fair division counts, ties included.
+
+"Go back to that slice" returns to the interval just before it. Earlier slices keep their patter, and that one and the later ones return to the stand. Your notes stay, and whoever has had their question gets no other. A fib that was taken back no longer counts.
 
 ## What the browser keeps
 
-Each cake's evening is kept: the slices and their patter, the notes, who has had their question, a fib that came out, and whether you took your bow. Coming back to that cake by any route carries on from there. It changes no slice, rope, note or billing, and earns no extra question. Your stage name and the sound switch are kept once, for all cakes.
+Each cake's evening is kept: the slices and their patter, the notes, who has had their question, a fib that came out, the plan, and whether you took your bow. Coming back to that cake by any route carries on from there. It changes no slice, rope, note or billing, and earns no extra question. Your stage name and the sound switch are kept once, for all cakes.
 
 - You come back between scenes, to the latest squabble, or to your billing if you had bowed. Who had stepped up, the knife's place and unserved patter aren't kept.
 - If a kept evening can't be read, or couldn't have come from playing that cake, that cake starts afresh, with no notes. Whatever was kept, no note is false and the slices add up to one cake.
+- A kept plan that isn't one cake, or doesn't fit the served slices, is rubbed out, and the rest of the evening stands.
+- Only the latest plan is kept, so chalking doesn't make an evening grow. Evenings that were kept before there were plans open with none.
 - If the browser won't keep an evening, the game still plays, and says so between scenes. The evening then lasts until the page is reloaded or closed.
-- Two tabs on one cake share its evening, and each follows the other's moves.
+- Two tabs on one cake share its evening, and each follows the other's moves and chalk.
 
 ## The rules that it keeps
 
