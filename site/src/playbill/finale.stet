@@ -5,7 +5,8 @@ import ../booth { mood_of }
 import ../game
 import ../rules/billing { Billing }
 import ../rules/cast { Child }
-import ../rules/envy { ropes_from }
+import ../rules/envy { is_talked_round, ropes_from }
+import ../rules/patter { Patter }
 import ../rules/show { Show }
 import ../script/notices { review }
 import ../script/wording { names }
@@ -64,5 +65,16 @@ view Verdicts(show: Show) {
 fn verdict(show: Show, child: Child) -> Text {
   own = show.evening.taste_of(child).amount(show.plate_size(child, child))
   coveted = ropes_from(show, child).map(rope => rope.plate)
-  if coveted.is_empty() { "wins, with {own}." } else { "has {own}, and envies {names(coveted)}." }
+  if not coveted.is_empty() { return "has {own}, and envies {names(coveted)}." }
+  if show.patter_of(child) is some(patter) and is_talked_round(show, child) {
+    return "is won over by {name_of(patter)}, with {own}."
+  }
+
+  "wins, with {own}."
+}
+
+table name_of(patter: Patter) -> Str {
+  :praise => "praise"
+  :secret => "a secret"
+  :fib    => "a fib"
 }

@@ -124,6 +124,13 @@ pub fn is_jealous(show: Show, child: Child) -> Bool {
   show.carving.has_served(child) and Child.all.any(plate => covets(show, child, plate))
 }
 
+// A child is talked round if they'd be jealous but for the patter.
+pub fn is_talked_round(show: Show, child: Child) -> Bool {
+  show.carving.has_served(child)
+    and not is_jealous(show, child)
+    and Child.all.any(plate => is_truly_bigger(show, child, plate))
+}
+
 // A child is shortchanged if they're waiting, and some plate is beyond their hope.
 pub fn is_shortchanged(show: Show, child: Child) -> Bool {
   claim result

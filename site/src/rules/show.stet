@@ -211,6 +211,10 @@ pub fn Show.is_over(self) -> Bool { @carving.is_finished() }
 
 pub fn Show.has_fibbed(self) -> Bool { @pitches.any(pitch => pitch.patter == :fib) }
 
+pub fn Show.patter_of(self, child: Child) -> Patter? {
+  @pitches.first_where(pitch => pitch.child == child)?.patter
+}
+
 pub fn Show.times_told(self, patter: Patter) -> Int {
   @pitches.count(pitch => pitch.patter == patter)
 }
