@@ -1,0 +1,55 @@
+import random
+import ./bakery { bake }
+import ./carving { Carving }
+import ./envy { is_truly_bigger }
+import ./house { house_evening }
+import ./patter { Patter }
+import ./show { Show }
+
+fn knowing(children: [Child]) -> Notebook {
+  var notebook = Notebook()
+  for child in children { notebook.ask(house_evening, child, :taste) }
+  notebook
+}
+
+test "a plan is fair only when all seven are known and content, and a tie is a win" {
+  cake = house_evening.cake
+  var plan = Plan.even(house_evening.honest_carving)
+  nearly = tally(plan, cake, knowing(Child.all[..6]))
+  expect nearly.content.size == 6 and nearly.unknown == [:lofty] and not nearly.is_fair()
+
+  plan.move_mark(0, 5, 29)
+  expect tally(plan, cake, knowing(Child.all)).is_fair()
+  plan.move_mark(0, 5, 30)
+  expect not tally(plan, cake, knowing(Child.all)).is_fair()
+  expect reckon(plan, cake, knowing([:mimi]), 6) == Reckoning {
+    taste: :width,
+    own: 5,
+    rivals: [Rival { owner: :olga, size: 6 }, Rival { owner: :cinder, size: 7 }],
+  }
+}
+
+test "on any cake, a plan's figures are what serving it gives" (number: u8, seed: Int) {
+  set_time_limit(120s)
+  var show = Show(bake(number)), rng = random.new(seed), plan = Plan.even(Carving())
+  known = rng.sample(Child.all, rng.below(8))
+  for child in known { expect show.ask(child, :taste) }
+  for _ in 0..10 {
+    plan.swap(0, rng.below(7), rng.below(7))
+    plan.move_mark(0, rng.below(7), rng.below(36))
+  }
+
+  told = List.filled_by(7, place => reckon(plan, show.evening.cake, show.notebook, place))
+  for slice in plan.slices() {
+    expect show.serve(slice.owner, slice.to, Patter.all[rng.below(3)])
+  }
+
+  for place, child in plan.order {
+    expect (told[place] is not none) == known.has(child)
+    reckoning = told[place] else continue
+    bigger = plan.order.filter(owner => is_truly_bigger(show, child, owner))
+    expect reckoning.own == show.plate_size(child, child)
+    expect reckoning.rivals
+      == bigger.map(owner => Rival { owner, size: show.plate_size(child, owner) })
+  }
+}
