@@ -1,16 +1,24 @@
-// Everything that the player has done to one cake. Only the moves are kept between visits, and the
-// rest is had by making them again. So whatever was kept, it can't give a false note, or a show
-// that couldn't have been played.
+// Everything that the player has done to one cake. Only the moves and the plan are kept between
+// visits, and the rest is had by making the moves again. So whatever was kept, it can't give a
+// false note, or a show that couldn't have been played.
 import json { Json }
 import ./cast { Child }
 import ./evening { Evening }
 import ./notebook { Question }
 import ./patter { Patter }
+import ./plan { Plan }
 import ./show { Show }
+import ./carving { Carving }
 
 pub type Move = ask(Child, Question) | serve(child: Child, cut: Int, patter: Patter) | bow | encore
 
-data Kept { moves: List<Move> }
+// Chalking isn't a move. Only the plan that it leads to is kept, so it can't make a diary grow.
+pub type Stroke = begin | swap(first: Int, second: Int) | move_mark(place: Int, cut: Int) | rub_out
+
+// This may have been altered by hand, so it isn't a Plan until it has been checked.
+data KeptPlan { order: List<Child>, marks: List<Int> }
+
+data Kept { moves: List<Move>, plan: KeptPlan? = none }
 Kept is Json { is_saved = true }
 
 // Where the moves have led. `before` is the show as it was before the latest slice.
@@ -75,9 +83,15 @@ proof fn no_move_mends_a_bad_one(evening: Evening, moves: [Move], count: Int) {
   }
 }
 
-pub type Diary { pub readonly moves: List<Move> = [], pub readonly progress: Progress }
+pub type Diary {
+  pub readonly moves: List<Move> = [],
+  pub readonly progress: Progress,
+  pub readonly plan: Plan? = none,
+}
   // Nothing happens to a show without being written down.
   claim identical(outcome(@progress.show.evening, @moves), some(@progress))
+  // The served slices are fixed in the plan.
+  claim if @plan is some(plan) { plan.fits(@progress.show.carving) }
 
 pub fn Diary.new(evening: Evening) -> Diary { Diary { progress: start_of(Show(evening)) } }
 
@@ -86,28 +100,69 @@ pub fn Diary.play(edit self, move: Move) -> Bool {
   claim result == old @progress.allows(move)
   claim if result { @moves == old @moves + [move] } else { identical(self, old self) }
 
-  @progress = (copy @progress).after(move) else return false
+  // No move makes a plan or rubs one out, and only serving changes it.
+  claim (@plan is none) == (old @plan is none)
+  claim move is :serve(_, _, _) or identical(@plan, old @plan)
+
+  next = (copy @progress).after(move) else return false
+  if move is :serve(child, cut, _) and @plan is some(plan) {
+    @plan = plan.after_serving(@progress.show.carving, child, cut)
+  }
+
+  @progress = next
   @moves.push(move)
   true
 }
 
-pub fn Diary.to_text(self) -> Text {
-  claim json.spells(result, Kept { moves: @moves })
+// A stroke that isn't allowed does nothing.
+pub fn Diary.chalk(edit self, stroke: Stroke) {
+  // The slices, ropes, notes, questions and billing all follow from the progress.
+  claim identical(@progress, old @progress) and identical(@moves, old @moves)
 
-  json.encode(Kept { moves: @moves })
+  carving = @progress.show.carving
+  match stroke {
+    :begin => if @plan is none and carving.waiting.size >= 2 { @plan = Plan.even(carving) }
+    :swap(first, second) => if edit @plan is some(plan) {
+      plan.swap(carving.slices.size, first, second)
+    }
+    :move_mark(place, cut) => if edit @plan is some(plan) {
+      plan.move_mark(carving.slices.size, place, cut)
+    }
+    :rub_out => @plan = none
+  }
+}
+
+fn Diary.kept(self) -> Kept {
+  Kept { moves: @moves, plan: @plan.map(plan => KeptPlan { order: plan.order, marks: plan.marks }) }
+}
+
+pub fn Diary.to_text(self) -> Text {
+  claim json.spells(result, @kept())
+
+  json.encode(@kept())
+}
+
+// This is none unless what was kept is one cake, and begins with the served slices.
+fn Kept.plan_for(self, carving: Carving) -> Plan? {
+  kept = try @plan
+  plan = try Plan.checked(kept.order, kept.marks)
+  if plan.fits(carving) { plan } else { none }
 }
 
 // Carries on from what `to_text` gave. If that can't be read, or has a move that couldn't have been
-// made, the cake starts afresh.
+// made, the cake starts afresh. A plan that couldn't have been chalked is only rubbed out.
 pub fn resume(evening: Evening, text: Str) -> Diary {
   claim identical(result.progress.show.evening, evening)
   claim every found: Kept {
     if json.means(text, found) and outcome(evening, found.moves) is not none {
       identical(result.moves, found.moves)
+        and identical(result.plan, found.plan_for(result.progress.show.carving))
     }
   }
 
-  claim json.means(text, Kept { moves: result.moves }) or identical(result, Diary(evening))
+  claim identical(result, Diary(evening)) or any found: Kept {
+    json.means(text, found) and identical(result.moves, found.moves)
+  }
 
   kept = json.try_decode<Kept>(text) else return Diary(evening)
   var progress = start_of(Show(evening))
@@ -121,13 +176,13 @@ pub fn resume(evening: Evening, text: Str) -> Diary {
     }
   }
 
-  Diary { moves: kept.moves, progress }
+  Diary { moves: kept.moves, progress, plan: kept.plan_for(progress.show.carving) }
 }
 
 // The slices, ropes, notes, questions and billing all follow from a diary's progress.
 pub proof fn coming_back_changes_nothing(diary: Diary, text: Str) {
   // This is what `to_text` claims.
-  require json.spells(text, Kept { moves: diary.moves })
+  require json.spells(text, diary.kept())
   claim identical(resume(diary.progress.show.evening, text), diary)
 }
 

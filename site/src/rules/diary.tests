@@ -56,12 +56,64 @@ fn random_move(show: Show, edit rng: Rng) -> Move {
   }
 }
 
-test "after any move on any cake, coming back changes nothing" (number: u8, seed: Int) {
+fn random_stroke(edit rng: Rng) -> Stroke {
+  match rng.below(10) {
+    0 => :rub_out
+    1..=3 => :begin
+    4..=6 => :swap(rng.between(-1, 8), rng.between(-1, 8))
+    else => :move_mark(rng.between(-1, 8), rng.between(-1, 37))
+  }
+}
+
+test "after any move or chalk on any cake, coming back changes nothing" (number: u8, seed: Int) {
   set_time_limit(120s)
   evening = bake(number)
   var diary = Diary(evening), rng = random.new(seed)
   for _ in 0..40 {
     _ = diary.play(random_move(diary.progress.show, edit rng))
+    diary.chalk(random_stroke(edit rng))
     expect resume(evening, diary.to_text()) == diary
+  }
+}
+
+test "chalking doesn't make an evening grow" (seed: Int) {
+  var diary = resume_from([two_slices]), rng = random.new(seed)
+  (unchalked, size) = (diary.to_text(), diary.to_text().size)
+  for _ in 0..100 {
+    diary.chalk(random_stroke(edit rng))
+    expect diary.to_text().size <= size + 120
+  }
+
+  diary.chalk(:rub_out)
+  expect diary.to_text() == unchalked
+}
+
+test "a plan takes two waiting children, and beginning again doesn't spoil one" {
+  var diary = resume_from([two_slices])
+  diary.chalk(:begin)
+  diary.chalk(:move_mark(2, 10))
+  diary.chalk(:begin)
+  expect diary.plan?.marks == [5, 9, 10, 19, 24, 29, 35]
+  for child in [Child.olga, :cinder, :tuppence, :mimi] {
+    expect diary.play(:serve(child, diary.progress.show.carving.even_cut(), :praise))
+  }
+
+  diary.chalk(:rub_out)
+  diary.chalk(:begin)
+  expect diary.plan is none
+}
+
+test "a kept plan that couldn't have been chalked is rubbed out, and the slices stand" {
+  var diary = resume_from([two_slices])
+  diary.chalk(:begin)
+  for (part, altered) in [
+    ("14,", "99,"),
+    ("14,", ""),
+    ("5,9,14", "5,10,14"),
+    (`"mimi"`, `"olga"`),
+    (`"pip","lofty"`, `"lofty","pip"`),
+  ] {
+    expect resume(house_evening, diary.to_text().replace(part, altered))
+      == resume_from([two_slices])
   }
 }
