@@ -7,7 +7,7 @@ import ./rules/bakery { bake }
 import ./rules/billing { Billing, billing_of }
 import ./rules/cake { Cut }
 import ./rules/cast { Child }
-import ./rules/diary { Diary, Move, resume }
+import ./rules/diary { Diary, Move, Stroke, resume }
 import ./rules/envy { Rope, jealous_children, snapped_ropes }
 import ./rules/evening { Evening }
 import ./rules/notebook { Question }
@@ -30,6 +30,12 @@ pub live show = @diary.progress.show
 // The show as it was before the latest slice.
 live before = @diary.progress.before
 pub live latest_squabble = squabble(@before, @show)
+
+pub live plan = @diary.plan
+pub live next_in_plan = if @plan is some(plan) { plan.next_slice(@show.carving) } else { none }
+
+// Whether the plan is open for changes, in place of the interval.
+pub var is_chalking = false
 
 // Ropes snap as a slice is served, and not again when the player comes back.
 pub var snapped = List<Rope>()
@@ -55,6 +61,9 @@ pub live stage_name: Text = if @typed_name.is_blank() { default_name } else { @t
 // Whoever has stepped up can be served where the knife stands.
 tested claim if @in_spotlight is some(child) { @show.carving.allows(child, @knife) }
 
+// Chalking is done between scenes, on a plan that still has a slice to serve.
+tested claim if @is_chalking { @in_spotlight is none and @next_in_plan is not none }
+
 // The billing is the one that this show earned, and the answer stays hidden until there is one.
 tested claim if @billing is some(billing) { @show.is_over() and billing == billing_of(@show) }
 tested claim if @is_answer_shown { @billing is not none }
@@ -75,12 +84,13 @@ task catch_up {
   follow_other_tab()
 }
 
-// A move on another cake mustn't end the scene that's being played here.
+// Neither chalk nor a move on another cake may end the scene that's being played here.
 fn follow_other_tab() {
   kept = kept_diary(@show.evening)
-  if kept.moves == @diary.moves { return }
-  @diary = kept
-  clear_stage()
+  has_moved = kept.moves != @diary.moves
+  if has_moved or kept.plan != @plan { @diary = kept }
+  if has_moved { clear_stage() }
+  if @plan is none { @is_chalking = false }
 }
 
 fn kept_diary(evening: Evening) -> Diary {
@@ -94,6 +104,16 @@ fn play(move: Move) -> Bool {
   true
 }
 
+// A drag makes many strokes that change nothing, and those aren't worth a save.
+pub fn chalk(stroke: Stroke) {
+  earlier = @plan
+  @diary.chalk(stroke)
+  if @plan != earlier { shelf.keep(@cake_number, @diary.to_text()) }
+  @is_chalking = @next_in_plan is not none
+}
+
+pub fn put_down_chalk() { @is_chalking = false }
+
 fn read_cake_number(text: Str) -> Int {
   if text.to_int() is some(number) and 1 <= number <= last_cake { number } else { 1 }
 }
@@ -101,6 +121,7 @@ fn read_cake_number(text: Str) -> Int {
 fn clear_stage() {
   @snapped = []
   @in_spotlight = none
+  @is_chalking = false
   @knife = @show.carving.even_cut()
   @is_answer_shown = false
 }
@@ -112,7 +133,9 @@ pub fn encore() {
 pub fn call_up(child: Child) {
   if @show.carving.has_served(child) or @in_spotlight == child { return }
   @in_spotlight = child
+  @is_chalking = false
   @patter = :praise
+  if @next_in_plan is some(next) and next.owner == child { @knife = next.to }
 }
 
 pub fn send_back() { @in_spotlight = none }

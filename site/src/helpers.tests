@@ -1,7 +1,21 @@
-import test_tabs { BrowserTab, css }
+import test_tabs { BrowserTab, css, open_tab }
 import ./rules/cast { Child }
 import ./rules/notebook { Question }
 import ./script/interview { wording_of }
+
+pub const usual_order: List<Text> = ["Pip", "Lofty", "Olga", "Presto", "Tuppence", "Cinder", "Mimi"]
+
+// With no sound, a test needs no real browser.
+pub fn open_quietly() -> BrowserTab {
+  tab = open_tab("/")
+  tab.click("Sound")
+  tab
+}
+
+pub fn takes_a_question(tab: BrowserTab, name: Str) -> Bool {
+  tab.click("Call {name}")
+  tab.count(css(".question")) == 3
+}
 
 pub fn ask(tab: BrowserTab, name: Str, question: Question) {
   tab.click("Call {name}")
@@ -18,7 +32,7 @@ pub fn serve(tab: BrowserTab, name: Str, cut: Int, patter: Str = "Praise it") {
 // Serves everyone, in the order that suits the house cake, and takes a bow. All but the last are
 // praised.
 pub fn perform(tab: BrowserTab, cuts: [Int], last_patter: Str = "Praise it") {
-  for i, name in ["Pip", "Lofty", "Olga", "Presto", "Tuppence", "Cinder", "Mimi"] {
+  for i, name in usual_order {
     serve(tab, name, cuts[i], patter: if name == "Mimi" { last_patter } else { "Praise it" })
   }
 
@@ -37,4 +51,31 @@ pub fn drawn_ropes(tab: BrowserTab, selector: Str) -> List<Text> {
   }
 
   found
+}
+
+// The plan that's open, as in "Olga 5, Pip 10, …".
+pub fn chalked(tab: BrowserTab) -> Text {
+  (names, marks) = (tab.texts(css(".who")), tab.texts(css(".mark b")))
+  List.filled_by(names.size, place => "{names[place]} {marks[place]}").join(", ")
+}
+
+pub fn nudge(tab: BrowserTab, name: Str, slivers: Int) {
+  for _ in 0..slivers.abs() {
+    tab.click("Move {name}’s mark {if slivers > 0 { "on" } else { "back" }}")
+  }
+}
+
+// Chalks the house cake's honest division on a whole cake, and leaves the plan open.
+pub fn chalk_the_good_plan(tab: BrowserTab) {
+  tab.click("Chalk a plan")
+  for place, name in usual_order {
+    there = tab.texts(css(".who"))[place]
+    if there == name { continue }
+    tab.click("Swap {there}")
+    tab.click("Swap {name}")
+  }
+
+  for (name, slivers) in [("Lofty", -1), ("Presto", -1), ("Tuppence", -2), ("Cinder", -3)] {
+    nudge(tab, name, slivers)
+  }
 }

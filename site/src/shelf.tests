@@ -1,21 +1,9 @@
-import test_tabs { BrowserTab, css, open_tab }
-import ./helpers { ask, drawn_ropes, perform, serve }
+import test_tabs { css, open_tab }
+import ./helpers { ask, drawn_ropes, open_quietly, perform, serve, takes_a_question }
 
 with test_tabs
 
 const honest_cuts = [5, 9, 15, 19, 23, 27, 35]
-
-// With no sound, a test needs no real browser.
-fn open_quietly() -> BrowserTab {
-  tab = open_tab("/")
-  tab.click("Sound")
-  tab
-}
-
-fn takes_a_question(tab: BrowserTab, name: Str) -> Bool {
-  tab.click("Call {name}")
-  tab.count(css(".question")) == 3
-}
 
 test "a reload keeps the plates, ropes, notes, questions and a fib that came out" {
   tab = open_quietly()
@@ -114,6 +102,30 @@ test "an evening that was altered by hand starts afresh, and spoils no other cak
   expect tab.count(css(".earned")) == 5
   tab.visit("/?cake=2")
   expect tab.count(css(".served")) == 1
+}
+
+test "an evening that was kept before there were plans opens with its slices, and no plan" {
+  tab = open_quietly()
+  old_evening = `{"moves":[{"serve":["pip",5,"praise"]},{"serve":["lofty",9,"praise"]}]}`
+  tab.store(:local, "evening/1", old_evening, is_heard: false)
+  tab.reload()
+  expect tab.count(css(".served")) == 2 and tab.is_visible("Chalk a plan")
+}
+
+test "a plan that was altered by hand is rubbed out, and the evening goes on to its bow" {
+  (part, altered) = each((",14,", ",99,"), (`"mimi"`, `"olga"`))
+  tab = open_quietly()
+  serve(tab, "Pip", 5)
+  serve(tab, "Lofty", 9)
+  tab.click("Chalk a plan")
+  kept = tab.stored(:local, "evening/1") else panic("nothing was kept")
+  tab.store(:local, "evening/1", kept.replace(part, altered), is_heard: false)
+
+  tab.reload()
+  expect tab.is_visible("Chalk a plan") and tab.count(css(".next")) == 0
+  for i in 2..7 { serve(tab, helpers.usual_order[i], honest_cuts[i]) }
+  tab.click("Take your bow")
+  expect tab.count(css(".earned")) == 5
 }
 
 test "a browser that keeps nothing still plays, and says so until it does" {

@@ -20,3 +20,16 @@ li::marker { color: var(--red) }
 
 .queue small { color: var(--red); font-size: 0.85em; font-style: italic; line-height: 1 }
 .footnote { margin-top: auto; padding-bottom: 0.8em }
+
+.next { position: relative; background: var(--gold) }
+
+.next b {
+  position: absolute;
+  top: -0.75em;
+  padding: 0 0.4em;
+  border-radius: 1em;
+  background: var(--ink);
+  color: var(--white);
+  font-size: 0.8em;
+  white-space: nowrap;
+}

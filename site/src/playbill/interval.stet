@@ -4,6 +4,7 @@ import ../booth { mood_of }
 import ../game
 import ../rules/cast { child_count }
 import ../shelf
+import ./chalking { ChalkButton }
 import ./dialogue { Dialogue }
 import ./parts { Actions, EncoreButton, Sheet, Step }
 
@@ -27,14 +28,17 @@ pub view Interval() {
         <p class="aside footnote">
           "A slack rope is a waiting child who still hopes to match that plate. A tight one is trouble."
         </p>
-        // The paragraph keeps the button from stretching to where "Cut and serve" just was.
-        <Actions><p><EncoreButton/></p></Actions>
       } else {
         <p class="aside footnote">
           "This is cake no. {game.cake_number}. "
           <a href="?cake={game.next_cake_number}">"Send for another"</a>
         </p>
       }
+      <Actions>
+        // The paragraph keeps the button from stretching to where "Cut and serve" just was.
+        if @served > 0 { <p><EncoreButton/></p> }
+        <ChalkButton/>
+      </Actions>
     }
   </Sheet>
 }
@@ -51,10 +55,12 @@ fn title(served: Int) -> Text {
 view Queue() {
   <div class="queue">
     for child in game.show.carving.waiting {
-      <button class="caller" on.click={game.call_up(child)}>
+      is_next = game.next_in_plan?.owner == child
+      <button class="caller" class.next={is_next} on.click={game.call_up(child)}>
         <Portrait child={child} mood={mood_of(game.show, child)}/>
         {child.called}
         <small>{game.show.notebook.taste_of(child)?.motto else "wants… ?"}</small>
+        if is_next { <b>"Next in the plan"</b> }
       </button>
     }
   </div>

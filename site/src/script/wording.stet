@@ -5,9 +5,13 @@ import ../rules/taste { Taste, count_of }
 
 // Such as "Olga, Pip and Mimi".
 pub fn names(children: [Child]) -> Text {
-  last = children.last() else return "nobody"
-  others = children[..children.size - 1].map(child => child.called)
-  if others.is_empty() { last.called } else { "{others.join(", ")} and {last.called}" }
+  if children.is_empty() { "nobody" } else { in_a_list(children.map(child => "{child.called}")) }
+}
+
+pub fn in_a_list(items: [Text]) -> Text {
+  last = items.last() else return ""
+  others = items[..items.size - 1]
+  if others.is_empty() { last } else { "{others.join(", ")} and {last}" }
 }
 
 // All that any child could care about in a piece of cake.
