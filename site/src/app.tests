@@ -12,7 +12,7 @@ test "the poster shows the whole house cake" {
 
 test "seven hopeful children ring the cake" {
   tab = open_tab("/")
-  expect tab.texts(css(".booth[data-mood=hopeful] .name"))
+  expect tab.texts(css("[data-mood=hopeful] .name"))
     == ["Olga", "Pip", "Cinder", "Tuppence", "Mimi", "Presto", "Lofty"]
 }
 

@@ -30,14 +30,6 @@ pub view Booth(show: Show, child: Child, is_lit: Bool) {
   <g class="booth child-{child.name}" class.lit={is_lit} data-mood={@mood.name}>
     <g transform="translate({booth_of(child).xy()})">
       <path class="arch" d="M -108 0 V -42 a 108 108 0 0 1 216 0 V 0 Z"/>
-      <path class="costume" d="M -128 8 H 128 l -11 18 l 11 18 H -128 l 11 -18 Z"/>
-      <rect class="paper" x="-108" width="216" height="52" rx="3"/>
-      <text class="name" y="24">{child.called}</text>
-      if show.notebook.taste_of(child) is some(taste) {
-        <text class="motto known" y="44">"wants {taste.motto}"</text>
-      } else {
-        <text class="motto" y="44">{child.act}</text>
-      }
     </g>
     <g transform="translate({plate_of(child).xy()})">
       <path class="gold" d="M -8 20 H 8 q 0 20 18 26 H -26 q 18 -6 18 -26"/>
@@ -48,6 +40,24 @@ pub view Booth(show: Show, child: Child, is_lit: Bool) {
     <g transform="translate({@feet.xy()})">
       <g class="figure"><Figure child={child} mood={@mood} gaze={@gaze}/></g>
     </g>
+  </g>
+}
+
+// This is apart from its booth so that it can be drawn over the ropes.
+pub view Nameplate(show: Show, child: Child) {
+  <g
+    class="nameplate child-{child.name}"
+    data-mood={mood_of(show, child).name}
+    transform="translate({booth_of(child).xy()})"
+  >
+    <path class="costume" d="M -128 8 H 128 l -11 18 l 11 18 H -128 l 11 -18 Z"/>
+    <rect class="paper" x="-108" width="216" height="52" rx="3"/>
+    <text class="name" y="24">{child.called}</text>
+    if show.notebook.taste_of(child) is some(taste) {
+      <text class="motto known" y="44">"wants {taste.motto}"</text>
+    } else {
+      <text class="motto" y="44">{child.act}</text>
+    }
   </g>
 }
 

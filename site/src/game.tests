@@ -7,7 +7,7 @@ test "after a riot, the honest division can be seen, and then put away" {
   tab = open_tab("/")
   perform(tab, [5, 9, 12, 21, 23, 30, 35])
   tab.click("See the honest division")
-  expect tab.count(css(".rope")) == 0 and tab.count(css("[data-mood=smug]")) == 7
+  expect tab.count(css(".rope")) == 0 and tab.count(css(".booth[data-mood=smug]")) == 7
   expect tab.texts(css(".verdicts li"))[0] == "Olga wins, with 296 grams."
   expect tab.count(css("[data-owner=tuppence] .topping-elephant")) == 1
   expect tab.texts(css(".plan text")) == ["Pi 5", "Lo 4", "Ol 6", "Pr 4", "Tu 4", "Ci 4", "Mi 8"]

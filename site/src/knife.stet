@@ -12,11 +12,10 @@ const swing_corner = stand.moved(-swing_width / 2.0, -swing_height / 2.0)
 // From the crust to the far side of the knob.
 const handle_length = 88.0
 
-// This is drawn with the hub at the origin.
 pub view Knife(cake: Cake, cut: Cut) {
   live length = radius_at(cake, cut) + 8.0
 
-  <g transform="scale(1 {squash})">
+  <g transform="translate({hub(cake).xy()}) scale(1 {squash})">
     <g class="knife" style.rotate="{360.0 * F64(cut) / F64(sliver_count)}deg">
       <path class="blade" d="M 0 0 V {-@length} h 15 V -110 Q 13 -40 0 0"/>
       <g transform="translate(8 {-@length})">

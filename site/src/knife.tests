@@ -110,7 +110,7 @@ test "in a scene, a press on any child, their plate or their name calls them up"
   tab.type("Knife", "18")
   for part in ["figure", "well", "name", "motto"] {
     for child in Child.all {
-      press_on(tab, ".booth.child-{child.name} .{part}")
+      press_on(tab, ".stage .child-{child.name} .{part}")
       tab.pointer_up()
       expect (tab.texts(css("h2")), tab.value("Knife")) == (["{child.called} steps up"], "18")
     }

@@ -1,7 +1,7 @@
 // The poster's picture, and the unseen controls that lie over it.
 import ./art/geometry { booth_of, bounds, hub, plate_of, stage_height, stage_width }
 import ./art/sponge { Piece, Stand }
-import ./booth { Booth }
+import ./booth { Booth, Nameplate }
 import ./clues { Clues }
 import ./game
 import ./knife { Knife, SwingArea }
@@ -31,13 +31,15 @@ pub view Stage(show: Show, billing: Billing?) {
       if not show.is_over() { <Uncut show={show}/> }
       if billing is some(earned) { <Medallion billing={earned}/> }
       if game.is_answer_shown { <Plan cake={show.evening.cake} carving={show.carving}/> }
-      <Clues show={show}/>
       for slice in show.carving.slices key (slice.owner, slice.from, slice.to) {
         <ServedSlice cake={show.evening.cake} slice={slice}/>
       }
       <Tightropes ropes={ropes(show)} in_spotlight={game.in_spotlight}/>
       for rope in game.snapped key rope.ends() { <SnappedRope rope={rope}/> }
       if billing is some(earned) { <Banner billing={earned}/> }
+      for child in Child.all { <Nameplate show={show} child={child}/> }
+      if can_swing(show) { <Knife cake={show.evening.cake} cut={game.knife}/> }
+      <Clues show={show}/>
     </svg>
     // The booths come last, so that they get a press where the two overlap.
     if can_swing(show) { <SwingArea cake={show.evening.cake} cut={game.knife}/> }
@@ -62,7 +64,6 @@ view Uncut(show: Show) {
       to={sliver_count}
       marked_to={game.in_spotlight.map(_ => game.knife)}
     />
-    if can_swing(show) { <Knife cake={@cake} cut={game.knife}/> }
   </g>
 }
 

@@ -74,6 +74,15 @@ test "a fib keeps a rope down until a tattler is served" {
   expect tab.is_visible("You’ve been caught fibbing. Nobody believes a word.")
 }
 
+test "names and tastes are drawn over every rope and monster" {
+  tab = open_tab("/")
+  serve(tab, "Olga", 9)
+  serve(tab, "Mimi", 20)
+  expect tab.count(css(".rope .monster")) > 0 and tab.count(css(".snapped")) > 0
+  expect tab.count(css(".rope ~ .nameplate :is(.name, .motto)")) == 14
+  expect tab.count(css(".nameplate ~ :is(.rope, .snapped)")) == 0
+}
+
 fn spelled(strung: [Rope]) -> List<Text> {
   strung.map(rope => "{rope.child.name}>{rope.plate.name}")
 }
