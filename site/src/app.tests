@@ -1,4 +1,5 @@
 import test_tabs { css, open_tab }
+import ./helpers
 
 with test_tabs
 
@@ -8,6 +9,15 @@ test "the poster shows the whole house cake" {
   expect tab.count(css(".uncut .score")) == 34
   expect tab.count(css(".uncut .topping-cherry")) == 10
   expect tab.count(css(".uncut .topping-candle")) == 7
+}
+
+test "the notch is named and points clockwise, for as long as there's cake to cut" {
+  tab = open_tab("/")
+  helpers.serve(tab, "Pip", 5)
+  expect tab.texts(css(".notch text")) == ["Notch"]
+  line = tab.bounding_box(css(".notch-line"))
+  (sign, arrow) = (tab.bounding_box(css(".notch rect")), tab.bounding_box(css(".notch .arrow")))
+  expect sign.x < line.x < sign.x + sign.width < arrow.x and sign.y < line.y
 }
 
 test "seven hopeful children ring the cake" {

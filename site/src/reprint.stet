@@ -14,7 +14,7 @@ const splats = [
 
 // The portrait takes the place of the cake.
 pub view Medallion(billing: Billing) {
-  <g transform="translate({stand.moved(0.0, -40.0).xy()})">
+  <g transform="translate({stand.moved(0.0, -70.0).xy()})">
     <Carver is_marvel={billing.is_marvel}/>
   </g>
   if billing.is_marvel { <Confetti/> } else { <Debris/> }
@@ -25,7 +25,7 @@ pub view Banner(billing: Billing) {
 
   <g
     class="banner"
-    transform="translate({stand.moved(0.0, 76.0).xy()}) rotate({if billing.is_marvel { 0 } else { -4 }})"
+    transform="translate({stand.moved(0.0, 46.0).xy()}) rotate({if billing.is_marvel { 0 } else { -4 }})"
   >
     <path class="gold" d="M -296 22 H 296 l -22 46 l 22 46 H -296 l 22 -46 Z"/>
     <rect class="paper" x="-258" width="516" height="136" rx="4"/>

@@ -5,6 +5,7 @@ import ./booth { Booth, Nameplate }
 import ./clues { Clues }
 import ./game
 import ./knife { Knife, SwingArea }
+import ./notch { NotchLine, NotchSign }
 import ./plan { Plan }
 import ./reprint { Banner, Medallion }
 import ./rules/billing { Billing }
@@ -37,6 +38,7 @@ pub view Stage(show: Show, billing: Billing?) {
       <Tightropes ropes={ropes(show)} in_spotlight={game.in_spotlight}/>
       for rope in game.snapped key rope.ends() { <SnappedRope rope={rope}/> }
       if billing is some(earned) { <Banner billing={earned}/> }
+      if not show.is_over() { <NotchSign cake={show.evening.cake}/> }
       for child in Child.all { <Nameplate show={show} child={child}/> }
       if can_swing(show) { <Knife cake={show.evening.cake} cut={game.knife}/> }
       <Clues show={show}/>
@@ -63,7 +65,9 @@ view Uncut(show: Show) {
       from={show.carving.edge}
       to={sliver_count}
       marked_to={game.in_spotlight.map(_ => game.knife)}
-    />
+    >
+      <NotchLine cake={@cake}/>
+    </Piece>
   </g>
 }
 

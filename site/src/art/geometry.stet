@@ -5,7 +5,7 @@ import ../rules/cast { Child }
 
 pub const stage_width = 1100.0
 pub const stage_height = 900.0
-pub const stand = Point { x: 550.0, y: 462.0 }
+pub const stand = Point { x: 550.0, y: 522.0 }
 
 // The cake is seen from above and in front, which squashes its top and shows its side.
 pub const squash = 0.8

@@ -15,8 +15,8 @@ pub view Stand() {
 }
 
 // A piece of the cake, with the hub at the origin. Its parts are drawn from the back to the front.
-// The icing is tinted as far as `marked_to`.
-pub view Piece(cake: Cake, from: Cut, to: Cut, marked_to: Cut? = none) {
+// The icing is tinted as far as `marked_to`, and the children are drawn on it, under the toppings.
+pub view Piece(cake: Cake, from: Cut, to: Cut, marked_to: Cut? = none, children: view() = view() {}) {
   live placed = placed_toppings(cake, from, to)
 
   <g class="piece">
@@ -28,6 +28,7 @@ pub view Piece(cake: Cake, from: Cut, to: Cut, marked_to: Cut? = none) {
     <path class="icing" d={outline(cake, from, to)}/>
     if marked_to is some(mark) { <path class="marked" d={outline(cake, from, mark)}/> }
     for cut in from + 1..to { <path class="score" d="M 0 0 L {crust_at(cake, cut).xy()}"/> }
+    children()
     for i, (at, topping) in @placed key i {
       <g transform="translate({at.xy()})"><ToppingArt topping={topping}/></g>
     }
