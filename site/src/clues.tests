@@ -56,7 +56,9 @@ test "each flag and each wedge of the honest division says whose it is, without 
 
   perform(tab, [5, 9, 15, 19, 23, 27, 35])
   tab.click("See the honest division")
-  for child in Child.all { expect named_by(tab, ".plan .child-{child.name}") == [child] }
+  for child in Child.all {
+    expect named_by(tab, ".honest .child-{child.name}") == [child]
+  }
 }
 
 test "a tattler who is named gets a badge" {

@@ -80,7 +80,7 @@ test "the figures and the honest division of one cake are put away for the next"
   tab.click("See the honest division")
   tab.click("Check the figures")
   tab.back()
-  expect tab.count(css("td, .plan")) == 0 and tab.count(css(".earned")) == 5
+  expect tab.count(css("td, .honest")) == 0 and tab.count(css(".earned")) == 5
 }
 
 test "an evening that was altered by hand starts afresh, and spoils no other cake" {

@@ -3,10 +3,10 @@ import ./art/geometry { booth_of, bounds, hub, plate_of, stage_height, stage_wid
 import ./art/sponge { Piece, Stand }
 import ./booth { Booth, Nameplate }
 import ./clues { Clues }
+import ./division { HonestDivision }
 import ./game
 import ./knife { Knife, SwingArea }
 import ./notch { NotchLine, NotchSign }
-import ./plan { Plan }
 import ./reprint { Banner, Medallion }
 import ./rules/billing { Billing }
 import ./rules/cake { Cake, sliver_count }
@@ -31,14 +31,16 @@ pub view Stage(show: Show, billing: Billing?) {
       <Stand/>
       if not show.is_over() { <Uncut show={show}/> }
       if billing is some(earned) { <Medallion billing={earned}/> }
-      if game.is_answer_shown { <Plan cake={show.evening.cake} carving={show.carving}/> }
+      if game.is_answer_shown {
+        <HonestDivision cake={show.evening.cake} carving={show.carving}/>
+      }
       for slice in show.carving.slices key (slice.owner, slice.from, slice.to) {
         <ServedSlice cake={show.evening.cake} slice={slice}/>
       }
       <Tightropes ropes={ropes(show)} in_spotlight={game.in_spotlight}/>
       for rope in game.snapped key rope.ends() { <SnappedRope rope={rope}/> }
       if billing is some(earned) { <Banner billing={earned}/> }
-      if not show.is_over() { <NotchSign cake={show.evening.cake}/> }
+      if game.is_answer_shown or not show.is_over() { <NotchSign cake={show.evening.cake}/> }
       for child in Child.all { <Nameplate show={show} child={child}/> }
       if can_swing(show) { <Knife cake={show.evening.cake} cut={game.knife}/> }
       <Clues show={show}/>

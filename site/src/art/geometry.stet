@@ -55,6 +55,21 @@ pub fn radius_at(cake: Cake, cut: Int) -> F64 {
 
 pub fn crust_at(cake: Cake, cut: Int) -> Point { on_top(F64(cut), radius_at(cake, cut)) }
 
+// Where a line of words is centered, and how far it's turned clockwise.
+pub data Lettering { center: Point, degrees: F64 }
+
+// Words about a piece run along its crust, just outside the cake, where they cover no topping.
+pub fn beside_crust(cake: Cake, from: Cut, to: Cut) -> Lettering {
+  (around, middle) = (F64(from + to) / 2.0, (from + to) / 2)
+  var radius = 0.0
+  for sliver in middle - 2..=middle + 2 { radius = max(radius, radius_of(cake, sliver)) }
+
+  // Toppings at the back stand up past the crust.
+  along = on_top(around + F64(sliver_count) / 4.0, 1.0)
+  center = on_top(around, radius + 27.0).moved(0.0, -10.0 * max(along.x, 0.0))
+  Lettering { center, degrees: (along.y / along.x).atan() * 360.0 / tau }
+}
+
 // The path round the top of a piece.
 pub fn outline(cake: Cake, from: Cut, to: Cut) -> Text {
   var path = "M 0 0"

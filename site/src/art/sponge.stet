@@ -16,7 +16,13 @@ pub view Stand() {
 
 // A piece of the cake, with the hub at the origin. Its parts are drawn from the back to the front.
 // The icing is tinted as far as `marked_to`, and the children are drawn on it, under the toppings.
-pub view Piece(cake: Cake, from: Cut, to: Cut, marked_to: Cut? = none, children: view() = view() {}) {
+pub view Piece(
+  cake: Cake,
+  from: Cut,
+  to: Cut,
+  marked_to: Cut? = none,
+  children: view() = view() {},
+) {
   live placed = placed_toppings(cake, from, to)
 
   <g class="piece">

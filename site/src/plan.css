@@ -1,1 +1,0 @@
-text { font: 900 21px var(--font-heading); text-anchor: middle }
