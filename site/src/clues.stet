@@ -21,6 +21,15 @@ pub fn watched_animal(show: Show) -> Point? {
   hub(show.evening.cake).moved(at.x, at.y - 10.0)
 }
 
+// Where each flag is planted, measured from the hub.
+pub fn flags(show: Show) -> List<(Child, Point)> {
+  show.carving.waiting.filter_map(child => {
+    sliver = try show.notebook.spot_of(child)
+    if sliver < show.carving.edge { return none }
+    (child, on_top(F64(sliver) + 0.5, radius_of(show.evening.cake, sliver) * 0.97))
+  })
+}
+
 pub view Clues(show: Show) {
   live cake = show.evening.cake
 
@@ -32,10 +41,7 @@ pub view Clues(show: Show) {
     />
     <circle class="line glance" cx={animal.x} cy={animal.y} r="30"/>
   }
-  for child in show.carving.waiting {
-    sliver = show.notebook.spot_of(child) else continue
-    if sliver < show.carving.edge { continue }
-    at = on_top(F64(sliver) + 0.5, radius_of(@cake, sliver) * 0.97)
+  for (child, at) in flags(show) key child {
     <g class="flag child-{child.name}" transform="translate({hub(@cake).moved(at.x, at.y).xy()})">
       <path class="costume" d="M 0 0 V -54 H 36 l -7 13 l 7 13 H 0"/>
       <text class="ink flat" x="15" y="-35">{child.monogram()}</text>

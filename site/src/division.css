@@ -2,8 +2,14 @@
 .divide { stroke-width: 3 }
 
 text {
+  fill: color-mix(in srgb, var(--costume) 55%, white);
   stroke-width: 8;
   paint-order: stroke;
   font: 700 30px var(--font-sans);
   text-anchor: middle;
 }
+
+:global(.chalk) .divide { stroke: #1d4a54; stroke-width: 4; stroke-dasharray: 9 9 }
+
+/* In a scene, the only tint is the slice that's under the knife. */
+:global(.marked) ~ :global(.chalk) .wedge { fill-opacity: 0 }

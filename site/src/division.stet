@@ -1,9 +1,12 @@
 // A division that's marked on the cake, in such a way that every topping can still be seen.
-import ./art/geometry { beside_crust, crust_at, hub, outline }
+import ./art/geometry { Lettering, Point, beside_crust, crust_at, hub, outline }
 import ./art/sponge { Piece }
+import ./clues { flags }
 import ./notch { NotchLine }
 import ./rules/cake { Cake, sliver_count }
 import ./rules/carving { Carving, Slice }
+import ./rules/cast { Child }
+import ./rules/show { Show }
 
 // The cake is put back together, to show where each slice was cut from.
 pub view HonestDivision(cake: Cake, carving: Carving) {
@@ -13,30 +16,57 @@ pub view HonestDivision(cake: Cake, carving: Carving) {
       <NotchLine cake={cake}/>
     </Piece>
     for slice in carving.slices {
-      <Label cake={cake} slice={slice} words="{slice.owner.monogram()} {slice.width()}"/>
+      <Label
+        owner={slice.owner}
+        place={beside_crust(cake, slice.from + slice.to)}
+        words="{slice.owner.monogram()} {slice.width()}"
+      />
     }
   </g>
 }
 
 // These are drawn on the icing, with the hub at the origin.
-pub view Wedges(cake: Cake, slices: [Slice]) {
+pub view Wedges(cake: Cake, slices: [Slice], has_knobs: Bool = false) {
   for slice in slices {
     <path class="wedge child-{slice.owner.name}" d={outline(cake, slice.from, slice.to)}/>
   }
   for slice in slices {
-    if slice.to < sliver_count {
-      <path class="divide" d="M 0 0 L {crust_at(cake, slice.to).xy()}"/>
-    }
+    if slice.to == sliver_count { continue }
+    end = crust_at(cake, slice.to)
+    <path class="divide" d="M 0 0 L {end.xy()}"/>
+    if has_knobs { <circle class="knob gold" cx={end.x} cy={end.y} r="11"/> }
   }
 }
 
-view Label(cake: Cake, slice: Slice, words: Str) {
-  live place = beside_crust(cake, slice.from, slice.to)
+pub view Names(show: Show, slices: [Slice]) {
+  live cake = show.evening.cake
+  live banners = flags(show).map(((_, foot)) => foot.moved(18.0, -41.0))
 
+  <g class="chalked-names" transform="translate({hub(@cake).xy()})">
+    for slice in slices {
+      // A name takes about a sliver of crust for every two letters.
+      has_room = slice.owner.called.size <= 2 * slice.width()
+      words = if has_room { slice.owner.called } else { slice.owner.monogram() }
+      <Label owner={slice.owner} place={clear_of(@banners, @cake, slice, words)} words={words}/>
+    }
+  </g>
+}
+
+// A name is in the middle of its slice, unless it has to step aside for a flag.
+fn clear_of(banners: [Point], cake: Cake, slice: Slice, words: Str) -> Lettering {
+  spare = min(slice.width() - 1, 3)
+  steps = List.filled_by(2 * spare + 1, i => i - spare).sorted_by(step => step.abs())
+  places = steps.map(step => beside_crust(cake, slice.from + slice.to + step))
+  room = 8.0 * F64(words.size) + 22.0
+  places.min_by(place => banners.sum(banner => max(room - banner.distance_to(place.center), 0.0)))
+    else panic("a slice has no middle")
+}
+
+view Label(owner: Child, place: Lettering, words: Str) {
   <text
-    class="costume child-{slice.owner.name}"
+    class="child-{owner.name}"
     y="9"
-    transform="translate({@place.center.xy()}) rotate({@place.degrees})"
+    transform="translate({place.center.xy()}) rotate({place.degrees})"
   >
     {words}
   </text>

@@ -6,6 +6,7 @@ import ./band
 import ./rules/bakery { bake }
 import ./rules/billing { Billing, billing_of }
 import ./rules/cake { Cut }
+import ./rules/carving { Slice }
 import ./rules/cast { Child }
 import ./rules/diary { Diary, Move, Stroke, resume }
 import ./rules/envy { Rope, jealous_children, snapped_ropes }
@@ -33,6 +34,10 @@ pub live latest_squabble = squabble(@before, @show)
 
 pub live plan = @diary.plan
 pub live next_in_plan = if @plan is some(plan) { plan.next_slice(@show.carving) } else { none }
+
+// The plan's slices that are still on the stand.
+pub live chalked: List<Slice> =
+  if @plan is some(plan) { plan.slices()[@show.carving.slices.size..] } else { [] }
 
 // Whether the plan is open for changes, in place of the interval.
 pub var is_chalking = false

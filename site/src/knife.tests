@@ -1,5 +1,5 @@
 import test_tabs { BrowserTab, css, open_tab, wait }
-import ./helpers { serve }
+import ./helpers { chalked, serve }
 import ./rules/cast { Child }
 
 with test_tabs
@@ -130,4 +130,22 @@ test "wherever the knife stands, a press on its knob takes hold of it there" {
   }
 
   expect missed == []
+}
+
+test "a chalk mark is dragged by its knob, stops short of its neighbors, and stays when let go" {
+  tab = open_tab("/")
+  serve(tab, "Pip", 5)
+  tab.click("Chalk a plan")
+  expect tab.count(css(".knob")) == 5
+  press_on(tab, ".knob:first-of-type")
+  expect chalked(tab).starts_with("Pip 5, Olga 10, Cinder 15,")
+  point(tab, 0.5, 0.2)
+  expect chalked(tab).starts_with("Pip 5, Olga 6, Cinder 15,")
+  point(tab, 0.5, 0.9)
+  tab.pointer_up()
+  point(tab, 0.9, 0.41)
+  expect chalked(tab) == "Pip 5, Olga 14, Cinder 15, Tuppence 20, Mimi 25, Presto 30, Lofty 35"
+
+  tab.click("Back to the queue")
+  expect tab.count(css(".knob, .swing-area")) == 0
 }

@@ -3,9 +3,9 @@ import ./art/geometry { booth_of, bounds, hub, plate_of, stage_height, stage_wid
 import ./art/sponge { Piece, Stand }
 import ./booth { Booth, Nameplate }
 import ./clues { Clues }
-import ./division { HonestDivision }
+import ./division { HonestDivision, Names, Wedges }
 import ./game
-import ./knife { Knife, SwingArea }
+import ./knife { ChalkArea, Knife, SwingArea }
 import ./notch { NotchLine, NotchSign }
 import ./reprint { Banner, Medallion }
 import ./rules/billing { Billing }
@@ -41,12 +41,14 @@ pub view Stage(show: Show, billing: Billing?) {
       for rope in game.snapped key rope.ends() { <SnappedRope rope={rope}/> }
       if billing is some(earned) { <Banner billing={earned}/> }
       if game.is_answer_shown or not show.is_over() { <NotchSign cake={show.evening.cake}/> }
+      <Names show={show} slices={game.chalked}/>
       for child in Child.all { <Nameplate show={show} child={child}/> }
       if can_swing(show) { <Knife cake={show.evening.cake} cut={game.knife}/> }
       <Clues show={show}/>
     </svg>
     // The booths come last, so that they get a press where the two overlap.
     if can_swing(show) { <SwingArea cake={show.evening.cake} cut={game.knife}/> }
+    if game.is_chalking and game.plan is some(plan) { <ChalkArea plan={plan}/> }
     for child in Child.all { <BoothButton show={show} child={child}/> }
   </div>
 }
@@ -68,6 +70,7 @@ view Uncut(show: Show) {
       to={sliver_count}
       marked_to={game.in_spotlight.map(_ => game.knife)}
     >
+      <g class="chalk"><Wedges cake={@cake} slices={game.chalked} has_knobs={game.is_chalking}/></g>
       <NotchLine cake={@cake}/>
     </Piece>
   </g>

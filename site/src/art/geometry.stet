@@ -58,11 +58,12 @@ pub fn crust_at(cake: Cake, cut: Int) -> Point { on_top(F64(cut), radius_at(cake
 // Where a line of words is centered, and how far it's turned clockwise.
 pub data Lettering { center: Point, degrees: F64 }
 
-// Words about a piece run along its crust, just outside the cake, where they cover no topping.
-pub fn beside_crust(cake: Cake, from: Cut, to: Cut) -> Lettering {
-  (around, middle) = (F64(from + to) / 2.0, (from + to) / 2)
+// Words run along the crust, just outside the cake, where they cover no topping. Their place is
+// counted in half slivers from the notch.
+pub fn beside_crust(cake: Cake, halves: Int) -> Lettering {
+  around = F64(halves) / 2.0
   var radius = 0.0
-  for sliver in middle - 2..=middle + 2 { radius = max(radius, radius_of(cake, sliver)) }
+  for sliver in halves / 2 - 2..=halves / 2 + 2 { radius = max(radius, radius_of(cake, sliver)) }
 
   // Toppings at the back stand up past the crust.
   along = on_top(around + F64(sliver_count) / 4.0, 1.0)
