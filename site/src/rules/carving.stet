@@ -51,6 +51,11 @@ pub fn Carving.slice_of(self, child: Child) -> Slice? {
 
 pub fn Carving.has_served(self, child: Child) -> Bool { @slices.any(slice => slice.owner == child) }
 
+// Whether this is the earlier carving, with perhaps some more slices.
+pub spec fn Carving.begins_with(self, earlier: Carving) -> Bool {
+  earlier.slices.size <= @slices.size and every place, slice in earlier.slices { @slices[place] == slice }
+}
+
 // The knife has to leave a sliver for each child who comes later.
 pub fn Carving.farthest_cut(self) -> Int { sliver_count - max(child_count - @slices.size - 1, 0) }
 
