@@ -108,6 +108,19 @@ pub fn Carving.serve(edit self, child: Child, cut: Int) -> Bool {
   true
 }
 
+// The carving as it was when only that many slices had been served.
+pub fn Carving.rewound(self, count: Int) -> Carving {
+  require 0 <= count <= @slices.size
+  claim result.slices == @slices[..count]
+
+  var earlier = Carving()
+  for slice in @slices[..count] {
+    if not earlier.serve(slice.owner, slice.to) { panic("a slice can't be served again") }
+  }
+
+  earlier
+}
+
 pub proof fn slices_make_one_cake(carving: Carving) {
   require carving.is_finished()
   claim every child: Child { carving.has_served(child) }

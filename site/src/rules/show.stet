@@ -59,6 +59,26 @@ pub fn Show.encore(self) -> Show {
   Show { evening: @evening, notebook: @notebook.for_encore() }
 }
 
+// Only that many slices stay served, with their patter. What was asked and learned isn't undone.
+pub fn Show.rewound(self, count: Int) -> Show {
+  require 0 <= count <= @carving.slices.size
+  claim identical(result.evening, @evening) and identical(result.notebook, @notebook)
+  claim result.carving.slices == @carving.slices[..count]
+  claim result.pitches == @pitches.filter(pitch => result.carving.has_served(pitch.child))
+
+  carving = @carving.rewound(count)
+  is_still_out = @exposure is some(exposure)
+    and carving.has_served(exposure.tattler)
+    and carving.has_served(exposure.dupe)
+  Show {
+    evening: @evening,
+    carving,
+    notebook: @notebook,
+    pitches: @pitches.filter(pitch => carving.has_served(pitch.child)),
+    exposure: if is_still_out { @exposure } else { none },
+  }
+}
+
 // The same cake, cut honestly and served without a word.
 pub fn Show.as_it_could_have_been(self) -> Show {
   claim identical(result.evening, @evening) and result.carving == @evening.honest_carving
