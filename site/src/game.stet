@@ -13,6 +13,7 @@ import ./rules/envy { Rope, jealous_children, snapped_ropes }
 import ./rules/evening { Evening }
 import ./rules/notebook { Question }
 import ./rules/patter { Patter }
+import ./rules/slip { Slip, slip_of }
 import ./script/squabble { squabble }
 import ./shelf
 
@@ -52,6 +53,7 @@ pub var patter = Patter.praise
 
 // This is none until the player has taken their bow.
 pub live billing: Billing? = if @diary.progress.has_bowed { billing_of(@show) } else { none }
+pub live slip: Slip? = if @diary.progress.has_bowed { slip_of(@show) } else { none }
 pub var is_answer_shown = false
 
 // What the poster shows, which after the bow may be the honest carving in place of the player's.
@@ -71,6 +73,7 @@ tested claim if @is_chalking { @in_spotlight is none and @next_in_plan is not no
 
 // The billing is the one that this show earned, and the answer stays hidden until there is one.
 tested claim if @billing is some(billing) { @show.is_over() and billing == billing_of(@show) }
+tested claim (@slip is not none) == (@billing is some(billing) and billing.stars < 5)
 tested claim if @is_answer_shown { @billing is not none }
 
 task bring_out_cake {
@@ -133,6 +136,10 @@ fn clear_stage() {
 
 pub fn encore() {
   if play(:encore) { clear_stage() }
+}
+
+pub fn go_back() {
+  if play(:go_back) { clear_stage() }
 }
 
 pub fn call_up(child: Child) {

@@ -68,7 +68,7 @@ test "a plan is fair once all seven are known and content, and following it earn
   }
 
   tab.click("Take your bow")
-  expect tab.count(css(".earned")) == 5
+  expect tab.count(css(".earned")) == 5 and tab.count(css(".slip")) == 0
 }
 
 test "the plan makes way for any slice, which turns to chalk when the cake is cut again" {

@@ -8,7 +8,7 @@ import ../rules/cast { Child }
 import ../rules/envy { is_talked_round, ropes_from }
 import ../rules/patter { Patter }
 import ../rules/show { Show }
-import ../script/notices { review }
+import ../script/notices { account_of, review }
 import ../script/wording { names }
 import ./figures { Figures }
 import ./parts { Actions, EncoreButton, Sheet, Step }
@@ -18,6 +18,12 @@ pub view Finale(billing: Billing) {
 
   <Sheet title={if billing.is_marvel { "A marvel!" } else { "A riot!" }}>
     <p class="review">"“{review(game.show, billing)}” " <cite>"The Morning Trumpet"</cite></p>
+    if game.slip is some(slip) {
+      <Step title="The slip">
+        <p class="slip">{account_of(slip)}</p>
+        <button class="go-back" on.click={game.go_back()}>"Go back to that slice"</button>
+      </Step>
+    }
     <label>
       "Your name on the poster"
       <input

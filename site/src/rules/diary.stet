@@ -8,9 +8,15 @@ import ./notebook { Question }
 import ./patter { Patter }
 import ./plan { Plan }
 import ./show { Show }
+import ./slip { slip_of }
 import ./carving { Carving }
 
-pub type Move = ask(Child, Question) | serve(child: Child, cut: Int, patter: Patter) | bow | encore
+pub type Move =
+  | ask(Child, Question)
+  | serve(child: Child, cut: Int, patter: Patter)
+  | bow
+  | encore
+  | go_back
 
 // Chalking isn't a move. Only the plan that it leads to is kept, so it can't make a diary grow.
 pub type Stroke = begin | swap(first: Int, second: Int) | move_mark(place: Int, cut: Int) | rub_out
@@ -33,6 +39,7 @@ spec fn Progress.allows(self, move: Move) -> Bool {
     :serve(child, cut, _) => @show.carving.allows(child, cut)
     :bow => @show.carving.waiting.is_empty() and not @has_bowed
     :encore => @show.carving.slices.size > 0
+    :go_back => @has_bowed and @show.is_over() and slip_of(@show) is not none
   }
 }
 
@@ -62,6 +69,11 @@ fn Progress.after(take self, move: Move) -> Progress? {
       // With no slice served, it would only be a way to ask again.
       if @show.carving.slices.is_empty() { return none }
       return start_of(@show.encore())
+    }
+    :go_back => {
+      if not @has_bowed or not @show.is_over() { return none }
+      place = (try slip_of(@show)).place
+      return Progress { show: @show.rewound(place), before: @show.rewound(max(place - 1, 0)) }
     }
   }
 

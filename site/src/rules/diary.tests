@@ -30,6 +30,9 @@ test "one move that couldn't have been made starts the cake afresh" {
     (two_slices, `{"serve":["bozo",15,"praise"]}`),
     (two_slices, `{"ask":["pip","taste"]}`),
     (two_slices, `"bow"`),
+    (two_slices, `"go_back"`),
+    ("{two_slices},{other_five}", `"go_back"`),
+    ("{two_slices},{other_five},\"bow\"".replace("fib", "praise"), `"go_back"`),
     (asked, `{"ask":["mimi","spot"]}`),
     (asked, `"encore"`),
   ] {
@@ -47,6 +50,10 @@ test "nonsense starts the cake afresh" {
 
 // Most of these are allowed, so that a night often reaches its bow.
 fn random_move(show: Show, edit rng: Rng) -> Move {
+  if show.is_over() and rng.below(2) == 0 {
+    return if rng.below(2) == 0 { :bow } else { :go_back }
+  }
+
   child = rng.choice(show.carving.waiting) else :olga
   match rng.below(20) {
     0 => :encore

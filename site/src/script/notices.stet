@@ -3,6 +3,7 @@ import ../rules/billing { Billing }
 import ../rules/cast { Child }
 import ../rules/envy { is_truly_bigger, jealous_children }
 import ../rules/show { Show }
+import ../rules/slip { Slip }
 import ./wording { names }
 
 // The billing's two lines, of which the second is the larger.
@@ -36,4 +37,17 @@ pub fn review(show: Show, billing: Billing) -> Text {
     :scuffle => "It had nearly gone well when {rioters} took a second look at the plates. The tuba is not expected to play again."
     :riot => "Disorder broke out at eight, led by {rioters}. Icing has been found on the church clock. The lions have asked to be moved somewhere quieter."
   }
+}
+
+const ordinals = ["first", "second", "third", "fourth", "fifth", "sixth", "seventh"]
+
+pub fn account_of(slip: Slip) -> Text {
+  reason = reason_for(slip.was_fib, slip.left_no_fair_ending)
+  "{slip.slice.owner.called}’s slice, the {ordinals[slip.place]}, put five stars out of reach. {reason}"
+}
+
+table reason_for(was_fib: Bool, left_no_fair_ending: Bool) -> Str {
+  true  | true  => "It came with a fib, and it left no way to finish fairly without patter."
+  true  | false => "It was well cut, but it came with a fib."
+  false | _     => "It left no way to finish fairly without patter."
 }
