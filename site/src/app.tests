@@ -39,6 +39,18 @@ test "on any screen, the cake and the button that serves it are in view together
   }
 }
 
+test "after a long squabble, the whole queue is in view, with no button over it" {
+  set_time_limit(120s)
+  (width, height) = each((390, 800), (360, 640), (1366, 768))
+  tab = open_tab("/")
+  tab.resize(width, height)
+  expect helpers.is_in_view(tab, ".caller, .actions button")
+  helpers.serve(tab, "Olga", 21)
+  expect tab.count(css(".dialogue li")) == 5 and helpers.is_in_view(tab, ".caller, .actions button")
+  bar = tab.bounding_box(css(".actions"))
+  expect not tab.bounding_boxes(css(".caller")).any(caller => caller.overlaps(bar))
+}
+
 test "a double click on a child's button asks no question, and one on serve skips no squabble" {
   tab = open_tab("/")
   tab.resize(1366, 768)

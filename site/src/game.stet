@@ -37,8 +37,11 @@ pub live plan = @diary.plan
 pub live next_in_plan = if @plan is some(plan) { plan.next_slice(@show.carving) } else { none }
 
 // The plan's slices that are still on the stand.
-pub live chalked: List<Slice> =
-  if @plan is some(plan) { plan.slices()[@show.carving.slices.size..] } else { [] }
+pub live chalked: List<Slice> = if @plan is some(plan) {
+  plan.slices()[@show.carving.slices.size..]
+} else {
+  []
+}
 
 // Whether the plan is open for changes, in place of the interval.
 pub var is_chalking = false

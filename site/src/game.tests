@@ -54,6 +54,18 @@ test "an encore is offered between scenes, from the first slice to the last" {
   expect tab.count(css(".question")) == 3 and tab.value("Knife") == "5"
 }
 
+test "another cake can be sent for between all scenes, and the first is kept meanwhile" {
+  tab = helpers.open_quietly()
+  for served in 1..=7 {
+    tab.click(css(".caller:last-child"))
+    tab.click("Cut and serve")
+    tab.click("Send for another")
+    expect tab.address() == "/?cake=2" and tab.count(css(".served")) == 0
+    tab.back()
+    expect tab.count(css(".served")) == served
+  }
+}
+
 test "the next cake has its own address, and starts with no notes" {
   tab = open_tab("/")
   helpers.ask(tab, "Olga", :taste)

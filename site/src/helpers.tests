@@ -79,3 +79,10 @@ pub fn chalk_the_good_plan(tab: BrowserTab) {
     nudge(tab, name, slivers)
   }
 }
+
+// Whether there are such parts, and none of them is scrolled out of the playbill.
+pub fn is_in_view(tab: BrowserTab, parts: Str) -> Bool {
+  (sheet, boxes) = (tab.bounding_box(css("aside section")), tab.bounding_boxes(css(parts)))
+  not boxes.is_empty()
+    and boxes.all(box => sheet.y <= box.y and box.y + box.height <= sheet.y + sheet.height)
+}

@@ -19,7 +19,7 @@ li::marker { color: var(--red) }
 }
 
 .queue small { color: var(--red); font-size: 0.85em; font-style: italic; line-height: 1 }
-.footnote { margin-top: auto; padding-bottom: 0.8em }
+.footnote { flex: 0 0 100% }
 
 .next { position: relative; background: var(--gold) }
 
@@ -32,4 +32,13 @@ li::marker { color: var(--red) }
   color: var(--white);
   font-size: 0.8em;
   white-space: nowrap;
+}
+
+@media (max-width: 40rem), (max-height: 30rem) {
+  .pitch { font-size: 1.1em }
+  ul { gap: 0.15em }
+  .queue { --portrait-size: 1.5em; gap: 0.6em 0.3em }
+  .caller { flex-flow: row wrap; flex-basis: calc(25% - 0.3em); gap: 0 0.15em; padding: 0.25em 0 }
+  .queue small { flex: 0 0 100% }
+  .next b { top: -0.95em; font-size: 0.78em; line-height: 1.15 }
 }

@@ -6,7 +6,7 @@ import ../rules/cast { child_count }
 import ../shelf
 import ./chalking { ChalkButton }
 import ./dialogue { Dialogue }
-import ./parts { Actions, EncoreButton, Sheet, Step }
+import ./parts { Actions, EncoreButton, Foot, Sheet, Step }
 
 pub view Interval() {
   live served = game.show.carving.slices.size
@@ -17,29 +17,27 @@ pub view Interval() {
       <p class="aside">"This browser won’t keep your evening, so a reload would set you back."</p>
     }
     if @served == 0 { <Welcome/> } else { <Dialogue/> }
-    if game.show.is_over() {
+    if 0 < @served < child_count {
+      <p class="aside">
+        "A slack rope is a waiting child who still hopes to match that plate. A tight one is trouble."
+      </p>
+    }
+    <Foot>
+      if not game.show.is_over() { <Step title="Who steps up?"><Queue/></Step> }
       <Actions>
-        <EncoreButton/>
-        <button class="primary" on.click={game.take_bow()}>"Take your bow"</button>
-      </Actions>
-    } else {
-      <Step title="Who steps up?"><Queue/></Step>
-      if @served > 0 {
-        <p class="aside footnote">
-          "A slack rope is a waiting child who still hopes to match that plate. A tight one is trouble."
-        </p>
-      } else {
         <p class="aside footnote">
           "This is cake no. {game.cake_number}. "
           <a href="?cake={game.next_cake_number}">"Send for another"</a>
         </p>
-      }
-      <Actions>
         // The paragraph keeps the button from stretching to where "Cut and serve" just was.
         if @served > 0 { <p><EncoreButton/></p> }
-        <ChalkButton/>
+        if game.show.is_over() {
+          <button class="primary" on.click={game.take_bow()}>"Take your bow"</button>
+        } else {
+          <ChalkButton/>
+        }
       </Actions>
-    }
+    </Foot>
   </Sheet>
 }
 

@@ -54,4 +54,24 @@ h3::before, h3::after { content: ""; flex: 1; border-top: 3px double var(--dark-
 
 .actions :global(button) { flex: auto; padding-block: 0.55em }
 
+.foot {
+  position: sticky;
+  bottom: 0;
+  display: flex;
+  flex: 1 0 auto;
+  flex-direction: column;
+  margin-inline: -0.3em;
+  padding: 0.3em 0.3em 0;
+  background: var(--paper);
+}
+
+@media (max-width: 40rem), (max-height: 30rem) {
+  section { gap: 0.35em; padding: 0.3em 0.5em 0 }
+  h2 { font-size: 1.1em }
+  .speech { --portrait-size: 2.3em }
+  .speech p { padding-block: 0.2em }
+  .actions { gap: 0.35em 0.5em; padding-block: 0.3em 0.45em }
+  .actions :global(button) { padding-block: 0.4em }
+}
+
 @keyframes appear { from { opacity: 0.3 } }
