@@ -1,4 +1,4 @@
-import test_tabs { css, open_tab }
+import test_tabs { BrowserTab, css, open_tab }
 import ./helpers
 
 with test_tabs
@@ -49,6 +49,30 @@ test "after a long squabble, the whole queue is in view, with no button over it"
   expect tab.count(css(".dialogue li")) == 5 and helpers.is_in_view(tab, ".caller, .actions button")
   bar = tab.bounding_box(css(".actions"))
   expect not tab.bounding_boxes(css(".caller")).any(caller => caller.overlaps(bar))
+}
+
+// Whether the scene's controls are in view, and above the bar that serves.
+fn can_play_scene(tab: BrowserTab) -> Bool {
+  controls = ".question, .swing, .choices label, .effect"
+  (foot, bar) = (tab.bounding_box(css(".foot")), tab.bounding_box(css(".actions")))
+  helpers.is_in_view(tab, controls)
+    and not tab.bounding_boxes(css(controls)).any(control => control.overlaps(bar))
+    and not tab.bounding_boxes(css(".question, .swing")).any(control => control.overlaps(foot))
+}
+
+test "on a phone, the questions, the knife and the patter are in view together" {
+  set_time_limit(120s)
+  tab = open_tab("/")
+  tab.resize(390, 800)
+  tab.click("Call Olga")
+  expect can_play_scene(tab)
+  tab.click("What makes a slice the biggest?")
+  tab.click("Risk a fib")
+  expect can_play_scene(tab)
+  tab.click("Cut and serve")
+  tab.click("Call Lofty")
+  tab.click("Tell a secret")
+  expect can_play_scene(tab)
 }
 
 test "a double click on a child's button asks no question, and one on serve skips no squabble" {

@@ -13,19 +13,21 @@ pub view Asking(child: Child) {
   <div id="reply" tabindex="-1"><Speech child={child}>{@words}</Speech></div>
   if @answer is none {
     <Step title="Ask one question">
-      for question in Question.all {
-        <button
-          class="question"
-          aria-label={wording_of(question)}
-          on.click={
-            game.ask(question)
-            Window.focus("reply")
-          }
-        >
-          {wording_of(question)}
-          <small>{use_of(question)}</small>
-        </button>
-      }
+      <div class="questions">
+        for question in Question.all {
+          <button
+            class="question"
+            aria-label={wording_of(question)}
+            on.click={
+              game.ask(question)
+              Window.focus("reply")
+            }
+          >
+            {wording_of(question)}
+            <small>{use_of(question)}</small>
+          </button>
+        }
+      </div>
     </Step>
   } else if @answer is some(:spot(sliver)) and sliver < game.show.carving.edge {
     <p class="aside">"The flag has landed in a slice that you’ve already served."</p>

@@ -4,7 +4,7 @@ section {
   gap: 0.65em;
   padding: 0.7em 0.9em 0;
   overflow-y: auto;
-  scroll-padding-bottom: 7em;
+  scroll-padding-bottom: min(14em, 50%);
   animation: appear 0.25s;
 }
 
@@ -68,6 +68,7 @@ h3::before, h3::after { content: ""; flex: 1; border-top: 3px double var(--dark-
 @media (max-width: 40rem), (max-height: 30rem) {
   section { gap: 0.35em; padding: 0.3em 0.5em 0 }
   h2 { font-size: 1.1em }
+  .step:has(:global(input)) > h3 { display: none }
   .speech { --portrait-size: 2.3em }
   .speech p { padding-block: 0.2em }
   .actions { gap: 0.35em 0.5em; padding-block: 0.3em 0.45em }

@@ -26,3 +26,9 @@ input { margin: 0 }
   text-align: center;
   text-wrap: balance;
 }
+
+/* A phone has no room for these words, which open the squabble anyway. */
+@media (max-width: 40rem) {
+  .pitch { display: none }
+  label { padding-block: 0.25em }
+}

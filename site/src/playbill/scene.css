@@ -15,3 +15,8 @@
 }
 
 .facts li { display: block; margin: 0; padding: 0 0.5em; border-radius: 1em; background: #f0dcae }
+
+/* On a short screen, a patter that stayed in view would leave no room for the rest. */
+@media (max-height: 44rem) {
+  div.serving { display: contents }
+}

@@ -5,7 +5,7 @@ import ../rules/forecast { forecast }
 import ../script/wording { facts_about }
 import ./asking { Asking }
 import ./outlook { Gauges, Outlook }
-import ./parts { Actions, Sheet, Step }
+import ./parts { Actions, Foot, Sheet, Step }
 import ./pitching { Pitching }
 
 pub view Scene(child: Child) {
@@ -17,12 +17,14 @@ pub view Scene(child: Child) {
       <KnifeControls/>
       if @expected.scales is some(scales) { <Gauges child={child} scales={scales}/> }
     </Step>
-    <Step title="Pick your patter"><Pitching child={child}/></Step>
-    <Actions>
-      <Outlook forecast={@expected}/>
-      <button on.click={game.send_back()}>"Not yet"</button>
-      <button class="primary" on.click={game.serve()}>"Cut and serve"</button>
-    </Actions>
+    <Foot class="serving">
+      <Step title="Pick your patter"><Pitching child={child}/></Step>
+      <Actions>
+        <Outlook forecast={@expected}/>
+        <button on.click={game.send_back()}>"Not yet"</button>
+        <button class="primary" on.click={game.serve()}>"Cut and serve"</button>
+      </Actions>
+    </Foot>
   </Sheet>
 }
 
