@@ -1,5 +1,6 @@
 import test_tabs { BrowserTab, css, open_tab }
 import ./helpers
+import ./rules/cast { Child }
 
 with test_tabs
 
@@ -73,6 +74,19 @@ test "on a phone, the questions, the knife and the patter are in view together" 
   tab.click("Call Lofty")
   tab.click("Tell a secret")
   expect can_play_scene(tab)
+}
+
+test "on a phone, names and tastes are big enough to read, and fit their plates" {
+  set_time_limit(120s)
+  tab = open_tab("/?cake=16")
+  tab.resize(390, 800)
+  for child in Child.all {
+    helpers.ask(tab, child.called, :taste)
+    plate = tab.bounding_box(css(".nameplate.child-{child.name} .paper"))
+    for words in tab.bounding_boxes(css(".nameplate.child-{child.name} text")) {
+      expect words.height >= 11.0 and words.width < plate.width
+    }
+  }
 }
 
 test "a double click on a child's button asks no question, and one on serve skips no squabble" {

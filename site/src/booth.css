@@ -14,3 +14,14 @@ text { fill: var(--ink); stroke: none; text-anchor: middle }
 
 @keyframes stamp { from { rotate: -2.5deg } to { rotate: 2.5deg } }
 @keyframes hop { to { translate: 0 -14px } }
+
+/* On a small poster the nameplates grow, and keep only the words that matter. */
+@container (max-width: 32rem) or (max-height: 26rem) {
+  .nameplate .costume { scale: 1.1 1 }
+  .nameplate .paper { transform: translateY(-20px) scale(1.2, 1.46) }
+  .name { translate: 0 6px; font-size: 36px; letter-spacing: 0 }
+  .name:has(+ .known) { translate: 0 -9px }
+  .known { translate: 0 2px; font-size: 34px; font-style: normal }
+  .wants, .motto:not(.known) { display: none }
+  .tattler > * { scale: 1.6 }
+}

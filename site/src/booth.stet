@@ -1,7 +1,7 @@
 // A child's place in the ring, with their plate and their name.
 import ./art/faces { Mood }
 import ./art/figures { Figure }
-import ./art/geometry { Point, booth_of, feet_of, plate_of, stand }
+import ./art/geometry { Point, badge_of, booth_of, feet_of, plate_of, stand }
 import ./clues { watched_animal }
 import ./rules/cast { Child }
 import ./rules/envy { is_jealous, is_shortchanged, ropes_from }
@@ -35,11 +35,11 @@ pub view Booth(show: Show, child: Child, is_lit: Bool) {
       <path class="gold" d="M -8 20 H 8 q 0 20 18 26 H -26 q 18 -6 18 -26"/>
       <ellipse class="costume" rx="58" ry="33"/>
       <ellipse class="well" rx="48" ry="25"/>
-      if show.notebook.knows_tattler(child) { <TattlerBadge/> }
     </g>
     <g transform="translate({@feet.xy()})">
       <g class="figure"><Figure child={child} mood={@mood} gaze={@gaze}/></g>
     </g>
+    if show.notebook.knows_tattler(child) { <TattlerBadge child={child}/> }
   </g>
 }
 
@@ -54,15 +54,15 @@ pub view Nameplate(show: Show, child: Child) {
     <rect class="paper" x="-108" width="216" height="52" rx="3"/>
     <text class="name" y="24">{child.called}</text>
     if show.notebook.taste_of(child) is some(taste) {
-      <text class="motto known" y="44">"wants {taste.motto}"</text>
+      <text class="motto known" y="44"><tspan class="wants">"wants "</tspan>{taste.motto}</text>
     } else {
       <text class="motto" y="44">{child.act}</text>
     }
   </g>
 }
 
-view TattlerBadge() {
-  <g class="tattler" transform="translate(0 -80) rotate(-6)">
+view TattlerBadge(child: Child) {
+  <g class="tattler" transform="translate({badge_of(child).xy()}) rotate(-6)">
     <rect class="ink" x="-34" y="-12" width="68" height="23" rx="11"/>
     <text y="5">"tattler"</text>
   </g>

@@ -116,3 +116,12 @@ fn inward(child: Child) -> F64 {
 pub fn feet_of(child: Child) -> Point { booth_of(child).moved(-50.0 * inward(child), 0.0) }
 
 pub fn plate_of(child: Child) -> Point { booth_of(child).moved(54.0 * inward(child), -46.0) }
+
+// A badge is over its child's plate, except in front of the stand, which would hide it there.
+pub fn badge_of(child: Child) -> Point {
+  if child is :tuppence | :mimi {
+    feet_of(child).moved(-105.0 * inward(child), -70.0)
+  } else {
+    plate_of(child).moved(0.0, -80.0)
+  }
+}

@@ -8,6 +8,7 @@ li::marker { color: var(--red) }
   flex-wrap: wrap;
   justify-content: center;
   gap: 0.45em;
+  padding-bottom: 2px;
 }
 
 .caller {
