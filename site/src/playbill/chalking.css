@@ -1,25 +1,34 @@
-ol { display: grid; gap: 0.3em; margin: 0; padding: 0 }
+ol { display: grid; grid-template-columns: repeat(7, minmax(0, 1fr)); gap: 0.2em; margin: 0; padding: 0 }
+ol li { display: grid; gap: 0.25em; margin: 0 }
 
-li {
-  --portrait-size: 1.9em;
-  display: grid;
-  grid-template-columns: 7.2em minmax(0, 1fr) auto;
+.who {
+  --portrait-size: 2.6em;
+  display: flex;
+  flex-direction: column;
   align-items: center;
-  gap: 0.5em;
-  margin: 0;
+  gap: 0;
+  padding: 0.15em 0;
+  font-size: 0.74em;
+  letter-spacing: -0.02em;
+  white-space: nowrap;
 }
 
-.who { display: flex; align-items: center; justify-content: start; gap: 0.3em; padding: 0.1em 0.25em }
 span.who { border: 1.5px solid transparent }
 .who[aria-pressed="true"] { background: var(--gold) }
 
-.reckoning { font-size: 0.92em; line-height: 1.1 }
-.hopeful .reckoning { color: #6b4a3a; font-style: italic }
-.jealous .reckoning { color: var(--red); font-weight: 700 }
+.mark { display: grid; grid-template-rows: 1.85em 1.35em 1.85em; text-align: center }
+.mark button { padding: 0; font-weight: 700 }
+.mark b { align-self: center }
+.mark small { align-self: end; color: #6b4a3a; font-size: 0.85em; font-style: italic }
 
-.mark { display: grid; grid-template-columns: 2.1em 1.7em 2.1em; align-items: center; text-align: center }
-.mark button { height: 2.1em; padding: 0; font-weight: 700 }
-.mark small { justify-self: end; color: #6b4a3a; font-size: 0.85em; font-style: italic }
+ul { display: grid; gap: 0.2em; margin: 0; padding: 0 }
+ul li { display: grid; grid-template-columns: 4.9em 1fr; margin: 0 }
+.hopeful span { color: #6b4a3a; font-style: italic }
+.jealous { color: var(--red) }
+
+@media (max-width: 40rem) {
+  ul { gap: 0; font-size: 0.92em; line-height: 1.2 }
+}
 
 .tally {
   flex: 0 0 100%;

@@ -2,7 +2,8 @@
 import ../art/faces { Mood, Portrait }
 import ../game
 import ../rules/cake { sliver_count }
-import ../rules/cast { Child }
+import ../rules/carving { Slice }
+import ../rules/cast { child_count }
 import ../rules/plan { Plan }
 import ../rules/reckoning { Reckoning, Tally, reckon, tally }
 import ../script/wording { in_a_list }
@@ -19,6 +20,10 @@ pub view ChalkButton() {
 pub view Chalking(plan: Plan) {
   // The place of the first child in a swap, while the second is being chosen.
   var picked: Int? = none
+  live reckonings = List.filled_by(
+    child_count,
+    place => reckon(plan, game.show.evening.cake, game.show.notebook, place),
+  )
   live told = tally(plan, game.show.evening.cake, game.show.notebook)
 
   fn pick(place: Int) {
@@ -33,12 +38,27 @@ pub view Chalking(plan: Plan) {
         "Pick two names to swap them. Nudge or drag a mark."
       }
     </p>
-    // Rows go by their place, so that the focus stays put in a swap.
+    // Columns go by their place, so that the focus stays put in a swap.
     <ol aria-label="The plan, clockwise from the notch" on.keydown.escape={@picked = none}>
-      for place in 0..plan.order.size {
-        <Row plan={plan} place={place} is_picked={@picked == place} on.pick={pick(place)}/>
+      for place, reckoning in @reckonings key place {
+        <Column
+          slice={plan.slice_at(place)}
+          place={place}
+          mood={mood_about(reckoning)}
+          is_picked={@picked == place}
+          on.pick={pick(place)}
+        />
       }
     </ol>
+    // These grow and shrink as a mark moves, so they come after the buttons that move it.
+    <ul aria-label="The plan’s figures">
+      for place, reckoning in @reckonings key place {
+        <li class={mood_about(reckoning).name}>
+          <b>{plan.order[place].called}</b>
+          <span class="reckoning">{figures(reckoning)}</span>
+        </li>
+      }
+    </ul>
     <Actions>
       <p class="tally" class.fair={@told.is_fair()} role="status">{summary(@told)}</p>
       <button on.click={game.chalk(:rub_out)}>"Rub it out"</button>
@@ -47,15 +67,14 @@ pub view Chalking(plan: Plan) {
   </Sheet>
 }
 
-view Row(plan: Plan, place: Int, is_picked: Bool, on.pick) {
-  live child = plan.order[place]
+view Column(slice: Slice, place: Int, mood: Mood, is_picked: Bool, on.pick) {
+  live child = slice.owner
+  live mark = Int(slice.to)
   live is_served = game.show.carving.has_served(@child)
-  live reckoning = reckon(plan, game.show.evening.cake, game.show.notebook, place)
-  live mood = mood_about(@reckoning)
 
-  <li class="child-{@child.name} {@mood.name}">
+  <li>
     if @is_served or game.show.carving.waiting.size < 2 {
-      <span class="who"><Portrait child={@child} mood={@mood}/>{@child.called}</span>
+      <span class="who"><Portrait child={@child} mood={mood}/>{@child.called}</span>
     } else {
       <button
         class="who"
@@ -63,38 +82,33 @@ view Row(plan: Plan, place: Int, is_picked: Bool, on.pick) {
         aria-pressed={is_picked}
         on.click={on.pick()}
       >
-        <Portrait child={@child} mood={@mood}/>
+        <Portrait child={@child} mood={mood}/>
         {@child.called}
       </button>
     }
-    <p class="reckoning">{figures(@reckoning)}</p>
-    <Mark child={@child} place={place} mark={plan.marks[place]} is_served={@is_served}/>
+    <div class="mark">
+      if @is_served or @mark == sliver_count {
+        <small>
+          if @is_served { "served" } else { "notch" }
+        </small>
+        <b>"{@mark}"</b>
+      } else {
+        <button
+          aria-label="Move {@child.called}’s mark on"
+          on.click={game.chalk(:move_mark(place, @mark + 1))}
+        >
+          "+"
+        </button>
+        <b aria-live="polite">"{@mark}"</b>
+        <button
+          aria-label="Move {@child.called}’s mark back"
+          on.click={game.chalk(:move_mark(place, @mark - 1))}
+        >
+          "−"
+        </button>
+      }
+    </div>
   </li>
-}
-
-view Mark(child: Child, place: Int, mark: Int, is_served: Bool) {
-  <div class="mark">
-    if is_served or mark == sliver_count {
-      <small>
-        if is_served { "served" } else { "notch" }
-      </small>
-      <b>"{mark}"</b>
-    } else {
-      <button
-        aria-label="Move {child.called}’s mark back"
-        on.click={game.chalk(:move_mark(place, mark - 1))}
-      >
-        "−"
-      </button>
-      <b aria-live="polite">"{mark}"</b>
-      <button
-        aria-label="Move {child.called}’s mark on"
-        on.click={game.chalk(:move_mark(place, mark + 1))}
-      >
-        "+"
-      </button>
-    }
-  </div>
 }
 
 fn mood_about(reckoning: Reckoning?) -> Mood {
@@ -116,5 +130,5 @@ fn summary(told: Tally) -> Text {
   counts = groups
     .filter(((children, _)) => not children.is_empty())
     .map(((children, word)) => "{children.size} {word}")
-  "Going by your notes: {in_a_list(counts)}."
+  "By your notes, {in_a_list(counts)}."
 }

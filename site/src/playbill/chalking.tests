@@ -1,6 +1,7 @@
-import test_tabs { BrowserTab, css, open_tab }
+import test_tabs { BrowserTab, css, open_blank_tab, open_tab }
 import ../helpers {
-  ask, chalk_the_good_plan, chalked, nudge, open_quietly, serve, takes_a_question, usual_order,
+  ask, chalk_the_good_plan, chalked, is_in_view, nudge, open_quietly, serve, takes_a_question,
+  usual_order,
 }
 
 with test_tabs
@@ -29,7 +30,7 @@ test "a new plan is even, goes by the notes, and changes nothing else" {
     unknown,
     unknown,
   ]
-  expect told(tab) == "Going by your notes: 1 content, 1 jealous and 5 unknown."
+  expect told(tab) == "By your notes, 1 content, 1 jealous and 5 unknown."
 
   nudge(tab, "Olga", -6)
   expect chalked(tab).starts_with("Olga 1, Pip 10,")
@@ -48,7 +49,7 @@ test "a plan is fair once all seven are known and content, and following it earn
 
   tab.click("Not yet")
   chalk_the_good_plan(tab)
-  expect chalked(tab) == good_plan and told(tab) == "Going by your notes: 6 content and 1 unknown."
+  expect chalked(tab) == good_plan and told(tab) == "By your notes, 6 content and 1 unknown."
   ask(tab, "Lofty", :taste)
   tab.click("Not yet")
   tab.click("See the plan")
@@ -57,7 +58,7 @@ test "a plan is fair once all seven are known and content, and following it earn
   expect told(tab) == fair and reckonings(tab)[6] == "Content with 6 slivers."
   nudge(tab, "Cinder", 1)
   expect reckonings(tab)[6] == "5 slivers, against Olga’s 6 and Cinder’s 7."
-  expect told(tab) == "Going by your notes: 6 content and 1 jealous."
+  expect told(tab) == "By your notes, 6 content and 1 jealous."
   nudge(tab, "Cinder", -3)
 
   tab.reload()
@@ -138,7 +139,7 @@ test "the keyboard swaps two children, calls off a swap, and moves a mark" {
   tab.press_in("Swap Olga", "space")
   expect tab.is_focused("Swap Lofty")
   for key in ["tab", "enter", "enter"] { tab.press(key) }
-  expect chalked(tab) == "Lofty 3, Pip 10, Cinder 15, Tuppence 20, Mimi 25, Presto 30, Olga 35"
+  expect chalked(tab) == "Lofty 7, Pip 10, Cinder 15, Tuppence 20, Mimi 25, Presto 30, Olga 35"
 }
 
 test "two tabs share a plan, and chalk in one doesn't end a scene in the other" {
@@ -153,4 +154,26 @@ test "two tabs share a plan, and chalk in one doesn't end a scene in the other" 
   expect chalked(first).starts_with("Olga 6, Pip 12,") and chalked(second) == chalked(first)
   second.click("Rub it out")
   expect first.is_visible("Chalk a plan")
+}
+
+test "on a phone, a plan is all in view and is chalked by touch, and its buttons stay still" {
+  set_time_limit(120s)
+  tab = open_blank_tab()
+  tab.add_touch_screen()
+  tab.resize(390, 800)
+  tab.visit("/")
+  for name in ["Olga", "Pip"] { ask(tab, name, :taste) }
+  tab.click("Not yet")
+  tab.click("Chalk a plan")
+  expect is_in_view(tab, "ol button, .reckoning") and not tab.overflows_horizontally(css("ol"))
+  expect not tab.bounding_box(css("ul")).overlaps(tab.bounding_box(css(".actions")))
+
+  buttons = tab.bounding_boxes(css("ol button"))
+  for control in ["Swap Pip", "Swap Mimi", "Move Cinder’s mark on"] { tab.tap(control) }
+  area = tab.bounding_box(css(".swing-area"))
+  tab.finger_down(css(".swing-area"), 0.75 * area.width, 0.2 * area.height)
+  tab.finger_move(css(".swing-area"), 0.48 * area.width, 0.2 * area.height)
+  tab.finger_up()
+  expect chalked(tab) == "Olga 1, Mimi 10, Cinder 16, Tuppence 20, Pip 25, Presto 30, Lofty 35"
+  expect tab.bounding_boxes(css("ol button")) == buttons
 }

@@ -36,8 +36,9 @@ li::marker { color: var(--red) }
 }
 
 @media (max-width: 40rem), (max-height: 30rem) {
-  .pitch { font-size: 1.1em }
-  ul { gap: 0.15em }
+  .pitch { font-size: 1em }
+  .pitch + p, ul { font-size: 0.9em; line-height: 1.2 }
+  ul { gap: 0.1em }
   .queue { --portrait-size: 1.5em; gap: 0.6em 0.3em }
   .caller { flex-flow: row wrap; flex-basis: calc(25% - 0.3em); gap: 0 0.15em; padding: 0.25em 0 }
   .queue small { flex: 0 0 100% }
