@@ -97,6 +97,8 @@ task catch_up {
 
 // Neither chalk nor a move on another cake may end the scene that's being played here.
 fn follow_other_tab() {
+  // Making the moves again has to find each slip that was gone back to, so it isn't done idly.
+  if shelf.fetch(@cake_number) == @diary.to_text() { return }
   kept = kept_diary(@show.evening)
   has_moved = kept.moves != @diary.moves
   if has_moved or kept.plan != @plan { @diary = kept }

@@ -2,6 +2,7 @@
 // every cut, and only turns back from a carving that no fair one begins with.
 import ./cake { Cake, Cut, sliver_count }
 import ./carving { Carving }
+import ./cast { Child }
 import ./evening { Evening }
 import ./taste { Taste }
 
@@ -25,8 +26,11 @@ pub fn can_end_fairly(evening: Evening, carving: Carving) -> Bool {
   // Every cake has its honest carving.
   if carving.slices.is_empty() { return true }
   if is_doomed(evening, carving) { return false }
+  farthest = farthest_unenvied(evening, carving)
   for child in carving.waiting {
-    for cut in carving.nearest_cut()..=carving.farthest_cut() {
+    need = best_plate(evening, carving, child)
+    too_thin = widest_cut(evening.taste_of(child), evening.cake, carving.edge, need - 1)
+    for cut in too_thin + 1..=farthest {
       var next = copy carving
       if next.serve(child, cut) and can_end_fairly(evening, next) { return true }
     }
@@ -35,25 +39,39 @@ pub fn can_end_fairly(evening: Evening, carving: Carving) -> Bool {
   carving.is_finished()
 }
 
+fn best_plate(evening: Evening, carving: Carving, judge: Child) -> Size {
+  carving.slices.map(slice => evening.taste_of(judge).size_of(evening.cake, slice)).max() else 0
+}
+
 // Some child is jealous already, or is bound to be.
 fn is_doomed(evening: Evening, carving: Carving) -> Bool {
-  cake = evening.cake
+  for child in carving.waiting {
+    left = evening.taste_of(child).measure(evening.cake[carving.edge..])
+    if best_plate(evening, carving, child) > left { return true }
+  }
+
   for own in reverse carving.slices {
     taste = evening.taste_of(own.owner)
-    size = taste.size_of(cake, own)
-    if carving.slices.any(other => taste.size_of(cake, other) > size) { return true }
+    size = taste.size_of(evening.cake, own)
+    if best_plate(evening, carving, own.owner) > size { return true }
+    if not can_be_split(taste, evening.cake, carving.edge, carving.waiting.size, size) {
+      return true
+    }
   }
 
-  for child in carving.waiting {
-    taste = evening.taste_of(child)
-    left = taste.measure(cake[carving.edge..])
-    if carving.slices.any(other => taste.size_of(cake, other) > left) { return true }
-  }
+  false
+}
 
-  carving.slices.any(own => {
+// If the next slice went past this, a child who has been served would envy it.
+fn farthest_unenvied(evening: Evening, carving: Carving) -> Int {
+  var farthest: Int = sliver_count
+  for own in carving.slices {
     taste = evening.taste_of(own.owner)
-    not can_be_split(taste, cake, carving.edge, carving.waiting.size, taste.size_of(cake, own))
-  })
+    size = taste.size_of(evening.cake, own)
+    farthest = min(farthest, widest_cut(taste, evening.cake, carving.edge, size))
+  }
+
+  farthest
 }
 
 // Whether the rest of the cake goes into that many pieces, with none bigger than `most`.
