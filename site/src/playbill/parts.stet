@@ -32,9 +32,7 @@ pub view Actions(children: view()) {
 }
 
 // This keeps a step in view along with the actions, while whatever is above them scrolls.
-pub view Foot(children: view(), ...div) {
-  <div class="foot" ...>children()</div>
-}
+pub view Foot(children: view(), ...div) {<div class="foot" ...>children()</div>}
 
 pub view EncoreButton() {
   <button on.click={game.encore()}>"Cut this cake again"</button>

@@ -17,6 +17,12 @@ pub type Carving {
 }
   claim @slices.size + @waiting.size == child_count
   claim @slices.sum(slice => slice.width()) == @edge
+  // Each slice begins where the one before it ended, and left a sliver for each later child.
+  claim @edge == if @slices.is_empty() { 0 } else { @slices[@slices.size - 1].to }
+  claim every place, slice in @slices {
+    slice.from == (if place == 0 { 0 } else { @slices[place - 1].to })
+      and sliver_count - slice.to >= child_count - 1 - place
+  }
   // No sliver goes missing.
   claim every sliver in 0..@edge {
     any slice in @slices { slice.holds(sliver) }
@@ -53,7 +59,8 @@ pub fn Carving.has_served(self, child: Child) -> Bool { @slices.any(slice => sli
 
 // Whether this is the earlier carving, with perhaps some more slices.
 pub spec fn Carving.begins_with(self, earlier: Carving) -> Bool {
-  earlier.slices.size <= @slices.size and every place, slice in earlier.slices { @slices[place] == slice }
+  earlier.slices.size <= @slices.size
+    and every place, slice in earlier.slices { @slices[place] == slice }
 }
 
 // The knife has to leave a sliver for each child who comes later.
@@ -114,11 +121,22 @@ pub fn Carving.rewound(self, count: Int) -> Carving {
   claim result.slices == @slices[..count]
 
   var earlier = Carving()
-  for slice in @slices[..count] {
+  for place, slice in @slices[..count] {
+    invariant earlier.slices == @slices[..place]
+
+    proof next_slice_can_be_served(earlier, self)
     if not earlier.serve(slice.owner, slice.to) { panic("a slice can't be served again") }
   }
 
   earlier
+}
+
+// So any carving can be reached by serving, from any that it begins with.
+pub proof fn next_slice_can_be_served(earlier: Carving, later: Carving) {
+  require later.begins_with(earlier) and earlier.slices.size < later.slices.size
+
+  spec next = later.slices[earlier.slices.size]
+  claim earlier.allows(next.owner, next.to) and next.from == earlier.edge
 }
 
 pub proof fn slices_make_one_cake(carving: Carving) {

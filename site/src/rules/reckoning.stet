@@ -1,9 +1,11 @@
 // What the player's notes say about a plan. The code here is given the cake and the notebook, and
 // not the evening, so it can't give away a taste that they haven't learned.
 import ./cake { Cake }
-import ./cast { Child }
+import ./cast { Child, child_count }
+import ./envy { is_truly_bigger }
 import ./notebook { Notebook }
 import ./plan { Plan }
+import ./show { Show }
 import ./taste { Taste }
 
 // A slice that's bigger than a child's own, by that child's measure.
@@ -14,11 +16,30 @@ pub data Reckoning { taste: Taste, own: Size, rivals: List<Rival> }
 
 pub fn Reckoning.is_content(self) -> Bool { @rivals.is_empty() }
 
+fn rival_at(plan: Plan, cake: Cake, taste: Taste, place: Int) -> Rival {
+  Rival { owner: plan.order[place], size: taste.size_of(cake, plan.slice_at(place)) }
+}
+
 // This is for the child at that place in the plan. It's none if their taste isn't in the notes.
 pub fn reckon(plan: Plan, cake: Cake, notebook: Notebook, place: Int) -> Reckoning? {
+  require 0 <= place < child_count
+  claim (result is none) == (notebook.taste_of(plan.order[place]) is none)
+  claim if result is some(told) {
+    told.taste == notebook.taste_of(plan.order[place])
+      and told.own == told.taste.size_of(cake, plan.slice_at(place))
+      and (every rival in told.rivals {
+        rival.size > told.own
+          and any other in 0..child_count { rival == rival_at(plan, cake, told.taste, other) }
+      })
+      and every other in 0..child_count {
+        rival = rival_at(plan, cake, told.taste, other)
+        rival.size <= told.own or told.rivals.has(rival)
+      }
+  }
+
   taste = try notebook.taste_of(plan.order[place])
   own = taste.size_of(cake, plan.slice_at(place))
-  sized = plan.slices().map(slice => Rival { owner: slice.owner, size: taste.size_of(cake, slice) })
+  sized = List.filled_by(child_count, other => rival_at(plan, cake, taste, other))
   Reckoning { taste, own, rivals: sized.filter(other => other.size > own) }
 }
 
@@ -28,6 +49,10 @@ pub data Tally { content: List<Child> = [], jealous: List<Child> = [], unknown: 
 pub fn Tally.is_fair(self) -> Bool { @jealous.is_empty() and @unknown.is_empty() }
 
 pub fn tally(plan: Plan, cake: Cake, notebook: Notebook) -> Tally {
+  claim result.is_fair() == every place in 0..child_count {
+    reckon(plan, cake, notebook, place) is some(told) and told.is_content()
+  }
+
   var found = Tally {}
   for place, child in plan.order {
     match reckon(plan, cake, notebook, place) {
@@ -38,4 +63,45 @@ pub fn tally(plan: Plan, cake: Cake, notebook: Notebook) -> Tally {
   }
 
   found
+}
+
+// `now` is when the plan is read, and `served` is the same evening once the plan has been served,
+// with any patter.
+pub proof fn figures_are_what_serving_gives(
+  plan: Plan,
+  now: Show,
+  served: Show,
+  place: Int,
+  plate: Child,
+) {
+  require 0 <= place < child_count and identical(now.evening, served.evening)
+  require served.is_over() and plan.fits(served.carving)
+
+  spec child = plan.order[place]
+  claim if reckon(plan, now.evening.cake, now.notebook, place) is some(told) {
+    told.own == served.size_as_served(child, child)
+      and told.rivals.has(Rival { owner: plate, size: served.plate_size(child, plate) })
+        == is_truly_bigger(served, child, plate)
+      and every rival in told.rivals { rival.size == served.size_as_served(child, rival.owner) }
+  }
+
+  prove every other in 0..child_count { plan.slice_at(other) == served.carving.slices[other] }
+  prove every other in 0..child_count {
+    served.plate_size(child, plan.order[other])
+      == served.evening.taste_of(child).size_of(served.evening.cake, plan.slice_at(other))
+  }
+
+  if plan.order.find(plate) is some(other) {
+    prove rival_at(plan, now.evening.cake, now.evening.taste_of(child), other)
+      == Rival { owner: plate, size: served.plate_size(child, plate) }
+  }
+}
+
+// The two shows may differ in any taste that isn't in the notes.
+pub proof fn figures_give_nothing_away(plan: Plan, a: Show, b: Show, place: Int) {
+  require 0 <= place < child_count
+  require identical(a.evening.cake, b.evening.cake) and identical(a.notebook, b.notebook)
+  claim reckon(plan, a.evening.cake, a.notebook, place)
+    == reckon(plan, b.evening.cake, b.notebook, place)
+  claim tally(plan, a.evening.cake, a.notebook) == tally(plan, b.evening.cake, b.notebook)
 }

@@ -14,7 +14,10 @@ fn knowing(children: [Child]) -> Notebook {
 
 test "a plan is fair only when all seven are known and content, and a tie is a win" {
   cake = house_evening.cake
-  var plan = Plan.even(house_evening.honest_carving)
+  var plan = Plan.checked(
+    [:pip, :lofty, :olga, :presto, :tuppence, :cinder, :mimi],
+    [5, 9, 15, 19, 23, 27, 35],
+  ) else panic("it isn't a plan")
   nearly = tally(plan, cake, knowing(Child.all[..6]))
   expect nearly.content.size == 6 and nearly.unknown == [:lofty] and not nearly.is_fair()
 
