@@ -232,6 +232,8 @@ pub fn Show.is_over(self) -> Bool { @carving.is_finished() }
 pub fn Show.has_fibbed(self) -> Bool { @pitches.any(pitch => pitch.patter == :fib) }
 
 pub fn Show.patter_of(self, child: Child) -> Patter? {
+  claim every patter: Patter { (result == patter) == @pitches.has(Pitch { child, patter }) }
+
   @pitches.first_where(pitch => pitch.child == child)?.patter
 }
 
