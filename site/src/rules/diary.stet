@@ -55,6 +55,13 @@ fn Progress.after(take self, move: Move) -> Progress? {
     }
   }
 
+  // Going back undoes the slip and all that came after it, but none of the notes or questions.
+  claim if result is some(next) and move == :go_back {
+    slip_of(old @show) is some(slip)
+      and identical(next.show, (old @show).rewound(slip.place))
+      and not next.has_bowed
+  }
+
   match move {
     :ask(child, question) => if not @show.ask(child, question) { return none }
     :serve(child, cut, patter) => {
@@ -115,6 +122,9 @@ pub fn Diary.play(edit self, move: Move) -> Bool {
   // No move makes a plan or rubs one out, and only serving changes it.
   claim (@plan is none) == (old @plan is none)
   claim move is :serve(_, _, _) or identical(@plan, old @plan)
+  claim if result and move is :serve(child, cut, _) and old @plan is some(plan) {
+    identical(@plan, some(plan.after_serving(old @progress.show.carving, child, cut)))
+  }
 
   next = (copy @progress).after(move) else return false
   if move is :serve(child, cut, _) and @plan is some(plan) {
