@@ -2,6 +2,7 @@
 import ./cake { Cut }
 import ./carving { slices_make_one_cake }
 import ./cast { Child }
+import ./evening { own_slice_is_biggest }
 import ./hope { can_be_cut }
 import ./show { Show }
 
@@ -185,6 +186,7 @@ pub proof fn honest_carving_leaves_no_envy(show: Show, child: Child, plate: Chil
     taste = show.evening.taste_of(child)
     prove show.evening.honest_carving.slices.has(own)
       and show.evening.honest_carving.slices.has(other)
+    own_slice_is_biggest(show.evening, own, other)
     prove taste.size_of(show.evening.cake, other) <= taste.size_of(show.evening.cake, own)
   }
 }

@@ -1,7 +1,7 @@
 // One evening's puzzle, which is a cake and the tastes that the children bring to it. This file
 // keeps the rules that every cake has an honest division, and that no two children share a taste.
 import ./cake { Cake }
-import ./carving { Carving }
+import ./carving { Carving, Slice }
 import ./cast { Child, child_count }
 import ./taste { Taste }
 
@@ -72,6 +72,13 @@ pub proof fn each_child_has_a_different_biggest(evening: Evening) {
   claim evening.taste_of(:tuppence) is :elephant | :lion | :seal
 }
 
+pub proof fn own_slice_is_biggest(evening: Evening, own: Slice, other: Slice) {
+  require evening.honest_carving.slices.has(own) and evening.honest_carving.slices.has(other)
+
+  spec taste = evening.taste_of(own.owner)
+  claim other == own or taste.size_of(evening.cake, other) < taste.size_of(evening.cake, own)
+}
+
 // The poster says of the honest division that it has no ties.
 pub proof fn honest_carving_has_seven_winners(evening: Evening) {
   spec slices = evening.honest_carving.slices
@@ -82,6 +89,8 @@ pub proof fn honest_carving_has_seven_winners(evening: Evening) {
         or evening.taste_of(own.owner).measure(evening.cake[other.from..other.to])
           < evening.taste_of(own.owner).measure(evening.cake[own.from..own.to])
     }
+  } by {
+    own_slice_is_biggest(evening, own, other)
   }
 }
 
