@@ -124,6 +124,7 @@ pub fn Carving.rewound(self, count: Int) -> Carving {
   for place, slice in @slices[..count] {
     invariant earlier.slices == @slices[..place]
 
+    // So the panic is never reached.
     proof next_slice_can_be_served(earlier, self)
     if not earlier.serve(slice.owner, slice.to) { panic("a slice can't be served again") }
   }

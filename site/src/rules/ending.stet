@@ -111,7 +111,6 @@ proof fn the_stand_would_do(evening: Evening, carving: Carving, ending: Carving,
   slices_make_one_cake(ending)
   if ending.slice_of(child) is some(own) {
     prove own.from >= carving.edge
-    prove every slice in carving.slices { ending.slices.has(slice) }
     prove every slice in carving.slices {
       taste.size_of(evening.cake, slice) <= taste.size_of(evening.cake, own)
     }
@@ -122,7 +121,6 @@ proof fn the_stand_would_do(evening: Evening, carving: Carving, ending: Carving,
       own.from - carving.edge,
       own.to - carving.edge,
     )
-    prove taste.size_of(evening.cake, own) <= taste.measure(evening.cake[carving.edge..])
   }
 }
 
@@ -167,12 +165,6 @@ fn farthest_unenvied(evening: Evening, carving: Carving) -> Int {
 
   var farthest: Int = sliver_count
   for own in carving.slices {
-    invariant every ending: Carving {
-      if is_fair_ending(evening, carving, ending) and not carving.is_finished() {
-        next_in(ending, carving).to <= farthest
-      }
-    }
-
     taste = evening.taste_of(own.owner)
     size = taste.size_of(evening.cake, own)
     prove every ending: Carving {

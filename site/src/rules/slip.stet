@@ -1,6 +1,6 @@
 // The slip is the first serving that put five stars out of reach.
 import ./billing { billing_of }
-import ./carving { Carving, Slice, slices_make_one_cake }
+import ./carving { Carving, Slice }
 import ./cast { Child, child_count }
 import ./ending {
   a_whole_cake_has_a_fair_ending, can_end_fairly, has_fair_ending, is_fair, is_fair_ending,
@@ -79,7 +79,6 @@ proof fn five_stars_are_fair_and_true(show: Show) {
   claim (billing_of(show).stars == 5)
     == (is_fair(show.evening, show.carving) and not show.has_fibbed())
 
-  slices_make_one_cake(show.carving)
   prove every own in show.carving.slices {
     every other in show.carving.slices {
       is_truly_bigger(show, own.owner, other.owner)
@@ -99,10 +98,6 @@ proof fn five_stars_are_fair_and_true(show: Show) {
     prove show.carving.slice_of(plate) is some(other)
       and show.carving.slices.has(other)
       and other.owner == plate
-  }
-
-  prove is_fair(show.evening, show.carving) == every child: Child {
-    every plate: Child { not is_truly_bigger(show, child, plate) }
   }
 }
 
