@@ -28,7 +28,7 @@ A cake's number is in the address, as in `?cake=12`, so you can send it to a fri
 
 ### The chalk
 
-Between scenes, while two or more children wait, "Chalk a plan" marks out the whole cake. Served slices are fixed in it. The waiting children start in the queue's order, with shares as even as can be, the wider ones last. You can swap any two of them, move any mark between them, or rub the plan out. A swap leaves the marks where they are, and a mark stops a sliver short of its neighbors. Chalking changes no slice, rope, note, question or billing.
+Between scenes, while two or more children wait, "Chalk a plan" marks out the whole cake. Served slices are fixed in it. The waiting children start in the queue's order, with shares as even as can be, the wider ones last. You can swap any two of them, move any mark between them, or rub the plan out. To swap, pick two names. To move a mark, use its + and − or drag it on the cake. A swap leaves the marks where they are, and a mark stops a sliver short of its neighbors. Chalking changes no slice, rope, note, question or billing.
 
 For each child whose taste is in your notes, served or waiting, the plan gives their slice's measure, and each bigger slice with its measure. It ignores patter, and a tie is a win. The other children are unknown. The plan is called fair only when all seven are known and content.
 
@@ -39,6 +39,10 @@ The queue points out who's next in the plan, and when that child steps up, the k
 After a bow with under five stars, and never before, the playbill names the slip: the first serving that put five stars out of reach. It came with a fib, or it left no way to finish fairly without patter, and the playbill says which, or both. Every fair division counts, ties included.
 
 "Go back to that slice" returns to the interval just before it. Earlier slices keep their patter, and that one and the later ones return to the stand. Your notes stay, and whoever has had their question gets no other. A fib that was taken back no longer counts.
+
+### On a phone
+
+The nameplates grow, and leave out each child's act. A scene leaves out the words of your patter, which open the squabble anyway.
 
 ## What the browser keeps
 
@@ -85,19 +89,36 @@ The proofs are about the code in site/src/rules, and about calls that return. No
 **The billing is earned** (`billing.stet`).
 - Proved: you're a marvel just when nobody covets a plate, and get five stars just when the division is fair without patter and you told no fib. A marvel always has more stars than a riot. You're only called a fibber or a humbug if you fibbed, and a great riot takes three or more jealous children.
 
-**An evening is kept** (`diary.stet`). What's kept is the list of your moves, which are made again when you come back.
-- Proved: resuming from the text of that list gives just the evening that wrote it, so the same slices, ropes, notes, questions and bow. Only cutting the cake again gives a child a new question, and that takes a served slice.
-- Proved: any text at all gives either a fresh cake, or the moves that it lists, each of which the rules allow. So no note is false, and the rules about slices hold.
+**A plan is exactly one cake** (`plan.stet`, `diary.stet`).
+- Proved: every plan gives each child one slice of a sliver or more, and ends at the notch. An evening's plan begins with its served slices, and its next slice can be served.
+- Proved: a new plan, a swap, a moved mark and a slice that wasn't planned each give the plan that "The chalk" describes. Serving as planned, cutting again and going back leave it as it is.
+- Proved: chalking changes no slice, rope, note, question or billing, and adds nothing to the list of moves.
+
+**The plan's figures are true, and keep secrets** (`reckoning.stet`).
+- Proved: a child has figures just when their taste is in your notes. Their measure, and the bigger slices with theirs, are what serving the plan gives, leaving patter aside. It's called fair just when all seven have figures with no bigger slice.
+- Proved: the figures would be the same if the tastes that you haven't learned were different.
+
+**The slip is where five stars were lost** (`slip.stet`, `ending.stet`).
+- Proved: a finished show has a slip just when it earned under five stars. From just before the slip, there's a way to serve the rest that earns five with any patter but a fib. From just after it, no way of going on does.
+- Proved: it's blamed on a fib just when it came with one, and on the cut just when no fair division begins that way. The search for one misses none.
+- Proved: going back takes a bow and a slip. It leaves the earlier slices and their patter, and your notes and questions as they are.
+
+**An evening is kept** (`diary.stet`). What's kept is your plan and the list of your moves, which are made again when you come back.
+- Proved: resuming from that text gives just the evening that wrote it, so the same slices, ropes, notes, questions, plan and bow. Only cutting the cake again gives a child a new question, and that takes a served slice.
+- Proved: any text at all gives either a fresh cake, or the moves that it lists, each of which the rules allow. So no note is false, and the rules about slices and plans hold.
 
 **Only tested:**
 - How each taste measures a slice, on which all the proofs about envy rely, and how slack a slack rope is. `model.tests` plays whole evenings against a plain model of these and of the rules above.
-- That the page hands the rules the child, cut and patter that you picked. After each event of a page test, three claims in `game.stet` check that the knife is at a cut that can be served, that the billing is this show's, and that the honest division is hidden until the bow.
-- That the page saves each move under the right cake and reads it back, keeps your name and the sound switch, follows other tabs, and plays on when storage is full.
-- What the page draws and says, including that a child's greeting, answer and motto match their taste, that a complaint quotes the true figures, that a child says when their fib wears thin, and that no fib comes out without a warning beside the patter.
+- That the page hands the rules the child, cut, patter and chalk that you picked, and starts the knife on the mark. After each event of a page test, five claims in `game.stet` check that the knife is at a cut that can be served, that chalking is done between scenes, that the billing is this show's, and that the slip and the honest division are hidden until the bow.
+- That a number always bakes the same cake, for six numbers, and that an evening from before there were plans opens.
+- That the page saves each move and plan under the right cake and reads it back, keeps your name and the sound switch, follows other tabs, and plays on when storage is full.
+- What the page draws and says, including that a child's greeting, answer and motto match their taste, that a complaint quotes the true figures, that a child says when their fib wears thin, and that no fib comes out without a warning beside the patter. That covers the words for the plan, the slip and the verdicts, that the chalk hides no topping or flag, and that the next step is in view at 390 by 800.
 
 The sounds and the motion of the animations aren't tested.
 
-A cake's list of moves grows by under 500 bytes each time that it's cut. Timed by hand, a cake that had been cut 1,000 times opened without a noticeable wait, but 11,000 times, which about fills the browser's storage, took over 30 seconds.
+A cake's list of moves grows by under 500 bytes each time that it's cut. Timed by hand, a cake that had been cut 1,000 times opened without a noticeable wait, but 11,000 times, which about fills the browser's storage, took over 30 seconds. A plan adds about 110 bytes, however long you chalk.
+
+Each slip that you went back to is found again when the cake opens. Most take no time that could be measured. The hardest of the 6,090 possible first slices on cakes 1 to 30 added 0.2 seconds for each time that it was gone back to, in a development build.
 
 ## The code
 
@@ -110,7 +131,7 @@ All of it is in site/src.
 | art/ | The cake, the toppings and the children, and where they stand |
 | playbill/ | The sheet on which the scenes are played |
 | game.stet | The page's state |
-| shelf.stet | Where the browser keeps each cake's moves |
-| The other files | The poster, its ropes and knife, and the band |
+| shelf.stet | Where the browser keeps each cake's moves and plan |
+| The other files | The poster, its ropes, knife and chalk, and the band |
 
-It uses Stet's look, dialog, tooltips, icons and data table. It leaves out widgets/shortcuts, since everything can be done with native controls that already have their keys, and widgets/tabs, since switching to the honest division changes the whole poster and not one panel.
+It uses Stet's look, dialog, tooltips, icons and data table. It leaves out widgets/shortcuts, since everything can be done with native controls that already have their keys, and widgets/tabs, since switching to the honest division changes the whole poster and not one panel. The plan leaves out extra/sortable, which slides a row into a gap where the plan swaps two, widgets/range_slider, which has two thumbs where the plan has six marks, and extra/data_table, since it's a strip of buttons and a list of sentences.
