@@ -42,7 +42,7 @@ After a bow with under five stars, and never before, the playbill names the slip
 
 ### On a phone
 
-The nameplates grow, and leave out each child's act. A scene leaves out the words of your patter, which open the squabble anyway.
+The nameplates grow, and leave out each child's act. A scene leaves out the words of your patter, which open the squabble anyway. On a short screen the queue is one row, without the tastes.
 
 ## What the browser keeps
 

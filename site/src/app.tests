@@ -50,6 +50,7 @@ test "after a long squabble, the whole queue is in view, with no button over it"
   expect tab.count(css(".dialogue li")) == 5 and helpers.is_in_view(tab, ".caller, .actions button")
   bar = tab.bounding_box(css(".actions"))
   expect not tab.bounding_boxes(css(".caller")).any(caller => caller.overlaps(bar))
+  expect not tab.bounding_box(css(".yours")).overlaps(tab.bounding_box(css(".foot")))
 }
 
 // Whether the scene's controls are in view, and above the bar that serves.

@@ -35,7 +35,7 @@ pub view Chalking(plan: Plan) {
       if @picked is some(place) {
         "Who swaps with {plan.order[place].called}?"
       } else {
-        "Pick two names to swap them. Nudge or drag a mark."
+        "Pick two names to swap. Nudge or drag a mark."
       }
     </p>
     // Columns go by their place, so that the focus stays put in a swap.

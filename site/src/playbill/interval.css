@@ -44,3 +44,13 @@ li::marker { color: var(--red) }
   .queue small { flex: 0 0 100% }
   .next b { top: -0.95em; font-size: 0.78em; line-height: 1.15 }
 }
+
+/* On a short phone the queue is one row, which leaves room to read the squabble. */
+@media (max-width: 40rem) and (max-height: 44rem), (max-height: 30rem) {
+  .queue { --portrait-size: 2.1em; flex-wrap: nowrap; gap: 0.2em }
+  .caller { flex: 0 1 5em; flex-flow: column; min-width: 0; font-size: 0.74em; letter-spacing: -0.02em }
+  .queue small { display: none }
+  .next b { font-size: 0.95em }
+  .next:first-child b { left: 0 }
+  .next:last-child b { right: 0 }
+}
