@@ -16,7 +16,7 @@ text { fill: var(--ink); stroke: none; text-anchor: middle }
 @keyframes hop { to { translate: 0 -14px } }
 
 /* On a small poster the nameplates grow, and keep only the words that matter. */
-@container (max-width: 32rem) or (max-height: 26rem) {
+@media (max-width: 40rem), (max-height: 30rem) {
   .nameplate .costume { scale: 1.1 1 }
   .nameplate .paper { transform: translateY(-20px) scale(1.2, 1.46) }
   .name { translate: 0 6px; font-size: 36px; letter-spacing: 0 }
