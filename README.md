@@ -13,24 +13,32 @@ It's a page of HTML and SVG, written in Stet. Stet's pages are experimental, and
 Slices come off clockwise from the notch, and you choose who steps up for each.
 
 1. **Ask one question.** Learn how the child measures a slice, have them flag a spot in their fair share, or unmask one of the night's two tattlers. You can ask, and send them back to wait. Their greeting is a free hint.
-2. **Swing the knife.** Drag its handle, drag on the cake, or use the slider. The playbill warns you of trouble, but only from the tastes that you've learned. Once you've fibbed, it also warns of anyone who might be a tattler.
+2. **Swing the knife.** Drag its handle, drag on the cake, or use the slider. The playbill warns you of trouble, but only from the tastes that you've learned or filled in. Once you've fibbed, it also warns of anyone who might be a tattler.
 3. **Pick your patter.** Praise makes a slice seem a quarter bigger. One secret doubles it, two secrets add half each, and three are worth nothing. These round down. One fib makes its slice unbeatable, two fibs double each of theirs, and three or more add nothing. Twice nothing is nothing. Secrets and fibs are counted apart, and a new one weakens the earlier ones of its kind at once. If a tattler is served after a fib, even a worn-out one, they repeat it, and then none of the night's patter works. That tattler goes in your notes.
 
 A rope runs from each child to every plate that seems bigger than their own. A tie is a win: it's no cause for envy, and five stars allow it.
 
 A waiting child's plate is empty, so they have ropes too. Their *hope* is the best slice, by their taste, that they could still be served, at any place in the order, with at least a sliver for every other waiting child. Their rope tightens as their hope falls, and is taut once the plate is bigger. A tie leaves it slack. The playbill's warning and the child's complaint go by the same figure, while "Left on the stand" measures the whole stand.
 
-Finish with no ropes, and the poster bills you as a marvel. Five stars take a division that needed no patter, and no fib. Any fib, even a worn-out one, limits you to three. Afterward you can see the honest division and check every figure. A child's verdict says if it took patter to win them over, and which.
+Finish with no ropes, and the poster bills you as a marvel. Five stars take a division that needed no patter, and no fib. Any fib, even a worn-out one, limits you to three. Afterward you can see the honest division, with each slice's name and slivers, and check every figure. A child's verdict says if it took patter to win them over, and which.
 
-"Cut this cake again" is offered after the bow, and between scenes once a slice has been served. It asks for no confirmation. You keep your notes and your plan, and the slices, questions and patter start afresh.
+"Cut this cake again" is offered after the bow, and between scenes once a slice has been served. It asks for no confirmation. You keep your notes, your guesses and your plan, and the slices, questions and patter start afresh.
 
 A cake's number is in the address, as in `?cake=12`, so you can send it to a friend. A number always bakes the same cake, and an address without one opens cake 1. "Send for another" is offered between all scenes.
+
+### Filling in a taste
+
+If you think you know a child's taste, you can write it down without asking. Use "Fill in a taste" in their scene, or "Taste" under their name in the plan, where served children have it too. Pick any of the thirteen tastes from the list. The same list picks another, or clears it.
+
+What you fill in is a *guess*, and the game never says whether it's right. It shows with a question mark on the child's nameplate and in the queue. The plan's figures, and the gauges and the warning beside the knife, go by it, right or wrong, and the plan and the warning say when they rest on one. The children still go by their true tastes, so a guess changes no slice, rope, chalk mark or billing. Nor does it show what Mimi was looking at.
+
+A guess costs no question and earns none. If you ask for that child's taste, their answer takes its place for good. Until then it stays with the cake, through cutting it again, going back and rubbing out the plan.
 
 ### The chalk
 
 Between scenes, while two or more children wait, "Chalk a plan" marks out the whole cake. Served slices are fixed in it. The waiting children start in the queue's order, with shares as even as can be, the wider ones last. You can swap any two of them, move any mark between them, or rub the plan out. To swap, pick two names. To move a mark, use its + and − or drag it on the cake. A swap leaves the marks where they are, and a mark stops a sliver short of its neighbors. Chalking changes no slice, rope, note, question or billing.
 
-For each child whose taste is in your notes, served or waiting, the plan gives their slice's measure, and each bigger slice with its measure. It ignores patter, and a tie is a win. The other children are unknown. The plan is called fair only when all seven are known and content.
+For each child whose taste you've learned or filled in, served or waiting, the plan gives their slice's measure, and each bigger slice with its measure. It ignores patter, and a tie is a win. The other children are unknown. The plan is called fair only when all seven have told you their tastes and are content. If any of that is a guess, it says that they're content if you've guessed right.
 
 The queue points out who's next in the plan, and when that child steps up, the knife starts on their mark. You may still serve anyone, anywhere. The other waiting children then keep their order and the marks that end their slices, except that the last ends at the notch, and a mark that would leave less than a sliver is pushed clockwise just far enough. Slices that return to the stand turn to chalk.
 
@@ -46,14 +54,14 @@ The nameplates grow, and leave out each child's act. A scene leaves out the word
 
 ## What the browser keeps
 
-Each cake's evening is kept: the slices and their patter, the notes, who has had their question, a fib that came out, the plan, and whether you took your bow. Coming back to that cake by any route carries on from there. It changes no slice, rope, note or billing, and earns no extra question. Your stage name and the sound switch are kept once, for all cakes.
+Each cake's evening is kept: the slices and their patter, the notes, who has had their question, a fib that came out, the plan, your guesses, and whether you took your bow. Coming back to that cake by any route carries on from there. It changes no slice, rope, note or billing, and earns no extra question. Your stage name and the sound switch are kept once, for all cakes.
 
 - You come back between scenes, to the latest squabble, or to your billing if you had bowed. Who had stepped up, the knife's place and unserved patter aren't kept.
 - If a kept evening can't be read, or couldn't have come from playing that cake, that cake starts afresh, with no notes. Whatever was kept, no note is false and the slices add up to one cake.
 - A kept plan that isn't one cake, or doesn't fit the served slices, is rubbed out, and the rest of the evening stands.
-- Only the latest plan is kept, so chalking doesn't make an evening grow. Evenings that were kept before there were plans open with none.
+- Only the latest plan and guesses are kept, so changing them doesn't make an evening grow. Evenings that were kept before there were plans or guesses open with none.
 - If the browser won't keep an evening, the game still plays, and says so between scenes. The evening then lasts until the page is reloaded or closed.
-- Two tabs on one cake share its evening, and each follows the other's moves and chalk.
+- Two tabs on one cake share its evening, and each follows the other's moves, chalk and guesses.
 
 ## The rules that it keeps
 
