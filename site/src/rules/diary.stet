@@ -1,14 +1,16 @@
-// Everything that the player has done to one cake. Only the moves and the plan are kept between
-// visits, and the rest is had by making the moves again. So whatever was kept, it can't give a
-// false note, or a show that couldn't have been played.
+// Everything that the player has done to one cake. Only the moves, the plan and the guesses are
+// kept between visits, and the rest is had by making the moves again. So whatever was kept, it
+// can't give a false note, or a show that couldn't have been played.
 import json { Json }
 import ./cast { Child }
 import ./evening { Evening }
+import ./guesses { Guess, written_for }
 import ./notebook { Question }
 import ./patter { Patter }
 import ./plan { Plan }
 import ./show { Show }
 import ./slip { slip_of }
+import ./taste { Taste }
 import ./carving { Carving }
 
 pub type Move =
@@ -24,7 +26,8 @@ pub type Stroke = begin | swap(first: Int, second: Int) | move_mark(place: Int, 
 // This may have been altered by hand, so it isn't a Plan until it has been checked.
 data KeptPlan { order: List<Child>, marks: List<Int> }
 
-data Kept { moves: List<Move>, plan: KeptPlan? = none }
+// An evening with no guesses is written just as it was before there were any.
+data Kept { moves: List<Move>, plan: KeptPlan? = none, guesses: List<Guess>? = none }
 Kept is Json { is_saved = true }
 
 // Where the moves have led. `before` is the show as it was before the latest slice.
@@ -106,6 +109,7 @@ pub type Diary {
   pub readonly moves: List<Move> = [],
   pub readonly progress: Progress,
   pub readonly plan: Plan? = none,
+  pub readonly guesses: List<Guess> = [],
 }
   // Nothing happens to a show without being written down.
   claim identical(outcome(@progress.show.evening, @moves), some(@progress))
@@ -118,6 +122,7 @@ pub fn Diary.new(evening: Evening) -> Diary { Diary { progress: start_of(Show(ev
 pub fn Diary.play(edit self, move: Move) -> Bool {
   claim result == old @progress.allows(move)
   claim if result { @moves == old @moves + [move] } else { identical(self, old self) }
+  claim identical(@guesses, old @guesses)
 
   // No move makes a plan or rubs one out, and only serving changes it.
   claim (@plan is none) == (old @plan is none)
@@ -140,6 +145,7 @@ pub fn Diary.play(edit self, move: Move) -> Bool {
 pub fn Diary.chalk(edit self, stroke: Stroke) {
   // The slices, ropes, notes, questions and billing all follow from the progress.
   claim identical(@progress, old @progress) and identical(@moves, old @moves)
+  claim identical(@guesses, old @guesses)
 
   carving = @progress.show.carving
   match stroke {
@@ -154,8 +160,29 @@ pub fn Diary.chalk(edit self, stroke: Stroke) {
   }
 }
 
+// Writes down a guess, or clears it. This does nothing if the child has told their taste.
+pub fn Diary.fill_in(edit self, child: Child, taste: Taste?) {
+  // The slices, ropes, notes, questions and billing all follow from the progress.
+  claim identical(@progress, old @progress) and identical(@moves, old @moves)
+  claim identical(@plan, old @plan)
+
+  spec is_unknown = old @progress.show.notebook.taste_of(child) is none
+  claim if is_unknown { written_for(@guesses, child) == taste } else { identical(self, old self) }
+  claim every other: Child {
+    other == child or written_for(@guesses, other) == written_for(old @guesses, other)
+  }
+
+  if @progress.show.notebook.taste_of(child) is not none { return }
+  @guesses.retain(guess => guess.child != child)
+  if taste is some(picked) { @guesses.push(Guess { child, taste: picked }) }
+}
+
 fn Diary.kept(self) -> Kept {
-  Kept { moves: @moves, plan: @plan.map(plan => KeptPlan { order: plan.order, marks: plan.marks }) }
+  Kept {
+    moves: @moves,
+    plan: @plan.map(plan => KeptPlan { order: plan.order, marks: plan.marks }),
+    guesses: if @guesses.is_empty() { none } else { @guesses },
+  }
 }
 
 pub fn Diary.to_text(self) -> Text {
@@ -179,6 +206,7 @@ pub fn resume(evening: Evening, text: Str) -> Diary {
     if json.means(text, found) and outcome(evening, found.moves) is not none {
       identical(result.moves, found.moves)
         and identical(result.plan, found.plan_for(result.progress.show.carving))
+        and identical(result.guesses, found.guesses else [])
     }
   }
 
@@ -198,7 +226,12 @@ pub fn resume(evening: Evening, text: Str) -> Diary {
     }
   }
 
-  Diary { moves: kept.moves, progress, plan: kept.plan_for(progress.show.carving) }
+  Diary {
+    moves: kept.moves,
+    progress,
+    plan: kept.plan_for(progress.show.carving),
+    guesses: kept.guesses else [],
+  }
 }
 
 // The slices, ropes, notes, questions and billing all follow from a diary's progress.

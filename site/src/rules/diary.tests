@@ -1,5 +1,6 @@
 import random { Rng }
 import ./bakery { bake }
+import ./guesses { guess_at, supposed_taste }
 import ./house { house_evening }
 
 const two_slices = `{"serve":["pip",5,"fib"]},{"serve":["lofty",9,"praise"]}`
@@ -72,13 +73,21 @@ fn random_stroke(edit rng: Rng) -> Stroke {
   }
 }
 
-test "after any move or chalk on any cake, coming back changes nothing" (number: u8, seed: Int) {
+fn random_guess(edit rng: Rng) -> Taste? {
+  if rng.below(3) == 0 { none } else { rng.choice(Taste.all) }
+}
+
+test "after any move, chalk or guess on any cake, coming back changes nothing" (
+  number: u8,
+  seed: Int,
+) {
   set_time_limit(120s)
   evening = bake(number)
   var diary = Diary(evening), rng = random.new(seed)
   for _ in 0..40 {
     _ = diary.play(random_move(diary.progress.show, edit rng))
     diary.chalk(random_stroke(edit rng))
+    diary.fill_in(Child.all[rng.below(7)], random_guess(edit rng))
     expect resume(evening, diary.to_text()) == diary
   }
 }
@@ -123,4 +132,28 @@ test "a kept plan that couldn't have been chalked is rubbed out, and the slices 
     expect resume(house_evening, diary.to_text().replace(part, altered))
       == resume_from([two_slices])
   }
+}
+
+test "guessing doesn't make an evening grow, and leaves no trace once it's cleared" (seed: Int) {
+  var diary = resume_from([two_slices]), rng = random.new(seed)
+  for _ in 0..100 {
+    diary.fill_in(Child.all[rng.below(7)], random_guess(edit rng))
+    expect diary.to_text().size <= two_slices.size + 300
+  }
+
+  for child in Child.all { diary.fill_in(child, none) }
+  expect diary.to_text() == "\{\"moves\":[{two_slices}]}"
+}
+
+test "a wrong guess is no note, and the child's answer takes its place for good" {
+  var diary = Diary(house_evening)
+  diary.fill_in(:presto, :cherries)
+  expect diary.progress == Diary(house_evening).progress
+  expect supposed_taste(diary.progress.show.notebook, diary.guesses, :presto) == :cherries
+
+  expect diary.play(:ask(:presto, :taste))
+  expect diary.play(:serve(:pip, 5, :praise)) and diary.play(:encore)
+  diary.fill_in(:presto, each(none, some(Taste.variety)))
+  expect supposed_taste(diary.progress.show.notebook, diary.guesses, :presto) == :stars
+  expect guess_at(diary.progress.show.notebook, diary.guesses, :presto) is none
 }
