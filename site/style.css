@@ -12,6 +12,7 @@
   --paper: #fbefd2;
   --white: #fffaf0;
   --envy: #74d13c;
+  --guess: #1d4a54;
   --radius: 5px;
   --font-sans: Georgia, "Liberation Serif", "Times New Roman", serif;
   --font-heading: Superclarendon, Rockwell, "Bookman Old Style", "DejaVu Serif", Georgia, serif;

@@ -4,6 +4,7 @@ text { fill: var(--ink); stroke: none; text-anchor: middle }
 .name { font: 900 22px var(--font-heading); letter-spacing: 0.06em; text-transform: uppercase }
 .motto { font-size: 17px; font-style: italic }
 .known { fill: var(--red); font-weight: 700 }
+.guessed { fill: var(--guess); font-weight: 700 }
 .tattler text { fill: var(--gold); font-size: 17px; font-weight: 700 }
 
 .figure { transition: scale 0.3s }
@@ -20,8 +21,9 @@ text { fill: var(--ink); stroke: none; text-anchor: middle }
   .nameplate .costume { scale: 1.1 1 }
   .nameplate .paper { transform: translateY(-20px) scale(1.2, 1.46) }
   .name { translate: 0 6px; font-size: 36px; letter-spacing: 0 }
-  .name:has(+ .known) { translate: 0 -9px }
-  .known { translate: 0 2px; font-size: 34px; font-style: normal }
-  .wants, .motto:not(.known) { display: none }
+  .name:has(+ .known, + .guessed) { translate: 0 -9px }
+  .known, .guessed { translate: 0 2px; font-size: 34px; font-style: normal }
+  .guessed { font-size: 32px }
+  .wants, .motto:not(.known, .guessed) { display: none }
   .tattler > * { scale: 1.6 }
 }

@@ -6,6 +6,7 @@ import ./clues { watched_animal }
 import ./rules/cast { Child }
 import ./rules/envy { is_jealous, is_shortchanged, ropes_from }
 import ./rules/show { Show }
+import ./rules/taste { Taste }
 
 pub fn mood_of(show: Show, child: Child) -> Mood {
   if is_jealous(show, child) { return :jealous }
@@ -44,7 +45,7 @@ pub view Booth(show: Show, child: Child, is_lit: Bool) {
 }
 
 // This is apart from its booth so that it can be drawn over the ropes.
-pub view Nameplate(show: Show, child: Child) {
+pub view Nameplate(show: Show, child: Child, guess: Taste?) {
   <g
     class="nameplate child-{child.name}"
     data-mood={mood_of(show, child).name}
@@ -55,6 +56,10 @@ pub view Nameplate(show: Show, child: Child) {
     <text class="name" y="24">{child.called}</text>
     if show.notebook.taste_of(child) is some(taste) {
       <text class="motto known" y="44"><tspan class="wants">"wants "</tspan>{taste.motto}</text>
+    } else if guess is some(taste) {
+      <text class="motto guessed" y="44">
+        <tspan class="wants">"wants "</tspan>"{taste.motto}?"
+      </text>
     } else {
       <text class="motto" y="44">{child.act}</text>
     }

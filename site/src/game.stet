@@ -11,9 +11,11 @@ import ./rules/cast { Child }
 import ./rules/diary { Diary, Move, Stroke, resume }
 import ./rules/envy { Rope, jealous_children, snapped_ropes }
 import ./rules/evening { Evening }
+import ./rules/guesses as guessing
 import ./rules/notebook { Question }
 import ./rules/patter { Patter }
 import ./rules/slip { Slip, slip_of }
+import ./rules/taste { Taste }
 import ./script/squabble { squabble }
 import ./shelf
 
@@ -32,6 +34,8 @@ pub live show = @diary.progress.show
 // The show as it was before the latest slice.
 live before = @diary.progress.before
 pub live latest_squabble = squabble(@before, @show)
+
+pub live guesses = @diary.guesses
 
 pub live plan = @diary.plan
 pub live next_in_plan = if @plan is some(plan) { plan.next_slice(@show.carving) } else { none }
@@ -95,13 +99,13 @@ task catch_up {
   follow_other_tab()
 }
 
-// Neither chalk nor a move on another cake may end the scene that's being played here.
+// No chalk, guess or move on another cake may end the scene that's being played here.
 fn follow_other_tab() {
   // Making the moves again has to find each slip that was gone back to, so it isn't done idly.
   if shelf.fetch(@cake_number) == @diary.to_text() { return }
   kept = kept_diary(@show.evening)
   has_moved = kept.moves != @diary.moves
-  if has_moved or kept.plan != @plan { @diary = kept }
+  if has_moved or kept.plan != @plan or kept.guesses != @guesses { @diary = kept }
   if has_moved { clear_stage() }
   if @plan is none { @is_chalking = false }
 }
@@ -126,6 +130,13 @@ pub fn chalk(stroke: Stroke) {
 }
 
 pub fn put_down_chalk() { @is_chalking = false }
+
+pub fn guess_at(child: Child) -> Taste? { guessing.guess_at(@show.notebook, @guesses, child) }
+
+pub fn fill_in(child: Child, taste: Taste?) {
+  @diary.fill_in(child, taste)
+  shelf.keep(@cake_number, @diary.to_text())
+}
 
 fn read_cake_number(text: Str) -> Int {
   if text.to_int() is some(number) and 1 <= number <= last_cake { number } else { 1 }

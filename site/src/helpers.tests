@@ -1,4 +1,4 @@
-import test_tabs { BrowserTab, css, open_tab }
+import test_tabs { BrowserTab, css, open_tab, role }
 import ./rules/cast { Child }
 import ./rules/notebook { Question }
 import ./script/interview { wording_of }
@@ -20,6 +20,12 @@ pub fn takes_a_question(tab: BrowserTab, name: Str) -> Bool {
 pub fn ask(tab: BrowserTab, name: Str, question: Question) {
   tab.click("Call {name}")
   tab.click(wording_of(question))
+}
+
+// The child's scene or the plan has to be open.
+pub fn fill_in(tab: BrowserTab, name: Str, motto: Str) {
+  tab.click("Fill in a taste for {name}")
+  tab.click(role(:option, motto))
 }
 
 pub fn serve(tab: BrowserTab, name: Str, cut: Int, patter: Str = "Praise it") {

@@ -176,3 +176,14 @@ test "a tab that was asleep catches up with the moves that were made meanwhile" 
   tab.show()
   expect tab.count(css(".served")) == 1
 }
+
+test "an evening that was kept before there were guesses opens with its notes and plan" {
+  tab = open_quietly()
+  old_evening = `{"moves":[{"ask":["mimi","taste"]},{"serve":["pip",5,"praise"]}],"plan":`
+    + `{"order":["pip","lofty","olga","presto","tuppence","cinder","mimi"],`
+    + `"marks":[5,9,15,19,23,27,35]}}`
+  tab.store(:local, "evening/1", old_evening, is_heard: false)
+  tab.reload()
+  expect tab.count(css(".served")) == 1 and tab.is_visible("See the plan")
+  expect tab.texts(css(".motto.known, .guessed")) == ["wants the widest"]
+}

@@ -42,7 +42,9 @@ pub view Stage(show: Show, billing: Billing?) {
       if billing is some(earned) { <Banner billing={earned}/> }
       if game.is_answer_shown or not show.is_over() { <NotchSign cake={show.evening.cake}/> }
       <Names show={show} slices={game.chalked}/>
-      for child in Child.all { <Nameplate show={show} child={child}/> }
+      for child in Child.all {
+        <Nameplate show={show} child={child} guess={game.guess_at(child)}/>
+      }
       if can_swing(show) { <Knife cake={show.evening.cake} cut={game.knife}/> }
       <Clues show={show}/>
     </svg>

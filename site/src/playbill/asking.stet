@@ -3,6 +3,7 @@ import ../game
 import ../rules/cast { Child }
 import ../rules/notebook { Question }
 import ../script/interview { greeting, reply, use_of, wording_of }
+import ./guessing { TastePicker }
 import ./parts { Speech, Step }
 
 pub view Asking(child: Child) {
@@ -11,29 +12,34 @@ pub view Asking(child: Child) {
     @answer.map(given => reply(child, given)) else greeting(game.show.evening.taste_of(child))
 
   <div id="reply" tabindex="-1"><Speech child={child}>{@words}</Speech></div>
-  if @answer is none {
-    <Step title="Ask one question">
-      <div class="questions">
-        for question in Question.all {
-          <button
-            class="question"
-            aria-label={wording_of(question)}
-            on.click={
-              game.ask(question)
-              Window.focus("reply")
-            }
-          >
-            {wording_of(question)}
-            <small>{use_of(question)}</small>
-          </button>
-        }
-      </div>
-    </Step>
-  } else if @answer is some(:spot(sliver)) and sliver < game.show.carving.edge {
-    <p class="aside">"The flag has landed in a slice that you’ve already served."</p>
-  } else if @answer is some(:tattler(tattler)) {
-    <p class="aside">
-      "{tattler.called} is one of tonight’s two tattlers. Fibs are safe once both have cake."
-    </p>
-  }
+  <div class="asking">
+    <TastePicker child={child}>
+      if game.guess_at(child) is some(guess) { "{guess.motto}?" } else { "Fill in a taste" }
+    </TastePicker>
+    if @answer is none {
+      <Step title="Ask one question">
+        <div class="questions">
+          for question in Question.all {
+            <button
+              class="question"
+              aria-label={wording_of(question)}
+              on.click={
+                game.ask(question)
+                Window.focus("reply")
+              }
+            >
+              {wording_of(question)}
+              <small>{use_of(question)}</small>
+            </button>
+          }
+        </div>
+      </Step>
+    } else if @answer is some(:spot(sliver)) and sliver < game.show.carving.edge {
+      <p class="aside">"The flag has landed in a slice that you’ve already served."</p>
+    } else if @answer is some(:tattler(tattler)) {
+      <p class="aside">
+        "{tattler.called} is one of tonight’s two tattlers. Fibs are safe once both have cake."
+      </p>
+    }
+  </div>
 }

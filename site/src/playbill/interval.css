@@ -20,6 +20,7 @@ li::marker { color: var(--red) }
 }
 
 .queue small { color: var(--red); font-size: 0.85em; font-style: italic; line-height: 1 }
+.queue .guessed { color: var(--guess) }
 .footnote { flex: 0 0 100% }
 
 .next { position: relative; background: var(--gold) }

@@ -57,7 +57,11 @@ view Queue() {
       <button class="caller" class.next={is_next} on.click={game.call_up(child)}>
         <Portrait child={child} mood={mood_of(game.show, child)}/>
         {child.called}
-        <small>{game.show.notebook.taste_of(child)?.motto else "wants… ?"}</small>
+        if game.guess_at(child) is some(guess) {
+          <small class="guessed">"{guess.motto}?"</small>
+        } else {
+          <small>{game.show.notebook.taste_of(child)?.motto else "wants… ?"}</small>
+        }
         if is_next { <b>"Next in the plan"</b> }
       </button>
     }

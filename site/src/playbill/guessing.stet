@@ -1,0 +1,35 @@
+// The list from which the player fills in a child's taste.
+import icons { Icon }
+import widgets/menus
+import ../game
+import ../rules/cast { Child }
+import ../rules/taste { Taste }
+
+// The children are the button's words. There's no button once the child has told their taste.
+pub view TastePicker(child: Child, children: view()) {
+  live guess = game.guess_at(child)
+
+  if game.show.notebook.taste_of(child) is none {
+    <menus.Select
+      class="guess"
+      class.filled={@guess is not none}
+      aria-label="Fill in a taste for {child.called}"
+      popup_label="What {child.called} wants"
+      popup_class="tastes"
+    >
+      view label() {
+        children()
+        <Icon name={icons.chevron_down}/>
+      }
+      <p aria-hidden="true">"{child.called} wants…"</p>
+      <menus.Option selected={@guess is none} on.click={game.fill_in(child, none)}>
+        "no guess"
+      </menus.Option>
+      for taste in Taste.all {
+        <menus.Option selected={@guess == taste} on.click={game.fill_in(child, taste)}>
+          {taste.motto}
+        </menus.Option>
+      }
+    </menus.Select>
+  }
+}
