@@ -7,6 +7,7 @@ import ../rules/cast { child_count }
 import ../rules/plan { Plan }
 import ../rules/reckoning { Reckoning, Tally, reckon, tally }
 import ../script/wording { in_a_list }
+import ./guessing { TastePicker }
 import ./parts { Actions, Sheet }
 
 pub view ChalkButton() {
@@ -22,9 +23,9 @@ pub view Chalking(plan: Plan) {
   var picked: Int? = none
   live reckonings = List.filled_by(
     child_count,
-    place => reckon(plan, game.show.evening.cake, game.show.notebook, place),
+    place => reckon(plan, game.show.evening.cake, game.show.notebook, game.guesses, place),
   )
-  live told = tally(plan, game.show.evening.cake, game.show.notebook)
+  live told = tally(plan, game.show.evening.cake, game.show.notebook, game.guesses)
 
   fn pick(place: Int) {
     if @picked.take() is some(first) { game.chalk(:swap(first, place)) } else { @picked = place }
@@ -55,7 +56,10 @@ pub view Chalking(plan: Plan) {
       for place, reckoning in @reckonings key place {
         <li class={mood_about(reckoning).name}>
           <b>{plan.order[place].called}</b>
-          <span class="reckoning">{figures(reckoning)}</span>
+          <span>
+            <span class="reckoning">{figures(reckoning)}</span>
+            if reckoning?.is_guess == true { <small class="wide-only">" (your guess)"</small> }
+          </span>
         </li>
       }
     </ul>
@@ -108,6 +112,9 @@ view Column(slice: Slice, place: Int, mood: Mood, is_picked: Bool, on.pick) {
         </button>
       }
     </div>
+    <TastePicker child={@child}>
+      if game.guess_at(@child) is none { "Taste" } else { "Guess" }
+    </TastePicker>
   </li>
 }
 
@@ -126,9 +133,11 @@ fn figures(reckoning: Reckoning?) -> Text {
 
 fn summary(told: Tally) -> Text {
   if told.is_fair() { return "This plan is fair. All seven are content." }
+  if told.seems_fair() { return "All seven are content, if you’ve guessed right." }
   groups = [(told.content, "content"), (told.jealous, "jealous"), (told.unknown, "unknown")]
   counts = groups
     .filter(((children, _)) => not children.is_empty())
     .map(((children, word)) => "{children.size} {word}")
-  "By your notes, {in_a_list(counts)}."
+  source = if told.has_guesses { "With your guesses" } else { "By your notes" }
+  "{source}, {in_a_list(counts)}."
 }

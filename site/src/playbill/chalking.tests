@@ -168,12 +168,12 @@ test "on a phone, a plan is all in view and is chalked by touch, and its buttons
   expect is_in_view(tab, "ol button, .reckoning") and not tab.overflows_horizontally(css("ol"))
   expect not tab.bounding_box(css("ul")).overlaps(tab.bounding_box(css(".actions")))
 
-  buttons = tab.bounding_boxes(css("ol button"))
+  buttons = tab.bounding_boxes(css("button.who, .mark button"))
   for control in ["Swap Pip", "Swap Mimi", "Move Cinder’s mark on"] { tab.tap(control) }
   area = tab.bounding_box(css(".swing-area"))
   tab.finger_down(css(".swing-area"), 0.75 * area.width, 0.2 * area.height)
   tab.finger_move(css(".swing-area"), 0.48 * area.width, 0.2 * area.height)
   tab.finger_up()
   expect chalked(tab) == "Olga 1, Mimi 10, Cinder 16, Tuppence 20, Pip 25, Presto 30, Lofty 35"
-  expect tab.bounding_boxes(css("ol button")) == buttons
+  expect tab.bounding_boxes(css("button.who, .mark button")) == buttons
 }

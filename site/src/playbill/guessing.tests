@@ -1,9 +1,16 @@
-import test_tabs { BrowserTab, css, open_tab, role }
-import ../helpers { ask, drawn_ropes, fill_in, open_quietly, serve, takes_a_question }
+import test_tabs { BrowserTab, css, open_blank_tab, open_tab, role }
+import ../helpers {
+  ask, chalk_the_good_plan, chalked, drawn_ropes, fill_in, is_in_view, nudge, open_quietly, perform,
+  serve, takes_a_question,
+}
 
 with test_tabs
 
 fn on_nameplates(tab: BrowserTab) -> List<Text> { tab.texts(css(".motto.guessed")) }
+
+fn reckonings(tab: BrowserTab) -> List<Text> { tab.texts(css(".reckoning")) }
+
+fn told(tab: BrowserTab) -> Text { tab.texts(css(".tally")).join("") }
 
 test "any of the thirteen tastes can be filled in, picked again and cleared" {
   tab = open_quietly()
@@ -70,7 +77,7 @@ test "a guess stays with its cake, through going back, cutting again and a reloa
   tab = open_quietly()
   tab.click("Call Olga")
   fill_in(tab, "Olga", "the heaviest")
-  helpers.perform(tab, [5, 9, 13, 19, 23, 27, 35])
+  perform(tab, [5, 9, 13, 19, 23, 27, 35])
   expect tab.count(css(".earned")) == 4 and tab.has_text(css(".slip"), "Olga")
   tab.click("Go back to that slice")
   expect tab.count(css(".served")) == 2 and on_nameplates(tab) == ["wants the heaviest?"]
@@ -94,4 +101,119 @@ test "two tabs share their guesses, and one doesn't end a scene in the other" {
   }
 
   expect first.is_visible("Pip steps up") and second.is_visible("Mimi steps up")
+}
+
+test "the plan gives figures by what's filled in there, which costs no question or chalk mark" {
+  tab = open_quietly()
+  tab.click("Chalk a plan")
+  fill_in(tab, "Pip", "most cherries")
+  fill_in(tab, "Mimi", "the widest")
+  unknown = "Taste unknown."
+  expect reckonings(tab) == [
+    unknown,
+    "1 cherry, against Olga’s 5.",
+    unknown,
+    unknown,
+    "Content with 5 slivers.",
+    unknown,
+    unknown,
+  ]
+  expect tab.texts(css("li:has(.reckoning + small) b")) == ["Pip", "Mimi"]
+  expect tab.texts(css(".guess")) == ["Taste", "Guess", "Taste", "Taste", "Guess", "Taste", "Taste"]
+  expect told(tab) == "With your guesses, 1 content, 1 jealous and 5 unknown."
+  expect chalked(tab) == "Olga 5, Pip 10, Cinder 15, Tuppence 20, Mimi 25, Presto 30, Lofty 35"
+
+  tab.click("Rub it out")
+  expect tab.texts(css(".caller .guessed")) == ["most cherries?", "the widest?"]
+  expect on_nameplates(tab) == ["wants most cherries?", "wants the widest?"]
+  expect takes_a_question(tab, "Pip") and takes_a_question(tab, "Mimi")
+}
+
+test "a child who was asked for a spot can have their taste filled in too" {
+  tab = open_quietly()
+  ask(tab, "Lofty", :spot)
+  fill_in(tab, "Lofty", "the longest")
+  tab.click("Not yet")
+  chalk_the_good_plan(tab)
+  expect reckonings(tab)[1] == "Content with 25 centimeters." and tab.texts(css(".flag")) == ["Lo"]
+  expect not takes_a_question(tab, "Lofty")
+  tab.click("Not yet")
+  tab.click("See the plan")
+  fill_in(tab, "Lofty", "no guess")
+  expect reckonings(tab)[1] == "Taste unknown." and told(tab) == "By your notes, 7 unknown."
+  expect tab.texts(css(".flag")) == ["Lo"] and not takes_a_question(tab, "Lofty")
+}
+
+test "in the plan, a served child's taste can be filled in, but not one that was told" {
+  tab = open_quietly()
+  ask(tab, "Mimi", :taste)
+  serve(tab, "Pip", 5)
+  tab.click("Chalk a plan")
+  fill_in(tab, "Pip", "most stars")
+  expect reckonings(tab)[0] == "1 star, against Tuppence’s 4."
+  expect tab.count(css(".guess")) == 6 and not tab.is_visible("Fill in a taste for Mimi")
+}
+
+test "seven right guesses lead to five stars, though the plan doesn't promise them" {
+  set_time_limit(120s)
+  tab = open_quietly()
+  chalk_the_good_plan(tab)
+  for (name, motto) in [
+    ("Olga", "the heaviest"),
+    ("Pip", "most cherries"),
+    ("Cinder", "most candles"),
+    ("Tuppence", "the elephant"),
+    ("Mimi", "the widest"),
+    ("Presto", "most stars"),
+    ("Lofty", "the longest"),
+  ] {
+    fill_in(tab, name, motto)
+  }
+
+  expect reckonings(tab).count(words => words.starts_with("Content with")) == 7
+  expect told(tab) == "All seven are content, if you’ve guessed right."
+  expect tab.count(css(".fair")) == 0
+  nudge(tab, "Cinder", 3)
+  expect reckonings(tab)[6] == "5 slivers, against Olga’s 6 and Cinder’s 7."
+  nudge(tab, "Cinder", -3)
+
+  tab.reload()
+  expect on_nameplates(tab).size == 7
+  for _ in 0..7 {
+    tab.click(css(".caller", showing: "Next in the plan"))
+    tab.click("Cut and serve")
+  }
+
+  tab.click("Take your bow")
+  expect tab.count(css(".earned")) == 5
+}
+
+fn is_list_on_screen(tab: BrowserTab) -> Bool {
+  options = tab.bounding_boxes(role(:option))
+  options.size == 14 and options.all(box => {
+    0.0 <= box.x <= 390.0 - box.width and 0.0 <= box.y <= 800.0 - box.height
+  })
+}
+
+test "on a phone, the whole list is on the screen, and a guess fits its nameplate and the plan" {
+  set_time_limit(120s)
+  tab = open_blank_tab()
+  tab.add_touch_screen()
+  tab.resize(390, 800)
+  tab.visit("/")
+  tab.tap("Call Olga")
+  tab.tap("Fill in a taste for Olga")
+  expect is_list_on_screen(tab)
+  tab.tap(role(:option, "the heaviest"))
+  tab.click("Not yet")
+  tab.click("Chalk a plan")
+  tab.tap("Fill in a taste for Lofty")
+  expect is_list_on_screen(tab)
+  tab.tap(role(:option, "most bare icing"))
+
+  expect on_nameplates(tab).size == 2 and is_in_view(tab, "ol button, .reckoning")
+  expect not tab.bounding_box(css("ul")).overlaps(tab.bounding_box(css(".actions")))
+  words = tab.bounding_box(css(".child-lofty .guessed"))
+  expect words.height >= 11.0
+    and words.width < tab.bounding_box(css(".nameplate.child-lofty .paper")).width
 }

@@ -1,8 +1,9 @@
-// What the player's notes say about a plan. The code here is given the cake and the notebook, and
-// not the evening, so it can't give away a taste that they haven't learned.
+// What the player's notes and guesses say about a plan. The code here is given those and the cake,
+// and not the evening, so it can't give away a taste that they haven't learned.
 import ./cake { Cake }
 import ./cast { Child, child_count }
 import ./envy { is_truly_bigger }
+import ./guesses { Guess, guess_at, supposed_taste }
 import ./notebook { Notebook }
 import ./plan { Plan }
 import ./show { Show }
@@ -12,7 +13,7 @@ import ./taste { Taste }
 pub data Rival { owner: Child, size: Size }
 
 // How a child would find their slice, with no patter. The rivals are in the plan's order.
-pub data Reckoning { taste: Taste, own: Size, rivals: List<Rival> }
+pub data Reckoning { taste: Taste, own: Size, rivals: List<Rival>, is_guess: Bool = false }
 
 pub fn Reckoning.is_content(self) -> Bool { @rivals.is_empty() }
 
@@ -20,12 +21,20 @@ fn rival_at(plan: Plan, cake: Cake, taste: Taste, place: Int) -> Rival {
   Rival { owner: plan.order[place], size: taste.size_of(cake, plan.slice_at(place)) }
 }
 
-// This is for the child at that place in the plan. It's none if their taste isn't in the notes.
-pub fn reckon(plan: Plan, cake: Cake, notebook: Notebook, place: Int) -> Reckoning? {
+// This is for the child at that place in the plan. It's none if their taste is neither in the notes
+// nor filled in.
+pub fn reckon(
+  plan: Plan,
+  cake: Cake,
+  notebook: Notebook,
+  guesses: [Guess],
+  place: Int,
+) -> Reckoning? {
   require 0 <= place < child_count
-  claim (result is none) == (notebook.taste_of(plan.order[place]) is none)
+  claim (result is none) == (supposed_taste(notebook, guesses, plan.order[place]) is none)
   claim if result is some(told) {
-    told.taste == notebook.taste_of(plan.order[place])
+    told.taste == supposed_taste(notebook, guesses, plan.order[place])
+      and told.is_guess == (notebook.taste_of(plan.order[place]) is none)
       and told.own == told.taste.size_of(cake, plan.slice_at(place))
       and (every rival in told.rivals {
         rival.size > told.own
@@ -37,25 +46,50 @@ pub fn reckon(plan: Plan, cake: Cake, notebook: Notebook, place: Int) -> Reckoni
       }
   }
 
-  taste = try notebook.taste_of(plan.order[place])
+  taste = try supposed_taste(notebook, guesses, plan.order[place])
   own = taste.size_of(cake, plan.slice_at(place))
   sized = List.filled_by(child_count, other => rival_at(plan, cake, taste, other))
-  Reckoning { taste, own, rivals: sized.filter(other => other.size > own) }
+  Reckoning {
+    taste,
+    own,
+    rivals: sized.filter(other => other.size > own),
+    is_guess: guess_at(notebook, guesses, plan.order[place]) is not none,
+  }
 }
 
 // Each child is in one of these lists.
-pub data Tally { content: List<Child> = [], jealous: List<Child> = [], unknown: List<Child> = [] }
+pub data Tally {
+  content: List<Child> = [],
+  jealous: List<Child> = [],
+  unknown: List<Child> = [],
+  has_guesses: Bool = false,
+}
 
-pub fn Tally.is_fair(self) -> Bool { @jealous.is_empty() and @unknown.is_empty() }
+pub fn Tally.seems_fair(self) -> Bool { @jealous.is_empty() and @unknown.is_empty() }
 
-pub fn tally(plan: Plan, cake: Cake, notebook: Notebook) -> Tally {
-  claim result.is_fair() == every place in 0..child_count {
-    reckon(plan, cake, notebook, place) is some(told) and told.is_content()
+// A guess may be wrong, so it's never enough for this.
+pub fn Tally.is_fair(self) -> Bool { @seems_fair() and not @has_guesses }
+
+pub fn tally(plan: Plan, cake: Cake, notebook: Notebook, guesses: [Guess]) -> Tally {
+  claim result.seems_fair() == every place in 0..child_count {
+    reckon(plan, cake, notebook, guesses, place) is some(told) and told.is_content()
   }
 
-  var found = Tally {}
+  claim result.is_fair() == every place in 0..child_count {
+    reckon(plan, cake, notebook, guesses, place) is some(told)
+      and told.is_content()
+      and not told.is_guess
+  }
+
+  claim result.has_guesses
+    == any child in plan.order { guess_at(notebook, guesses, child) is not none }
+
+  var found = Tally {
+    has_guesses: plan.order.any(child => guess_at(notebook, guesses, child) is not none),
+  }
+
   for place, child in plan.order {
-    match reckon(plan, cake, notebook, place) {
+    match reckon(plan, cake, notebook, guesses, place) {
       none => found.unknown.push(child)
       some(reckoning) if reckoning.is_content() => found.content.push(child)
       some(_) => found.jealous.push(child)
@@ -66,11 +100,12 @@ pub fn tally(plan: Plan, cake: Cake, notebook: Notebook) -> Tally {
 }
 
 // `now` is when the plan is read, and `served` is the same evening once the plan has been served,
-// with any patter.
+// with any patter. Only a wrong guess has figures that serving won't bear out.
 pub proof fn figures_are_what_serving_gives(
   plan: Plan,
   now: Show,
   served: Show,
+  guesses: [Guess],
   place: Int,
   plate: Child,
 ) {
@@ -78,7 +113,8 @@ pub proof fn figures_are_what_serving_gives(
   require served.is_over() and plan.fits(served.carving)
 
   spec child = plan.order[place]
-  claim if reckon(plan, now.evening.cake, now.notebook, place) is some(told) {
+  claim if reckon(plan, now.evening.cake, now.notebook, guesses, place) is some(told)
+      and (not told.is_guess or told.taste == now.evening.taste_of(child)) {
     told.own == served.size_as_served(child, child)
       and told.rivals.has(Rival { owner: plate, size: served.plate_size(child, plate) })
         == is_truly_bigger(served, child, plate)
@@ -97,11 +133,12 @@ pub proof fn figures_are_what_serving_gives(
   }
 }
 
-// The two shows may differ in any taste that isn't in the notes.
-pub proof fn figures_give_nothing_away(plan: Plan, a: Show, b: Show, place: Int) {
+// The two shows may differ in any taste that isn't in the notes, even one that was guessed at.
+pub proof fn figures_give_nothing_away(plan: Plan, a: Show, b: Show, guesses: [Guess], place: Int) {
   require 0 <= place < child_count
   require identical(a.evening.cake, b.evening.cake) and identical(a.notebook, b.notebook)
-  claim reckon(plan, a.evening.cake, a.notebook, place)
-    == reckon(plan, b.evening.cake, b.notebook, place)
-  claim tally(plan, a.evening.cake, a.notebook) == tally(plan, b.evening.cake, b.notebook)
+  claim reckon(plan, a.evening.cake, a.notebook, guesses, place)
+    == reckon(plan, b.evening.cake, b.notebook, guesses, place)
+  claim tally(plan, a.evening.cake, a.notebook, guesses)
+    == tally(plan, b.evening.cake, b.notebook, guesses)
 }

@@ -18,14 +18,14 @@ test "a plan is fair only when all seven are known and content, and a tie is a w
     [:pip, :lofty, :olga, :presto, :tuppence, :cinder, :mimi],
     [5, 9, 15, 19, 23, 27, 35],
   ) else panic("it isn't a plan")
-  nearly = tally(plan, cake, knowing(Child.all[..6]))
+  nearly = tally(plan, cake, knowing(Child.all[..6]), [])
   expect nearly.content.size == 6 and nearly.unknown == [:lofty] and not nearly.is_fair()
 
   plan.move_mark(0, 5, 29)
-  expect tally(plan, cake, knowing(Child.all)).is_fair()
+  expect tally(plan, cake, knowing(Child.all), []).is_fair()
   plan.move_mark(0, 5, 30)
-  expect not tally(plan, cake, knowing(Child.all)).is_fair()
-  expect reckon(plan, cake, knowing([:mimi]), 6) == Reckoning {
+  expect not tally(plan, cake, knowing(Child.all), []).is_fair()
+  expect reckon(plan, cake, knowing([:mimi]), [], 6) == Reckoning {
     taste: :width,
     own: 5,
     rivals: [Rival { owner: :olga, size: 6 }, Rival { owner: :cinder, size: 7 }],
@@ -42,7 +42,7 @@ test "on any cake, a plan's figures are what serving it gives" (number: u8, seed
     plan.move_mark(0, rng.below(7), rng.below(36))
   }
 
-  told = List.filled_by(7, place => reckon(plan, show.evening.cake, show.notebook, place))
+  told = List.filled_by(7, place => reckon(plan, show.evening.cake, show.notebook, [], place))
   for slice in plan.slices() {
     expect show.serve(slice.owner, slice.to, Patter.all[rng.below(3)])
   }
@@ -55,4 +55,24 @@ test "on any cake, a plan's figures are what serving it gives" (number: u8, seed
     expect reckoning.rivals
       == bigger.map(owner => Rival { owner, size: show.plate_size(child, owner) })
   }
+}
+
+test "a wrong guess is measured as it was written, and a note outranks it" {
+  (cake, plan) = (house_evening.cake, Plan.even(Carving()))
+  guesses = [Guess { child: :olga, taste: :cherries }]
+  expect reckon(plan, cake, Notebook(), guesses, 0)
+    == Reckoning { taste: :cherries, own: 5, rivals: [], is_guess: true }
+  expect reckon(plan, cake, knowing([:olga]), guesses, 0) == Reckoning {
+    taste: :weight,
+    own: 200,
+    rivals: [Rival { owner: :pip, size: 280 }, Rival { owner: :cinder, size: 244 }],
+  }
+
+  expect not tally(plan, cake, knowing([:olga]), guesses).has_guesses
+}
+
+test "guesses that leave everyone content don't make a plan fair" {
+  guesses = Child.all.map(child => Guess { child, taste: :width })
+  told = tally(Plan.even(Carving()), house_evening.cake, Notebook(), guesses)
+  expect told.seems_fair() and not told.is_fair()
 }
