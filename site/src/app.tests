@@ -55,7 +55,7 @@ test "after a long squabble, the whole queue is in view, with no button over it"
 
 // Whether the scene's controls are in view, and above the bar that serves.
 fn can_play_scene(tab: BrowserTab) -> Bool {
-  controls = ".question, .swing, .choices label, .effect"
+  controls = ".guess, .question, .swing, .choices label, .effect"
   (foot, bar) = (tab.bounding_box(css(".foot")), tab.bounding_box(css(".actions")))
   helpers.is_in_view(tab, controls)
     and not tab.bounding_boxes(css(controls)).any(control => control.overlaps(bar))
@@ -67,6 +67,8 @@ test "on a phone, the questions, the knife and the patter are in view together" 
   tab = open_tab("/")
   tab.resize(390, 800)
   tab.click("Call Olga")
+  expect can_play_scene(tab)
+  helpers.fill_in(tab, "Olga", "most bare icing")
   expect can_play_scene(tab)
   tab.click("What makes a slice the biggest?")
   tab.click("Risk a fib")

@@ -54,15 +54,30 @@ fn warnings(forecast: Forecast) -> List<Text> {
     return said + ["You know nobody’s taste, so you’re cutting blind."]
   }
 
-  if not forecast.jealous.is_empty() { said.push("{names(forecast.jealous)} would be jealous.") }
-  if not forecast.shortchanged.is_empty() {
-    said.push("What’s left is too little for {names(forecast.shortchanged)}.")
+  if not forecast.jealous.is_empty() {
+    said.push("{names(forecast.jealous)} would be jealous{hedge(forecast, forecast.jealous)}.")
   }
 
-  if said.is_empty() { said.push("No trouble, going by your notes.") }
+  if not forecast.shortchanged.is_empty() {
+    said.push(
+      "What’s left is too little for {names(forecast.shortchanged)}{hedge(forecast, forecast.shortchanged)}."
+    )
+  }
+
+  source = if forecast.guessed.is_empty() {
+    "going by your notes"
+  } else {
+    "if you’ve guessed right"
+  }
+
+  if said.is_empty() { said.push("No trouble, {source}.") }
   if not forecast.unknown.is_empty() {
     said.push("{forecast.unknown.size.with_noun("taste is", "tastes are")} still a mystery.")
   }
 
   said
+}
+
+fn hedge(forecast: Forecast, named: [Child]) -> Str {
+  if named.any(child => forecast.guessed.has(child)) { ", if you’ve guessed right" } else { "" }
 }

@@ -9,7 +9,7 @@ import ./parts { Actions, Foot, Sheet, Step }
 import ./pitching { Pitching }
 
 pub view Scene(child: Child) {
-  live expected = forecast(game.show, child, game.knife, game.patter)
+  live expected = forecast(game.show, game.guesses, child, game.knife, game.patter)
 
   <Sheet title="{child.called} steps up">
     <Asking child={child}/>

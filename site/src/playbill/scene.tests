@@ -1,5 +1,5 @@
 import test_tabs { BrowserTab, css, open_tab }
-import ../helpers { ask, serve }
+import ../helpers { ask, fill_in, open_quietly, serve }
 
 with test_tabs
 
@@ -146,4 +146,46 @@ test "the scene says what one more fib would do, and the outlook allows for it" 
     expect outlook(tab).contains("Mimi would be jealous.") == (name == "Olga")
     tab.click("Cut and serve")
   }
+}
+
+test "the outlook and the gauges go by a guess, and the outlook says so" {
+  tab = open_quietly()
+  tab.click("Call Olga")
+  fill_in(tab, "Olga", "the heaviest")
+  serve(tab, "Pip", 5)
+  serve(tab, "Lofty", 9)
+  tab.click("Call Olga")
+  tab.type("Knife", "11")
+  expect outlook(tab)
+    == "Olga would be jealous, if you’ve guessed right. 6 tastes are still a mystery."
+  expect tab.texts(css(".amount"))[..2] == ["104 grams", "228 grams"]
+  tab.type("Knife", "15")
+  expect outlook(tab) == "No trouble, if you’ve guessed right. 6 tastes are still a mystery."
+
+  // By her true taste this slice would do, but the outlook mustn't let on.
+  fill_in(tab, "Olga", "most cherries")
+  expect outlook(tab).starts_with("Olga would be jealous, if you’ve guessed right.")
+  expect tab.texts(css(".amount")) == ["1 cherry", "5 cherries", "3 cherries"]
+  tab.click("Cut and serve")
+  expect tab.count(css(".rope[data-from=olga]")) == 0 and tab.count(css(".rope")) > 0
+}
+
+test "a waiting child is warned about by what was guessed, and a told taste needs no hedge" {
+  tab = open_quietly()
+  tab.click("Call Tuppence")
+  fill_in(tab, "Tuppence", "the lion")
+  tab.click("Call Olga")
+  tab.type("Knife", "11")
+  expect outlook(tab).starts_with("No trouble")
+  tab.click("Wider")
+  expect outlook(tab)
+    .starts_with("What’s left is too little for Tuppence, if you’ve guessed right.")
+
+  fill_in(tab, "Olga", "the widest")
+  ask(tab, "Tuppence", :taste)
+  tab.click("Call Olga")
+  tab.type("Knife", "20")
+  expect outlook(tab).starts_with("No trouble")
+  tab.click("Wider")
+  expect outlook(tab) == "What’s left is too little for Tuppence. 5 tastes are still a mystery."
 }

@@ -1,9 +1,11 @@
-// What the player's notes say about a slice that hasn't been cut yet. It gives away no taste and no
-// tattler that they haven't learned.
+// What the player's notes and guesses say about a slice that hasn't been cut yet. It gives away no
+// taste and no tattler that they haven't learned, nor whether a guess is right.
 import ./cast { Child, children_where }
 import ./envy { exposure_only_adds_envy, is_jealous, is_shortchanged }
+import ./guesses { Guess, guess_at, supposed_taste }
 import ./patter { Patter }
 import ./show { Show }
+import ./supposing { is_jealous_by, is_shortchanged_by, plate_size_by }
 import ./taste { Taste }
 
 // The slice and its rivals, by the measure of the child who would get it.
@@ -21,94 +23,134 @@ pub data Forecast {
   jealous: List<Child>,
   shortchanged: List<Child>,
   unknown: List<Child>,
+  // All that's said of these children rests on a guess.
+  guessed: List<Child>,
   // This is the child who'd be served, if the rest only holds so long as they aren't a tattler.
   suspect: Child? = none,
 }
 
-// Whether the forecast says all that's true of the show by the tastes in its notes, and no more.
-spec fn Forecast.describes(self, show: Show, child: Child) -> Bool {
+// The player goes by a taste that this child doesn't have.
+spec fn is_misjudged(show: Show, guesses: [Guess], child: Child) -> Bool {
+  guess_at(show.notebook, guesses, child) is some(guess) and guess != show.evening.taste_of(child)
+}
+
+// Whether the forecast says all that's true of the show by the notes and guesses, and no more.
+spec fn Forecast.describes(self, show: Show, guesses: [Guess], child: Child) -> Bool {
   opaque
-  (every other: Child { @is_right_about(show, other) })
-    and (@scales is none) == (show.notebook.taste_of(child) is none)
+  (every other: Child {
+    @goes_by(show, guesses, other) and @is_right_about(show, guesses, other)
+  })
+    and @scales?.taste == supposed_taste(show.notebook, guesses, child)
     and if @scales is some(told) { told.are_right(show, child) }
 }
 
-spec fn Forecast.is_right_about(self, show: Show, child: Child) -> Bool {
-  is_known = show.notebook.taste_of(child) is not none
-  @jealous.has(child) == (is_known and is_jealous(show, child))
-    and @shortchanged.has(child) == (is_known and is_shortchanged(show, child))
-    and @unknown.has(child) == not is_known
+// A guess is taken at its word, right or wrong.
+spec fn Forecast.goes_by(self, show: Show, guesses: [Guess], child: Child) -> Bool {
+  supposed = supposed_taste(show.notebook, guesses, child)
+  @jealous.has(child) == (supposed is some(taste) and is_jealous_by(show, taste, child))
+    and @shortchanged.has(child)
+      == (supposed is some(taste) and is_shortchanged_by(show, taste, child))
+    and @unknown.has(child) == (supposed is none)
+    and @guessed.has(child) == (guess_at(show.notebook, guesses, child) is not none)
+}
+
+spec fn Forecast.is_right_about(self, show: Show, guesses: [Guess], child: Child) -> Bool {
+  is_known = supposed_taste(show.notebook, guesses, child) is not none
+  is_misjudged(show, guesses, child)
+    or (@jealous.has(child) == (is_known and is_jealous(show, child))
+      and @shortchanged.has(child) == (is_known and is_shortchanged(show, child)))
 }
 
 spec fn Scales.are_right(self, show: Show, child: Child) -> Bool {
-  @taste == show.evening.taste_of(child)
-    and @slice == show.plate_size(child, child)
+  @slice == plate_size_by(show, @taste, child)
     and @with_patter == show.belief_of(child).tolerates(@slice)
-    and is_best_other_plate(show, child, @best_plate)
+    and is_best_other_plate(show, @taste, child, @best_plate)
     and @left_over == @taste.measure(show.evening.cake[show.carving.edge..])
 }
 
-spec fn is_best_other_plate(show: Show, child: Child, size: Int) -> Bool {
+spec fn is_best_other_plate(show: Show, taste: Taste, child: Child, size: Int) -> Bool {
   opaque
-  (every rival: Child { rival == child or show.plate_size(child, rival) <= size })
-    and any rival: Child { rival != child and show.plate_size(child, rival) == size }
+  (every rival: Child { rival == child or plate_size_by(show, taste, rival) <= size })
+    and any rival: Child { rival != child and plate_size_by(show, taste, rival) == size }
 }
 
-pub fn forecast(show: Show, child: Child, cut: Int, patter: Patter) -> Forecast {
-  claim every named in result.jealous { show.notebook.taste_of(named) is not none }
-  claim every named in result.shortchanged { show.notebook.taste_of(named) is not none }
-  claim (result.scales is none) == (show.notebook.taste_of(child) is none)
+pub fn forecast(show: Show, guesses: [Guess], child: Child, cut: Int, patter: Patter) -> Forecast {
+  claim every named in result.jealous { supposed_taste(show.notebook, guesses, named) is not none }
+  claim every named in result.shortchanged {
+    supposed_taste(show.notebook, guesses, named) is not none
+  }
+
+  claim result.scales?.taste == supposed_taste(show.notebook, guesses, child)
 
   // It tells what serving the slice will do, or in an ambush, what that would do with no tattling.
-  claim show.is_ambush(child) or result.describes(show.after_serving(child, cut, patter), child)
-  claim result.describes(show.rehearse(child, cut, patter), child)
+  claim show.is_ambush(child)
+    or result.describes(show.after_serving(child, cut, patter), guesses, child)
+  claim result.describes(show.rehearse(child, cut, patter), guesses, child)
 
   // It never passes for certain when it isn't.
   claim if show.is_ambush(child) { result.suspect == child }
+  claim every other: Child {
+    if is_misjudged(show, guesses, other) { result.guessed.has(other) }
+  }
 
-  var told = describe(show.rehearse(child, cut, patter), child)
+  var told = describe(show.rehearse(child, cut, patter), guesses, child)
   if show.could_be_ambush(child) { told.suspect = child }
   told
 }
 
-fn describe(after: Show, child: Child) -> Forecast {
-  claim every other: Child { result.is_right_about(after, other) }
-  claim (result.scales is none) == (after.notebook.taste_of(child) is none)
+fn describe(after: Show, guesses: [Guess], child: Child) -> Forecast {
+  claim every other: Child { result.goes_by(after, guesses, other) }
+  claim every other: Child { result.is_right_about(after, guesses, other) }
+  claim result.scales?.taste == supposed_taste(after.notebook, guesses, child)
   claim if result.scales is some(told) { told.are_right(after, child) }
 
-  known = children_where(other => after.notebook.taste_of(other) is not none)
+  notebook = after.notebook
   Forecast {
-    scales: after.notebook.taste_of(child).map(taste => scales(after, child, taste)),
-    jealous: children_where(other => known.has(other) and is_jealous(after, other)),
-    shortchanged: children_where(other => known.has(other) and is_shortchanged(after, other)),
-    unknown: children_where(other => not known.has(other)),
+    scales: supposed_taste(notebook, guesses, child).map(taste => scales(after, child, taste)),
+    jealous: children_where(other => {
+      supposed_taste(notebook, guesses, other) is some(taste) and is_jealous_by(after, taste, other)
+    }),
+    shortchanged: children_where(other => {
+      supposed_taste(notebook, guesses, other) is some(taste)
+        and is_shortchanged_by(after, taste, other)
+    }),
+    unknown: children_where(other => supposed_taste(notebook, guesses, other) is none),
+    guessed: children_where(other => guess_at(notebook, guesses, other) is not none),
   }
 }
 
 fn scales(after: Show, child: Child, taste: Taste) -> Scales {
-  proved require taste == after.evening.taste_of(child)
-  claim result.are_right(after, child)
+  claim result.taste == taste and result.are_right(after, child)
 
-  slice = after.plate_size(child, child)
+  slice = plate_size_by(after, taste, child)
   Scales {
     taste,
     slice,
     with_patter: after.belief_of(child).tolerates(slice),
-    best_plate: best_other_plate(after, child),
+    best_plate: best_other_plate(after, taste, child),
     left_over: taste.measure(after.leftovers()),
   }
 }
 
-fn best_other_plate(show: Show, child: Child) -> Size {
-  claim is_best_other_plate(show, child, result)
+fn best_other_plate(show: Show, taste: Taste, child: Child) -> Size {
+  claim is_best_other_plate(show, taste, child, result)
 
   rivals = children_where(other => other != child)
-  rivals.map(rival => show.plate_size(child, rival)).max() else 0
+  rivals.map(rival => plate_size_by(show, taste, rival)).max() else 0
 }
 
-// Even in an ambush, there's no false alarm.
-pub proof fn warnings_come_true(show: Show, child: Child, cut: Int, patter: Patter, named: Child) {
-  spec told = forecast(show, child, cut, patter)
+// Even in an ambush, only a wrong guess at that very child can give a false alarm.
+pub proof fn warnings_come_true(
+  show: Show,
+  guesses: [Guess],
+  child: Child,
+  cut: Int,
+  patter: Patter,
+  named: Child,
+) {
+  require not is_misjudged(show, guesses, named)
+
+  spec told = forecast(show, guesses, child, cut, patter)
   spec served = show.after_serving(child, cut, patter)
   claim if told.jealous.has(named) { is_jealous(served, named) }
   claim if told.shortchanged.has(named) { is_shortchanged(served, named) }
@@ -131,27 +173,31 @@ proof fn rehearsals_look_alike(a: Show, b: Show, child: Child, cut: Int, patter:
   claim look_alike(a.rehearse(child, cut, patter), b.rehearse(child, cut, patter))
 }
 
-proof fn known_child_feels_alike(a: Show, b: Show, child: Child) {
-  require look_alike(a, b) and a.notebook.taste_of(child) is not none
-  claim a.evening.taste_of(child) == b.evening.taste_of(child)
+proof fn child_feels_alike(a: Show, b: Show, taste: Taste, child: Child) {
+  require look_alike(a, b)
   claim a.belief_of(child) == b.belief_of(child)
-  claim every plate: Child { a.plate_size(child, plate) == b.plate_size(child, plate) }
-  claim is_jealous(a, child) == is_jealous(b, child)
-  claim is_shortchanged(a, child) == is_shortchanged(b, child)
+  claim every plate: Child {
+    plate_size_by(a, taste, plate) == plate_size_by(b, taste, plate)
+  }
+
+  claim is_jealous_by(a, taste, child) == is_jealous_by(b, taste, child)
+  claim is_shortchanged_by(a, taste, child) == is_shortchanged_by(b, taste, child)
 }
 
 proof fn scales_read_alike(a: Show, b: Show, child: Child, of_a: Scales, of_b: Scales) {
-  require look_alike(a, b) and a.notebook.taste_of(child) is not none
+  require look_alike(a, b) and of_a.taste == of_b.taste
   require of_a.are_right(a, child) and of_b.are_right(b, child)
   claim of_a == of_b
 
-  known_child_feels_alike(a, b, child)
+  child_feels_alike(a, b, of_a.taste, child)
 }
 
-// Changing a taste or a tattler that the player hasn't learned makes no difference to a forecast.
+// Changing a taste or a tattler that the player hasn't learned makes no difference to a forecast,
+// even if it makes a guess right or wrong.
 pub proof fn forecast_gives_nothing_away(
   a: Show,
   b: Show,
+  guesses: [Guess],
   child: Child,
   cut: Int,
   patter: Patter,
@@ -159,22 +205,24 @@ pub proof fn forecast_gives_nothing_away(
 ) {
   require look_alike(a, b)
 
-  spec told_a = forecast(a, child, cut, patter)
-  spec told_b = forecast(b, child, cut, patter)
+  spec told_a = forecast(a, guesses, child, cut, patter)
+  spec told_b = forecast(b, guesses, child, cut, patter)
   claim told_a.jealous.has(named) == told_b.jealous.has(named)
   claim told_a.shortchanged.has(named) == told_b.shortchanged.has(named)
+  claim told_a.unknown.has(named) == told_b.unknown.has(named)
+  claim told_a.guessed.has(named) == told_b.guessed.has(named)
   claim told_a.scales == told_b.scales
   claim told_a.suspect == told_b.suspect
 
   after_a = a.rehearse(child, cut, patter)
   after_b = b.rehearse(child, cut, patter)
   rehearsals_look_alike(a, b, child, cut, patter)
-  prove told_a.is_right_about(after_a, named) and told_b.is_right_about(after_b, named)
+  prove told_a.goes_by(after_a, guesses, named) and told_b.goes_by(after_b, guesses, named)
   if told_a.scales is some(scales_a) and told_b.scales is some(scales_b) {
     scales_read_alike(after_a, after_b, child, scales_a, scales_b)
   }
 
-  if after_a.notebook.taste_of(named) is not none {
-    known_child_feels_alike(after_a, after_b, named)
+  if supposed_taste(after_a.notebook, guesses, named) is some(taste) {
+    child_feels_alike(after_a, after_b, taste, named)
   }
 }

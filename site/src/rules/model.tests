@@ -7,13 +7,25 @@ import ./cake { Sliver, Topping }
 import ./cast { Child }
 import ./envy { Rope, ropes }
 import ./evening { Evening }
+import ./forecast { forecast }
+import ./guesses { Guess }
 import ./patter { Patter }
 import ./show { Show }
 import ./taste { Taste }
 
 data Plate { child: Child, piece: List<Sliver>, patter: Patter }
 
-type Model { evening: Evening, stand: List<Sliver>, plates: List<Plate> = [] }
+// A child who is in `supposed` has that taste in place of their own.
+type Model {
+  evening: Evening,
+  stand: List<Sliver>,
+  plates: List<Plate> = [],
+  supposed: Map<Child, Taste> = Map(),
+}
+
+fn Model.taste_of(self, child: Child) -> Taste {
+  @supposed.get(child) else @evening.taste_of(child)
+}
 
 fn size_by(taste: Taste, piece: [Sliver]) -> Int {
   toppings = piece.flat_map(sliver => sliver.toppings)
@@ -65,7 +77,7 @@ fn Model.hope(self, child: Child) -> Int {
     for to in from + 1..=@stand.size {
       for ahead in 0..=others {
         if can_share(ahead, from) and can_share(others - ahead, @stand.size - to) {
-          best = max(best, size_by(@evening.taste_of(child), @stand[from..to]))
+          best = max(best, size_by(@taste_of(child), @stand[from..to]))
           break
         }
       }
@@ -76,7 +88,7 @@ fn Model.hope(self, child: Child) -> Int {
 }
 
 fn Model.tension(self, child: Child, rival: Plate) -> Int? {
-  taste = @evening.taste_of(child)
+  taste = @taste_of(child)
   wanted = size_by(taste, rival.piece)
   own = @plates.first_where(plate => plate.child == child) else {
     return if wanted == 0 { none } else { min(100 * wanted / (@hope(child) + 1), 100) }
@@ -151,4 +163,32 @@ test "near misses have the model's ropes, and reach every billing" {
   }
 
   expect Billing.all.filter(billing => earned.has(billing)) == Billing.all
+}
+
+test "the forecast names whoever would be upset if the guesses were right" (number: u8, seed: Int) {
+  set_time_limit(120s)
+  var show = Show(bake(number)), rng = random.new(seed)
+  var model = Model { evening: show.evening, stand: show.evening.cake }
+  told = rng.sample(Child.all, rng.below(4))
+  for child in told { expect show.ask(child, :taste) }
+  guesses = rng.sample(Child.all, rng.below(8))
+    .map(child => Guess { child, taste: Taste.all[rng.below(13)] })
+  for guess in guesses {
+    if not told.has(guess.child) { model.supposed[guess.child] = guess.taste }
+  }
+
+  // There are no fibs, since the forecast doesn't know who would repeat one.
+  for child in rng.sample(Child.all, 7) {
+    cut = show.carving.within_swing(show.carving.edge + rng.below(10))
+    patter = Patter.all[rng.below(2)]
+    expected = forecast(show, guesses, child, cut, patter)
+    model.serve(child, cut - show.carving.edge, patter)
+    expect show.serve(child, cut, patter)
+
+    taut = model.ropes().filter(rope => rope.tension == 100).map(rope => rope.child)
+    upset =
+      Child.all.filter(other => taut.has(other) and (told.has(other) or model.supposed.has(other)))
+    expect expected.jealous == upset.filter(other => show.carving.has_served(other))
+    expect expected.shortchanged == upset.filter(other => show.carving.waiting.has(other))
+  }
 }
