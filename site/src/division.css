@@ -9,6 +9,8 @@ text {
   text-anchor: middle;
 }
 
+.tight { font-size: 26px }
+
 :global(.chalk) .divide { stroke: #1d4a54; stroke-width: 4; stroke-dasharray: 9 9 }
 
 /* In a scene, the only tint is the slice that's under the knife. */

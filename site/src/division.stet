@@ -1,16 +1,27 @@
 // A division that's marked on the cake, in such a way that every topping can still be seen.
-import ./art/geometry { Lettering, Point, beside_crust, crust_at, hub, outline }
+import ./art/geometry { Lettering, Point, beside_crust, crust_at, hub, outline, stand }
 import ./art/sponge { Piece }
 import ./clues { flags }
-import ./notch { NotchLine }
+import ./notch { NotchLine, NotchSign, under_sign }
 import ./rules/cake { Cake, sliver_count }
 import ./rules/carving { Carving, Slice }
 import ./rules/cast { Child }
 import ./rules/show { Show }
 
+// A cake that's drawn small shrinks toward the front of the stand.
+const front = stand.y + 180.0
+
 // The cake is put back together, to show where each slice was cut from.
 pub view HonestDivision(cake: Cake, carving: Carving) {
-  <g class="honest" transform="translate({hub(cake).xy()})">
+  live center = hub(cake)
+  live scale = scale_under_sign(cake, carving.slices)
+  live sag = (1.0 - @scale) * (front - @center.y - crust_at(cake, 0).y)
+
+  <NotchSign cake={cake} sag={@sag}/>
+  <g
+    class="honest"
+    transform="translate({@center.x} {front}) scale({@scale}) translate(0 {@center.y - front})"
+  >
     <Piece cake={cake} from={0} to={sliver_count}>
       <Wedges cake={cake} slices={carving.slices}/>
       <NotchLine cake={cake}/>
@@ -19,10 +30,30 @@ pub view HonestDivision(cake: Cake, carving: Carving) {
       <Label
         owner={slice.owner}
         place={beside_crust(cake, slice.from + slice.to)}
-        words="{slice.owner.monogram()} {slice.width()}"
+        words={caption(slice)}
+        is_tight={not has_room(slice, caption(slice))}
       />
     }
   </g>
+}
+
+fn caption(slice: Slice) -> Text { "{name_on(slice)} {slice.width()}" }
+
+fn name_on(slice: Slice) -> Text {
+  if has_room(slice, slice.owner.called) { slice.owner.called } else { slice.owner.monogram() }
+}
+
+// Words take about a sliver of crust for every two letters.
+fn has_room(slice: Slice, words: Str) -> Bool { words.size <= 2 * slice.width() }
+
+// A tall cake leaves its names no room under the notch's sign, so it's drawn just small enough.
+fn scale_under_sign(cake: Cake, slices: [Slice]) -> F64 {
+  var top = under_sign
+  for slice in slices {
+    top = min(top, hub(cake).y + beside_crust(cake, slice.from + slice.to).top_of(caption(slice)))
+  }
+
+  (front - under_sign) / (front - top)
 }
 
 // These are drawn on the icing, with the hub at the origin.
@@ -44,9 +75,7 @@ pub view Names(show: Show, slices: [Slice]) {
 
   <g class="chalked-names" transform="translate({hub(@cake).xy()})">
     for slice in slices {
-      // A name takes about a sliver of crust for every two letters.
-      has_room = slice.owner.called.size <= 2 * slice.width()
-      words = if has_room { slice.owner.called } else { slice.owner.monogram() }
+      words = name_on(slice)
       <Label owner={slice.owner} place={clear_of(@banners, @cake, slice, words)} words={words}/>
     }
   </g>
@@ -62,9 +91,10 @@ fn clear_of(banners: [Point], cake: Cake, slice: Slice, words: Str) -> Lettering
     else panic("a slice has no middle")
 }
 
-view Label(owner: Child, place: Lettering, words: Str) {
+view Label(owner: Child, place: Lettering, words: Str, is_tight: Bool = false) {
   <text
     class="child-{owner.name}"
+    class.tight={is_tight}
     y="9"
     transform="translate({place.center.xy()}) rotate({place.degrees})"
   >

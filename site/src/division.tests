@@ -1,5 +1,6 @@
-import test_tabs { css }
+import test_tabs { css, open_tab }
 import ./helpers { ask, chalk_the_good_plan, open_quietly, serve, usual_order }
+import ./rules/bakery { bake }
 
 with test_tabs
 
@@ -22,4 +23,22 @@ test "the chalk names the slices on the stand, and lies under every topping and 
   tab.click("Call Pip")
   tab.click("Cut and serve")
   expect tab.attribute(css("[data-owner=pip] .icing"), "d") == wedge
+}
+
+// Of the first 1,500 cakes, no. 46 has the name that reaches highest.
+test "the honest division's names are clear of the notch's sign and arrow, and its post meets the cake" {
+  set_time_limit(120s)
+  number = each(1, 46)
+  tab = open_tab("/?cake={number}")
+  tab.click("Sound")
+  for slice in bake(number).honest_carving.slices { serve(tab, slice.owner.called, slice.to) }
+  tab.click("Take your bow")
+  tab.click("See the honest division")
+
+  (names, signs) =
+    (tab.bounding_boxes(css(".honest text")), tab.bounding_boxes(css(".notch rect, .notch .arrow")))
+  expect names.size == 7 and signs.size == 2
+  expect names.all(name => signs.all(sign => name.y >= sign.y + sign.height))
+  (post, line) = (tab.bounding_box(css(".notch .stick")), tab.bounding_box(css(".notch-line")))
+  expect (post.y + post.height - line.y).abs() < 6.0 and (post.x - line.x).abs() < 2.0
 }

@@ -10,8 +10,9 @@ test "after a riot, the honest division can be seen, and then put away" {
   expect tab.count(css(".rope")) == 0 and tab.count(css(".booth[data-mood=smug]")) == 7
   expect tab.texts(css(".verdicts li"))[0] == "Olga wins, with 296 grams."
   expect tab.count(css("[data-owner=tuppence] .topping-elephant")) == 1
-  expect tab.texts(css(".honest text")) == ["Pi 5", "Lo 4", "Ol 6", "Pr 4", "Tu 4", "Ci 4", "Mi 8"]
-  expect tab.texts(css(".honest text.child-mimi")) == ["Mi 8"]
+  expect tab.texts(css(".honest text"))
+    == ["Pip 5", "Lofty 4", "Olga 6", "Presto 4", "Tuppence 4", "Cinder 4", "Mimi 8"]
+  expect tab.texts(css(".honest text.child-mimi")) == ["Mimi 8"]
   expect tab.count(css(".honest .wedge")) == 7 and tab.count(css(".notch")) == 1
   expect tab.count(css(".honest .wedge ~ * .topping")) == tab.count(css(".served .topping"))
   tab.click("See your own division")

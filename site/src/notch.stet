@@ -5,14 +5,18 @@ import ./rules/cake { Cake }
 // The sign hangs under Olga's nameplate, which leaves room for names round the tallest cake.
 const sign_y = 232.0
 
+// Whatever is below this is clear of the sign and its arrow.
+pub const under_sign = sign_y + 23.0
+
 // This is drawn on the icing, with the hub at the origin.
 pub view NotchLine(cake: Cake) {
   <path class="notch-line" d="M 0 0 L {crust_at(cake, 0).xy()}"/>
 }
 
-pub view NotchSign(cake: Cake) {
+// The post reaches `sag` farther down, to a cake that's drawn small.
+pub view NotchSign(cake: Cake, sag: F64 = 0.0) {
   live center = hub(cake)
-  live post = "M 0 0 V {@center.y + crust_at(cake, 0).y - sign_y}"
+  live post = "M 0 0 V {@center.y + crust_at(cake, 0).y + sag - sign_y}"
   shaft = "M 60 0 Q 110 -2 146 6"
 
   <g class="notch" transform="translate({@center.x} {sign_y})">

@@ -40,7 +40,7 @@ pub view Stage(show: Show, billing: Billing?) {
       <Tightropes ropes={ropes(show)} in_spotlight={game.in_spotlight}/>
       for rope in game.snapped key rope.ends() { <SnappedRope rope={rope}/> }
       if billing is some(earned) { <Banner billing={earned}/> }
-      if game.is_answer_shown or not show.is_over() { <NotchSign cake={show.evening.cake}/> }
+      if not show.is_over() { <NotchSign cake={show.evening.cake}/> }
       <Names show={show} slices={game.chalked}/>
       for child in Child.all {
         <Nameplate show={show} child={child} guess={game.guess_at(child)}/>

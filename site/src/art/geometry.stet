@@ -58,6 +58,11 @@ pub fn crust_at(cake: Cake, cut: Int) -> Point { on_top(F64(cut), radius_at(cake
 // Where a line of words is centered, and how far it's turned clockwise.
 pub data Lettering { center: Point, degrees: F64 }
 
+// How high the words reach at most, where one end is tipped up.
+pub fn Lettering.top_of(self, words: Str) -> F64 {
+  @center.y - 20.0 - 9.0 * F64(words.size) * (@degrees * tau / 360.0).sin().abs()
+}
+
 // Words run along the crust, just outside the cake, where they cover no topping. Their place is
 // counted in half slivers from the notch.
 pub fn beside_crust(cake: Cake, halves: Int) -> Lettering {

@@ -1,11 +1,11 @@
 import ../rules/bakery { bake }
 import ./sponge { placed_toppings }
 
-// Whether a point is under a line of words that's as big as "Tuppence".
+// Whether a point is under a line of words that's as big as "Tuppence 10".
 fn Lettering.covers(self, point: Point) -> Bool {
   (x, y, turn) = (point.x - @center.x, point.y - @center.y, @degrees * tau / 360.0)
   (along, across) = (x * turn.cos() + y * turn.sin(), y * turn.cos() - x * turn.sin())
-  along.abs() < 68.0 and across.abs() < 14.0
+  along.abs() < 86.0 and across.abs() < 14.0
 }
 
 test "on any cake, the name of any slice is clear of every topping" (number: u16) {
