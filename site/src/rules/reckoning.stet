@@ -81,6 +81,11 @@ pub fn tally(plan: Plan, cake: Cake, notebook: Notebook, guesses: [Guess]) -> Ta
       and not told.is_guess
   }
 
+  // No guess can talk the player into trusting a plan.
+  claim if result.is_fair() {
+    every child in plan.order { notebook.taste_of(child) is not none }
+  }
+
   claim result.has_guesses
     == any child in plan.order { guess_at(notebook, guesses, child) is not none }
 
