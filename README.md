@@ -24,11 +24,13 @@ Finish with no ropes, and the poster bills you as a marvel. Five stars take a di
 
 "Cut this cake again" is offered after the bow, and between scenes once a slice has been served. It asks for no confirmation. You keep your notes, your guesses and your plan, and the slices, questions and patter start afresh.
 
+In the honest division, as in the chalk, a name that's too long for its slice gets two letters. The cake is drawn a little smaller where that keeps the names off the notch's sign and arrow.
+
 A cake's number is in the address, as in `?cake=12`, so you can send it to a friend. A number always bakes the same cake, and an address without one opens cake 1. "Send for another" is offered between all scenes.
 
 ### Filling in a taste
 
-If you think you know a child's taste, you can write it down without asking. Use "Fill in a taste" in their scene, or "Taste" under their name in the plan, where served children have it too. Pick any of the thirteen tastes from the list. The same list picks another, or clears it.
+If you think you know a child's taste, you can write it down without asking. Use "Fill in a taste" in their scene, or "Taste" under their name in the plan, where served children have it too. Pick any of the thirteen tastes from the list. The same list picks another, or clears it with "no guess".
 
 What you fill in is a *guess*, and the game never says whether it's right. It shows with a question mark on the child's nameplate and in the queue. The plan's figures, and the gauges and the warning beside the knife, go by it, right or wrong, and the plan and the warning say when they rest on one. The children still go by their true tastes, so a guess changes no slice, rope, chalk mark or billing. Nor does it show what Mimi was looking at.
 
@@ -50,7 +52,7 @@ After a bow with under five stars, and never before, the playbill names the slip
 
 ### On a phone
 
-The nameplates grow, and leave out each child's act. A scene leaves out the words of your patter, which open the squabble anyway. On a short screen the queue is one row, without the tastes.
+The nameplates grow, and leave out each child's act. A scene leaves out the words of your patter, which open the squabble anyway. The gauges for a guess take a scroll until the child has had their question. On a short screen the queue is one row, without the tastes.
 
 ## What the browser keeps
 
@@ -91,8 +93,9 @@ The proofs are about the code in site/src/rules, and about calls that return. No
 - Proved: a fib comes out just when a tattler is served after it. From then on no patter works, whether it came before or after. The tattler goes in your notes, and serving adds nothing else to them.
 
 **The forecast is true, and keeps secrets** (`forecast.stet`).
-- Proved: of the children whose tastes you've learned, it names just those whom the slice will leave jealous or shortchanged, and its figures are what serving will give. The exception is when a tattler you haven't unmasked is about to repeat a fib. It then counts on patter that will fail, so it may miss a jealous child, but each warning that it gives still comes true, and it always says that this child may repeat your fib.
-- Proved: it calls no other child jealous or shortchanged. Its warnings, suspicions and figures would be the same if the tastes and tattlers that you haven't learned were different.
+- Proved: of the children whose tastes you've learned or guessed rightly, it names just those whom the slice will leave jealous or shortchanged, and its figures are what serving will give. The exception is when a tattler you haven't unmasked is about to repeat a fib. It then counts on patter that will fail, so it may miss a jealous child, but each warning that it gives still comes true, and it always says that this child may repeat your fib.
+- Proved: it calls no child jealous or shortchanged whose taste is neither learned nor filled in. For a wrong guess it goes by the taste that you wrote, so what it says of that child may be false. That it's what a child with that taste would feel is only tested.
+- Proved: its warnings, suspicions and figures would be the same if the tastes and tattlers that you haven't learned were different, even if that made a guess right or wrong.
 
 **The billing is earned** (`billing.stet`).
 - Proved: you're a marvel just when nobody covets a plate, and get five stars just when the division is fair without patter and you told no fib. A marvel always has more stars than a riot. You're only called a fibber or a humbug if you fibbed, and a great riot takes three or more jealous children.
@@ -102,29 +105,33 @@ The proofs are about the code in site/src/rules, and about calls that return. No
 - Proved: a new plan, a swap, a moved mark and a slice that wasn't planned each give the plan that "The chalk" describes. Serving as planned, cutting again and going back leave it as it is.
 - Proved: chalking changes no slice, rope, note, question or billing, and adds nothing to the list of moves.
 
+**A guess changes nothing else** (`guesses.stet`, `diary.stet`).
+- Proved: filling in a taste costs no question and earns none, changes no slice, rope, note, chalk mark or billing, and adds nothing to the list of moves.
+- Proved: a child whose taste isn't in your notes can be given any taste, or none, and that changes nobody else's. Once their taste is in your notes, it's the one that counts, and filling in does nothing. No move or chalk changes what you wrote.
+
 **The plan's figures are true, and keep secrets** (`reckoning.stet`).
-- Proved: a child has figures just when their taste is in your notes. Their measure, and the bigger slices with theirs, are what serving the plan gives, leaving patter aside. It's called fair just when all seven have figures with no bigger slice.
-- Proved: the figures would be the same if the tastes that you haven't learned were different.
+- Proved: a child has figures just when their taste is in your notes or filled in, and the figures go by that taste. Unless it's a wrong guess, their measure, and the bigger slices with theirs, are what serving the plan gives, leaving patter aside. It's called fair just when all seven have figures with no bigger slice, and none is a guess.
+- Proved: the figures would be the same if the tastes that you haven't learned were different, whatever you've guessed.
 
 **The slip is where five stars were lost** (`slip.stet`, `ending.stet`).
 - Proved: a finished show has a slip just when it earned under five stars. From just before the slip, there's a way to serve the rest that earns five with any patter but a fib. From just after it, no way of going on does.
 - Proved: it's blamed on a fib just when it came with one, and on the cut just when no fair division begins that way. The search for one misses none.
 - Proved: going back takes a bow and a slip. It leaves the earlier slices and their patter, and your notes and questions as they are.
 
-**An evening is kept** (`diary.stet`). What's kept is your plan and the list of your moves, which are made again when you come back.
-- Proved: resuming from that text gives just the evening that wrote it, so the same slices, ropes, notes, questions, plan and bow. Only cutting the cake again gives a child a new question, and that takes a served slice.
+**An evening is kept** (`diary.stet`). What's kept is your plan, your guesses and the list of your moves, which are made again when you come back.
+- Proved: resuming from that text gives just the evening that wrote it, so the same slices, ropes, notes, questions, plan, guesses and bow. Only cutting the cake again gives a child a new question, and that takes a served slice.
 - Proved: any text at all gives either a fresh cake, or the moves that it lists, each of which the rules allow. So no note is false, and the rules about slices and plans hold.
 
 **Only tested:**
-- How each taste measures a slice, on which all the proofs about envy rely, and how slack a slack rope is. `model.tests` plays whole evenings against a plain model of these and of the rules above.
-- That the page hands the rules the child, cut, patter and chalk that you picked, and starts the knife on the mark. After each event of a page test, five claims in `game.stet` check that the knife is at a cut that can be served, that chalking is done between scenes, that the billing is this show's, and that the slip and the honest division are hidden until the bow.
-- That a number always bakes the same cake, for six numbers, and that an evening from before there were plans opens.
-- That the page saves each move and plan under the right cake and reads it back, keeps your name and the sound switch, follows other tabs, and plays on when storage is full.
-- What the page draws and says, including that a child's greeting, answer and motto match their taste, that a complaint quotes the true figures, that a child says when their fib wears thin, and that no fib comes out without a warning beside the patter. That covers the words for the plan, the slip and the verdicts, that the chalk hides no topping or flag, and that the next step is in view at 390 by 800.
+- How each taste measures a slice, on which all the proofs about envy rely, and how slack a slack rope is. `model.tests` plays whole evenings against a plain model of these and of the rules above, and checks the forecast against it with guesses at random.
+- That the page hands the rules the child, cut, patter, chalk and guess that you picked, and starts the knife on the mark. After each event of a page test, five claims in `game.stet` check that the knife is at a cut that can be served, that chalking is done between scenes, that the billing is this show's, and that the slip and the honest division are hidden until the bow.
+- That a number always bakes the same cake, for six numbers, and that an evening from before there were plans or guesses opens.
+- That the page saves each move, plan and guess under the right cake and reads it back, keeps your name and the sound switch, follows other tabs, and plays on when storage is full.
+- What the page draws and says, including that a child's greeting, answer and motto match their taste, that a complaint quotes the true figures, that a child says when their fib wears thin, and that no fib comes out without a warning beside the patter. That covers the words for the plan, the slip and the verdicts, that a guess is shown as one, that the chalk hides no topping or flag, that the honest division's names hide no topping and are clear of the notch's arrow, and that the next step is in view at 390 by 800.
 
 The sounds and the motion of the animations aren't tested.
 
-A cake's list of moves grows by under 500 bytes each time that it's cut. Timed by hand, a cake that had been cut 1,000 times opened without a noticeable wait, but 11,000 times, which about fills the browser's storage, took over 30 seconds. A plan adds about 110 bytes, however long you chalk.
+A cake's list of moves grows by under 500 bytes each time that it's cut. Timed by hand, a cake that had been cut 1,000 times opened without a noticeable wait, but 11,000 times, which about fills the browser's storage, took over 30 seconds. A plan adds about 110 bytes, however long you chalk, and seven guesses add under 300.
 
 Each slip that you went back to is found again when the cake opens. Most take no time that could be measured. The hardest of the 6,090 possible first slices on cakes 1 to 30 added 0.2 seconds for each time that it was gone back to, in a development build.
 
@@ -139,7 +146,7 @@ All of it is in site/src.
 | art/ | The cake, the toppings and the children, and where they stand |
 | playbill/ | The sheet on which the scenes are played |
 | game.stet | The page's state |
-| shelf.stet | Where the browser keeps each cake's moves and plan |
+| shelf.stet | Where the browser keeps each cake's moves, plan and guesses |
 | The other files | The poster, its ropes, knife and chalk, and the band |
 
-It uses Stet's look, dialog, tooltips, icons and data table. It leaves out widgets/shortcuts, since everything can be done with native controls that already have their keys, and widgets/tabs, since switching to the honest division changes the whole poster and not one panel. The plan leaves out extra/sortable, which slides a row into a gap where the plan swaps two, widgets/range_slider, which has two thumbs where the plan has six marks, and extra/data_table, since it's a strip of buttons and a list of sentences.
+It uses Stet's look, dialog, menus, tooltips, icons and data table. It leaves out widgets/combobox, since thirteen tastes need no search, widgets/shortcuts, since everything can be done with native controls that already have their keys, and widgets/tabs, since switching to the honest division changes the whole poster and not one panel. The plan leaves out extra/sortable, which slides a row into a gap where the plan swaps two, widgets/range_slider, which has two thumbs where the plan has six marks, and extra/data_table, since it's a strip of buttons and a list of sentences.
