@@ -67,41 +67,46 @@ Each cake's evening is kept: the slices and their patter, the notes, who has had
 
 ## The rules that it keeps
 
-The proofs are about the code in site/src/rules, and about calls that return. None says that the page can't panic, or what it draws.
+The proofs are about the code in site/src/rules. All the rules below share three gaps:
+- The proofs say what asking, serving, chalking and cutting again each do. That your click leads to the right one, with the question, cut, patter or mark that you picked, is only tested. That goes for the page, and for `diary.stet`, which passes your moves and chalk on.
+- How each taste measures a slice is only tested, and every rule about envy relies on it.
+- No proof says what the page draws or says, or that it can't panic or hang.
 
 **The slices add up to exactly one cake** (`carving.stet`). A cake is 35 slivers, and the knife falls between them.
 - Proved: there's always a sliver left for each waiting child, and the queue holds each of them once. At the end, each child has one slice, and each sliver is in exactly one slice.
-- Proved: a waiting child can be served just those slices that leave a sliver for each of the others, or if they're last, all that's left. The knife's start and its stops are such cuts, and it can swing to any of them.
+- Proved: a waiting child can have any slice that leaves a sliver for each of the others, and the last child gets all that's left. The knife can reach each of those cuts, and no other.
 
 **Each child has a different biggest** (`evening.stet`).
-- Proved: no two children share a taste, and none has another's. Olga goes by weight, Pip by cherries and Tuppence by one of the animals. There are always two different tattlers.
+- Checked as each cake is made, and proved of every cake that passes: no two children share a taste, and none has another's. Olga goes by weight, Pip by cherries and Tuppence by one of the animals. There are always two different tattlers.
 
 **Every cake has an honest division** (`evening.stet`, `envy.stet`).
-- Checked as each cake is made: it comes with a carving in which each child finds their own slice bigger than any other, with no patter. So are its tastes and tattlers. The baker searches until the check passes, and falls back on a handmade cake.
-- Proved: no cake comes into play without passing. Its carving has seven winners and no ties, and leaves no envy, whatever patter goes with it.
-- That the search succeeds is only tested, and so is cutting its answer with the page's controls. In one run outside the browser, it succeeded for every number up to 999,999.
+- Checked as each cake is made: it comes with a division in which each child finds their own slice bigger than any other, with no ties and no patter.
+- Proved: no cake comes into play without passing that check, and its honest division leaves no envy, whatever patter goes with it.
+- The baker searches for a cake that passes, and if it gives up, you get cake 1 again. That the search succeeds is only tested, and so is cutting its answer with the page's controls. In one run outside the browser, it succeeded for every number up to 999,999.
 
 **Every rope follows from tastes you could have discovered** (`envy.stet`, `hope.stet`, `show.stet`).
-- Proved: a child has one rope to each plate that's bigger, by their taste, than the patter makes their own seem, and has no others. Patter never causes envy.
+- Proved: a child has one rope to each plate that beats their own, by their taste and allowing for patter. They have no other ropes, and patter never causes envy.
 - Proved: at most one slice in a night seems unbeatable, and it takes a fib. Every other child has a rope to any plate that's more than twice as big as their own.
-- Proved: a served child's ropes are taut. A waiting child's hope is the best of all the slices that they could still be served, and their rope is slack just when one of those would match the plate. The ropes that snap are just those whose plates are no longer coveted.
-- Proved: each child will answer a question before the first cut, and asking costs no cake and nobody else's question. Asking for a taste puts the true one in your notes, and no other question does. Asking for a spot gets one, and asking for a tattler gets a new one until both are in your notes. The reply is to the question that was just put, no note is ever false, and no innocent child is unmasked.
+- Proved: a served child's ropes are taut. A waiting child's rope is slack just when some slice that they could still be served would match the plate. A rope snaps just when its plate is no longer coveted.
+- Proved: you can ask all seven children before the first cut. Asking costs no cake, and nobody else's question.
+- Proved: a child answers the question that was just put, and no note is ever false. Only asking for their taste puts it in your notes. Asking for a tattler unmasks a new one until you know both, and never an innocent child.
 - Proved: cutting a cake again keeps the cake, its tastes and tattlers, and your notes. The slices, questions and patter start afresh.
 
 **Patter does what the playbill says** (`patter.stet`, `show.stet`).
 - Proved: serving records the slice and the patter that it's given, and keeps the earlier ones. Praise, secrets and fibs add just what "How to play" says, and only to the slice that they came with.
 - Proved: a fib comes out just when a tattler is served after it. From then on no patter works, whether it came before or after. The tattler goes in your notes, and serving adds nothing else to them.
 
-**The forecast is true, and keeps secrets** (`forecast.stet`).
-- Proved: of the children whose tastes you've learned or guessed rightly, it names just those whom the slice will leave jealous or shortchanged, and its figures are what serving will give. The exception is when a tattler you haven't unmasked is about to repeat a fib. It then counts on patter that will fail, so it may miss a jealous child, but each warning that it gives still comes true, and it always says that this child may repeat your fib.
-- Proved: it calls no child jealous or shortchanged whose taste is neither learned nor filled in. For a wrong guess it goes by the taste that you wrote, so what it says of that child may be false. That it's what a child with that taste would feel is only tested.
-- Proved: its warnings, suspicions and figures would be the same if the tastes and tattlers that you haven't learned were different, even if that made a guess right or wrong.
+**The warning beside the knife is true, and keeps secrets** (`forecast.stet`).
+- Proved: if you've learned a child's taste or guessed it rightly, the warning names them just when this slice would leave them jealous, or waiting with a taut rope. Their gauges show what serving will give.
+- There's one exception. If a tattler you haven't unmasked is about to repeat a fib, the warning and the gauges count on patter that will fail, and may miss a jealous child. Proved: it then says that this child may repeat your fib, and the trouble that it does name still comes true.
+- Proved: it predicts nothing about how a child will feel if their taste is unknown. It takes a wrong guess at its word, so what it says of that child may be false. That it's what a child with that taste would feel is only tested.
+- Proved: the warning and the gauges give away no taste or tattler that you haven't learned, nor whether a guess is right.
 
 **The billing is earned** (`billing.stet`).
 - Proved: you're a marvel just when nobody covets a plate, and get five stars just when the division is fair without patter and you told no fib. A marvel always has more stars than a riot. You're only called a fibber or a humbug if you fibbed, and a great riot takes three or more jealous children.
 
 **A plan is exactly one cake** (`plan.stet`, `diary.stet`).
-- Proved: every plan gives each child one slice of a sliver or more, and ends at the notch. An evening's plan begins with its served slices, and its next slice can be served.
+- Proved: every plan gives each child one slice of a sliver or more, and ends at the notch. It begins with the slices that you've served, and its next slice can always be served.
 - Proved: a new plan, a swap, a moved mark and a slice that wasn't planned each give the plan that "The chalk" describes. Serving as planned, cutting again and going back leave it as it is.
 - Proved: chalking changes no slice, rope, note, question or billing, and adds nothing to the list of moves.
 
@@ -110,21 +115,22 @@ The proofs are about the code in site/src/rules, and about calls that return. No
 - Proved: a child whose taste isn't in your notes can be given any taste, or none, and that changes nobody else's. Once their taste is in your notes, it's the one that counts, and filling in does nothing. No move or chalk changes what you wrote.
 
 **The plan's figures are true, and keep secrets** (`reckoning.stet`).
-- Proved: a child has figures just when their taste is in your notes or filled in, and the figures go by that taste. Unless it's a wrong guess, their measure, and the bigger slices with theirs, are what serving the plan gives, leaving patter aside. It's called fair just when all seven have figures with no bigger slice, and none is a guess.
-- Proved: the figures would be the same if the tastes that you haven't learned were different, whatever you've guessed.
+- Proved: a child has figures just when their taste is in your notes or filled in, and the figures go by that taste. Unless it's a wrong guess, they're what serving the plan would give, leaving patter aside.
+- Proved: the plan is called fair just when all seven have told you their tastes and are content. Its count of content, jealous and unknown children is only tested.
+- Proved: the figures give away no taste that you haven't learned, nor whether a guess is right.
 
 **The slip is where five stars were lost** (`slip.stet`, `ending.stet`).
 - Proved: a finished show has a slip just when it earned under five stars. From just before the slip, there's a way to serve the rest that earns five with any patter but a fib. From just after it, no way of going on does.
-- Proved: it's blamed on a fib just when it came with one, and on the cut just when no fair division begins that way. The search for one misses none.
+- Proved: the slip is blamed on a fib just when it came with one, and on the cut just when no fair division at all begins that way.
 - Proved: going back takes a bow and a slip. It leaves the earlier slices and their patter, and your notes and questions as they are.
 
 **An evening is kept** (`diary.stet`). What's kept is your plan, your guesses and the list of your moves, which are made again when you come back.
-- Proved: resuming from that text gives just the evening that wrote it, so the same slices, ropes, notes, questions, plan, guesses and bow. Only cutting the cake again gives a child a new question, and that takes a served slice.
-- Proved: any text at all gives either a fresh cake, or the moves that it lists, each of which the rules allow. So no note is false, and the rules about slices and plans hold.
+- Proved: what's kept gives back the same slices, ropes, notes, questions, plan, guesses and bow. Only cutting the cake again gives a child a new question, and that takes a served slice.
+- Proved: even if what's kept is damaged, you get either a fresh cake or an evening that could have been played. So no note is false, and the rules about slices and plans hold.
 
-**Only tested:**
-- How each taste measures a slice, on which all the proofs about envy rely, and how slack a slack rope is. `model.tests` plays whole evenings against a plain model of these and of the rules above, and checks the forecast against it with guesses at random.
-- That the page hands the rules the child, cut, patter, chalk and guess that you picked, and starts the knife on the mark. After each event of a page test, five claims in `game.stet` check that the knife is at a cut that can be served, that chalking is done between scenes, that the billing is this show's, and that the slip and the honest division are hidden until the bow.
+**Also only tested:**
+- How slack a slack rope is. `model.tests` plays whole evenings against a plain model of that, the tastes, the ropes and the billing, and checks the warning against it with guesses at random.
+- That the page fills in the taste that you picked, and starts the knife on the mark. After each event of a page test, five claims in `game.stet` check that the knife is at a cut that can be served, that chalking is done between scenes, that the billing is this show's, and that the slip and the honest division are hidden until the bow.
 - That a number always bakes the same cake, for six numbers, and that an evening from before there were plans or guesses opens.
 - That the page saves each move, plan and guess under the right cake and reads it back, keeps your name and the sound switch, follows other tabs, and plays on when storage is full.
 - What the page draws and says, including that a child's greeting, answer and motto match their taste, that a complaint quotes the true figures, that a child says when their fib wears thin, and that no fib comes out without a warning beside the patter. That covers the words for the plan, the slip and the verdicts, that a guess is shown as one, that the chalk hides no topping or flag, that the honest division's names hide no topping and are clear of the notch's arrow, and that the next step is in view at 390 by 800.
