@@ -42,3 +42,37 @@ README.md names both of these gaps, so I haven't counted them as bugs.
 
 - **Should the plan say when it isn't being kept?** With storage full, I chalked a plan and filled in a taste there, and the plan's sheet gave no warning. It showed only back at the queue. A reload lost both.
 - **Should the player be told when a kept evening can't be read?** One that's cut short, or has one guess at a taste that doesn't exist, opens as a fresh cake without a word. Its slices and notes are gone, and the next save writes over it. I only got there by editing storage.
+
+## 2027-01-08, at fcecde8
+
+The code is the same as in the review above, so its four bugs still stand. This one looked elsewhere.
+
+### What I tried
+
+All of it was on the built page in Chromium.
+
+- Whether anything hides a topping, with all seven flags planted on cakes 2 to 120. Whether each of the knife's places and each chalk mark can be pressed on cakes 2 to 150, at 1366 by 768 and 390 by 800. Whether every rope can be seen.
+- Two tabs serving at the same instant, a tab brought back by Back after the other had played on, and storage that fills and then has room again. Back and Forward during a scene and with the figures open.
+- Double clicks on the buttons that serve, bow, go back, cut again and change cakes. None did harm, though "Send for another" goes on two cakes. A held Enter, a drag let go over "Cut and serve", and pressing + as the warning grows.
+- Tabbing through every sheet at six sizes. A phone on its side, a tablet, dark mode, forced colors and reduced motion. The serving animation in stills, and that notes are played only while the sound is on. I didn't listen to them.
+- Baking 2,000 cakes in the page, from 2 to 999,999. The slowest took 0.06 seconds, and none fell back on cake 1.
+
+No proved rule failed.
+
+### Bugs, worst first
+
+1. **A tab that once found storage full wipes out what another tab has saved since.** It's rare, since storage has to fill and then have room again.
+   - Input: open a fresh cake 1 in tabs A and B, and fill the site's storage with other keys. In A, ask Pip's taste and press "Not yet". A says that it won't keep the evening. Remove one of the other keys. In B, ask Olga's taste, serve Pip 5, Lofty 9, Olga 15, Presto 19, Tuppence 23, Cinder 27 and Mimi 35, and bow. A reload of B keeps its five stars. In A, press "Chalk a plan".
+   - Right: B's saved evening survives. README.md says that two tabs on one cake follow each other's moves, and that chalking changes no slice, note or billing. A's warning put only A's own unsaved question at risk.
+   - Seen: A follows none of B's moves, and its chalk sends B back to a whole cake without a word. The seven slices, the five stars and Olga's note are gone, and a reload doesn't bring them back.
+
+2. **A flag can hide a topping, even the one that its child counts.**
+   - Input: on a fresh cake 19, at 1366 by 768 or 390 by 800, call Pip and ask "Which bit would suit you?". Count the cherries. Or on cake 2, where Presto counts stars, ask Presto the same.
+   - Right: all 13 cherries, or all 9 stars, can still be seen. Counting them is how a player chooses a cut, and the chalk and the honest division take care to hide none.
+   - Seen: Pip's flag wholly covers a cherry, so the cake shows 12. Presto's covers all but a speck of a star, so it shows 8. The flag is still there after cutting the cake again and reloading. With all seven flags planted, one covers over four fifths of some topping on 41 of cakes 2 to 120. The figures beside the knife and in the plan do count what's hidden.
+
+### For the owner to decide
+
+- **Should the warning say "No trouble" when a riot is certain?** On cake 1, ask all seven tastes, and serve Pip 5, Lofty 9, Olga 15, Presto 19 and Tuppence 23 with praise. With Cinder's knife at 24, it says "No trouble, going by your notes." But Mimi must then get the other 4 candles to Cinder's 1, and it ends in a riot with two stars. It says the same of giving Tuppence the first 5 slivers, which have no elephant. That's within README.md's rule, since the warning goes by this slice alone.
+- **Should a scroll that starts on the slider move the knife?** At 390 by 800, fill in "most cherries" for Pip, and swipe up from the right of the slider to reach the gauges. The sheet scrolls, and the knife jumps from 5 to 24. A plain slider does the same in Chromium, so I haven't counted it as a bug.
+- **Should a plate's contents be readable by touch?** With a mouse, resting on a served child lists what's on their plate. At 390 by 800, neither a tap nor a long press does, and the slice is drawn too small to count its toppings easily.
