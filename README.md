@@ -16,6 +16,8 @@ Slices come off clockwise from the notch, and you choose who steps up for each.
 2. **Swing the knife.** Drag its handle, drag on the cake, or use the slider. The playbill warns you of trouble, but only from the tastes that you've learned or filled in. Once you've fibbed, it also warns of anyone who might be a tattler.
 3. **Pick your patter.** Praise makes a slice seem a quarter bigger. One secret doubles it, two secrets add half each, and three are worth nothing. These round down. One fib makes its slice unbeatable, two fibs double each of theirs, and three or more add nothing. Twice nothing is nothing. Secrets and fibs are counted apart, and a new one weakens the earlier ones of its kind at once. If a tattler is served after a fib, even a worn-out one, they repeat it, and then none of the night's patter works. That tattler goes in your notes.
 
+A double click or tap on a child, a question or a taste does just what a single one does. For half a second, a press on that same spot is ignored.
+
 A rope runs from each child to every plate that seems bigger than their own. A tie is a win: it's no cause for envy, and five stars allow it.
 
 A waiting child's plate is empty, so they have ropes too. Their *hope* is the best slice, by their taste, that they could still be served, at any place in the order, with at least a sliver for every other waiting child. Their rope tightens as their hope falls, and is taut once the plate is bigger. A tie leaves it slack. The playbill's warning and the child's complaint go by the same figure, while "Left on the stand" measures the whole stand.
@@ -131,6 +133,7 @@ The proofs are about the code in site/src/rules. All the rules below share three
 **Also only tested:**
 - How slack a slack rope is. `model.tests` plays whole evenings against a plain model of that, the tastes, the ropes and the billing, and checks the warning against it with guesses at random.
 - That the page fills in the taste that you picked, and starts the knife on the mark. After each event of a page test, five claims in `game.stet` check that the knife is at a cut that can be served, that chalking is done between scenes, that the billing is this show's, and that the slip and the honest division are hidden until the bow.
+- That a double press does just what a single one does, on each child, question, patter and taste, at three screen sizes.
 - That a number always bakes the same cake, for six numbers, and that an evening from before there were plans or guesses opens.
 - That the page saves each move, plan and guess under the right cake and reads it back, keeps your name and the sound switch, follows other tabs, and plays on when storage is full.
 - What the page draws and says, including that a child's greeting, answer and motto match their taste, that a complaint quotes the true figures, that a child says when their fib wears thin, and that no fib comes out without a warning beside the patter. That covers the words for the plan, the slip and the verdicts, that a guess is shown as one, that the chalk hides no topping or flag, that the honest division's names hide no topping and are clear of the notch's arrow, and that the next step is in view at 390 by 800.
@@ -153,6 +156,7 @@ All of it is in site/src.
 | playbill/ | The sheet on which the scenes are played |
 | game.stet | The page's state |
 | shelf.stet | Where the browser keeps each cake's moves, plan and guesses |
+| presses.stet | The shield that takes the second half of a double press |
 | The other files | The poster, its ropes, knife and chalk, and the band |
 
 It uses Stet's look, dialog, menus, tooltips, icons and data table. It leaves out widgets/combobox, since thirteen tastes need no search, widgets/shortcuts, since everything can be done with native controls that already have their keys, and widgets/tabs, since switching to the honest division changes the whole poster and not one panel. The plan leaves out extra/sortable, which slides a row into a gap where the plan swaps two, widgets/range_slider, which has two thumbs where the plan has six marks, and extra/data_table, since it's a strip of buttons and a list of sentences.

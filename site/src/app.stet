@@ -2,6 +2,7 @@
 import widgets/tooltips
 import ./game
 import ./playbill/playbill { Playbill }
+import ./presses { Shield }
 import ./script/notices { boast }
 import ./stage { Stage }
 
@@ -15,6 +16,7 @@ view Page() {
     </div>
     <Playbill key={game.cake_number}/>
     if game.billing is not none { <div class="press"></div> }
+    <Shield/>
     <tooltips.Tooltips/>
   </main>
 }

@@ -89,6 +89,20 @@ test "a double tap on a taste fills it in, and two quick taps on + both count" {
   expect desk.tab.value("Knife") == "12"
 }
 
+test "the slider takes a press at once beside where a question was, and a moment later under it" {
+  set_time_limit(120s)
+  desk = open_on(each(Device.laptop, :phone))
+  desk.tab.click("Call Pip")
+  question = desk.tab.bounding_box("Which bit would suit you?")
+  desk.press(question, 1)
+  slider = desk.tab.bounding_box("Knife")
+  desk.press(BoundingBox { ..slider, width: 4.0 }, 1)
+  expect desk.tab.value("Knife") == "1"
+  wait(500ms)
+  desk.press(question, 1)
+  expect desk.tab.value("Knife") == "15"
+}
+
 // Each kind of control that can bring the slider or the cake under the pointer, and the way to it.
 table Control   | selector: Str    | way: List<Text> {
   booth         | ".booth-button"  | []

@@ -7,6 +7,7 @@ import ./division { HonestDivision, Names, Wedges }
 import ./game
 import ./knife { ChalkArea, Knife, SwingArea }
 import ./notch { NotchLine, NotchSign }
+import ./presses
 import ./reprint { Banner, Medallion }
 import ./rules/billing { Billing }
 import ./rules/cake { Cake, sliver_count }
@@ -110,6 +111,9 @@ view BoothButton(show: Show, child: Child) {
     data-tip={@plate}
     style.left="{100.0 * booth_of(child).x / stage_width}%"
     style.top="{100.0 * booth_of(child).y / stage_height}%"
-    on.click={game.call_up(child)}
+    on.click={
+      game.call_up(child)
+      presses.shield(event)
+    }
   ></button>
 }

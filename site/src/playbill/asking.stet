@@ -1,5 +1,6 @@
 // The first part of a scene, in which the child takes a question.
 import ../game
+import ../presses
 import ../rules/cast { Child }
 import ../rules/notebook { Question }
 import ../script/interview { greeting, reply, use_of, wording_of }
@@ -25,6 +26,7 @@ pub view Asking(child: Child) {
               aria-label={wording_of(question)}
               on.click={
                 game.ask(question)
+                presses.shield(event)
                 Window.focus("reply")
               }
             >

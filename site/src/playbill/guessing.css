@@ -22,6 +22,7 @@
   background: var(--white);
 }
 
+.options { display: contents }
 :global(.tastes [role="option"]) { padding: 0.5em; border: 0; box-shadow: none; white-space: nowrap }
 :global(.tastes [role="option"]:focus) { background: #ffe19a }
 p { grid-area: 1 / 1 / 2 / 3; padding: 0.3em; color: var(--red); font-weight: 700; text-align: center }

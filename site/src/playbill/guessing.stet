@@ -2,6 +2,7 @@
 import icons { Icon }
 import widgets/menus
 import ../game
+import ../presses
 import ../rules/cast { Child }
 import ../rules/taste { Taste }
 
@@ -21,15 +22,18 @@ pub view TastePicker(child: Child, children: view()) {
         children()
         <Icon name={icons.chevron_down}/>
       }
-      <p aria-hidden="true">"{child.called} wants…"</p>
-      <menus.Option selected={@guess is none} on.click={game.fill_in(child, none)}>
-        "no guess"
-      </menus.Option>
-      for taste in Taste.all {
-        <menus.Option selected={@guess == taste} on.click={game.fill_in(child, taste)}>
-          {taste.motto}
+      // An option doesn't say where it was clicked, so this hears the click too.
+      <div class="options" role="presentation" on.click={presses.shield(event)}>
+        <p aria-hidden="true">"{child.called} wants…"</p>
+        <menus.Option selected={@guess is none} on.click={game.fill_in(child, none)}>
+          "no guess"
         </menus.Option>
-      }
+        for taste in Taste.all {
+          <menus.Option selected={@guess == taste} on.click={game.fill_in(child, taste)}>
+            {taste.motto}
+          </menus.Option>
+        }
+      </div>
     </menus.Select>
   }
 }

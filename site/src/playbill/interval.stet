@@ -2,6 +2,7 @@
 import ../art/faces { Portrait }
 import ../booth { mood_of }
 import ../game
+import ../presses
 import ../rules/cast { child_count }
 import ../shelf
 import ./chalking { ChalkButton }
@@ -54,7 +55,14 @@ view Queue() {
   <div class="queue">
     for child in game.show.carving.waiting {
       is_next = game.next_in_plan?.owner == child
-      <button class="caller" class.next={is_next} on.click={game.call_up(child)}>
+      <button
+        class="caller"
+        class.next={is_next}
+        on.click={
+          game.call_up(child)
+          presses.shield(event)
+        }
+      >
         <Portrait child={child} mood={mood_of(game.show, child)}/>
         {child.called}
         if game.guess_at(child) is some(guess) {
