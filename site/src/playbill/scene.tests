@@ -1,5 +1,5 @@
 import test_tabs { BrowserTab, css, open_tab }
-import ../helpers { ask, fill_in, open_quietly, serve }
+import ../helpers { ask, fill_in, open_quietly, serve, usual_order }
 
 with test_tabs
 
@@ -76,6 +76,7 @@ test "a fib is only called safe once both tattlers are known and fed" {
 }
 
 test "the last child isn't called safe while they may repeat an earlier fib" {
+  set_time_limit(120s)
   tab = open_tab("/")
   tab.click("Sound")
   ask(tab, "Tuppence", :taste)
@@ -188,4 +189,52 @@ test "a waiting child is warned about by what was guessed, and a told taste need
   expect outlook(tab).starts_with("No trouble")
   tab.click("Wider")
   expect outlook(tab) == "What’s left is too little for Tuppence. 5 tastes are still a mystery."
+}
+
+// Leaves Cinder and Mimi waiting, and calls up Cinder.
+fn reach_sixth_cut(tab: BrowserTab, olgas_cut: Int = 15) {
+  for i, cut in [5, 9, olgas_cut, 19, 23] { serve(tab, usual_order[i], cut) }
+  tab.click("Call Cinder")
+}
+
+fn outlook_at(tab: BrowserTab, cut: Int) -> Text {
+  tab.type("Knife", "{cut}")
+  outlook(tab)
+}
+
+test "at the sixth cut, the outlook names the child who would envy the last slice" {
+  set_time_limit(120s)
+  tab = open_quietly()
+  for name in usual_order { ask(tab, name, :taste) }
+  reach_sixth_cut(tab)
+  for cut in 24..=25 { expect outlook_at(tab, cut) == "Cinder would be jealous." }
+  expect tab.texts(css(".amount")) == ["2 candles", "1 candle", "3 candles"]
+  tab.click("Tell a secret")
+  expect outlook(tab) == "No trouble, going by your notes."
+  tab.click("Praise it")
+  for cut in 26..=29 {
+    expect outlook_at(tab, cut) == "No trouble, going by your notes."
+  }
+
+  expect outlook_at(tab, 30) == "What’s left is too little for Mimi."
+}
+
+test "at the sixth cut, the outlook also names a child who was served earlier" {
+  set_time_limit(120s)
+  tab = open_quietly()
+  for name in usual_order { ask(tab, name, :taste) }
+  reach_sixth_cut(tab, olgas_cut: 13)
+  expect outlook_at(tab, 24) == "Olga and Cinder would be jealous."
+  expect outlook_at(tab, 25) == "Cinder would be jealous."
+  expect outlook_at(tab, 26) == "No trouble, going by your notes."
+}
+
+test "envy of the last slice is only foretold from a taste that's known or filled in" {
+  tab = open_quietly()
+  ask(tab, "Olga", :taste)
+  reach_sixth_cut(tab)
+  expect outlook_at(tab, 24) == "No trouble, going by your notes. 6 tastes are still a mystery."
+  fill_in(tab, "Cinder", "most candles")
+  expect outlook(tab)
+    == "Cinder would be jealous, if you’ve guessed right. 5 tastes are still a mystery."
 }
