@@ -1,5 +1,6 @@
 // What the player's notes and guesses say about a slice that hasn't been cut yet. It gives away no
 // taste and no tattler that they haven't learned, nor whether a guess is right.
+import ./cake { sliver_count }
 import ./cast { Child, children_where }
 import ./envy { exposure_only_adds_envy, is_jealous, is_shortchanged }
 import ./guesses { Guess, guess_at, supposed_taste }
@@ -156,6 +157,32 @@ pub proof fn warnings_come_true(
   claim if told.shortchanged.has(named) { is_shortchanged(served, named) }
 
   exposure_only_adds_envy(show.rehearse(child, cut, patter), served, named)
+}
+
+// The sixth cut settles the last slice too, so the ending holds no surprise for a child who has a
+// plate, unless a later word weakens their patter. No later word can save one who is named.
+pub proof fn sixth_warning_foretells_the_ending(
+  show: Show,
+  guesses: [Guess],
+  child: Child,
+  cut: Int,
+  patter: Patter,
+  last: Child,
+  last_patter: Patter,
+  named: Child,
+) {
+  require show.carving.waiting.size == 2 and show.carving.allows(child, cut)
+  require show.carving.waiting.has(last) and last != child and last != named
+  require supposed_taste(show.notebook, guesses, named) == show.evening.taste_of(named)
+
+  spec is_named = forecast(show, guesses, child, cut, patter).jealous.has(named)
+  spec expected = show.rehearse(child, cut, patter)
+  spec ending =
+    show.after_serving(child, cut, patter).after_serving(last, sliver_count, last_patter)
+  claim if is_named { is_jealous(ending, named) }
+  claim if is_jealous(ending, named) {
+    is_named or ending.belief_of(named) != expected.belief_of(named)
+  }
 }
 
 // The player can't tell these shows apart, though unlearned tastes and tattlers may differ.

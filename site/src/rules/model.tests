@@ -98,6 +98,13 @@ fn Model.tension(self, child: Child, rival: Plate) -> Int? {
   if 100 * wanted > percent * size_by(taste, own.piece) { 100 } else { none }
 }
 
+// Once six are served, whether one of them would rather have what's left for the last child.
+fn Model.envies_the_rest(self, child: Child) -> Bool {
+  @plates.size == 6
+    and @plates.any(plate => plate.child == child)
+    and @tension(child, Plate { child, piece: @stand, patter: :praise }) == 100
+}
+
 fn Model.ropes(self) -> List<Rope> {
   var strung = List<Rope>()
   for child in Child.all {
@@ -186,8 +193,9 @@ test "the forecast names whoever would be upset if the guesses were right" (numb
     expect show.serve(child, cut, patter)
 
     taut = model.ropes().filter(rope => rope.tension == 100).map(rope => rope.child)
-    upset =
-      Child.all.filter(other => taut.has(other) and (told.has(other) or model.supposed.has(other)))
+    upset = Child.all
+      .filter(other => told.has(other) or model.supposed.has(other))
+      .filter(other => taut.has(other) or model.envies_the_rest(other))
     expect expected.jealous == upset.filter(other => show.carving.has_served(other))
     expect expected.shortchanged == upset.filter(other => show.carving.waiting.has(other))
   }
