@@ -16,6 +16,8 @@ Slices come off clockwise from the notch, and you choose who steps up for each.
 2. **Swing the knife.** Drag its handle, drag on the cake, or use the slider. The playbill warns you of trouble, but only from the tastes that you've learned or filled in. Once you've fibbed, it also warns of anyone who might be a tattler.
 3. **Pick your patter.** Praise makes a slice seem a quarter bigger. One secret doubles it, two secrets add half each, and three are worth nothing. These round down. One fib makes its slice unbeatable, two fibs double each of theirs, and three or more add nothing. Twice nothing is nothing. Secrets and fibs are counted apart, and a new one weakens the earlier ones of its kind at once. If a tattler is served after a fib, even a worn-out one, they repeat it, and then none of the night's patter works. That tattler goes in your notes.
 
+The warning goes by the slice under the knife alone, so "No trouble" doesn't promise that the rest can still be shared fairly. The sixth cut is the exception, since it makes the last slice too. The warning then also names each of the six with a plate who would envy that one. It goes by the patter as it stands once the sixth slice is served, so it doesn't allow for the last child's patter, or for their repeating a fib.
+
 A double click or tap on a child, a question or a taste does just what a single one does. For half a second, a press on that same spot is ignored.
 
 A rope runs from each child to every plate that seems bigger than their own. A tie is a win: it's no cause for envy, and five stars allow it.
@@ -99,7 +101,8 @@ The proofs are about the code in site/src/rules. All the rules below share three
 - Proved: a fib comes out just when a tattler is served after it. From then on no patter works, whether it came before or after. The tattler goes in your notes, and serving adds nothing else to them.
 
 **The warning beside the knife is true, and keeps secrets** (`forecast.stet`).
-- Proved: if you've learned a child's taste or guessed it rightly, the warning names them just when this slice would leave them jealous, or waiting with a taut rope. Their gauges show what serving will give.
+- Proved: if you've learned a child's taste or guessed it rightly, the warning names them just when this slice would leave them jealous, or waiting with a taut rope, or at the sixth cut, with a plate and envious of the last slice. Their gauges show what serving will give.
+- Proved: such a child who is named as jealous at the sixth cut does end the evening jealous, whatever is said next. One with a plate who isn't named ends it content, unless the last child's patter or a repeated fib weakens their own.
 - There's one exception. If a tattler you haven't unmasked is about to repeat a fib, the warning and the gauges count on patter that will fail, and may miss a jealous child. Proved: it then says that this child may repeat your fib, and the trouble that it does name still comes true.
 - Proved: it predicts nothing about how a child will feel if their taste is unknown. It takes a wrong guess at its word, so what it says of that child may be false. That it's what a child with that taste would feel is only tested.
 - Proved: the warning and the gauges give away no taste or tattler that you haven't learned, nor whether a guess is right.

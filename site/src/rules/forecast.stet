@@ -6,7 +6,7 @@ import ./envy { exposure_only_adds_envy, is_jealous, is_shortchanged }
 import ./guesses { Guess, guess_at, supposed_taste }
 import ./patter { Patter }
 import ./show { Show }
-import ./supposing { is_jealous_by, is_shortchanged_by, plate_size_by }
+import ./supposing { envies_last_slice_by, is_jealous_by, is_shortchanged_by, plate_size_by }
 import ./taste { Taste }
 
 // The slice and its rivals, by the measure of the child who would get it.
@@ -21,6 +21,7 @@ pub data Scales {
 
 pub data Forecast {
   scales: Scales?,
+  // The sixth cut makes the last slice too, so this then has those who would envy that one.
   jealous: List<Child>,
   shortchanged: List<Child>,
   unknown: List<Child>,
@@ -33,6 +34,15 @@ pub data Forecast {
 // The player goes by a taste that this child doesn't have.
 spec fn is_misjudged(show: Show, guesses: [Guess], child: Child) -> Bool {
   guess_at(show.notebook, guesses, child) is some(guess) and guess != show.evening.taste_of(child)
+}
+
+// By their true taste, the child is jealous, or is bound to be once the last slice is served.
+spec fn is_bound_to_envy(show: Show, child: Child) -> Bool {
+  if show.carving.waiting.size != 1 or not show.carving.has_served(child) {
+    return is_jealous(show, child)
+  }
+
+  is_jealous(show, child) or envies_last_slice_by(show, show.evening.taste_of(child), child)
 }
 
 // Whether the forecast says all that's true of the show by the notes and guesses, and no more.
@@ -48,7 +58,9 @@ spec fn Forecast.describes(self, show: Show, guesses: [Guess], child: Child) -> 
 // A guess is taken at its word, right or wrong.
 spec fn Forecast.goes_by(self, show: Show, guesses: [Guess], child: Child) -> Bool {
   supposed = supposed_taste(show.notebook, guesses, child)
-  @jealous.has(child) == (supposed is some(taste) and is_jealous_by(show, taste, child))
+  @jealous.has(child)
+      == (supposed is some(taste)
+        and (is_jealous_by(show, taste, child) or envies_last_slice_by(show, taste, child)))
     and @shortchanged.has(child)
       == (supposed is some(taste) and is_shortchanged_by(show, taste, child))
     and @unknown.has(child) == (supposed is none)
@@ -58,7 +70,7 @@ spec fn Forecast.goes_by(self, show: Show, guesses: [Guess], child: Child) -> Bo
 spec fn Forecast.is_right_about(self, show: Show, guesses: [Guess], child: Child) -> Bool {
   is_known = supposed_taste(show.notebook, guesses, child) is not none
   is_misjudged(show, guesses, child)
-    or (@jealous.has(child) == (is_known and is_jealous(show, child))
+    or (@jealous.has(child) == (is_known and is_bound_to_envy(show, child))
       and @shortchanged.has(child) == (is_known and is_shortchanged(show, child)))
 }
 
@@ -109,7 +121,8 @@ fn describe(after: Show, guesses: [Guess], child: Child) -> Forecast {
   Forecast {
     scales: supposed_taste(notebook, guesses, child).map(taste => scales(after, child, taste)),
     jealous: children_where(other => {
-      supposed_taste(notebook, guesses, other) is some(taste) and is_jealous_by(after, taste, other)
+      supposed_taste(notebook, guesses, other) is some(taste)
+        and (is_jealous_by(after, taste, other) or envies_last_slice_by(after, taste, other))
     }),
     shortchanged: children_where(other => {
       supposed_taste(notebook, guesses, other) is some(taste)
@@ -153,7 +166,7 @@ pub proof fn warnings_come_true(
 
   spec told = forecast(show, guesses, child, cut, patter)
   spec served = show.after_serving(child, cut, patter)
-  claim if told.jealous.has(named) { is_jealous(served, named) }
+  claim if told.jealous.has(named) { is_bound_to_envy(served, named) }
   claim if told.shortchanged.has(named) { is_shortchanged(served, named) }
 
   exposure_only_adds_envy(show.rehearse(child, cut, patter), served, named)
@@ -183,6 +196,40 @@ pub proof fn sixth_warning_foretells_the_ending(
   claim if is_jealous(ending, named) {
     is_named or ending.belief_of(named) != expected.belief_of(named)
   }
+
+  if forecast(show, guesses, child, cut, patter) returns told
+      and show.rehearse(child, cut, patter) returns rehearsed
+      and show.after_serving(child, cut, patter) returns served
+      and served.after_serving(last, sliver_count, last_patter) returns over {
+    prove served.carving.waiting.size == 1 and served.carving.allows(last, sliver_count)
+    prove served.carving.has_served(named)
+    prove told.is_right_about(rehearsed, guesses, named)
+    warnings_come_true(show, guesses, child, cut, patter, named)
+    last_slice_is_envied_as_foreseen(served, over, last, last_patter, named)
+    prove every plate: Child {
+      rehearsed.plate_size(named, plate) == served.plate_size(named, plate)
+    }
+  }
+}
+
+proof fn last_slice_is_envied_as_foreseen(
+  show: Show,
+  ending: Show,
+  last: Child,
+  patter: Patter,
+  judge: Child,
+) {
+  require show.carving.allows(last, sliver_count) and show.carving.has_served(judge)
+  require show.after_serving(last, sliver_count, patter) returns _
+  require identical(ending, show.after_serving(last, sliver_count, patter))
+  claim show.plate_size(judge, last) == 0
+  claim ending.plate_size(judge, last) == show.evening.taste_of(judge).measure(show.leftovers())
+  claim every plate: Child {
+    plate == last or ending.plate_size(judge, plate) == show.plate_size(judge, plate)
+  }
+
+  claim Int(ending.belief_of(judge)) <= Int(show.belief_of(judge))
+  claim if is_bound_to_envy(show, judge) { is_jealous(ending, judge) }
 }
 
 // The player can't tell these shows apart, though unlearned tastes and tattlers may differ.
@@ -208,6 +255,7 @@ proof fn child_feels_alike(a: Show, b: Show, taste: Taste, child: Child) {
   }
 
   claim is_jealous_by(a, taste, child) == is_jealous_by(b, taste, child)
+  claim envies_last_slice_by(a, taste, child) == envies_last_slice_by(b, taste, child)
   claim is_shortchanged_by(a, taste, child) == is_shortchanged_by(b, taste, child)
 }
 

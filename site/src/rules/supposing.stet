@@ -24,6 +24,14 @@ pub fn is_jealous_by(show: Show, taste: Taste, child: Child) -> Bool {
   Child.all.any(plate => plate_size_by(show, taste, plate) > limit)
 }
 
+// Once only one child waits, what's on the stand is their slice. This is whether a child who has a
+// plate would envy it, by the patter as it stands.
+pub fn envies_last_slice_by(show: Show, taste: Taste, child: Child) -> Bool {
+  if show.carving.waiting.size != 1 or not show.carving.has_served(child) { return false }
+  limit = show.belief_of(child).tolerates(plate_size_by(show, taste, child)) else return false
+  taste.measure(show.leftovers()) > limit
+}
+
 pub fn is_shortchanged_by(show: Show, taste: Taste, child: Child) -> Bool {
   claim if taste == show.evening.taste_of(child) { result == is_shortchanged(show, child) }
 
