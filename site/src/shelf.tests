@@ -1,9 +1,10 @@
-import test_tabs { css, open_tab }
+import test_tabs { BrowserTab, css, open_tab }
 import ./helpers { ask, drawn_ropes, open_quietly, perform, serve, takes_a_question }
 
 with test_tabs
 
 const honest_cuts = [5, 9, 15, 19, 23, 27, 35]
+const warning = "This browser won’t keep your evening, so a reload would set you back."
 
 test "a reload keeps the plates, ropes, notes, questions and a fib that came out" {
   tab = open_quietly()
@@ -129,7 +130,6 @@ test "a plan that was altered by hand is rubbed out, and the evening goes on to 
 }
 
 test "a browser that keeps nothing still plays, and says so until it does" {
-  warning = "This browser won’t keep your evening, so a reload would set you back."
   tab = open_tab("/")
   tab.set_storage_full(true)
   tab.click("Sound")
@@ -186,4 +186,52 @@ test "an evening that was kept before there were guesses opens with its notes an
   tab.reload()
   expect tab.count(css(".served")) == 1 and tab.is_visible("See the plan")
   expect tab.texts(css(".motto.known, .guessed")) == ["wants the widest"]
+}
+
+fn ask_pip_with_storage_full(tab: BrowserTab) {
+  tab.set_storage_full(true)
+  ask(tab, "Pip", :taste)
+  tab.click("Not yet")
+  expect tab.is_visible(warning)
+  tab.set_storage_full(false)
+}
+
+fn notes(tab: BrowserTab) -> List<Text> { tab.texts(css(".motto.known")) }
+
+test "a tab that couldn't save takes up the evening that another saves" {
+  set_time_limit(120s)
+  (first, second) = (open_quietly(), open_tab("/"))
+  ask_pip_with_storage_full(first)
+  ask(second, "Olga", :taste)
+  perform(second, honest_cuts)
+  expect first.count(css(".earned")) == 5
+  for tab in [first, second] {
+    tab.reload()
+    expect tab.count(css(".earned")) == 5 and notes(tab) == ["wants the heaviest"]
+  }
+}
+
+test "a tab that couldn't save, and heard nothing, takes up that evening when it's shown or used" {
+  set_time_limit(120s)
+  (tab, elsewhere) = (open_quietly(), open_tab("/", browser: "other"))
+  elsewhere.click("Sound")
+  ask(elsewhere, "Olga", :taste)
+  perform(elsewhere, honest_cuts)
+  saved = elsewhere.stored(:local, "evening/1")
+
+  ask_pip_with_storage_full(tab)
+  is_hidden = each(true, false)
+  if is_hidden { tab.hide() }
+  tab.store(:local, "evening/1", saved, is_heard: false)
+  if is_hidden { tab.show() } else { tab.click("Chalk a plan") }
+  expect tab.count(css(".earned")) == 5 and notes(tab) == ["wants the heaviest"]
+  expect tab.stored(:local, "evening/1") == saved
+}
+
+test "an evening that couldn't be kept is saved with the next change, once there's room" {
+  tab = open_quietly()
+  ask_pip_with_storage_full(tab)
+  tab.click("Chalk a plan")
+  tab.reload()
+  expect notes(tab) == ["wants most cherries"] and tab.is_visible("See the plan")
 }
