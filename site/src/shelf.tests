@@ -1,5 +1,7 @@
+import random
 import test_tabs { BrowserTab, css, open_tab }
 import ./helpers { ask, drawn_ropes, open_quietly, perform, serve, takes_a_question }
+import ./rules/cast { Child }
 
 with test_tabs
 
@@ -234,4 +236,86 @@ test "an evening that couldn't be kept is saved with the next change, once there
   tab.click("Chalk a plan")
   tab.reload()
   expect notes(tab) == ["wants most cherries"] and tab.is_visible("See the plan")
+}
+
+// In this model, an evening is just the children who have been asked their taste.
+data Evenings { saved: List<Child> = [], unsaved: List<Child>? = none }
+
+type Step =
+  | ask_here
+  | ask_elsewhere
+  | ask_elsewhere_unheard
+  | fill_or_make_room
+  | empty_storage
+  | hide_and_show
+  | change_cake
+
+fn kept_text(asked: [Child]) -> Text? {
+  if asked.is_empty() { return none }
+  `{"moves":[` + asked.map(child => `{"ask":["` + child.name + `","taste"]}`).join(",") + "]}"
+}
+
+test "in any order of events, what's saved wins, and what isn't lasts until another tab saves" {
+  set_time_limit(180s)
+  var rng = random.new(each(1..=6)), cakes = [Evenings {}, Evenings {}], here = 0
+  var shown = List<Child>(), is_full = false, is_behind = false
+  tab = open_quietly()
+  for _ in 0..50 {
+    // This tab asks more often than anything else happens.
+    step = rng.choice(Step.all[..] + [Step.ask_here, :ask_here]) else panic("there are no steps")
+    (child, there) = (Child.all[rng.below(7)], rng.below(2))
+    match step {
+      :ask_here => {
+        if shown.has(child) { continue }
+        ask(tab, child.called, :taste)
+        if tab.is_visible("Not yet") { tab.click("Not yet") }
+        if not is_behind {
+          asked = shown + [child]
+          if is_full {
+            cakes[here].unsaved = asked
+          } else {
+            cakes[here] = Evenings { saved: asked }
+          }
+        }
+
+        is_behind = false
+      }
+      :ask_elsewhere | :ask_elsewhere_unheard => {
+        if is_full or cakes[there].saved.has(child) { continue }
+        cakes[there] = Evenings { saved: cakes[there].saved + [child] }
+        is_heard = step == :ask_elsewhere
+        tab.store(:local, "evening/{there + 1}", kept_text(cakes[there].saved), is_heard: is_heard)
+        is_behind = not is_heard and (is_behind or there == here)
+      }
+      :fill_or_make_room => {
+        is_full = not is_full
+        tab.set_storage_full(is_full)
+      }
+      :empty_storage => {
+        if is_behind or cakes[here].saved.is_empty() { continue }
+        cakes[here].saved = []
+        tab.store(:local, "evening/{here + 1}", none)
+      }
+      :hide_and_show => {
+        tab.hide()
+        tab.show()
+        is_behind = false
+      }
+      :change_cake => {
+        if here == 0 { tab.click("Send for another") } else { tab.back() }
+        (here, is_behind) = (1 - here, false)
+      }
+    }
+
+    for i, cake in cakes {
+      expect tab.stored(:local, "evening/{i + 1}") == kept_text(cake.saved)
+    }
+
+    if is_behind { continue }
+    shown = cakes[here].unsaved else cakes[here].saved
+    expect Child.all.all(
+      each => (tab.count(css(".child-{each.name} .known")) == 1) == shown.has(each)
+    )
+    expect tab.is_visible(warning) == (cakes[here].unsaved is not none)
+  }
 }
