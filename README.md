@@ -66,8 +66,10 @@ Each cake's evening is kept: the slices and their patter, the notes, who has had
 - If a kept evening can't be read, or couldn't have come from playing that cake, that cake starts afresh, with no notes. Whatever was kept, no note is false and the slices add up to one cake.
 - A kept plan that isn't one cake, or doesn't fit the served slices, is rubbed out, and the rest of the evening stands.
 - Only the latest plan and guesses are kept, so changing them doesn't make an evening grow. Evenings that were kept before there were plans or guesses open with none.
-- If the browser won't keep an evening, the game still plays, and says so between scenes. The evening then lasts until the page is reloaded or closed.
+- If the browser won't keep an evening, the game still plays, and says so between scenes. The evening then lasts until the page is reloaded or closed, and is saved with your next change once there's room.
 - Two tabs on one cake share its evening, and each follows the other's moves, chalk and guesses.
+- What's saved wins. Once another tab saves that cake, a tab that couldn't save takes up the saved evening, even if it was hidden meanwhile, and drops what it couldn't keep. Emptying the storage isn't a save, and nor are changes that leave the saved evening just as this tab last saw it.
+- No tab saves over an evening that it hasn't seen. If you make a change before it has heard of one, the change is dropped, and you're between scenes in the saved evening. Browsers have no lock for this, so two saves within a few milliseconds can still cross.
 
 ## The rules that it keeps
 
@@ -138,7 +140,7 @@ The proofs are about the code in site/src/rules. All the rules below share three
 - That the page fills in the taste that you picked, and starts the knife on the mark. After each event of a page test, five claims in `game.stet` check that the knife is at a cut that can be served, that chalking is done between scenes, that the billing is this show's, and that the slip and the honest division are hidden until the bow.
 - That a double press does just what a single one does, on each child, question, patter and taste, at three screen sizes.
 - That a number always bakes the same cake, for six numbers, and that an evening from before there were plans or guesses opens.
-- That the page saves each move, plan and guess under the right cake and reads it back, keeps your name and the sound switch, follows other tabs, and plays on when storage is full.
+- That the page saves each move, plan and guess under the right cake and reads it back, keeps your name and the sound switch, follows other tabs, and plays on when storage is full. That a tab never saves over what another has saved since is checked against a model, in random orders of events.
 - What the page draws and says, including that a child's greeting, answer and motto match their taste, that a complaint quotes the true figures, that a child says when their fib wears thin, and that no fib comes out without a warning beside the patter. That covers the words for the plan, the slip and the verdicts, that a guess is shown as one, that the chalk hides no topping or flag, that the honest division's names hide no topping and are clear of the notch's arrow, and that the next step is in view at 390 by 800.
 
 The sounds and the motion of the animations aren't tested.

@@ -86,6 +86,7 @@ tested claim if @is_answer_shown { @billing is not none }
 task bring_out_cake {
   restart on @cake_number
 
+  shelf.look(@cake_number)
   @diary = kept_diary(bake(@cake_number))
   clear_stage()
 }
@@ -101,6 +102,8 @@ task catch_up {
 
 // No chalk, guess or move on another cake may end the scene that's being played here.
 fn follow_other_tab() {
+  shelf.look(@cake_number)
+
   // Making the moves again has to find each slip that was gone back to, so it isn't done idly.
   if shelf.fetch(@cake_number) == @diary.to_text() { return }
   kept = kept_diary(@show.evening)
@@ -114,18 +117,22 @@ fn kept_diary(evening: Evening) -> Diary {
   if shelf.fetch(@cake_number) is some(text) { resume(evening, text) } else { Diary(evening) }
 }
 
-// Makes a move and keeps it at once. Returns false if it isn't allowed.
-fn play(move: Move) -> Bool {
-  if not @diary.play(move) { return false }
-  shelf.keep(@cake_number, @diary.to_text())
-  true
+// What's saved wins. If another tab has saved unheard, this follows it instead, and returns false.
+fn keep_diary() -> Bool {
+  if shelf.keep(@cake_number, @diary.to_text()) { return true }
+  follow_other_tab()
+  clear_stage()
+  false
 }
+
+// Makes a move and keeps it at once. Returns false if it isn't allowed, or another tab came first.
+fn play(move: Move) -> Bool { @diary.play(move) and keep_diary() }
 
 // A drag makes many strokes that change nothing, and those aren't worth a save.
 pub fn chalk(stroke: Stroke) {
   earlier = @plan
   @diary.chalk(stroke)
-  if @plan != earlier { shelf.keep(@cake_number, @diary.to_text()) }
+  if @plan != earlier { _ = keep_diary() }
   @is_chalking = @next_in_plan is not none
 }
 
@@ -135,7 +142,7 @@ pub fn guess_at(child: Child) -> Taste? { guessing.guess_at(@show.notebook, @gue
 
 pub fn fill_in(child: Child, taste: Taste?) {
   @diary.fill_in(child, taste)
-  shelf.keep(@cake_number, @diary.to_text())
+  _ = keep_diary()
 }
 
 fn read_cake_number(text: Str) -> Int {
@@ -183,7 +190,8 @@ pub fn pick_patter(picked: Patter) { @patter = picked }
 
 pub fn serve() {
   child = @in_spotlight else return
-  if not play(:serve(child, @knife, @patter)) { panic("the knife is outside its swing") }
+  if not @diary.play(:serve(child, @knife, @patter)) { panic("the knife is outside its swing") }
+  if not keep_diary() { return }
   clear_stage()
   @snapped = snapped_ropes(@before, @show)
   band.play(:chop)

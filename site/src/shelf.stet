@@ -3,8 +3,12 @@
 
 pub const key_prefix = "evening/"
 
-// The diaries that the browser wouldn't take, by cake. They last as long as the page does.
+// The diaries that the browser wouldn't take, by cake. Each lasts as long as the page does, unless
+// another tab saves that cake.
 pub var refused = Map<Int, Text>()
+
+// What was saved for each cake when this tab last looked, or saved it itself.
+var last_seen = Map<Int, Text?>()
 
 // This is none for a cake that hasn't been played.
 pub fn fetch(cake_number: Int) -> Text? {
@@ -12,10 +16,28 @@ pub fn fetch(cake_number: Int) -> Text? {
   Storage.get(:local, "{key_prefix}{cake_number}")
 }
 
-pub fn keep(cake_number: Int, text: Str) {
-  if Storage.set(:local, "{key_prefix}{cake_number}", text) {
+// Takes note of what's saved, which wins if it's new. Call this before `fetch`.
+pub fn look(cake_number: Int) {
+  saved = Storage.get(:local, "{key_prefix}{cake_number}")
+  if is_new(cake_number, saved) { _ = @refused.swap_remove(cake_number) }
+  @last_seen[cake_number] = saved
+}
+
+// Returns false, and keeps nothing, if another tab has saved this cake since the last look.
+pub fn keep(cake_number: Int, text: Str) -> Bool {
+  key = "{key_prefix}{cake_number}"
+  if is_new(cake_number, Storage.get(:local, key)) { return false }
+  if Storage.set(:local, key, text) {
+    @last_seen[cake_number] = text
     _ = @refused.swap_remove(cake_number)
   } else {
     @refused[cake_number] = text
   }
+
+  true
+}
+
+// Emptying the storage to make room isn't a save.
+fn is_new(cake_number: Int, saved: Text?) -> Bool {
+  saved is not none and @last_seen.get(cake_number) != some(saved)
 }

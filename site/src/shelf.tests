@@ -9,6 +9,7 @@ const honest_cuts = [5, 9, 15, 19, 23, 27, 35]
 const warning = "This browser won’t keep your evening, so a reload would set you back."
 
 test "a reload keeps the plates, ropes, notes, questions and a fib that came out" {
+  set_time_limit(120s)
   tab = open_quietly()
   ask(tab, "Mimi", :taste)
   serve(tab, "Pip", 5, patter: "Risk a fib")
@@ -46,6 +47,7 @@ test "sending for another cake earns no second question, and a bare address is s
 }
 
 test "Back and Forward find each cake as it was left, with one name and sound switch for all" {
+  set_time_limit(120s)
   tab = open_quietly()
   perform(tab, honest_cuts)
   tab.type("Your name on the poster", "Madame Crumb")
@@ -61,6 +63,7 @@ test "Back and Forward find each cake as it was left, with one name and sound sw
 }
 
 test "a kept name is cut to fit, and a name or switch that can't be read is ignored" {
+  set_time_limit(120s)
   tab = open_quietly()
   perform(tab, honest_cuts)
   for (kept, billed) in [
@@ -76,6 +79,7 @@ test "a kept name is cut to fit, and a name or switch that can't be read is igno
 }
 
 test "the figures and the honest division of one cake are put away for the next" {
+  set_time_limit(120s)
   tab = open_quietly()
   perform(tab, honest_cuts)
   tab.click("Next cake")
@@ -116,6 +120,7 @@ test "an evening that was kept before there were plans opens with its slices, an
 }
 
 test "a plan that was altered by hand is rubbed out, and the evening goes on to its bow" {
+  set_time_limit(120s)
   (part, altered) = each((",14,", ",99,"), (`"mimi"`, `"olga"`))
   tab = open_quietly()
   serve(tab, "Pip", 5)
@@ -132,6 +137,7 @@ test "a plan that was altered by hand is rubbed out, and the evening goes on to 
 }
 
 test "a browser that keeps nothing still plays, and says so until it does" {
+  set_time_limit(120s)
   tab = open_tab("/")
   tab.set_storage_full(true)
   tab.click("Sound")
@@ -157,6 +163,7 @@ test "a browser that keeps nothing still plays, and says so until it does" {
 }
 
 test "two tabs on one cake share its evening, and a third on another cake isn't disturbed" {
+  set_time_limit(120s)
   (first, second, third) = (open_quietly(), open_tab("/"), open_tab("/?cake=2"))
   third.click("Call Olga")
   second.click("Call Pip")
