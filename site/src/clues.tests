@@ -1,4 +1,4 @@
-import test_tabs { BrowserTab, css, open_tab }
+import test_tabs { BrowserTab, css, open_tab, wait }
 import ./helpers { ask, perform, serve }
 import ./rules/house { house_evening }
 
@@ -125,4 +125,23 @@ test "a flag is planted in the middle of its child's fair share" {
   // That's sliver 17, which points straight down from the hub. Its 19 cm look like 179 units.
   planted = hub(house_evening.cake).moved(0.0, 179.36 * 0.97)
   expect tab.attribute(css(".flag"), "transform") == "translate({planted.xy()})"
+}
+
+// How many of the things that match are clear of every flag's banner.
+fn count_in_the_open(tab: BrowserTab, things: Str) -> Int {
+  // A flag takes a moment to land.
+  wait(1s)
+  banners = tab.bounding_boxes(css(".flag .costume"))
+  tab.bounding_boxes(css(things)).count(thing => not banners.any(banner => banner.overlaps(thing)))
+}
+
+test "a child's flag hides none of the toppings that they count" {
+  set_time_limit(120s)
+  (number, name, topping, count) = each((19, "Pip", "cherry", 13), (2, "Presto", "star", 9))
+  tab = open_tab("/?cake={number}")
+  ask(tab, name, :spot)
+  for (width, height) in [(1366, 768), (390, 800)] {
+    tab.resize(width, height)
+    expect count_in_the_open(tab, ".uncut .topping-{topping}") == count
+  }
 }
