@@ -1,4 +1,5 @@
-import test_tabs { BrowserTab, css, open_tab, wait }
+import random
+import test_tabs { BrowserTab, css, open_blank_tab, open_tab, wait }
 import ./helpers { ask, perform, serve }
 import ./rules/house { house_evening }
 
@@ -143,5 +144,23 @@ test "a child's flag hides none of the toppings that they count" {
   for (width, height) in [(1366, 768), (390, 800)] {
     tab.resize(width, height)
     expect count_in_the_open(tab, ".uncut .topping-{topping}") == count
+  }
+}
+
+test "with all seven flags planted, every topping and every flag can be made out" {
+  set_time_limit(180s)
+  var rng = random.new(1)
+  numbers = [1, 2, 19][..] + List.filled_by(12, _ => 1 + rng.below(999_999))
+  asked = Child.all.map(child => `{"ask":["` + child.name + `","spot"]}`).join(",")
+  tab = open_blank_tab()
+  (width, height) = each((1366, 768), (390, 800))
+  tab.resize(width, height)
+  for number in numbers {
+    tab.store(:local, "evening/{number}", `{"moves":[` + asked + "]}")
+    tab.visit("/?cake={number}")
+    expect count_in_the_open(tab, ".topping") == tab.count(css(".topping"))
+    banners = tab.bounding_boxes(css(".flag .costume"))
+    expect banners.size == 7
+    expect banners.all(banner => banners.count(other => other.overlaps(banner)) == 1)
   }
 }
