@@ -16,6 +16,8 @@ Slices come off clockwise from the notch, and you choose who steps up for each.
 2. **Swing the knife.** Drag its handle, drag on the cake, or use the slider. The playbill warns you of trouble, but only from the tastes that you've learned or filled in. Once you've fibbed, it also warns of anyone who might be a tattler.
 3. **Pick your patter.** Praise makes a slice seem a quarter bigger. One secret doubles it, two secrets add half each, and three are worth nothing. These round down. One fib makes its slice unbeatable, two fibs double each of theirs, and three or more add nothing. Twice nothing is nothing. Secrets and fibs are counted apart, and a new one weakens the earlier ones of its kind at once. If a tattler is served after a fib, even a worn-out one, they repeat it, and then none of the night's patter works. That tattler goes in your notes.
 
+A flag is planted at the crust of its sliver, and leans outward, so that it hides no topping. Its banner has its child's color and two letters of their name.
+
 The warning goes by the slice under the knife alone, so "No trouble" doesn't promise that the rest can still be shared fairly. The sixth cut is the exception, since it makes the last slice too. The warning then also names each of the six with a plate who would envy that one. It goes by the patter as it stands once the sixth slice is served, so it doesn't allow for the last child's patter, or for their repeating a fib.
 
 A double click or tap on a child, a question or a taste does just what a single one does. For half a second, a press on that same spot is ignored.
@@ -139,9 +141,10 @@ The proofs are about the code in site/src/rules. All the rules below share three
 - How slack a slack rope is. `model.tests` plays whole evenings against a plain model of that, the tastes, the ropes and the billing, and checks the warning against it with guesses at random.
 - That the page fills in the taste that you picked, and starts the knife on the mark. After each event of a page test, five claims in `game.stet` check that the knife is at a cut that can be served, that chalking is done between scenes, that the billing is this show's, and that the slip and the honest division are hidden until the bow.
 - That a double press does just what a single one does, on each child, question, patter and taste, at three screen sizes.
+- That no flag hides a topping or another flag, on cakes drawn at random.
 - That a number always bakes the same cake, for six numbers, and that an evening from before there were plans or guesses opens.
 - That the page saves each move, plan and guess under the right cake and reads it back, keeps your name and the sound switch, follows other tabs, and plays on when storage is full. That a tab never saves over what another has saved since is checked against a model, in random orders of events.
-- What the page draws and says, including that a child's greeting, answer and motto match their taste, that a complaint quotes the true figures, that a child says when their fib wears thin, and that no fib comes out without a warning beside the patter. That covers the words for the plan, the slip and the verdicts, that a guess is shown as one, that the chalk hides no topping or flag, that the honest division's names hide no topping and are clear of the notch's arrow, and that the next step is in view at 390 by 800.
+- What the page draws and says, including that a child's greeting, answer and motto match their taste, that a complaint quotes the true figures, that a child says when their fib wears thin, and that no fib comes out without a warning beside the patter. That covers the words for the plan, the slip and the verdicts, that a guess is shown as one, that the chalk hides no topping or banner, that the honest division's names hide no topping and are clear of the notch's arrow, and that the next step is in view at 390 by 800.
 
 The sounds and the motion of the animations aren't tested.
 
@@ -157,7 +160,7 @@ All of it is in site/src.
 |-|-|
 | rules/ | The game, as plain types and functions with their claims |
 | script/ | What everyone says |
-| art/ | The cake, the toppings and the children, and where they stand |
+| art/ | The cake, the toppings, the flags and the children, and where they stand |
 | playbill/ | The sheet on which the scenes are played |
 | game.stet | The page's state |
 | shelf.stet | Where the browser keeps each cake's moves, plan and guesses |

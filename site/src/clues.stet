@@ -1,8 +1,8 @@
 // What the player has learned, marked on the cake that's still on the stand.
-import ./art/geometry { Point, feet_of, hub, on_top, radius_of }
+import ./art/flag { Banner, Flag }
+import ./art/geometry { Point, feet_of, hub }
 import ./art/sponge { placed_toppings }
 import ./rules/cake { Topping, sliver_count }
-import ./rules/cast { Child }
 import ./rules/show { Show }
 import ./rules/taste { Taste }
 
@@ -21,18 +21,15 @@ pub fn watched_animal(show: Show) -> Point? {
   hub(show.evening.cake).moved(at.x, at.y - 10.0)
 }
 
-// Where each flag is planted, measured from the hub.
-pub fn flags(show: Show) -> List<(Child, Point)> {
+pub fn flags(show: Show) -> List<Flag> {
   show.carving.waiting.filter_map(child => {
     sliver = try show.notebook.spot_of(child)
     if sliver < show.carving.edge { return none }
-    (child, on_top(F64(sliver) + 0.5, radius_of(show.evening.cake, sliver) * 0.97))
+    Flag(show.evening.cake, child, sliver)
   })
 }
 
 pub view Clues(show: Show) {
-  live cake = show.evening.cake
-
   if show.notebook.taste_of(:tuppence) is not none and watched_animal(show) is some(animal) {
     eyes = feet_of(:mimi).moved(24.0, -112.0)
     <path
@@ -41,10 +38,5 @@ pub view Clues(show: Show) {
     />
     <circle class="line glance" cx={animal.x} cy={animal.y} r="30"/>
   }
-  for (child, at) in flags(show) key child {
-    <g class="flag child-{child.name}" transform="translate({hub(@cake).moved(at.x, at.y).xy()})">
-      <path class="costume" d="M 0 0 V -54 H 36 l -7 13 l 7 13 H 0"/>
-      <text class="ink flat" x="15" y="-35">{child.monogram()}</text>
-    </g>
-  }
+  for flag in flags(show) { <Banner cake={show.evening.cake} flag={flag}/> }
 }

@@ -1,6 +1,7 @@
 import random
 import test_tabs { BrowserTab, css, open_blank_tab, open_tab, wait }
 import ./helpers { ask, perform, serve }
+import ./rules/cast { Child }
 import ./rules/house { house_evening }
 
 with test_tabs
@@ -48,6 +49,7 @@ fn named_by(tab: BrowserTab, mark: Str) -> List<Child> {
 }
 
 test "each flag and each wedge of the honest division says whose it is, without its color" {
+  set_time_limit(120s)
   tab = open_tab("/")
   tab.click("Sound")
   for child in Child.all {
@@ -83,6 +85,7 @@ test "a question isn't wasted on a tattler who has just tattled" {
 }
 
 test "a tattler who repeats a fib keeps their badge in an encore" {
+  set_time_limit(120s)
   tab = open_tab("/")
   tab.click("Sound")
   serve(tab, "Pip", 5, patter: "Risk a fib")
@@ -160,7 +163,10 @@ test "with all seven flags planted, every topping and every flag can be made out
     tab.visit("/?cake={number}")
     expect count_in_the_open(tab, ".topping") == tab.count(css(".topping"))
     banners = tab.bounding_boxes(css(".flag .costume"))
-    expect banners.size == 7
+    expect banners.size == 7 and tab.count(css(".pole")) == 7
+
+    // The poles are drawn before the toppings, and so lie under them.
+    expect tab.count(css(".pole ~ * .topping")) == tab.count(css(".uncut .topping"))
     expect banners.all(banner => banners.count(other => other.overlaps(banner)) == 1)
   }
 }

@@ -71,7 +71,7 @@ pub view Wedges(cake: Cake, slices: [Slice], has_knobs: Bool = false) {
 
 pub view Names(show: Show, slices: [Slice]) {
   live cake = show.evening.cake
-  live banners = flags(show).map(((_, foot)) => foot.moved(18.0, -41.0))
+  live banners = flags(show).map(flag => flag.banner)
 
   <g class="chalked-names" transform="translate({hub(@cake).xy()})">
     for slice in slices {
@@ -87,8 +87,12 @@ fn clear_of(banners: [Point], cake: Cake, slice: Slice, words: Str) -> Lettering
   steps = List.filled_by(2 * spare + 1, i => i - spare).sorted_by(step => step.abs())
   places = steps.map(step => beside_crust(cake, slice.from + slice.to + step))
   room = 8.0 * F64(words.size) + 22.0
-  places.min_by(place => banners.sum(banner => max(room - banner.distance_to(place.center), 0.0)))
-    else panic("a slice has no middle")
+  clearest = places.min_by(place => banners.sum(banner => {
+    (along, across) = place.distances_to(banner)
+    if across < 26.0 { max(room - along, 0.0) } else { 0.0 }
+  }))
+
+  clearest else panic("a slice has no middle")
 }
 
 view Label(owner: Child, place: Lettering, words: Str, is_tight: Bool = false) {

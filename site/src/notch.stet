@@ -1,5 +1,5 @@
 // Shows where the cutting starts, and which way it goes.
-import ./art/geometry { crust_at, hub }
+import ./art/geometry { Bounds, Point, crust_at, hub }
 import ./rules/cake { Cake }
 
 // The sign hangs under Olga's nameplate, which leaves room for names round the tallest cake.
@@ -7,6 +7,11 @@ const sign_y = 232.0
 
 // Whatever is below this is clear of the sign and its arrow.
 pub const under_sign = sign_y + 23.0
+
+// The box round the sign and its arrow.
+pub fn sign_bounds(cake: Cake) -> Bounds {
+  Point { x: hub(cake).x + 53.0, y: sign_y + 3.0 }.box(238.0, 36.0)
+}
 
 // This is drawn on the icing, with the hub at the origin.
 pub view NotchLine(cake: Cake) {

@@ -1,8 +1,9 @@
 // The poster's picture, and the unseen controls that lie over it.
-import ./art/geometry { booth_of, bounds, hub, plate_of, stage_height, stage_width }
+import ./art/flag { Pole }
+import ./art/geometry { booth_of, bounds, helping_of, hub, stage_height, stage_width }
 import ./art/sponge { Piece, Stand }
 import ./booth { Booth, Nameplate }
-import ./clues { Clues }
+import ./clues { Clues, flags }
 import ./division { HonestDivision, Names, Wedges }
 import ./game
 import ./knife { ChalkArea, Knife, SwingArea }
@@ -75,6 +76,7 @@ view Uncut(show: Show) {
     >
       <g class="chalk"><Wedges cake={@cake} slices={game.chalked} has_knobs={game.is_chalking}/></g>
       <NotchLine cake={@cake}/>
+      for planted in flags(show) { <Pole flag={planted}/> }
     </Piece>
   </g>
 }
@@ -82,10 +84,11 @@ view Uncut(show: Show) {
 // It's drawn where it was cut, and then moved and shrunk, so that it can fly to its plate.
 view ServedSlice(cake: Cake, slice: Slice) {
   live box = bounds(cake, slice.from, slice.to)
-  live scale = min(0.52, min(116.0 / @box.width, 100.0 / @box.height))
+  live helping = helping_of(slice.owner)
+  live scale = min(0.52, min(@helping.width / @box.width, @helping.height / @box.height))
   live start = hub(cake)
-  live flight = plate_of(slice.owner)
-    .moved(-@start.x - @scale * @box.center.x, -@start.y - @scale * @box.center.y - 12.0)
+  live flight =
+    @helping.center.moved(-@start.x - @scale * @box.center.x, -@start.y - @scale * @box.center.y)
 
   <g transform="translate({@start.xy()})">
     <g

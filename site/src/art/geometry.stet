@@ -27,6 +27,15 @@ pub fn Point.xy(self) -> Text { "{@x.to_fixed(1)} {@y.to_fixed(1)}" }
 
 pub data Bounds { center: Point, width: F64, height: F64 }
 
+pub fn Point.box(self, width: F64, height: F64) -> Bounds { Bounds { center: self, width, height } }
+
+// How deep two boxes are in each other, which is 0 if they're apart.
+pub fn Bounds.overlap(self, other: Bounds) -> F64 {
+  across = (@width + other.width) / 2.0 - (@center.x - other.center.x).abs()
+  down = (@height + other.height) / 2.0 - (@center.y - other.center.y).abs()
+  max(min(across, down), 0.0)
+}
+
 // A point on top of the cake, measured from the hub where all the slivers meet. `around` counts
 // slivers clockwise from the notch, which is at the back.
 pub fn on_top(around: F64, radius: F64) -> Point {
@@ -57,6 +66,12 @@ pub fn crust_at(cake: Cake, cut: Int) -> Point { on_top(F64(cut), radius_at(cake
 
 // Where a line of words is centered, and how far it's turned clockwise.
 pub data Lettering { center: Point, degrees: F64 }
+
+// How far a point is from the middle of the words, along their line and across it.
+pub fn Lettering.distances_to(self, point: Point) -> (F64, F64) {
+  (x, y, turn) = (point.x - @center.x, point.y - @center.y, @degrees * tau / 360.0)
+  ((x * turn.cos() + y * turn.sin()).abs(), (y * turn.cos() - x * turn.sin()).abs())
+}
 
 // How high the words reach at most, where one end is tipped up.
 pub fn Lettering.top_of(self, words: Str) -> F64 {
@@ -121,6 +136,9 @@ fn inward(child: Child) -> F64 {
 pub fn feet_of(child: Child) -> Point { booth_of(child).moved(-50.0 * inward(child), 0.0) }
 
 pub fn plate_of(child: Child) -> Point { booth_of(child).moved(54.0 * inward(child), -46.0) }
+
+// A served slice is shrunk to fit this box, which is just above the middle of its plate.
+pub fn helping_of(child: Child) -> Bounds { plate_of(child).moved(0.0, -12.0).box(116.0, 100.0) }
 
 // A badge is over its child's plate, except in front of the stand, which would hide it there.
 pub fn badge_of(child: Child) -> Point {
