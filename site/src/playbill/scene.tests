@@ -238,3 +238,15 @@ test "envy of the last slice is only foretold from a taste that's known or fille
   expect outlook(tab)
     == "Cinder would be jealous, if you’ve guessed right. 5 tastes are still a mystery."
 }
+
+test "after a fib, the outlook still says that it rests on a guess" {
+  tab = open_quietly()
+  serve(tab, "Pip", 5, patter: "Risk a fib")
+  tab.click("Call Olga")
+  fill_in(tab, "Olga", "the longest")
+  expect outlook_at(tab, 7)
+    == "Olga may repeat your fib. No other trouble, if you’ve guessed right. 6 tastes are still a mystery."
+  fill_in(tab, "Olga", "no guess")
+  expect outlook(tab)
+    == "Olga may repeat your fib. You know nobody’s taste, so you’re cutting blind."
+}
