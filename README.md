@@ -38,7 +38,7 @@ A cake's number is in the address, as in `?cake=12`, so you can send it to a fri
 
 If you think you know a child's taste, you can write it down without asking. Use "Fill in a taste" in their scene, or "Taste" under their name in the plan, where served children have it too. Pick any of the thirteen tastes from the list. The same list picks another, or clears it with "no guess".
 
-What you fill in is a *guess*, and the game never says whether it's right. It shows with a question mark on the child's nameplate and in the queue. The plan's figures, and the gauges and the warning beside the knife, go by it, right or wrong, and the plan and the warning say when they rest on one. The children still go by their true tastes, so a guess changes no slice, rope, chalk mark or billing. Nor does it show what Mimi was looking at.
+What you fill in is a *guess*, and the game never says whether it's right. It shows with a question mark on the child's nameplate and in the queue. The plan's figures, and the gauges and the warning beside the knife, go by it, right or wrong, and the plan and the warning say when they rest on one. A warning that names nobody as jealous or short of cake rests on every guess, fib or no fib. The children still go by their true tastes, so a guess changes no slice, rope, chalk mark or billing. Nor does it show what Mimi was looking at.
 
 A guess costs no question and earns none. If you ask for that child's taste, their answer takes its place for good. Until then it stays with the cake, through cutting it again, going back and rubbing out the plan.
 

@@ -35,7 +35,7 @@ view Gauge(size: Int, seems: Int, longest: Int, children: view()) {
 }
 
 pub view Outlook(forecast: Forecast) {
-  live is_calm = forecast.jealous.is_empty() and forecast.shortchanged.is_empty()
+  live is_calm = names_nobody(forecast)
 
   <p
     class="outlook"
@@ -45,6 +45,10 @@ pub view Outlook(forecast: Forecast) {
   >
     {warnings(forecast).join(" ")}
   </p>
+}
+
+fn names_nobody(forecast: Forecast) -> Bool {
+  forecast.jealous.is_empty() and forecast.shortchanged.is_empty()
 }
 
 fn warnings(forecast: Forecast) -> List<Text> {
@@ -64,13 +68,11 @@ fn warnings(forecast: Forecast) -> List<Text> {
     )
   }
 
-  source = if forecast.guessed.is_empty() {
-    "going by your notes"
-  } else {
-    "if you’ve guessed right"
+  if names_nobody(forecast) and not forecast.guessed.is_empty() {
+    said.push("No {if said.is_empty() { "" } else { "other " }}trouble, if you’ve guessed right.")
   }
 
-  if said.is_empty() { said.push("No trouble, {source}.") }
+  if said.is_empty() { said.push("No trouble, going by your notes.") }
   if not forecast.unknown.is_empty() {
     said.push("{forecast.unknown.size.with_noun("taste is", "tastes are")} still a mystery.")
   }
