@@ -106,8 +106,8 @@ The proofs are about the code in site/src/rules. All the rules below share three
 
 **The warning beside the knife is true, and keeps secrets** (`forecast.stet`).
 - Proved: if you've learned a child's taste or guessed it rightly, the warning names them just when this slice would leave them jealous, or waiting with a taut rope, or at the sixth cut, with a plate and envious of the last slice. Their gauges show what serving will give.
-- Proved: such a child who is named as jealous at the sixth cut does end the evening jealous, whatever is said next. One with a plate who isn't named ends it content, unless the last child's patter or a repeated fib weakens their own.
 - There's one exception. If a tattler you haven't unmasked is about to repeat a fib, the warning and the gauges count on patter that will fail, and may miss a jealous child. Proved: it then says that this child may repeat your fib, and the trouble that it does name still comes true.
+- Proved: the sixth cut's warning foretells the ending for each of the six whose taste you've learned or guessed rightly. One who is named ends the evening jealous, whatever is said next. One who isn't ends it content, unless the last child's patter or a repeated fib weakens their own.
 - Proved: it predicts nothing about how a child will feel if their taste is unknown. It takes a wrong guess at its word, so what it says of that child may be false. That it's what a child with that taste would feel is only tested.
 - Proved: the warning and the gauges give away no taste or tattler that you haven't learned, nor whether a guess is right.
 
@@ -141,7 +141,7 @@ The proofs are about the code in site/src/rules. All the rules below share three
 - How slack a slack rope is. `model.tests` plays whole evenings against a plain model of that, the tastes, the ropes and the billing, and checks the warning against it with guesses at random.
 - That the page fills in the taste that you picked, and starts the knife on the mark. After each event of a page test, five claims in `game.stet` check that the knife is at a cut that can be served, that chalking is done between scenes, that the billing is this show's, and that the slip and the honest division are hidden until the bow.
 - That a double press does just what a single one does, on each child, question, patter and taste, at three screen sizes.
-- That no flag hides a topping or another flag, on cakes drawn at random.
+- That no flag hides a topping or another flag, on cakes drawn at random. In one run outside the browser, the banners were clear of the toppings, the plates and each other on every cake up to 999,999.
 - That a number always bakes the same cake, for six numbers, and that an evening from before there were plans or guesses opens.
 - That the page saves each move, plan and guess under the right cake and reads it back, keeps your name and the sound switch, follows other tabs, and plays on when storage is full. That a tab never saves over what another has saved since is checked against a model, in random orders of events.
 - What the page draws and says, including that a child's greeting, answer and motto match their taste, that a complaint quotes the true figures, that a child says when their fib wears thin, and that no fib comes out without a warning beside the patter. That covers the words for the plan, the slip and the verdicts, that a guess is shown as one, that the chalk hides no topping or banner, that the honest division's names hide no topping and are clear of the notch's arrow, and that the next step is in view at 390 by 800.
