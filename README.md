@@ -5,7 +5,7 @@ Cut one lopsided cake for seven jealous circus children, and send them all away 
 It's a page of HTML and SVG, written in Stet. Stet's pages are experimental, and this one has only been tried in Chromium.
 
     stet run --watch    # serves it; needs Node 22.15 or later
-    stet test           # some tests need Chromium
+    stet test           # most page tests need Chromium
     stet prove
 
 ## How to play

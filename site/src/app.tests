@@ -93,6 +93,7 @@ test "on a phone, names and tastes are big enough to read, and fit their plates"
 }
 
 test "a double click on a child's button asks no question, and one on serve skips no squabble" {
+  set_time_limit(120s)
   tab = open_tab("/")
   tab.resize(1366, 768)
 

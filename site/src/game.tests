@@ -21,6 +21,7 @@ test "after a riot, the honest division can be seen, and then put away" {
 }
 
 test "an encore brings back the whole cake, with the notes and fresh questions" {
+  set_time_limit(120s)
   tab = open_tab("/")
   helpers.ask(tab, "Olga", :taste)
   perform(tab, [5, 9, 12, 21, 23, 30, 35])
@@ -56,6 +57,7 @@ test "an encore is offered between scenes, from the first slice to the last" {
 }
 
 test "another cake can be sent for between all scenes, and the first is kept meanwhile" {
+  set_time_limit(120s)
   tab = helpers.open_quietly()
   for served in 1..=7 {
     tab.click(css(".caller:last-child"))

@@ -5,7 +5,7 @@ import ./script/interview { wording_of }
 
 pub const usual_order: List<Text> = ["Pip", "Lofty", "Olga", "Presto", "Tuppence", "Cinder", "Mimi"]
 
-// With no sound, a test needs no real browser.
+// Sound needs a real browser, as does calling a child, whose shield asks where the pointer is.
 pub fn open_quietly() -> BrowserTab {
   tab = open_tab("/")
   tab.click("Sound")

@@ -20,6 +20,7 @@ fn finish(tab: BrowserTab, cuts: [Int]) {
 }
 
 test "going back keeps the earlier slices, the notes and the questions, and can earn five stars" {
+  set_time_limit(120s)
   tab = open_quietly()
   ask(tab, "Olga", :taste)
   serve(tab, "Pip", 5)
@@ -42,6 +43,7 @@ test "going back keeps the earlier slices, the notes and the questions, and can 
 }
 
 test "the slip goes by every fair division, and not only the poster's" {
+  set_time_limit(120s)
   tab = open_quietly()
   perform(tab, [2, 8, 14, 17, 21, 30, 35])
   expect stars_and_slip(tab) == (2, "Cinder’s slice, the sixth, {dead_end}")
@@ -75,6 +77,7 @@ test "going back to the first slice gives a whole cake, with the chalk on it and
 }
 
 test "a fib that's taken back no longer counts, though its tattler stays in the notes" {
+  set_time_limit(120s)
   tab = open_quietly()
   chalk_the_good_plan(tab)
   for place, name in usual_order {
