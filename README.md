@@ -152,6 +152,14 @@ A cake's list of moves grows by under 500 bytes each time that it's cut. Timed b
 
 Each slip that you went back to is found again when the cake opens. Most take no time that could be measured. The hardest of the 6,090 possible first slices on cakes 1 to 30 added 0.2 seconds for each time that it was gone back to, in a development build.
 
+## Known limits
+
+- On a phone, a nameplate can cover the end of a slice's label, as in the honest division of cakes 9 and 81.
+- A chalked name can lie on the notch's sign or a flag's pole, or be clipped by a banner.
+- While chalking, a press within half a sliver of the notch can take the mark on its other side.
+- On a phone, a scroll that starts on the slider moves the knife, and a served plate's contents can't be read by touch.
+- The plan's sheet doesn't say when storage is full, and an unreadable evening starts afresh without a word.
+
 ## The code
 
 All of it is in site/src.
