@@ -1,21 +1,15 @@
-import ./house { house_evening }
+import ./house { honest_cuts, served_in_order }
 import ./patter { Patter }
-
-const order: List<Child> = [:pip, :lofty, :olga, :presto, :tuppence, :cinder, :mimi]
 
 // Everyone is praised but Mimi, who comes last.
 fn perform(cuts: [Int], last_patter: Patter) -> (Billing, List<Child>) {
-  var show = Show(house_evening)
-  for i, child in order {
-    expect show.serve(child, cuts[i], if child == :mimi { last_patter } else { :praise })
-  }
-
+  show = served_in_order(cuts, patter: last_patter, said_to: [:mimi])
   (billing_of(show), jealous_children(show))
 }
 
 test "a fair carving is a wonder, unless there was a fib" {
-  expect perform([5, 9, 15, 19, 23, 27, 35], :secret).0 == :wonder
-  expect perform([5, 9, 15, 19, 23, 27, 35], :fib).0 == :needless_fibber
+  expect perform(honest_cuts, :secret).0 == :wonder
+  expect perform(honest_cuts, :fib).0 == :needless_fibber
 }
 
 test "a tie makes nobody jealous" {

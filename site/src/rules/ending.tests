@@ -1,15 +1,9 @@
 import random
 import ./bakery { bake }
 import ./cast { Child }
-import ./house { house_evening }
+import ./house { house_evening, served_in_order }
 
-const usual_order: List<Child> = [:pip, :lofty, :olga, :presto, :tuppence, :cinder, :mimi]
-
-fn can_follow(cuts: [Int]) -> Bool {
-  var carving = Carving()
-  for place, cut in cuts { expect carving.serve(usual_order[place], cut) }
-  can_end_fairly(house_evening, carving)
-}
+fn can_follow(cuts: [Int]) -> Bool { can_end_fairly(house_evening, served_in_order(cuts).carving) }
 
 test "any fair division counts, even one with a tie or with none of the poster's cuts" {
   expect can_follow([]) and can_follow([5, 9, 15, 19, 23, 29, 35])

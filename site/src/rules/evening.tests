@@ -1,17 +1,14 @@
-import ./house { house_evening }
-
-const order: List<Child> = [:pip, :lofty, :olga, :presto, :tuppence, :cinder, :mimi]
+import ./house { honest_cuts, house_evening, served_in_order, usual_order }
 
 fn is_accepted(cuts: [Int]) -> Bool {
-  var carving = Carving()
-  for i, cut in cuts { expect carving.serve(order[i], cut) }
+  carving = served_in_order(cuts).carving
   Evening.checked(house_evening.cake, house_evening.tastes, carving, house_evening.tattlers)
     is not none
 }
 
 test "an evening needs a whole carving in which everyone wins outright" {
-  expect is_accepted([5, 9, 15, 19, 23, 27, 35])
-  expect not is_accepted([5, 9, 15, 19, 23, 27])
+  expect is_accepted(honest_cuts)
+  expect not is_accepted(honest_cuts[..6])
   expect not is_accepted([])
 
   // Here Mimi's slice is only as wide as Olga's and Cinder's.
@@ -44,6 +41,7 @@ test "an evening has two different tattlers" {
 
 test "a plate is measured by the judge's taste, and not its owner's" {
   carving = house_evening.honest_carving
-  expect order.map(plate => house_evening.plate_size(carving, :pip, plate)) == [5, 1, 1, 1, 1, 0, 1]
+  expect usual_order.map(plate => house_evening.plate_size(carving, :pip, plate))
+    == [5, 1, 1, 1, 1, 0, 1]
   expect house_evening.plate_size(Carving(), :olga, :olga) == 0
 }

@@ -1,9 +1,8 @@
 import random
-
-const usual_order: List<Child> = [:pip, :lofty, :olga, :presto, :tuppence, :cinder, :mimi]
+import ./house { honest_cuts, usual_order }
 
 fn good_plan() -> Plan {
-  Plan.checked(usual_order, [5, 9, 15, 19, 23, 27, 35]) else panic("it isn't a plan")
+  Plan.checked(usual_order, honest_cuts) else panic("it isn't a plan")
 }
 
 fn spelled(plan: Plan) -> Text {

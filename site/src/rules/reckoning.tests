@@ -2,7 +2,7 @@ import random
 import ./bakery { bake }
 import ./carving { Carving }
 import ./envy { is_truly_bigger }
-import ./house { house_evening }
+import ./house { honest_cuts, house_evening, usual_order }
 import ./patter { Patter }
 import ./show { Show }
 
@@ -14,10 +14,7 @@ fn knowing(children: [Child]) -> Notebook {
 
 test "a plan is fair only when all seven are known and content, and a tie is a win" {
   cake = house_evening.cake
-  var plan = Plan.checked(
-    [:pip, :lofty, :olga, :presto, :tuppence, :cinder, :mimi],
-    [5, 9, 15, 19, 23, 27, 35],
-  ) else panic("it isn't a plan")
+  var plan = Plan.checked(usual_order, honest_cuts) else panic("it isn't a plan")
   nearly = tally(plan, cake, knowing(Child.all[..6]), [])
   expect nearly.content.size == 6 and nearly.unknown == [:lofty] and not nearly.is_fair()
 

@@ -2,18 +2,12 @@ import random
 import ./bakery { bake }
 import ./billing { billing_of }
 import ./cast { Child }
-import ./house { house_evening }
+import ./house { honest_cuts, house_evening, served_in_order }
 import ./patter { Patter }
-
-const usual_order: List<Child> = [:pip, :lofty, :olga, :presto, :tuppence, :cinder, :mimi]
 
 // The slip's child and its two reasons.
 fn slip_after(cuts: [Int], dupes: [Child]) -> (Child, Bool, Bool)? {
-  var show = Show(house_evening)
-  for place, child in usual_order {
-    expect show.serve(child, cuts[place], if dupes.has(child) { :fib } else { :praise })
-  }
-
+  show = served_in_order(cuts, patter: :fib, said_to: dupes)
   slip_of(show).map(slip => (slip.slice.owner, slip.was_fib, slip.left_no_fair_ending))
 }
 
@@ -25,8 +19,8 @@ test "the slip is the first cut that left no fair ending" {
 }
 
 test "or it's the first fib, if that came no later" {
-  expect slip_after([5, 9, 15, 19, 23, 27, 35], [:olga, :cinder]) == (:olga, true, false)
-  expect slip_after([5, 9, 15, 19, 23, 27, 35], [:mimi]) == (:mimi, true, false)
+  expect slip_after(honest_cuts, [:olga, :cinder]) == (:olga, true, false)
+  expect slip_after(honest_cuts, [:mimi]) == (:mimi, true, false)
   expect slip_after([5, 9, 15, 19, 23, 32, 35], [:mimi]) == (:cinder, false, true)
   expect slip_after([5, 9, 15, 19, 23, 32, 35], [:cinder]) == (:cinder, true, true)
   expect slip_after([5, 9, 15, 19, 23, 32, 35], [:pip]) == (:pip, true, false)
