@@ -1,5 +1,5 @@
 import test_tabs { BrowserTab, css, open_tab }
-import ./helpers
+import ./helpers { ask, fill_in, is_in_view, serve }
 import ./rules/cast { Child }
 
 with test_tabs
@@ -14,7 +14,7 @@ test "the poster shows the whole house cake" {
 
 test "the notch is named and points clockwise, for as long as there's cake to cut" {
   tab = open_tab("/")
-  helpers.serve(tab, "Pip", 5)
+  serve(tab, "Pip", 5)
   expect tab.texts(css(".notch text")) == ["Notch"]
   line = tab.bounding_box(css(".notch-line"))
   (sign, arrow) = (tab.bounding_box(css(".notch rect")), tab.bounding_box(css(".notch .arrow")))
@@ -45,9 +45,9 @@ test "after a long squabble, the whole queue is in view, with no button over it"
   (width, height) = each((390, 800), (360, 640), (1366, 768))
   tab = open_tab("/")
   tab.resize(width, height)
-  expect helpers.is_in_view(tab, ".caller, .actions button")
-  helpers.serve(tab, "Olga", 21)
-  expect tab.count(css(".dialogue li")) == 5 and helpers.is_in_view(tab, ".caller, .actions button")
+  expect is_in_view(tab, ".caller, .actions button")
+  serve(tab, "Olga", 21)
+  expect tab.count(css(".dialogue li")) == 5 and is_in_view(tab, ".caller, .actions button")
   bar = tab.bounding_box(css(".actions"))
   expect not tab.bounding_boxes(css(".caller")).any(caller => caller.overlaps(bar))
   expect not tab.bounding_box(css(".yours")).overlaps(tab.bounding_box(css(".foot")))
@@ -57,7 +57,7 @@ test "after a long squabble, the whole queue is in view, with no button over it"
 fn can_play_scene(tab: BrowserTab) -> Bool {
   controls = ".guess, .question, .swing, .choices label, .effect"
   (foot, bar) = (tab.bounding_box(css(".foot")), tab.bounding_box(css(".actions")))
-  helpers.is_in_view(tab, controls)
+  is_in_view(tab, controls)
     and not tab.bounding_boxes(css(controls)).any(control => control.overlaps(bar))
     and not tab.bounding_boxes(css(".question, .swing")).any(control => control.overlaps(foot))
 }
@@ -68,7 +68,7 @@ test "on a phone, the questions, the knife and the patter are in view together" 
   tab.resize(390, 800)
   tab.click("Call Olga")
   expect can_play_scene(tab)
-  helpers.fill_in(tab, "Olga", "most bare icing")
+  fill_in(tab, "Olga", "most bare icing")
   expect can_play_scene(tab)
   tab.click("What makes a slice the biggest?")
   tab.click("Risk a fib")
@@ -84,7 +84,7 @@ test "on a phone, names and tastes are big enough to read, and fit their plates"
   tab = open_tab("/?cake=16")
   tab.resize(390, 800)
   for child in Child.all {
-    helpers.ask(tab, child.called, :taste)
+    ask(tab, child.called, :taste)
     plate = tab.bounding_box(css(".nameplate.child-{child.name} .paper"))
     for words in tab.bounding_boxes(css(".nameplate.child-{child.name} text")) {
       expect words.height >= 11.0 and words.width < plate.width

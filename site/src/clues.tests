@@ -1,8 +1,8 @@
 import random
 import test_tabs { BrowserTab, css, open_blank_tab, open_tab, wait }
-import ./helpers { ask, perform, serve }
+import ./helpers { ask, open_quietly, perform, serve, serve_in_order }
 import ./rules/cast { Child }
-import ./rules/house { house_evening }
+import ./rules/house { honest_cuts, house_evening }
 
 with test_tabs
 
@@ -50,14 +50,13 @@ fn named_by(tab: BrowserTab, mark: Str) -> List<Child> {
 
 test "each flag and each wedge of the honest division says whose it is, without its color" {
   set_time_limit(120s)
-  tab = open_tab("/")
-  tab.click("Sound")
+  tab = open_quietly()
   for child in Child.all {
     ask(tab, child.called, :spot)
     expect named_by(tab, ".flag.child-{child.name}") == [child]
   }
 
-  perform(tab, [5, 9, 15, 19, 23, 27, 35])
+  perform(tab, honest_cuts)
   tab.click("See the honest division")
   for child in Child.all {
     expect named_by(tab, ".honest .child-{child.name}") == [child]
@@ -75,8 +74,7 @@ test "a tattler who is named gets a badge" {
 }
 
 test "a question isn't wasted on a tattler who has just tattled" {
-  tab = open_tab("/")
-  tab.click("Sound")
+  tab = open_quietly()
   serve(tab, "Pip", 5, patter: "Risk a fib")
   serve(tab, "Tuppence", 9)
   expect tab.count(css(".child-tuppence .tattler")) == 1
@@ -86,13 +84,9 @@ test "a question isn't wasted on a tattler who has just tattled" {
 
 test "a tattler who repeats a fib keeps their badge in an encore" {
   set_time_limit(120s)
-  tab = open_tab("/")
-  tab.click("Sound")
+  tab = open_quietly()
   serve(tab, "Pip", 5, patter: "Risk a fib")
-  for i, name in ["Lofty", "Olga", "Presto", "Tuppence", "Cinder", "Mimi"] {
-    serve(tab, name, 10 + 5 * i)
-  }
-
+  serve_in_order(tab, [10, 15, 20, 25, 30, 35], already_served: 1)
   tab.click("Take your bow")
   tab.click("Cut this cake again")
   expect tab.count(css(".tattler")) == 1 and tab.count(css(".child-lofty .tattler")) == 1

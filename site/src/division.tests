@@ -1,6 +1,7 @@
-import test_tabs { css, open_tab }
-import ./helpers { ask, chalk_the_good_plan, open_quietly, serve, usual_order }
+import test_tabs { css }
+import ./helpers { ask, chalk_the_good_plan, open_quietly, serve }
 import ./rules/bakery { bake }
+import ./rules/house { usual_order }
 
 with test_tabs
 
@@ -10,7 +11,8 @@ test "the chalk names the slices on the stand, and lies under every topping and 
   tab.click("Not yet")
   expect tab.count(css(".wedge, .chalked-names text")) == 0
   chalk_the_good_plan(tab)
-  expect tab.texts(css(".chalked-names text")) == usual_order and tab.count(css(".divide")) == 6
+  expect tab.texts(css(".chalked-names text")) == usual_order.map(child => "{child.called}")
+  expect tab.count(css(".divide")) == 6
   expect tab.count(css(".chalk ~ * .topping")) == tab.count(css(".topping:not(.booth *)"))
   expect tab.count(css(".chalked-names ~ .flag")) == 1
 
@@ -29,8 +31,7 @@ test "the chalk names the slices on the stand, and lies under every topping and 
 test "the honest division's names are clear of the notch's sign and arrow, and its post meets the cake" {
   set_time_limit(120s)
   number = each(1, 46)
-  tab = open_tab("/?cake={number}")
-  tab.click("Sound")
+  tab = open_quietly(address: "/?cake={number}")
   for slice in bake(number).honest_carving.slices { serve(tab, slice.owner.called, slice.to) }
   tab.click("Take your bow")
   tab.click("See the honest division")

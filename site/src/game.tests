@@ -1,5 +1,6 @@
 import test_tabs { css, open_tab }
-import ./helpers { perform }
+import ./helpers { open_quietly, perform }
+import ./rules/house { honest_cuts }
 
 with test_tabs
 
@@ -36,8 +37,7 @@ test "an encore brings back the whole cake, with the notes and fresh questions" 
 
 test "an encore is offered between scenes, from the first slice to the last" {
   served = each(1, 7)
-  tab = open_tab("/")
-  tab.click("Sound")
+  tab = open_quietly()
   helpers.ask(tab, "Olga", :taste)
   tab.click("Not yet")
   expect not tab.is_visible("Cut this cake again")
@@ -58,7 +58,7 @@ test "an encore is offered between scenes, from the first slice to the last" {
 
 test "another cake can be sent for between all scenes, and the first is kept meanwhile" {
   set_time_limit(120s)
-  tab = helpers.open_quietly()
+  tab = open_quietly()
   for served in 1..=7 {
     tab.click(css(".caller:last-child"))
     tab.click("Cut and serve")
@@ -72,7 +72,7 @@ test "another cake can be sent for between all scenes, and the first is kept mea
 test "the next cake has its own address, and starts with no notes" {
   tab = open_tab("/")
   helpers.ask(tab, "Olga", :taste)
-  perform(tab, [5, 9, 15, 19, 23, 27, 35])
+  perform(tab, honest_cuts)
   tab.click("Next cake")
   expect tab.address() == "/?cake=2" and tab.count(css(".motto.known")) == 0
   expect tab.count(css(".uncut .topping-cherry")) == 13

@@ -1,16 +1,26 @@
-import test_tabs { BrowserTab, css, open_tab, role }
+import test_tabs { BrowserTab, css, open_blank_tab, open_tab, role }
 import ./rules/cast { Child }
+import ./rules/house { usual_order }
 import ./rules/notebook { Question }
 import ./script/interview { wording_of }
 
-pub const usual_order: List<Text> = ["Pip", "Lofty", "Olga", "Presto", "Tuppence", "Cinder", "Mimi"]
-
-// Sound needs a real browser, as does calling a child, whose shield asks where the pointer is.
-pub fn open_quietly() -> BrowserTab {
-  tab = open_tab("/")
+// The band is silenced, since its notes would only slow a test down.
+pub fn open_quietly(address: Str = "/", browser: Str = "tab") -> BrowserTab {
+  tab = open_tab(address, browser: browser)
   tab.click("Sound")
   tab
 }
+
+// A touch screen has to be there before the page loads.
+pub fn open_on_screen(width: Int, height: Int, is_touched: Bool) -> BrowserTab {
+  tab = open_blank_tab()
+  if is_touched { tab.add_touch_screen() }
+  tab.resize(width, height)
+  tab.visit("/")
+  tab
+}
+
+pub fn open_on_phone() -> BrowserTab { open_on_screen(390, 800, true) }
 
 pub fn takes_a_question(tab: BrowserTab, name: Str) -> Bool {
   tab.click("Call {name}")
@@ -35,13 +45,24 @@ pub fn serve(tab: BrowserTab, name: Str, cut: Int, patter: Str = "Praise it") {
   tab.click("Cut and serve")
 }
 
-// Serves everyone, in the order that suits the house cake, and takes a bow. All but the last are
-// praised.
-pub fn perform(tab: BrowserTab, cuts: [Int], last_patter: Str = "Praise it") {
-  for i, name in usual_order {
-    serve(tab, name, cuts[i], patter: if name == "Mimi" { last_patter } else { "Praise it" })
+// Serves a child for each cut, in the order that suits the house cake, after skipping those who are
+// `already_served`. Those who aren't in `said_to` are praised.
+pub fn serve_in_order(
+  tab: BrowserTab,
+  cuts: [Int],
+  already_served: Int = 0,
+  patter: Str = "Praise it",
+  said_to: [Child] = [],
+) {
+  for i, cut in cuts {
+    child = usual_order[already_served + i]
+    serve(tab, child.called, cut, patter: if said_to.has(child) { patter } else { "Praise it" })
   }
+}
 
+// Serves all seven in that order, and takes a bow.
+pub fn perform(tab: BrowserTab, cuts: [Int], patter: Str = "Praise it", said_to: [Child] = []) {
+  serve_in_order(tab, cuts, patter: patter, said_to: said_to)
   tab.click("Take your bow")
 }
 
@@ -65,6 +86,10 @@ pub fn chalked(tab: BrowserTab) -> Text {
   List.filled_by(names.size, place => "{names[place]} {marks[place]}").join(", ")
 }
 
+pub fn reckonings(tab: BrowserTab) -> List<Text> { tab.texts(css(".reckoning")) }
+
+pub fn tally_line(tab: BrowserTab) -> Text { tab.texts(css(".tally")).join("") }
+
 pub fn nudge(tab: BrowserTab, name: Str, slivers: Int) {
   for _ in 0..slivers.abs() {
     tab.click("Move {name}’s mark {if slivers > 0 { "on" } else { "back" }}")
@@ -74,11 +99,11 @@ pub fn nudge(tab: BrowserTab, name: Str, slivers: Int) {
 // Chalks the house cake's honest division on a whole cake, and leaves the plan open.
 pub fn chalk_the_good_plan(tab: BrowserTab) {
   tab.click("Chalk a plan")
-  for place, name in usual_order {
+  for place, child in usual_order {
     there = tab.texts(css(".who"))[place]
-    if there == name { continue }
+    if there == child.called { continue }
     tab.click("Swap {there}")
-    tab.click("Swap {name}")
+    tab.click("Swap {child.called}")
   }
 
   for (name, slivers) in [("Lofty", -1), ("Presto", -1), ("Tuppence", -2), ("Cinder", -3)] {

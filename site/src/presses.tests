@@ -1,5 +1,5 @@
-import test_tabs { BoundingBox, BrowserTab, css, open_blank_tab, role, wait }
-import ./helpers { chalk_the_good_plan, serve }
+import test_tabs { BoundingBox, BrowserTab, css, role, wait }
+import ./helpers { chalk_the_good_plan, open_on_screen, serve }
 import ./rules/notebook { Question }
 import ./script/interview { wording_of }
 
@@ -14,10 +14,7 @@ table Device  | width: Int | height: Int | is_touched: Bool {
 data Desk { tab: BrowserTab, device: Device }
 
 fn open_on(device: Device) -> Desk {
-  tab = open_blank_tab()
-  if device.is_touched { tab.add_touch_screen() }
-  tab.resize(device.width, device.height)
-  tab.visit("/")
+  tab = open_on_screen(device.width, device.height, device.is_touched)
   tab.set_frame_rate(4)
   tab.set_reduced_motion(true)
   tab.click("Sound")

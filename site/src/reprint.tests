@@ -1,11 +1,12 @@
 import test_tabs { BrowserTab, css, open_tab }
-import ./helpers { drawn_ropes, perform, serve }
+import ./helpers { drawn_ropes, open_quietly, perform, serve }
+import ./rules/house { honest_cuts, usual_order }
 
 with test_tabs
 
 test "an honest carving reprints the poster with the top billing, under the player's name" {
   tab = open_tab("/")
-  perform(tab, [5, 9, 15, 19, 23, 27, 35])
+  perform(tab, honest_cuts)
   expect tab.texts(css(".banner text")) == ["The eighth", "marvel of the world"]
   expect tab.count(css(".earned")) == 5 and tab.count(css(".rope")) == 0
   expect tab.texts(css("h1")) == ["The Great Slicini"]
@@ -16,7 +17,7 @@ test "an honest carving reprints the poster with the top billing, under the play
 test "the widest name of each length stays on the poster" {
   set_time_limit(120s)
   tab = open_tab("/")
-  perform(tab, [5, 9, 15, 19, 23, 27, 35])
+  perform(tab, honest_cuts)
   for (width, height) in [(1366, 768), (360, 640)] {
     tab.resize(width, height)
     for length in 1..=20 {
@@ -75,9 +76,8 @@ test "a verdict says which patter won a child over, and only if it took any" {
     (29, "Risk a fib", "Mimi wins, with 6 slivers."),
   )
 
-  tab = open_tab("/")
-  tab.click("Sound")
-  perform(tab, [5, 10, 15, 19, 23, cut, 35], last_patter: patter)
+  tab = open_quietly()
+  perform(tab, [5, 10, 15, 19, 23, cut, 35], patter: patter, said_to: [:mimi])
   verdicts = tab.texts(css(".verdicts li"))
   expect verdicts[..2]
     == ["Olga is won over by praise, with 244 grams.", "Pip wins, with 5 cherries."]
@@ -95,9 +95,8 @@ test "each billing between the best and the worst has its own banner, stars and 
     (30, "Praise it", "The cause of a small but sticky riot", 2, "when Mimi took"),
   )
 
-  tab = open_tab("/")
-  tab.click("Sound")
-  perform(tab, [5, 9, 15, 19, 23, cut, 35], last_patter: patter)
+  tab = open_quietly()
+  perform(tab, [5, 9, 15, 19, 23, cut, 35], patter: patter, said_to: [:mimi])
   expect tab.texts(css(".banner text")).join(" ") == title
   expect tab.count(css(".earned")) == stars and tab.has_text(css(".review"), review)
   expect tab.texts(css("h2")) == [if stars > 2 { "A marvel!" } else { "A riot!" }]
@@ -106,8 +105,7 @@ test "each billing between the best and the worst has its own banner, stars and 
 fn jealous(tab: BrowserTab) -> List<Text> { tab.texts(css("[data-mood=jealous] .name")) }
 
 test "one huge slice and six fibs are a great riot" {
-  tab = open_tab("/")
-  tab.click("Sound")
+  tab = open_quietly()
   serve(tab, "Lofty", 29, patter: "Tell a secret")
   for name in ["Tuppence", "Olga", "Pip", "Cinder", "Mimi", "Presto"] {
     for control in ["Call {name}", "Risk a fib", "Cut and serve"] { tab.click(control) }
@@ -122,14 +120,9 @@ test "one huge slice and six fibs are a great riot" {
 
 // The ropes and the stars of a night that's honest but for Cinder's cut, and fibs to the last few.
 fn end_with_fibs(cinders_cut: Int, fibs: Int) -> (List<Text>, Int) {
-  tab = open_tab("/", browser: "{fibs} fibs")
-  tab.click("Sound")
+  tab = open_quietly(browser: "{fibs} fibs")
   cuts = [5, 9, 15, 19, 23, cinders_cut, 35]
-  for i, name in ["Pip", "Lofty", "Olga", "Presto", "Tuppence", "Cinder", "Mimi"] {
-    serve(tab, name, cuts[i], patter: if i < 7 - fibs { "Praise it" } else { "Risk a fib" })
-  }
-
-  tab.click("Take your bow")
+  perform(tab, cuts, patter: "Risk a fib", said_to: usual_order[7 - fibs..])
   (drawn_ropes(tab, ".rope"), tab.count(css(".earned")))
 }
 

@@ -1,11 +1,13 @@
 import random
 import test_tabs { BrowserTab, css, open_tab }
-import ./helpers { ask, drawn_ropes, open_quietly, perform, serve, takes_a_question }
+import ./helpers {
+  ask, drawn_ropes, open_quietly, perform, serve, serve_in_order, takes_a_question,
+}
 import ./rules/cast { Child }
+import ./rules/house { honest_cuts }
 
 with test_tabs
 
-const honest_cuts = [5, 9, 15, 19, 23, 27, 35]
 const warning = "This browser won’t keep your evening, so a reload would set you back."
 
 test "a reload keeps the plates, ropes, notes, questions and a fib that came out" {
@@ -131,7 +133,7 @@ test "a plan that was altered by hand is rubbed out, and the evening goes on to 
 
   tab.reload()
   expect tab.is_visible("Chalk a plan") and tab.count(css(".next")) == 0
-  for i in 2..7 { serve(tab, helpers.usual_order[i], honest_cuts[i]) }
+  serve_in_order(tab, honest_cuts[2..], already_served: 2)
   tab.click("Take your bow")
   expect tab.count(css(".earned")) == 5
 }
@@ -139,6 +141,8 @@ test "a plan that was altered by hand is rubbed out, and the evening goes on to 
 test "a browser that keeps nothing still plays, and says so until it does" {
   set_time_limit(120s)
   tab = open_tab("/")
+
+  // The band is only silenced once storage is full, so that the switch can't be kept either.
   tab.set_storage_full(true)
   tab.click("Sound")
   serve(tab, "Pip", 5)
@@ -222,8 +226,7 @@ test "a tab that couldn't save takes up the evening that another saves" {
 
 test "a tab that couldn't save, and heard nothing, takes up that evening when it's shown or used" {
   set_time_limit(120s)
-  (tab, elsewhere) = (open_quietly(), open_tab("/", browser: "other"))
-  elsewhere.click("Sound")
+  (tab, elsewhere) = (open_quietly(), open_quietly(browser: "other"))
   ask(elsewhere, "Olga", :taste)
   perform(elsewhere, honest_cuts)
   saved = elsewhere.stored(:local, "evening/1")

@@ -1,5 +1,5 @@
 import test_tabs { BrowserTab, css, open_tab }
-import ./helpers { ask, drawn_ropes, serve }
+import ./helpers { ask, drawn_ropes, open_quietly, serve }
 import ./rules/bakery { bake }
 import ./rules/envy { ropes }
 import ./rules/patter { Patter }
@@ -25,8 +25,7 @@ test "a rope runs from the child to the plate, and loses its sag as the cherries
 }
 
 test "a waiting child hopes only for a slice that leaves the others a sliver each" {
-  tab = open_tab("/")
-  tab.click("Sound")
+  tab = open_quietly()
   ask(tab, "Mimi", :taste)
   tab.click("Call Olga")
   for (cut, outlook) in [
@@ -90,10 +89,7 @@ fn spelled(strung: [Rope]) -> List<Text> {
 test "on a baked cake, the poster has just the rules' ropes after every slice" {
   set_time_limit(120s)
   number = each(2, 3, 7)
-  tab = open_tab("/?cake={number}")
-
-  // With no sound, the test needs no real browser.
-  tab.click("Sound")
+  tab = open_quietly(address: "/?cake={number}")
   var show = Show(bake(number))
   for i, cut in [3, 10, 14, 20, 22, 29, 35] {
     (child, pick) = (Child.all[(i + number) % 7], (i + number) % 3)

@@ -1,17 +1,14 @@
-import test_tabs { BrowserTab, css, open_blank_tab, open_tab }
+import test_tabs { css, open_tab }
 import ../helpers {
-  ask, chalk_the_good_plan, chalked, is_in_view, nudge, open_quietly, serve, takes_a_question,
-  usual_order,
+  ask, chalk_the_good_plan, chalked, is_in_view, nudge, open_on_phone, open_quietly, reckonings,
+  serve, serve_in_order, takes_a_question, tally_line,
 }
+import ../rules/house { usual_order }
 
 with test_tabs
 
 const good_plan = "Pip 5, Lofty 9, Olga 15, Presto 19, Tuppence 23, Cinder 27, Mimi 35"
 const fair = "This plan is fair. All seven are content."
-
-fn reckonings(tab: BrowserTab) -> List<Text> { tab.texts(css(".reckoning")) }
-
-fn told(tab: BrowserTab) -> Text { tab.texts(css(".tally")).join("") }
 
 test "a new plan is even, goes by the notes, and changes nothing else" {
   tab = open_quietly()
@@ -30,7 +27,7 @@ test "a new plan is even, goes by the notes, and changes nothing else" {
     unknown,
     unknown,
   ]
-  expect told(tab) == "By your notes, 1 content, 1 jealous and 5 unknown."
+  expect tally_line(tab) == "By your notes, 1 content, 1 jealous and 5 unknown."
 
   nudge(tab, "Olga", -6)
   expect chalked(tab).starts_with("Olga 1, Pip 10,")
@@ -43,28 +40,28 @@ test "a new plan is even, goes by the notes, and changes nothing else" {
 test "a plan is fair once all seven are known and content, and following it earns five stars" {
   set_time_limit(120s)
   tab = open_quietly()
-  for name in usual_order {
-    if name != "Lofty" { ask(tab, name, :taste) }
+  for child in usual_order {
+    if child != :lofty { ask(tab, child.called, :taste) }
   }
 
   tab.click("Not yet")
   chalk_the_good_plan(tab)
-  expect chalked(tab) == good_plan and told(tab) == "By your notes, 6 content and 1 unknown."
+  expect chalked(tab) == good_plan and tally_line(tab) == "By your notes, 6 content and 1 unknown."
   ask(tab, "Lofty", :taste)
   tab.click("Not yet")
   tab.click("See the plan")
-  expect told(tab) == fair
+  expect tally_line(tab) == fair
   nudge(tab, "Cinder", 2)
-  expect told(tab) == fair and reckonings(tab)[6] == "Content with 6 slivers."
+  expect tally_line(tab) == fair and reckonings(tab)[6] == "Content with 6 slivers."
   nudge(tab, "Cinder", 1)
   expect reckonings(tab)[6] == "5 slivers, against Olga’s 6 and Cinder’s 7."
-  expect told(tab) == "By your notes, 6 content and 1 jealous."
+  expect tally_line(tab) == "By your notes, 6 content and 1 jealous."
   nudge(tab, "Cinder", -3)
 
   tab.reload()
-  for name in usual_order {
+  for child in usual_order {
     tab.click(css(".caller", showing: "Next in the plan"))
-    expect tab.is_visible("{name} steps up")
+    expect tab.is_visible("{child.called} steps up")
     tab.click("Cut and serve")
   }
 
@@ -96,7 +93,7 @@ test "served slices are fixed in a plan and have their figures, and outlast its 
   tab = open_quietly()
   ask(tab, "Mimi", :taste)
   ask(tab, "Lofty", :taste)
-  for (name, cut) in [("Pip", 5), ("Lofty", 9), ("Olga", 17)] { serve(tab, name, cut) }
+  serve_in_order(tab, [5, 9, 17])
   tab.click("Chalk a plan")
   expect chalked(tab) == "Pip 5, Lofty 9, Olga 17, Cinder 21, Tuppence 25, Mimi 30, Presto 35"
   expect tab.texts(css("button.who")) == ["Cinder", "Tuppence", "Mimi", "Presto"]
@@ -121,9 +118,9 @@ test "the knife starts on a mark only for the child who's next, and one child ne
   tab.click("Not yet")
   tab.click("See the plan")
   tab.click("Rub it out")
-  for i, name in usual_order[..6] {
+  for i, child in usual_order[..6] {
     expect tab.is_visible("Chalk a plan")
-    serve(tab, name, 5 + 5 * i)
+    serve(tab, child.called, 5 + 5 * i)
   }
 
   expect not tab.is_visible("Chalk a plan")
@@ -158,10 +155,7 @@ test "two tabs share a plan, and chalk in one doesn't end a scene in the other" 
 
 test "on a phone, a plan is all in view and is chalked by touch, and its buttons stay still" {
   set_time_limit(120s)
-  tab = open_blank_tab()
-  tab.add_touch_screen()
-  tab.resize(390, 800)
-  tab.visit("/")
+  tab = open_on_phone()
   for name in ["Olga", "Pip"] { ask(tab, name, :taste) }
   tab.click("Not yet")
   tab.click("Chalk a plan")

@@ -1,11 +1,11 @@
 import test_tabs { BrowserTab, css }
 import ../helpers {
-  ask, chalk_the_good_plan, chalked, open_quietly, perform, serve, takes_a_question, usual_order,
+  ask, chalk_the_good_plan, chalked, open_quietly, perform, serve, serve_in_order, takes_a_question,
 }
+import ../rules/house { honest_cuts }
 
 with test_tabs
 
-const honest_cuts = [5, 9, 15, 19, 23, 27, 35]
 const dead_end = "put five stars out of reach. It left no way to finish fairly without patter."
 
 fn stars_and_slip(tab: BrowserTab) -> (Int, Text) {
@@ -14,7 +14,7 @@ fn stars_and_slip(tab: BrowserTab) -> (Int, Text) {
 
 // Serves the last few in the usual order, and takes a bow.
 fn finish(tab: BrowserTab, cuts: [Int]) {
-  for i, cut in cuts { serve(tab, usual_order[7 - cuts.size + i], cut) }
+  serve_in_order(tab, cuts, already_served: 7 - cuts.size)
   expect tab.count(css(".slip")) == 0 and not tab.is_visible("Go back to that slice")
   tab.click("Take your bow")
 }
@@ -80,16 +80,7 @@ test "a fib that's taken back no longer counts, though its tattler stays in the 
   set_time_limit(120s)
   tab = open_quietly()
   chalk_the_good_plan(tab)
-  for place, name in usual_order {
-    serve(
-      tab,
-      name,
-      honest_cuts[place],
-      patter: if name == "Olga" { "Risk a fib" } else { "Praise it" },
-    )
-  }
-
-  tab.click("Take your bow")
+  perform(tab, honest_cuts, patter: "Risk a fib", said_to: [:olga])
   expect stars_and_slip(tab)
     == (
       3,
@@ -105,6 +96,6 @@ test "a fib that's taken back no longer counts, though its tattler stays in the 
 
 test "a cut that came before a fib is the slip" {
   tab = open_quietly()
-  perform(tab, [5, 9, 15, 19, 23, 32, 35], last_patter: "Risk a fib")
+  perform(tab, [5, 9, 15, 19, 23, 32, 35], patter: "Risk a fib", said_to: [:mimi])
   expect stars_and_slip(tab) == (3, "Cinder’s slice, the sixth, {dead_end}")
 }

@@ -1,16 +1,12 @@
-import test_tabs { BrowserTab, css, open_blank_tab, open_tab, role }
+import test_tabs { BrowserTab, css, open_tab, role }
 import ../helpers {
-  ask, chalk_the_good_plan, chalked, drawn_ropes, fill_in, is_in_view, nudge, open_quietly, perform,
-  serve, takes_a_question,
+  ask, chalk_the_good_plan, chalked, drawn_ropes, fill_in, is_in_view, nudge, open_on_phone,
+  open_quietly, perform, reckonings, serve, takes_a_question, tally_line,
 }
 
 with test_tabs
 
 fn on_nameplates(tab: BrowserTab) -> List<Text> { tab.texts(css(".motto.guessed")) }
-
-fn reckonings(tab: BrowserTab) -> List<Text> { tab.texts(css(".reckoning")) }
-
-fn told(tab: BrowserTab) -> Text { tab.texts(css(".tally")).join("") }
 
 test "any of the thirteen tastes can be filled in, picked again and cleared" {
   tab = open_quietly()
@@ -120,7 +116,7 @@ test "the plan gives figures by what's filled in there, which costs no question 
   ]
   expect tab.texts(css("li:has(.reckoning + small) b")) == ["Pip", "Mimi"]
   expect tab.texts(css(".guess")) == ["Taste", "Guess", "Taste", "Taste", "Guess", "Taste", "Taste"]
-  expect told(tab) == "With your guesses, 1 content, 1 jealous and 5 unknown."
+  expect tally_line(tab) == "With your guesses, 1 content, 1 jealous and 5 unknown."
   expect chalked(tab) == "Olga 5, Pip 10, Cinder 15, Tuppence 20, Mimi 25, Presto 30, Lofty 35"
 
   tab.click("Rub it out")
@@ -140,7 +136,7 @@ test "a child who was asked for a spot can have their taste filled in too" {
   tab.click("Not yet")
   tab.click("See the plan")
   fill_in(tab, "Lofty", "no guess")
-  expect reckonings(tab)[1] == "Taste unknown." and told(tab) == "By your notes, 7 unknown."
+  expect reckonings(tab)[1] == "Taste unknown." and tally_line(tab) == "By your notes, 7 unknown."
   expect tab.texts(css(".flag")) == ["Lo"] and not takes_a_question(tab, "Lofty")
 }
 
@@ -171,7 +167,7 @@ test "seven right guesses lead to five stars, though the plan doesn't promise th
   }
 
   expect reckonings(tab).count(words => words.starts_with("Content with")) == 7
-  expect told(tab) == "All seven are content, if you’ve guessed right."
+  expect tally_line(tab) == "All seven are content, if you’ve guessed right."
   expect tab.count(css(".fair")) == 0
   nudge(tab, "Cinder", 3)
   expect reckonings(tab)[6] == "5 slivers, against Olga’s 6 and Cinder’s 7."
@@ -197,10 +193,7 @@ fn is_list_on_screen(tab: BrowserTab) -> Bool {
 
 test "on a phone, the whole list is on the screen, and a guess fits its nameplate and the plan" {
   set_time_limit(120s)
-  tab = open_blank_tab()
-  tab.add_touch_screen()
-  tab.resize(390, 800)
-  tab.visit("/")
+  tab = open_on_phone()
   tab.tap("Call Olga")
   tab.tap("Fill in a taste for Olga")
   expect is_list_on_screen(tab)

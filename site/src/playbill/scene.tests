@@ -1,5 +1,6 @@
 import test_tabs { BrowserTab, css, open_tab }
-import ../helpers { ask, fill_in, open_quietly, serve, usual_order }
+import ../helpers { ask, fill_in, open_quietly, serve, serve_in_order }
+import ../rules/house { honest_cuts, usual_order }
 
 with test_tabs
 
@@ -77,8 +78,7 @@ test "a fib is only called safe once both tattlers are known and fed" {
 
 test "the last child isn't called safe while they may repeat an earlier fib" {
   set_time_limit(120s)
-  tab = open_tab("/")
-  tab.click("Sound")
+  tab = open_quietly()
   ask(tab, "Tuppence", :taste)
   serve(tab, "Lofty", 9)
 
@@ -129,8 +129,7 @@ test "the scene says what one more secret would be worth" {
 }
 
 test "the scene says what one more fib would do, and the outlook allows for it" {
-  tab = open_tab("/")
-  tab.click("Sound")
+  tab = open_quietly()
   ask(tab, "Mimi", :taste)
   serve(tab, "Lofty", 4)
 
@@ -191,12 +190,6 @@ test "a waiting child is warned about by what was guessed, and a told taste need
   expect outlook(tab) == "What’s left is too little for Tuppence. 5 tastes are still a mystery."
 }
 
-// Leaves Cinder and Mimi waiting, and calls up Cinder.
-fn reach_sixth_cut(tab: BrowserTab, olgas_cut: Int = 15) {
-  for i, cut in [5, 9, olgas_cut, 19, 23] { serve(tab, usual_order[i], cut) }
-  tab.click("Call Cinder")
-}
-
 fn outlook_at(tab: BrowserTab, cut: Int) -> Text {
   tab.type("Knife", "{cut}")
   outlook(tab)
@@ -205,8 +198,9 @@ fn outlook_at(tab: BrowserTab, cut: Int) -> Text {
 test "at the sixth cut, the outlook names the child who would envy the last slice" {
   set_time_limit(120s)
   tab = open_quietly()
-  for name in usual_order { ask(tab, name, :taste) }
-  reach_sixth_cut(tab)
+  for child in usual_order { ask(tab, child.called, :taste) }
+  serve_in_order(tab, honest_cuts[..5])
+  tab.click("Call Cinder")
   for cut in 24..=25 { expect outlook_at(tab, cut) == "Cinder would be jealous." }
   expect tab.texts(css(".amount")) == ["2 candles", "1 candle", "3 candles"]
   tab.click("Tell a secret")
@@ -222,8 +216,9 @@ test "at the sixth cut, the outlook names the child who would envy the last slic
 test "at the sixth cut, the outlook also names a child who was served earlier" {
   set_time_limit(120s)
   tab = open_quietly()
-  for name in usual_order { ask(tab, name, :taste) }
-  reach_sixth_cut(tab, olgas_cut: 13)
+  for child in usual_order { ask(tab, child.called, :taste) }
+  serve_in_order(tab, [5, 9, 13, 19, 23])
+  tab.click("Call Cinder")
   expect outlook_at(tab, 24) == "Olga and Cinder would be jealous."
   expect outlook_at(tab, 25) == "Cinder would be jealous."
   expect outlook_at(tab, 26) == "No trouble, going by your notes."
@@ -232,7 +227,8 @@ test "at the sixth cut, the outlook also names a child who was served earlier" {
 test "envy of the last slice is only foretold from a taste that's known or filled in" {
   tab = open_quietly()
   ask(tab, "Olga", :taste)
-  reach_sixth_cut(tab)
+  serve_in_order(tab, honest_cuts[..5])
+  tab.click("Call Cinder")
   expect outlook_at(tab, 24) == "No trouble, going by your notes. 6 tastes are still a mystery."
   fill_in(tab, "Cinder", "most candles")
   expect outlook(tab)
