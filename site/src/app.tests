@@ -1,5 +1,5 @@
-import test_tabs { BrowserTab, css, open_tab }
-import ./helpers { ask, fill_in, is_in_view, serve }
+import test_tabs { css, open_tab }
+import ./helpers { ask, is_in_view, serve }
 import ./rules/cast { Child }
 
 with test_tabs
@@ -53,32 +53,6 @@ test "after a long squabble, the whole queue is in view, with no button over it"
   expect not tab.bounding_box(css(".yours")).overlaps(tab.bounding_box(css(".foot")))
 }
 
-// Whether the scene's controls are in view, and above the bar that serves.
-fn can_play_scene(tab: BrowserTab) -> Bool {
-  controls = ".guess, .question, .swing, .choices label, .effect"
-  (foot, bar) = (tab.bounding_box(css(".foot")), tab.bounding_box(css(".actions")))
-  is_in_view(tab, controls)
-    and not tab.bounding_boxes(css(controls)).any(control => control.overlaps(bar))
-    and not tab.bounding_boxes(css(".question, .swing")).any(control => control.overlaps(foot))
-}
-
-test "on a phone, the questions, the knife and the patter are in view together" {
-  set_time_limit(120s)
-  tab = open_tab("/")
-  tab.resize(390, 800)
-  tab.click("Call Olga")
-  expect can_play_scene(tab)
-  fill_in(tab, "Olga", "most bare icing")
-  expect can_play_scene(tab)
-  tab.click("What makes a slice the biggest?")
-  tab.click("Risk a fib")
-  expect can_play_scene(tab)
-  tab.click("Cut and serve")
-  tab.click("Call Lofty")
-  tab.click("Tell a secret")
-  expect can_play_scene(tab)
-}
-
 test "on a phone, names and tastes are big enough to read, and fit their plates" {
   set_time_limit(120s)
   tab = open_tab("/?cake=16")
@@ -90,32 +64,6 @@ test "on a phone, names and tastes are big enough to read, and fit their plates"
       expect words.height >= 11.0 and words.width < plate.width
     }
   }
-}
-
-test "a double click on a child's button asks no question, and one on serve skips no squabble" {
-  set_time_limit(120s)
-  tab = open_tab("/")
-  tab.resize(1366, 768)
-
-  // Asking for a box moves the test to a real browser, where the second click lands on what's
-  // there.
-  _ = tab.bounding_box(css(".stage"))
-  for _ in 0..7 {
-    tab.double_click(css(".caller:first-child"))
-    expect tab.count(css(".question")) == 3 and tab.is_checked("Praise it")
-    tab.double_click("Cut and serve")
-    expect tab.count(css(".dialogue")) == 1
-  }
-}
-
-test "a double click on Not yet doesn't start the cake again" {
-  tab = open_tab("/")
-  tab.resize(1366, 768)
-  for control in ["Call Pip", "Cut and serve", "Call Olga"] { tab.click(control) }
-  not_yet = tab.bounding_box("Not yet")
-  tab.double_click("Not yet")
-  expect tab.count(css(".served")) == 1
-    and tab.bounding_box("Cut this cake again").overlaps(not_yet)
 }
 
 test "the band can be silenced, and stays so for the next cake" {

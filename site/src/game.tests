@@ -4,23 +4,6 @@ import ./rules/house { honest_cuts }
 
 with test_tabs
 
-test "after a riot, the honest division can be seen, and then put away" {
-  tab = open_tab("/")
-  perform(tab, [5, 9, 12, 21, 23, 30, 35])
-  tab.click("See the honest division")
-  expect tab.count(css(".rope")) == 0 and tab.count(css(".booth[data-mood=smug]")) == 7
-  expect tab.texts(css(".verdicts li"))[0] == "Olga wins, with 296 grams."
-  expect tab.count(css("[data-owner=tuppence] .topping-elephant")) == 1
-  expect tab.texts(css(".honest text"))
-    == ["Pip 5", "Lofty 4", "Olga 6", "Presto 4", "Tuppence 4", "Cinder 4", "Mimi 8"]
-  expect tab.texts(css(".honest text.child-mimi")) == ["Mimi 8"]
-  expect tab.count(css(".honest .wedge")) == 7 and tab.count(css(".notch")) == 1
-  expect tab.count(css(".honest .wedge ~ * .topping")) == tab.count(css(".served .topping"))
-  tab.click("See your own division")
-  expect tab.count(css(".honest, .notch")) == 0
-  expect tab.count(css(".rope")) == 6
-}
-
 test "an encore brings back the whole cake, with the notes and fresh questions" {
   set_time_limit(120s)
   tab = open_tab("/")

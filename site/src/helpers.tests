@@ -80,6 +80,11 @@ pub fn drawn_ropes(tab: BrowserTab, selector: Str) -> List<Text> {
   found
 }
 
+// The warning beside the knife.
+pub fn outlook(tab: BrowserTab) -> Text { tab.texts(css(".outlook")).join("") }
+
+pub fn patter_effect(tab: BrowserTab) -> Text { tab.texts(css(".effect")).join("") }
+
 // The plan that's open, as in "Olga 5, Pip 10, …".
 pub fn chalked(tab: BrowserTab) -> Text {
   (names, marks) = (tab.texts(css(".who")), tab.texts(css(".mark b")))
@@ -117,3 +122,5 @@ pub fn is_in_view(tab: BrowserTab, parts: Str) -> Bool {
   not boxes.is_empty()
     and boxes.all(box => sheet.y <= box.y and box.y + box.height <= sheet.y + sheet.height)
 }
+
+pub fn guesses_on_nameplates(tab: BrowserTab) -> List<Text> { tab.texts(css(".motto.guessed")) }

@@ -1,4 +1,4 @@
-import test_tabs { BoundingBox, BrowserTab, css, role, wait }
+import test_tabs { BoundingBox, BrowserTab, css, open_tab, role, wait }
 import ./helpers { chalk_the_good_plan, open_on_screen, serve }
 import ./rules/notebook { Question }
 import ./script/interview { wording_of }
@@ -155,4 +155,30 @@ test "on any screen, a double press does just what a single one does" {
   }
 
   expect differing == []
+}
+
+test "a double click on a child's button asks no question, and one on serve skips no squabble" {
+  set_time_limit(120s)
+  tab = open_tab("/")
+  tab.resize(1366, 768)
+
+  // Asking for a box moves the test to a real browser, where the second click lands on what's
+  // there.
+  _ = tab.bounding_box(css(".stage"))
+  for _ in 0..7 {
+    tab.double_click(css(".caller:first-child"))
+    expect tab.count(css(".question")) == 3 and tab.is_checked("Praise it")
+    tab.double_click("Cut and serve")
+    expect tab.count(css(".dialogue")) == 1
+  }
+}
+
+test "a double click on Not yet doesn't start the cake again" {
+  tab = open_tab("/")
+  tab.resize(1366, 768)
+  for control in ["Call Pip", "Cut and serve", "Call Olga"] { tab.click(control) }
+  not_yet = tab.bounding_box("Not yet")
+  tab.double_click("Not yet")
+  expect tab.count(css(".served")) == 1
+    and tab.bounding_box("Cut this cake again").overlaps(not_yet)
 }

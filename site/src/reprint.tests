@@ -69,23 +69,6 @@ test "the review of a silver tongue names who was talked round" {
   expect tab.has_text(css(".review"), "Strictly speaking, Olga had grounds")
 }
 
-test "a verdict says which patter won a child over, and only if it took any" {
-  (cut, patter, verdict) = each(
-    (30, "Tell a secret", "Mimi is won over by a secret, with 5 slivers."),
-    (32, "Risk a fib", "Mimi is won over by a fib, with 3 slivers."),
-    (29, "Risk a fib", "Mimi wins, with 6 slivers."),
-  )
-
-  tab = open_quietly()
-  perform(tab, [5, 10, 15, 19, 23, cut, 35], patter: patter, said_to: [:mimi])
-  verdicts = tab.texts(css(".verdicts li"))
-  expect verdicts[..2]
-    == ["Olga is won over by praise, with 244 grams.", "Pip wins, with 5 cherries."]
-  expect verdicts[4] == verdict
-  tab.click("See the honest division")
-  expect not tab.has_text(css(".verdicts"), "won over")
-}
-
 test "each billing between the best and the worst has its own banner, stars and review" {
   set_time_limit(120s)
   (cut, patter, title, stars, review) = each(

@@ -1,7 +1,8 @@
 import random
 import test_tabs { BrowserTab, css, open_tab }
 import ./helpers {
-  ask, drawn_ropes, open_quietly, perform, serve, serve_in_order, takes_a_question,
+  ask, chalked, drawn_ropes, fill_in, guesses_on_nameplates, nudge, open_quietly, perform, serve,
+  serve_in_order, takes_a_question,
 }
 import ./rules/cast { Child }
 import ./rules/house { honest_cuts }
@@ -328,4 +329,31 @@ test "in any order of events, what's saved wins, and what isn't lasts until anot
     )
     expect tab.is_visible(warning) == (cakes[here].unsaved is not none)
   }
+}
+
+test "two tabs share a plan, and chalk in one doesn't end a scene in the other" {
+  (first, second) = (open_quietly(), open_tab("/"))
+  second.click("Call Mimi")
+  first.click("Chalk a plan")
+  nudge(first, "Olga", 1)
+  expect second.is_visible("Mimi steps up")
+  second.click("Not yet")
+  second.click("See the plan")
+  nudge(second, "Pip", 2)
+  expect chalked(first).starts_with("Olga 6, Pip 12,") and chalked(second) == chalked(first)
+  second.click("Rub it out")
+  expect first.is_visible("Chalk a plan")
+}
+
+test "two tabs share their guesses, and one doesn't end a scene in the other" {
+  (first, second) = (open_quietly(), open_tab("/"))
+  first.click("Call Pip")
+  second.click("Call Mimi")
+  fill_in(first, "Pip", "most cherries")
+  fill_in(second, "Mimi", "the widest")
+  for tab in [first, second] {
+    expect guesses_on_nameplates(tab) == ["wants most cherries?", "wants the widest?"]
+  }
+
+  expect first.is_visible("Pip steps up") and second.is_visible("Mimi steps up")
 }

@@ -1,4 +1,4 @@
-import test_tabs { css, open_tab }
+import test_tabs { css }
 import ../helpers {
   ask, chalk_the_good_plan, chalked, is_in_view, nudge, open_on_phone, open_quietly, reckonings,
   serve, serve_in_order, takes_a_question, tally_line,
@@ -137,20 +137,6 @@ test "the keyboard swaps two children, calls off a swap, and moves a mark" {
   expect tab.is_focused("Swap Lofty")
   for key in ["tab", "enter", "enter"] { tab.press(key) }
   expect chalked(tab) == "Lofty 7, Pip 10, Cinder 15, Tuppence 20, Mimi 25, Presto 30, Olga 35"
-}
-
-test "two tabs share a plan, and chalk in one doesn't end a scene in the other" {
-  (first, second) = (open_quietly(), open_tab("/"))
-  second.click("Call Mimi")
-  first.click("Chalk a plan")
-  nudge(first, "Olga", 1)
-  expect second.is_visible("Mimi steps up")
-  second.click("Not yet")
-  second.click("See the plan")
-  nudge(second, "Pip", 2)
-  expect chalked(first).starts_with("Olga 6, Pip 12,") and chalked(second) == chalked(first)
-  second.click("Rub it out")
-  expect first.is_visible("Chalk a plan")
 }
 
 test "on a phone, a plan is all in view and is chalked by touch, and its buttons stay still" {

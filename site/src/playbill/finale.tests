@@ -99,3 +99,20 @@ test "a cut that came before a fib is the slip" {
   perform(tab, [5, 9, 15, 19, 23, 32, 35], patter: "Risk a fib", said_to: [:mimi])
   expect stars_and_slip(tab) == (3, "Cinder’s slice, the sixth, {dead_end}")
 }
+
+test "a verdict says which patter won a child over, and only if it took any" {
+  (cut, patter, verdict) = each(
+    (30, "Tell a secret", "Mimi is won over by a secret, with 5 slivers."),
+    (32, "Risk a fib", "Mimi is won over by a fib, with 3 slivers."),
+    (29, "Risk a fib", "Mimi wins, with 6 slivers."),
+  )
+
+  tab = open_quietly()
+  perform(tab, [5, 10, 15, 19, 23, cut, 35], patter: patter, said_to: [:mimi])
+  verdicts = tab.texts(css(".verdicts li"))
+  expect verdicts[..2]
+    == ["Olga is won over by praise, with 244 grams.", "Pip wins, with 5 cherries."]
+  expect verdicts[4] == verdict
+  tab.click("See the honest division")
+  expect not tab.has_text(css(".verdicts"), "won over")
+}

@@ -1,12 +1,10 @@
-import test_tabs { BrowserTab, css, open_tab, role }
+import test_tabs { BrowserTab, css, role }
 import ../helpers {
-  ask, chalk_the_good_plan, chalked, drawn_ropes, fill_in, is_in_view, nudge, open_on_phone,
-  open_quietly, perform, reckonings, serve, takes_a_question, tally_line,
+  ask, chalk_the_good_plan, chalked, drawn_ropes, fill_in, guesses_on_nameplates, is_in_view, nudge,
+  open_on_phone, open_quietly, perform, reckonings, serve, takes_a_question, tally_line,
 }
 
 with test_tabs
-
-fn on_nameplates(tab: BrowserTab) -> List<Text> { tab.texts(css(".motto.guessed")) }
 
 test "any of the thirteen tastes can be filled in, picked again and cleared" {
   tab = open_quietly()
@@ -32,10 +30,10 @@ test "the keyboard fills in a taste and clears it, and keeps its place" {
   tab = open_quietly()
   tab.click("Call Olga")
   for key in ["tab", "enter", "down", "enter"] { tab.press(key) }
-  expect on_nameplates(tab) == ["wants the heaviest?"]
+  expect guesses_on_nameplates(tab) == ["wants the heaviest?"]
   expect tab.is_focused("Fill in a taste for Olga")
   for key in ["enter", "home", "enter"] { tab.press(key) }
-  expect on_nameplates(tab).is_empty()
+  expect guesses_on_nameplates(tab).is_empty()
 }
 
 test "the child's answer takes the place of a guess, right or wrong, and can't be changed" {
@@ -76,27 +74,14 @@ test "a guess stays with its cake, through going back, cutting again and a reloa
   perform(tab, [5, 9, 13, 19, 23, 27, 35])
   expect tab.count(css(".earned")) == 4 and tab.has_text(css(".slip"), "Olga")
   tab.click("Go back to that slice")
-  expect tab.count(css(".served")) == 2 and on_nameplates(tab) == ["wants the heaviest?"]
+  expect tab.count(css(".served")) == 2 and guesses_on_nameplates(tab) == ["wants the heaviest?"]
   tab.click("Cut this cake again")
   tab.reload()
   expect tab.texts(css(".child-olga .guessed")) == ["wants the heaviest?"]
   tab.click("Send for another")
-  expect on_nameplates(tab).is_empty()
+  expect guesses_on_nameplates(tab).is_empty()
   tab.back()
-  expect on_nameplates(tab) == ["wants the heaviest?"]
-}
-
-test "two tabs share their guesses, and one doesn't end a scene in the other" {
-  (first, second) = (open_quietly(), open_tab("/"))
-  first.click("Call Pip")
-  second.click("Call Mimi")
-  fill_in(first, "Pip", "most cherries")
-  fill_in(second, "Mimi", "the widest")
-  for tab in [first, second] {
-    expect on_nameplates(tab) == ["wants most cherries?", "wants the widest?"]
-  }
-
-  expect first.is_visible("Pip steps up") and second.is_visible("Mimi steps up")
+  expect guesses_on_nameplates(tab) == ["wants the heaviest?"]
 }
 
 test "the plan gives figures by what's filled in there, which costs no question or chalk mark" {
@@ -121,7 +106,7 @@ test "the plan gives figures by what's filled in there, which costs no question 
 
   tab.click("Rub it out")
   expect tab.texts(css(".caller .guessed")) == ["most cherries?", "the widest?"]
-  expect on_nameplates(tab) == ["wants most cherries?", "wants the widest?"]
+  expect guesses_on_nameplates(tab) == ["wants most cherries?", "wants the widest?"]
   expect takes_a_question(tab, "Pip") and takes_a_question(tab, "Mimi")
 }
 
@@ -174,7 +159,7 @@ test "seven right guesses lead to five stars, though the plan doesn't promise th
   nudge(tab, "Cinder", -3)
 
   tab.reload()
-  expect on_nameplates(tab).size == 7
+  expect guesses_on_nameplates(tab).size == 7
   for _ in 0..7 {
     tab.click(css(".caller", showing: "Next in the plan"))
     tab.click("Cut and serve")
@@ -204,7 +189,7 @@ test "on a phone, the whole list is on the screen, and a guess fits its nameplat
   expect is_list_on_screen(tab)
   tab.tap(role(:option, "most bare icing"))
 
-  expect on_nameplates(tab).size == 2 and is_in_view(tab, "ol button, .reckoning")
+  expect guesses_on_nameplates(tab).size == 2 and is_in_view(tab, "ol button, .reckoning")
   expect not tab.bounding_box(css("ul")).overlaps(tab.bounding_box(css(".actions")))
   words = tab.bounding_box(css(".child-lofty .guessed"))
   expect words.height >= 11.0
