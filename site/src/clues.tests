@@ -35,6 +35,18 @@ test "a flag stands in the cake until that part is served" {
   expect tab.is_visible("The flag has landed in a slice that you’ve already served.")
 }
 
+test "a flag goes once its child is served, and is back when the cake is cut again" {
+  tab = open_quietly()
+  ask(tab, "Mimi", :spot)
+  expect tab.texts(css(".flag")) == ["Mi"]
+
+  // Its sliver is still on the stand.
+  serve(tab, "Mimi", 3)
+  expect tab.count(css(".flag, .pole")) == 0
+  tab.click("Cut this cake again")
+  expect tab.texts(css(".flag")) == ["Mi"] and tab.count(css(".pole")) == 1
+}
+
 test "Pip's flag can be told from Presto's" {
   tab = open_tab("/")
   ask(tab, "Pip", :spot)

@@ -66,8 +66,15 @@ test "the next cake has its own address, and starts with no notes" {
 }
 
 test "an address that names no cake gets the first" {
-  tab = open_tab("/?cake={each("pie", "0", "-4", "9223372036854775807")}")
+  tab = open_tab("/?cake={each("pie", "0", "-4", "1000000", "9223372036854775807")}")
   expect tab.has_text(css(".footnote"), "This is cake no. 1.")
+}
+
+test "after the last cake comes the first" {
+  tab = open_tab("/?cake=999999")
+  expect tab.has_text(css(".footnote"), "This is cake no. 999999.")
+  tab.click("Send for another")
+  expect tab.address() == "/?cake=1" and tab.has_text(css(".footnote"), "This is cake no. 1.")
 }
 
 test "a baked cake can be won with the page's own controls" {

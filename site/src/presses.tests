@@ -100,6 +100,17 @@ test "the slider takes a press at once beside where a question was, and a moment
   expect desk.tab.value("Knife") == "15"
 }
 
+test "a question that's asked by key leaves the slider free to be pressed at once" {
+  set_time_limit(120s)
+  desk = open_on(:laptop)
+  desk.tab.click("Call Pip")
+  wait(1s)
+  desk.tab.press_in("Which bit would suit you?", "enter")
+  expect desk.tab.value("Knife") == "5" and desk.tab.count(css(".shield")) == 0
+  desk.press(desk.tab.bounding_box("Knife"), 1)
+  expect desk.tab.value("Knife") == "15"
+}
+
 // Each kind of control that can bring the slider or the cake under the pointer, and the way to it.
 table Control   | selector: Str    | way: List<Text> {
   booth         | ".booth-button"  | []

@@ -5,6 +5,7 @@ import ./rules/house { honest_cuts, usual_order }
 with test_tabs
 
 test "an honest carving reprints the poster with the top billing, under the player's name" {
+  set_time_limit(120s)
   tab = open_tab("/")
   perform(tab, honest_cuts)
   expect tab.texts(css(".banner text")) == ["The eighth", "marvel of the world"]
@@ -12,6 +13,8 @@ test "an honest carving reprints the poster with the top billing, under the play
   expect tab.texts(css("h1")) == ["The Great Slicini"]
   tab.type("Your name on the poster", " Madame Ada ")
   expect tab.texts(css("h1")) == ["Madame Ada"]
+  tab.type("Your name on the poster", "   ")
+  expect tab.texts(css("h1")) == ["The Great Slicini"]
 }
 
 test "the widest name of each length stays on the poster" {

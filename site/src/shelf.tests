@@ -114,6 +114,22 @@ test "an evening that was altered by hand starts afresh, and spoils no other cak
   expect tab.count(css(".served")) == 1
 }
 
+test "a kept guess at a taste that doesn't exist starts the cake afresh" {
+  set_time_limit(120s)
+  tab = open_quietly()
+  ask(tab, "Olga", :taste)
+  serve(tab, "Pip", 5)
+  tab.click("Call Mimi")
+  fill_in(tab, "Mimi", "the widest")
+  expect tab.count(css(".served, .motto.known, .motto.guessed")) == 3
+  kept = tab.stored(:local, "evening/1") else panic("nothing was kept")
+  tab.store(:local, "evening/1", kept.replace("width", "sprinkles"), is_heard: false)
+
+  tab.reload()
+  expect tab.count(css(".served, .motto.known, .guessed")) == 0
+  expect tab.count(css(".uncut .score")) == 34
+}
+
 test "an evening that was kept before there were plans opens with its slices, and no plan" {
   tab = open_quietly()
   old_evening = `{"moves":[{"serve":["pip",5,"praise"]},{"serve":["lofty",9,"praise"]}]}`
@@ -239,6 +255,17 @@ test "a tab that couldn't save, and heard nothing, takes up that evening when it
   if is_hidden { tab.show() } else { tab.click("Chalk a plan") }
   expect tab.count(css(".earned")) == 5 and notes(tab) == ["wants the heaviest"]
   expect tab.stored(:local, "evening/1") == saved
+}
+
+test "a slice that's served before another tab's is heard of is dropped" {
+  tab = open_quietly()
+  tab.click("Call Olga")
+  tab.type("Knife", "12")
+  saved = `{"moves":[{"serve":["pip",5,"praise"]}]}`
+  tab.store(:local, "evening/1", saved, is_heard: false)
+  tab.click("Cut and serve")
+  expect tab.is_visible("1 served, 6 to go") and tab.stored(:local, "evening/1") == saved
+  expect tab.count(css("[data-owner=pip]")) == 1 and tab.count(css("[data-owner=olga]")) == 0
 }
 
 test "an evening that couldn't be kept is saved with the next change, once there's room" {

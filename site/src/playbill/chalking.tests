@@ -1,9 +1,9 @@
 import test_tabs { css }
 import ../helpers {
-  ask, chalk_the_good_plan, chalked, is_in_view, nudge, open_on_phone, open_quietly, reckonings,
-  serve, serve_in_order, takes_a_question, tally_line,
+  ask, chalk_the_good_plan, chalked, fill_in, guesses_on_nameplates, is_in_view, nudge,
+  open_on_phone, open_quietly, reckonings, serve, serve_in_order, takes_a_question, tally_line,
 }
-import ../rules/house { usual_order }
+import ../rules/house { honest_cuts, usual_order }
 
 with test_tabs
 
@@ -124,6 +124,21 @@ test "the knife starts on a mark only for the child who's next, and one child ne
   }
 
   expect not tab.is_visible("Chalk a plan")
+}
+
+test "with one child left, a plan can be seen, guessed in and rubbed out, but not changed" {
+  set_time_limit(120s)
+  tab = open_quietly()
+  chalk_the_good_plan(tab)
+  serve_in_order(tab, honest_cuts[..6])
+  tab.click("See the plan")
+  expect chalked(tab) == good_plan and tab.count(css("button.who, .mark button, .knob")) == 0
+  for child in usual_order { fill_in(tab, child.called, "the widest") }
+  expect guesses_on_nameplates(tab).size == 7
+
+  tab.click("Rub it out")
+  expect tab.is_visible("6 served, 1 to go")
+  expect not tab.is_visible("See the plan") and not tab.is_visible("Chalk a plan")
 }
 
 test "the keyboard swaps two children, calls off a swap, and moves a mark" {

@@ -157,6 +157,31 @@ test "after a fib, the outlook still says that it rests on a guess" {
     == "Olga may repeat your fib. You know nobody’s taste, so you’re cutting blind."
 }
 
+test "at the sixth cut, the outlook allows for an earlier secret that a new one would weaken" {
+  set_time_limit(120s)
+  tab = open_quietly()
+  for child in usual_order { ask(tab, child.called, :taste) }
+  serve_in_order(tab, [5, 9, 13, 19, 21], patter: "Tell a secret", said_to: [:olga])
+  tab.click("Call Cinder")
+  expect outlook_at(tab, 22) == "Cinder would be jealous."
+
+  // Olga's 204 grams would seem 306 instead of 408, against the last slice's 336.
+  tab.click("Tell a secret")
+  expect outlook(tab) == "Olga and Cinder would be jealous."
+}
+
+test "only the sentence that names a guessed child is hedged" {
+  set_time_limit(120s)
+  tab = open_quietly()
+  ask(tab, "Cinder", :taste)
+  serve_in_order(tab, honest_cuts[..5])
+  tab.click("Call Mimi")
+  fill_in(tab, "Mimi", "the widest")
+  rest = "What’s left is too little for Cinder. 5 tastes are still a mystery."
+  expect outlook_at(tab, 28) == "Mimi would be jealous, if you’ve guessed right. {rest}"
+  expect outlook_at(tab, 29) == rest
+}
+
 test "the warning says that it rests on a guess just when it does, whatever else it says" {
   // Olga has a plate, and Mimi waits. Either may be guessed, and so may Pip, who is never named.
   guessed: List<Child> =
