@@ -3,8 +3,6 @@ import test_tabs { css, open_tab }
 import ../helpers { ask, open_quietly, outlook, patter_effect, serve }
 import ../rules/bakery { bake }
 
-with test_tabs
-
 // Holds what's said of a patter to what serving it does.
 fn check_promise(show: Show, child: Child, patter: Patter) {
   said = effect(show, child, patter)
@@ -36,7 +34,7 @@ test "on any night, no fib comes out unwarned, and one that's called safe is" (
   }
 }
 
-test "a fib is only called safe once both tattlers are known and fed" {
+test "a fib is only called safe once both tattlers are known and fed" with test_tabs {
   tab = open_tab("/")
   ask(tab, "Olga", :tattler)
   tab.click("Risk a fib")
@@ -51,7 +49,7 @@ test "a fib is only called safe once both tattlers are known and fed" {
   expect patter_effect(tab).ends_with("No tattler is left to repeat it.")
 }
 
-test "the last child isn't called safe while they may repeat an earlier fib" {
+test "the last child isn't called safe while they may repeat an earlier fib" with test_tabs {
   set_time_limit(120s)
   tab = open_quietly()
   ask(tab, "Tuppence", :taste)
@@ -72,7 +70,7 @@ test "the last child isn't called safe while they may repeat an earlier fib" {
   expect tab.has_text(css(".dialogue"), "Guess what, everybody!")
 }
 
-test "a fib that was picked for one child isn't told to the next" {
+test "a fib that was picked for one child isn't told to the next" with test_tabs {
   tab = open_tab("/")
   tab.click("Call Pip")
   tab.click("Risk a fib")
@@ -80,7 +78,7 @@ test "a fib that was picked for one child isn't told to the next" {
   expect tab.is_checked("Praise it")
 }
 
-test "the patter that was offered is what's said, and the child answers" {
+test "the patter that was offered is what's said, and the child answers" with test_tabs {
   tab = open_tab("/")
   tab.click("Call Pip")
   tab.click("Tell a secret")
@@ -91,7 +89,7 @@ test "the patter that was offered is what's said, and the child answers" {
   expect said[1].starts_with("Pip: Mine’s the biggest!")
 }
 
-test "the scene says what one more secret would be worth" {
+test "the scene says what one more secret would be worth" with test_tabs {
   tab = open_tab("/")
   for (name, worth) in [
     ("Pip", "twice as big"), ("Lofty", "half as big again"), ("Olga", "None of them"),
@@ -103,7 +101,7 @@ test "the scene says what one more secret would be worth" {
   }
 }
 
-test "the scene says what one more fib would do, and the outlook allows for it" {
+test "the scene says what one more fib would do, and the outlook allows for it" with test_tabs {
   tab = open_quietly()
   ask(tab, "Mimi", :taste)
   serve(tab, "Lofty", 4)
