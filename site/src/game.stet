@@ -1,7 +1,7 @@
 // The page's state, and everything that the player can do to it.
-import router
 import storage
 import tab
+import ./address
 import ./band
 import ./rules/bakery { bake }
 import ./rules/billing { Billing, billing_of }
@@ -19,16 +19,7 @@ import ./rules/taste { Taste }
 import ./script/squabble { squabble }
 import ./shelf
 
-pub const default_name = "The Great Slicini"
-pub const longest_name = 20
-
-const last_cake = 999_999
-
-// The cake's number is in the address, so that a friend can be sent the same one.
-pub live cake_number = read_cake_number(router.query("cake") else "")
-pub live next_cake_number = @cake_number % last_cake + 1
-
-var diary = kept_diary(bake(@cake_number))
+var diary = kept_diary(bake(address.cake_number))
 pub live show = @diary.progress.show
 
 // The show as it was before the latest slice.
@@ -66,12 +57,6 @@ pub var is_answer_shown = false
 // What the poster shows, which after the bow may be the honest carving in place of the player's.
 pub live pictured = if @is_answer_shown { @show.as_it_could_have_been() } else { @show }
 
-live kept_name = storage.slot("stage-name", "", shows_notice: false)
-
-// A longer name than the field takes might cover the poster.
-pub live typed_name: Text = @kept_name.value.first_chars(longest_name)
-pub live stage_name: Text = if @typed_name.is_blank() { default_name } else { @typed_name.trim() }
-
 // Whoever has stepped up can be served where the knife stands.
 tested claim if @in_spotlight is some(child) { @show.carving.allows(child, @knife) }
 
@@ -84,10 +69,10 @@ tested claim (@slip is not none) == (@billing is some(billing) and billing.stars
 tested claim if @is_answer_shown { @billing is not none }
 
 task bring_out_cake {
-  restart on @cake_number
+  restart on address.cake_number
 
-  shelf.look(@cake_number)
-  @diary = kept_diary(bake(@cake_number))
+  shelf.look(address.cake_number)
+  @diary = kept_diary(bake(address.cake_number))
   clear_stage()
 }
 
@@ -102,10 +87,10 @@ task catch_up {
 
 // No chalk, guess or move on another cake may end the scene that's being played here.
 fn follow_other_tab() {
-  shelf.look(@cake_number)
+  shelf.look(address.cake_number)
 
   // Making the moves again has to find each slip that was gone back to, so it isn't done idly.
-  if shelf.fetch(@cake_number) == @diary.to_text() { return }
+  if shelf.fetch(address.cake_number) == @diary.to_text() { return }
   kept = kept_diary(@show.evening)
   has_moved = kept.moves != @diary.moves
   if has_moved or kept.plan != @plan or kept.guesses != @guesses { @diary = kept }
@@ -114,12 +99,12 @@ fn follow_other_tab() {
 }
 
 fn kept_diary(evening: Evening) -> Diary {
-  if shelf.fetch(@cake_number) is some(text) { resume(evening, text) } else { Diary(evening) }
+  if shelf.fetch(address.cake_number) is some(text) { resume(evening, text) } else { Diary(evening) }
 }
 
 // What's saved wins. If another tab has saved unheard, this follows it instead, and returns false.
 fn keep_diary() -> Bool {
-  if shelf.keep(@cake_number, @diary.to_text()) { return true }
+  if shelf.keep(address.cake_number, @diary.to_text()) { return true }
   follow_other_tab()
   clear_stage()
   false
@@ -143,10 +128,6 @@ pub fn guess_at(child: Child) -> Taste? { guessing.guess_at(@show.notebook, @gue
 pub fn fill_in(child: Child, taste: Taste?) {
   @diary.fill_in(child, taste)
   _ = keep_diary()
-}
-
-fn read_cake_number(text: Str) -> Int {
-  if text.to_int() is some(number) and 1 <= number <= last_cake { number } else { 1 }
 }
 
 fn clear_stage() {
@@ -207,5 +188,3 @@ pub fn take_bow() {
 pub fn toggle_answer() {
   @is_answer_shown = @billing is not none and not @is_answer_shown
 }
-
-pub fn set_name(name: Str) { @kept_name.set(name) }

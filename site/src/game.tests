@@ -1,6 +1,5 @@
 import test_tabs { css, open_tab }
 import ./helpers { open_quietly, perform }
-import ./rules/house { honest_cuts }
 
 with test_tabs
 
@@ -50,31 +49,6 @@ test "another cake can be sent for between all scenes, and the first is kept mea
     tab.back()
     expect tab.count(css(".served")) == served
   }
-}
-
-test "the next cake has its own address, and starts with no notes" {
-  tab = open_tab("/")
-  helpers.ask(tab, "Olga", :taste)
-  perform(tab, honest_cuts)
-  tab.click("Next cake")
-  expect tab.address() == "/?cake=2" and tab.count(css(".motto.known")) == 0
-  expect tab.count(css(".uncut .topping-cherry")) == 13
-
-  tab.click("Call Pip")
-  tab.back()
-  expect tab.is_visible("A marvel!") and tab.count(css(".served .topping-cherry")) == 10
-}
-
-test "an address that names no cake gets the first" {
-  tab = open_tab("/?cake={each("pie", "0", "-4", "1000000", "9223372036854775807")}")
-  expect tab.has_text(css(".footnote"), "This is cake no. 1.")
-}
-
-test "after the last cake comes the first" {
-  tab = open_tab("/?cake=999999")
-  expect tab.has_text(css(".footnote"), "This is cake no. 999999.")
-  tab.click("Send for another")
-  expect tab.address() == "/?cake=1" and tab.has_text(css(".footnote"), "This is cake no. 1.")
 }
 
 test "a baked cake can be won with the page's own controls" {

@@ -17,19 +17,6 @@ test "an honest carving reprints the poster with the top billing, under the play
   expect tab.texts(css("h1")) == ["The Great Slicini"]
 }
 
-test "the widest name of each length stays on the poster" {
-  set_time_limit(120s)
-  tab = open_tab("/")
-  perform(tab, honest_cuts)
-  for (width, height) in [(1366, 768), (360, 640)] {
-    tab.resize(width, height)
-    for length in 1..=20 {
-      tab.type("Your name on the poster", "W".repeat(length))
-      expect not tab.overflows_horizontally(css("h1"))
-    }
-  }
-}
-
 test "a riot names its leaders, and leaves their ropes up" {
   tab = open_tab("/")
   perform(tab, [5, 9, 12, 21, 23, 30, 35])

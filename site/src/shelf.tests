@@ -1,9 +1,6 @@
 import random
 import test_tabs { BrowserTab, css, open_tab }
-import ./helpers {
-  ask, chalked, drawn_ropes, fill_in, guesses_on_nameplates, nudge, open_quietly, perform, serve,
-  serve_in_order, takes_a_question,
-}
+import ./helpers { ask, chalked, drawn_ropes, fill_in, guesses_on_nameplates, nudge, open_quietly, perform, serve, serve_in_order, takes_a_question }
 import ./rules/cast { Child }
 import ./rules/house { honest_cuts }
 
@@ -63,22 +60,6 @@ test "Back and Forward find each cake as it was left, with one name and sound sw
   expect tab.attribute("Sound", "aria-pressed") == "false"
   tab.forward()
   expect tab.address() == "/?cake=2" and tab.count(css(".served")) == 1
-}
-
-test "a kept name is cut to fit, and a name or switch that can't be read is ignored" {
-  set_time_limit(120s)
-  tab = open_quietly()
-  perform(tab, honest_cuts)
-  for (kept, billed) in [
-    (`"Señorita Éclair XVII"`, "Señorita Éclair XVII"),
-    (`"Señorita Éclair XVIII"`, "Señorita Éclair XVII"),
-    ("7", "The Great Slicini"),
-  ] {
-    tab.store(:local, "stage-name", kept)
-    tab.store(:local, "sound", kept)
-    tab.reload()
-    expect tab.texts(css("h1")) == [billed] and tab.attribute("Sound", "aria-pressed") == "true"
-  }
 }
 
 test "the figures and the honest division of one cake are put away for the next" {

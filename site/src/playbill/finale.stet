@@ -1,5 +1,6 @@
 // The morning after.
 import router
+import ../address
 import ../art/faces { Portrait }
 import ../booth { mood_of }
 import ../game
@@ -10,6 +11,7 @@ import ../rules/patter { Patter }
 import ../rules/show { Show }
 import ../script/notices { account_of, review }
 import ../script/wording { names }
+import ../stage_name
 import ./figures { Figures }
 import ./parts { Actions, EncoreButton, Sheet, Step }
 
@@ -27,10 +29,10 @@ pub view Finale(billing: Billing) {
     <label>
       "Your name on the poster"
       <input
-        maxlength={game.longest_name}
-        placeholder={game.default_name}
-        value={game.typed_name}
-        on.input={game.set_name(value)}
+        maxlength={stage_name.longest}
+        placeholder={stage_name.placeholder}
+        value={stage_name.typed}
+        on.input={stage_name.set(value)}
       />
     </label>
     <Step title={if game.is_answer_shown { "How it could have gone" } else { "The verdicts" }}>
@@ -47,7 +49,7 @@ pub view Finale(billing: Billing) {
     </div>
     <Actions>
       <EncoreButton/>
-      <button class="primary" on.click={router.push("?cake={game.next_cake_number}")}>
+      <button class="primary" on.click={router.push("?cake={address.next_cake_number}")}>
         "Next cake"
       </button>
     </Actions>

@@ -1,4 +1,5 @@
 // Between scenes, the player picks who steps up next.
+import ../address
 import ../art/faces { Portrait }
 import ../booth { mood_of }
 import ../game
@@ -14,7 +15,7 @@ pub view Interval() {
 
   // Starting again brings a new sheet, which takes the focus from the button that has gone.
   <Sheet key={@served} title={title(@served)}>
-    if shelf.refused.has(game.cake_number) {
+    if shelf.refused.has(address.cake_number) {
       <p class="aside">"This browser won’t keep your evening, so a reload would set you back."</p>
     }
     if @served == 0 { <Welcome/> } else { <Dialogue/> }
@@ -27,8 +28,8 @@ pub view Interval() {
       if not game.show.is_over() { <Step title="Who steps up?"><Queue/></Step> }
       <Actions>
         <p class="aside footnote">
-          "This is cake no. {game.cake_number}. "
-          <a href="?cake={game.next_cake_number}">"Send for another"</a>
+          "This is cake no. {address.cake_number}. "
+          <a href="?cake={address.next_cake_number}">"Send for another"</a>
         </p>
         // The paragraph keeps the button from stretching to where "Cut and serve" just was.
         if @served > 0 { <p><EncoreButton/></p> }
