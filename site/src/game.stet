@@ -1,34 +1,34 @@
-// The page's state, and everything that the player can do to it.
-import storage
-import tab
+// What's happening on the stage, and everything that the player can do there.
 import ./address
 import ./band
-import ./rules/bakery { bake }
 import ./rules/billing { Billing, billing_of }
 import ./rules/cake { Cut }
 import ./rules/carving { Slice }
 import ./rules/cast { Child }
-import ./rules/diary { Diary, Move, Stroke, resume }
+import ./rules/diary { Stroke }
 import ./rules/envy { Rope, jealous_children, snapped_ropes }
-import ./rules/evening { Evening }
 import ./rules/guesses as guessing
 import ./rules/notebook { Question }
 import ./rules/patter { Patter }
 import ./rules/slip { Slip, slip_of }
 import ./rules/taste { Taste }
 import ./script/squabble { squabble }
-import ./shelf
+import ./shelf { kept_diary }
 
-var diary = kept_diary(bake(address.cake_number))
-pub live show = @diary.progress.show
+live kept =
+  kept_diary(address.cake_number, on.interrupt: clear_stage(), on.lose_plan: put_down_chalk())
+
+pub live is_unsaved = @kept.is_unsaved
+
+pub live show = @kept.diary.progress.show
 
 // The show as it was before the latest slice.
-live before = @diary.progress.before
+live before = @kept.diary.progress.before
 pub live latest_squabble = squabble(@before, @show)
 
-pub live guesses = @diary.guesses
+pub live guesses = @kept.diary.guesses
 
-pub live plan = @diary.plan
+pub live plan = @kept.diary.plan
 pub live next_in_plan = if @plan is some(plan) { plan.next_slice(@show.carving) } else { none }
 
 // The plan's slices that are still on the stand.
@@ -50,8 +50,8 @@ pub var knife: Cut = @show.carving.even_cut()
 pub var patter = Patter.praise
 
 // This is none until the player has taken their bow.
-pub live billing: Billing? = if @diary.progress.has_bowed { billing_of(@show) } else { none }
-pub live slip: Slip? = if @diary.progress.has_bowed { slip_of(@show) } else { none }
+pub live billing: Billing? = if @kept.diary.progress.has_bowed { billing_of(@show) } else { none }
+pub live slip: Slip? = if @kept.diary.progress.has_bowed { slip_of(@show) } else { none }
 pub var is_answer_shown = false
 
 // What the poster shows, which after the bow may be the honest carving in place of the player's.
@@ -68,56 +68,8 @@ tested claim if @billing is some(billing) { @show.is_over() and billing == billi
 tested claim (@slip is not none) == (@billing is some(billing) and billing.stars < 5)
 tested claim if @is_answer_shown { @billing is not none }
 
-task bring_out_cake {
-  restart on address.cake_number
-
-  shelf.look(address.cake_number)
-  @diary = kept_diary(bake(address.cake_number))
-  clear_stage()
-}
-
-live other_tabs = storage.watch(shelf.key_prefix, on.outside_change: follow_other_tab())
-
-// A hidden tab may have been asleep, and heard nothing.
-task catch_up {
-  run while tab.visible
-
-  follow_other_tab()
-}
-
-// No chalk, guess or move on another cake may end the scene that's being played here.
-fn follow_other_tab() {
-  shelf.look(address.cake_number)
-
-  // Making the moves again has to find each slip that was gone back to, so it isn't done idly.
-  if shelf.fetch(address.cake_number) == @diary.to_text() { return }
-  kept = kept_diary(@show.evening)
-  has_moved = kept.moves != @diary.moves
-  if has_moved or kept.plan != @plan or kept.guesses != @guesses { @diary = kept }
-  if has_moved { clear_stage() }
-  if @plan is none { @is_chalking = false }
-}
-
-fn kept_diary(evening: Evening) -> Diary {
-  if shelf.fetch(address.cake_number) is some(text) { resume(evening, text) } else { Diary(evening) }
-}
-
-// What's saved wins. If another tab has saved unheard, this follows it instead, and returns false.
-fn keep_diary() -> Bool {
-  if shelf.keep(address.cake_number, @diary.to_text()) { return true }
-  follow_other_tab()
-  clear_stage()
-  false
-}
-
-// Makes a move and keeps it at once. Returns false if it isn't allowed, or another tab came first.
-fn play(move: Move) -> Bool { @diary.play(move) and keep_diary() }
-
-// A drag makes many strokes that change nothing, and those aren't worth a save.
 pub fn chalk(stroke: Stroke) {
-  earlier = @plan
-  @diary.chalk(stroke)
-  if @plan != earlier { _ = keep_diary() }
+  @kept.chalk(stroke)
   @is_chalking = @next_in_plan is not none
 }
 
@@ -125,10 +77,7 @@ pub fn put_down_chalk() { @is_chalking = false }
 
 pub fn guess_at(child: Child) -> Taste? { guessing.guess_at(@show.notebook, @guesses, child) }
 
-pub fn fill_in(child: Child, taste: Taste?) {
-  @diary.fill_in(child, taste)
-  _ = keep_diary()
-}
+pub fn fill_in(child: Child, taste: Taste?) { @kept.fill_in(child, taste) }
 
 fn clear_stage() {
   @snapped = []
@@ -139,11 +88,11 @@ fn clear_stage() {
 }
 
 pub fn encore() {
-  if play(:encore) { clear_stage() }
+  if @kept.play(:encore) == :made { clear_stage() }
 }
 
 pub fn go_back() {
-  if play(:go_back) { clear_stage() }
+  if @kept.play(:go_back) == :made { clear_stage() }
 }
 
 pub fn call_up(child: Child) {
@@ -158,7 +107,7 @@ pub fn send_back() { @in_spotlight = none }
 
 pub fn ask(question: Question) {
   child = @in_spotlight else return
-  _ = play(:ask(child, question))
+  _ = @kept.play(:ask(child, question))
 }
 
 pub fn swing_knife(cut: Int) {
@@ -171,8 +120,9 @@ pub fn pick_patter(picked: Patter) { @patter = picked }
 
 pub fn serve() {
   child = @in_spotlight else return
-  if not @diary.play(:serve(child, @knife, @patter)) { panic("the knife is outside its swing") }
-  if not keep_diary() { return }
+  outcome = @kept.play(:serve(child, @knife, @patter))
+  if outcome == :not_allowed { panic("the knife is outside its swing") }
+  if outcome == :overtaken { return }
   clear_stage()
   @snapped = snapped_ropes(@before, @show)
   band.play(:chop)
@@ -181,7 +131,7 @@ pub fn serve() {
 }
 
 pub fn take_bow() {
-  if not play(:bow) { return }
+  if @kept.play(:bow) != :made { return }
   band.play(if billing_of(@show).is_marvel { :fanfare } else { :disgrace })
 }
 

@@ -1,5 +1,6 @@
 import test_tabs { css, open_tab }
 import ./helpers { open_quietly, perform }
+import ./rules/bakery { bake }
 
 with test_tabs
 

@@ -5,7 +5,6 @@ import ../booth { mood_of }
 import ../game
 import ../presses
 import ../rules/cast { child_count }
-import ../shelf
 import ./chalking { ChalkButton }
 import ./dialogue { Dialogue }
 import ./parts { Actions, EncoreButton, Foot, Sheet, Step }
@@ -15,7 +14,7 @@ pub view Interval() {
 
   // Starting again brings a new sheet, which takes the focus from the button that has gone.
   <Sheet key={@served} title={title(@served)}>
-    if shelf.refused.has(address.cake_number) {
+    if game.is_unsaved {
       <p class="aside">"This browser won’t keep your evening, so a reload would set you back."</p>
     }
     if @served == 0 { <Welcome/> } else { <Dialogue/> }
