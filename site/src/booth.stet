@@ -5,8 +5,9 @@ import ./art/geometry { Point, badge_of, booth_of, feet_of, plate_of, stand }
 import ./clues { watched_animal }
 import ./rules/cast { Child }
 import ./rules/envy { is_jealous, is_shortchanged, ropes_from }
+import ./rules/guesses { Knowledge }
 import ./rules/show { Show }
-import ./rules/taste { Taste }
+import ./script/wording { motto_of }
 
 pub fn mood_of(show: Show, child: Child) -> Mood {
   if is_jealous(show, child) { return :jealous }
@@ -45,7 +46,7 @@ pub view Booth(show: Show, child: Child, is_lit: Bool) {
 }
 
 // This is apart from its booth so that it can be drawn over the ropes.
-pub view Nameplate(show: Show, child: Child, guess: Taste?) {
+pub view Nameplate(show: Show, child: Child, known: Knowledge) {
   <g
     class="nameplate child-{child.name}"
     data-mood={mood_of(show, child).name}
@@ -54,11 +55,9 @@ pub view Nameplate(show: Show, child: Child, guess: Taste?) {
     <path class="costume" d="M -128 8 H 128 l -11 18 l 11 18 H -128 l 11 -18 Z"/>
     <rect class="paper" x="-108" width="216" height="52" rx="3"/>
     <text class="name" y="24">{child.called}</text>
-    if show.notebook.taste_of(child) is some(taste) {
-      <text class="motto known" y="44"><tspan class="wants">"wants "</tspan>{taste.motto}</text>
-    } else if guess is some(taste) {
-      <text class="motto guessed" y="44">
-        <tspan class="wants">"wants "</tspan>"{taste.motto}?"
+    if motto_of(known) is some(motto) {
+      <text class="motto" class.known={known.is_told()} class.guessed={known.is_guess()} y="44">
+        <tspan class="wants">"wants "</tspan>{motto}
       </text>
     } else {
       <text class="motto" y="44">{child.act}</text>

@@ -7,7 +7,7 @@ import ./rules/carving { Slice }
 import ./rules/cast { Child }
 import ./rules/diary { Stroke }
 import ./rules/envy { Rope, jealous_children, snapped_ropes }
-import ./rules/guesses as guessing
+import ./rules/guesses { Knowledge, knowledge_of }
 import ./rules/notebook { Question }
 import ./rules/patter { Patter }
 import ./rules/slip { Slip, slip_of }
@@ -75,7 +75,7 @@ pub fn chalk(stroke: Stroke) {
 
 pub fn put_down_chalk() { @is_chalking = false }
 
-pub fn guess_at(child: Child) -> Taste? { guessing.guess_at(@show.notebook, @guesses, child) }
+pub fn known_about(child: Child) -> Knowledge { knowledge_of(@show.notebook, @guesses, child) }
 
 pub fn fill_in(child: Child, taste: Taste?) { @kept.fill_in(child, taste) }
 

@@ -45,7 +45,7 @@ pub view Stage(show: Show, billing: Billing?) {
       if not show.is_over() { <NotchSign cake={show.evening.cake}/> }
       <Names show={show} slices={game.chalked}/>
       for child in Child.all {
-        <Nameplate show={show} child={child} guess={game.guess_at(child)}/>
+        <Nameplate show={show} child={child} known={game.known_about(child)}/>
       }
       if can_swing(show) { <Knife cake={show.evening.cake} cut={game.knife}/> }
       <Clues show={show}/>

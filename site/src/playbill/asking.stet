@@ -4,6 +4,7 @@ import ../presses
 import ../rules/cast { Child }
 import ../rules/notebook { Question }
 import ../script/interview { greeting, reply, use_of, wording_of }
+import ../script/wording { motto_of }
 import ./guessing { TastePicker }
 import ./parts { Speech, Step }
 
@@ -15,7 +16,7 @@ pub view Asking(child: Child) {
   <div id="reply" tabindex="-1"><Speech child={child}>{@words}</Speech></div>
   <div class="asking">
     <TastePicker child={child}>
-      if game.guess_at(child) is some(guess) { "{guess.motto}?" } else { "Fill in a taste" }
+      {motto_of(game.known_about(child)) else "Fill in a taste"}
     </TastePicker>
     if @answer is none {
       <Step title="Ask one question">

@@ -25,7 +25,7 @@ pub view Chalking(plan: Plan) {
     child_count,
     place => reckon(plan, game.show.evening.cake, game.show.notebook, game.guesses, place),
   )
-  live told = tally(plan, game.show.evening.cake, game.show.notebook, game.guesses)
+  live tallied = tally(plan, game.show.evening.cake, game.show.notebook, game.guesses)
 
   fn pick(place: Int) {
     if @picked.take() is some(first) { game.chalk(:swap(first, place)) } else { @picked = place }
@@ -64,7 +64,7 @@ pub view Chalking(plan: Plan) {
       }
     </ul>
     <Actions>
-      <p class="tally" class.fair={@told.is_fair()} role="status">{summary(@told)}</p>
+      <p class="tally" class.fair={@tallied.is_fair()} role="status">{summary(@tallied)}</p>
       <button on.click={game.chalk(:rub_out)}>"Rub it out"</button>
       <button class="primary" on.click={game.put_down_chalk()}>"Back to the queue"</button>
     </Actions>
@@ -113,31 +113,31 @@ view Column(slice: Slice, place: Int, mood: Mood, is_picked: Bool, on.pick) {
       }
     </div>
     <TastePicker child={@child}>
-      if game.guess_at(@child) is none { "Taste" } else { "Guess" }
+      if game.known_about(@child).is_guess() { "Guess" } else { "Taste" }
     </TastePicker>
   </li>
 }
 
 fn mood_about(reckoning: Reckoning?) -> Mood {
-  known = reckoning else return :hopeful
-  if known.is_content() { :smug } else { :jealous }
+  figured = reckoning else return :hopeful
+  if figured.is_content() { :smug } else { :jealous }
 }
 
 fn figures(reckoning: Reckoning?) -> Text {
-  known = reckoning else return "Taste unknown."
-  own = known.taste.amount(known.own)
-  if known.is_content() { return "Content with {own}." }
-  rivals = known.rivals.map(rival => "{rival.owner.called}’s {rival.size.with_commas()}")
+  figured = reckoning else return "Taste unknown."
+  own = figured.taste.amount(figured.own)
+  if figured.is_content() { return "Content with {own}." }
+  rivals = figured.rivals.map(rival => "{rival.owner.called}’s {rival.size.with_commas()}")
   "{own}, against {in_a_list(rivals)}."
 }
 
-fn summary(told: Tally) -> Text {
-  if told.is_fair() { return "This plan is fair. All seven are content." }
-  if told.seems_fair() { return "All seven are content, if you’ve guessed right." }
-  groups = [(told.content, "content"), (told.jealous, "jealous"), (told.unknown, "unknown")]
+fn summary(tallied: Tally) -> Text {
+  if tallied.is_fair() { return "This plan is fair. All seven are content." }
+  if tallied.seems_fair() { return "All seven are content, if you’ve guessed right." }
+  groups = [(tallied.content, "content"), (tallied.jealous, "jealous"), (tallied.unknown, "unknown")]
   counts = groups
     .filter(((children, _)) => not children.is_empty())
     .map(((children, word)) => "{children.size} {word}")
-  source = if told.has_guesses { "With your guesses" } else { "By your notes" }
+  source = if tallied.has_guesses { "With your guesses" } else { "By your notes" }
   "{source}, {in_a_list(counts)}."
 }

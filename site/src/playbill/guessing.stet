@@ -8,12 +8,12 @@ import ../rules/taste { Taste }
 
 // The children are the button's words. There's no button once the child has told their taste.
 pub view TastePicker(child: Child, children: view()) {
-  live guess = game.guess_at(child)
+  live known = game.known_about(child)
 
-  if game.show.notebook.taste_of(child) is none {
+  if not @known.is_told() {
     <menus.Select
       class="guess"
-      class.filled={@guess is not none}
+      class.filled={@known.is_guess()}
       aria-label="Fill in a taste for {child.called}"
       popup_label="What {child.called} wants"
       popup_class="tastes"
@@ -25,11 +25,11 @@ pub view TastePicker(child: Child, children: view()) {
       // An option doesn't say where it was clicked, so this hears the click too.
       <div class="options" role="presentation" on.click={presses.shield(event)}>
         <p aria-hidden="true">"{child.called} wants…"</p>
-        <menus.Option selected={@guess is none} on.click={game.fill_in(child, none)}>
+        <menus.Option selected={@known == :unknown} on.click={game.fill_in(child, none)}>
           "no guess"
         </menus.Option>
         for taste in Taste.all {
-          <menus.Option selected={@guess == taste} on.click={game.fill_in(child, taste)}>
+          <menus.Option selected={@known == :guessed(taste)} on.click={game.fill_in(child, taste)}>
             {taste.motto}
           </menus.Option>
         }

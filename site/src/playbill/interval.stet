@@ -5,6 +5,7 @@ import ../booth { mood_of }
 import ../game
 import ../presses
 import ../rules/cast { child_count }
+import ../script/wording { motto_of }
 import ./chalking { ChalkButton }
 import ./dialogue { Dialogue }
 import ./parts { Actions, EncoreButton, Foot, Sheet, Step }
@@ -55,6 +56,7 @@ view Queue() {
   <div class="queue">
     for child in game.show.carving.waiting {
       is_next = game.next_in_plan?.owner == child
+      known = game.known_about(child)
       <button
         class="caller"
         class.next={is_next}
@@ -65,11 +67,7 @@ view Queue() {
       >
         <Portrait child={child} mood={mood_of(game.show, child)}/>
         {child.called}
-        if game.guess_at(child) is some(guess) {
-          <small class="guessed">"{guess.motto}?"</small>
-        } else {
-          <small>{game.show.notebook.taste_of(child)?.motto else "wants… ?"}</small>
-        }
+        <small class.guessed={known.is_guess()}>{motto_of(known) else "wants… ?"}</small>
         if is_next { <b>"Next in the plan"</b> }
       </button>
     }

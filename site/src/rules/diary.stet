@@ -4,8 +4,8 @@
 import json { Json }
 import ./cast { Child }
 import ./evening { Evening }
-import ./guesses { Guess, written_for }
-import ./notebook { Question }
+import ./guesses { Guess, knowledge_of }
+import ./notebook { Notebook, Question }
 import ./patter { Patter }
 import ./plan { Plan }
 import ./show { Show }
@@ -166,10 +166,18 @@ pub fn Diary.fill_in(edit self, child: Child, taste: Taste?) {
   claim identical(@progress, old @progress) and identical(@moves, old @moves)
   claim identical(@plan, old @plan)
 
-  spec is_unknown = old @progress.show.notebook.taste_of(child) is none
-  claim if is_unknown { written_for(@guesses, child) == taste } else { identical(self, old self) }
-  claim every other: Child {
-    other == child or written_for(@guesses, other) == written_for(old @guesses, other)
+  claim if old @progress.show.notebook.taste_of(child) is none {
+    knowledge_of(@progress.show.notebook, @guesses, child).taste() == taste
+  } else {
+    identical(self, old self)
+  }
+
+  // Nobody else's guess changes, with whatever notebook it's read.
+  claim every notebook: Notebook {
+    every other: Child {
+      other == child
+        or knowledge_of(notebook, @guesses, other) == knowledge_of(notebook, old @guesses, other)
+    }
   }
 
   if @progress.show.notebook.taste_of(child) is not none { return }

@@ -1,6 +1,5 @@
 import random { Rng }
 import ./bakery { bake }
-import ./guesses { guess_at, supposed_taste }
 import ./house { house_evening }
 
 const two_slices = `{"serve":["pip",5,"fib"]},{"serve":["lofty",9,"praise"]}`
@@ -149,11 +148,10 @@ test "a wrong guess is no note, and the child's answer takes its place for good"
   var diary = Diary(house_evening)
   diary.fill_in(:presto, :cherries)
   expect diary.progress == Diary(house_evening).progress
-  expect supposed_taste(diary.progress.show.notebook, diary.guesses, :presto) == :cherries
+  expect knowledge_of(diary.progress.show.notebook, diary.guesses, :presto) == :guessed(:cherries)
 
   expect diary.play(:ask(:presto, :taste))
   expect diary.play(:serve(:pip, 5, :praise)) and diary.play(:encore)
   diary.fill_in(:presto, each(none, some(Taste.variety)))
-  expect supposed_taste(diary.progress.show.notebook, diary.guesses, :presto) == :stars
-  expect guess_at(diary.progress.show.notebook, diary.guesses, :presto) is none
+  expect knowledge_of(diary.progress.show.notebook, diary.guesses, :presto) == :told(:stars)
 }

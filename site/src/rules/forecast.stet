@@ -3,7 +3,7 @@
 import ./cake { sliver_count }
 import ./cast { Child, children_where }
 import ./envy { exposure_only_adds_envy, is_jealous, is_shortchanged }
-import ./guesses { Guess, guess_at, supposed_taste }
+import ./guesses { Guess, knowledge_of }
 import ./patter { Patter }
 import ./show { Show }
 import ./supposing { envies_last_slice_by, is_jealous_by, is_shortchanged_by, plate_size_by }
@@ -33,7 +33,7 @@ pub data Forecast {
 
 // The player goes by a taste that this child doesn't have.
 spec fn is_misjudged(show: Show, guesses: [Guess], child: Child) -> Bool {
-  guess_at(show.notebook, guesses, child) is some(guess) and guess != show.evening.taste_of(child)
+  knowledge_of(show.notebook, guesses, child) is :guessed(guess) and guess != show.evening.taste_of(child)
 }
 
 // By their true taste, the child is jealous, or is bound to be once the last slice is served.
@@ -51,24 +51,24 @@ spec fn Forecast.describes(self, show: Show, guesses: [Guess], child: Child) -> 
   (every other: Child {
     @goes_by(show, guesses, other) and @is_right_about(show, guesses, other)
   })
-    and @scales?.taste == supposed_taste(show.notebook, guesses, child)
-    and if @scales is some(told) { told.are_right(show, child) }
+    and @scales?.taste == knowledge_of(show.notebook, guesses, child).taste()
+    and if @scales is some(found) { found.are_right(show, child) }
 }
 
 // A guess is taken at its word, right or wrong.
 spec fn Forecast.goes_by(self, show: Show, guesses: [Guess], child: Child) -> Bool {
-  supposed = supposed_taste(show.notebook, guesses, child)
+  supposed = knowledge_of(show.notebook, guesses, child).taste()
   @jealous.has(child)
       == (supposed is some(taste)
         and (is_jealous_by(show, taste, child) or envies_last_slice_by(show, taste, child)))
     and @shortchanged.has(child)
       == (supposed is some(taste) and is_shortchanged_by(show, taste, child))
     and @unknown.has(child) == (supposed is none)
-    and @guessed.has(child) == (guess_at(show.notebook, guesses, child) is not none)
+    and @guessed.has(child) == knowledge_of(show.notebook, guesses, child).is_guess()
 }
 
 spec fn Forecast.is_right_about(self, show: Show, guesses: [Guess], child: Child) -> Bool {
-  is_known = supposed_taste(show.notebook, guesses, child) is not none
+  is_known = knowledge_of(show.notebook, guesses, child) != :unknown
   is_misjudged(show, guesses, child)
     or (@jealous.has(child) == (is_known and is_bound_to_envy(show, child))
       and @shortchanged.has(child) == (is_known and is_shortchanged(show, child)))
@@ -88,12 +88,12 @@ spec fn is_best_other_plate(show: Show, taste: Taste, child: Child, size: Int) -
 }
 
 pub fn forecast(show: Show, guesses: [Guess], child: Child, cut: Int, patter: Patter) -> Forecast {
-  claim every named in result.jealous { supposed_taste(show.notebook, guesses, named) is not none }
+  claim every named in result.jealous { knowledge_of(show.notebook, guesses, named) != :unknown }
   claim every named in result.shortchanged {
-    supposed_taste(show.notebook, guesses, named) is not none
+    knowledge_of(show.notebook, guesses, named) != :unknown
   }
 
-  claim result.scales?.taste == supposed_taste(show.notebook, guesses, child)
+  claim result.scales?.taste == knowledge_of(show.notebook, guesses, child).taste()
 
   // It tells what serving the slice will do, or in an ambush, what that would do with no tattling.
   claim show.is_ambush(child)
@@ -106,30 +106,30 @@ pub fn forecast(show: Show, guesses: [Guess], child: Child, cut: Int, patter: Pa
     if is_misjudged(show, guesses, other) { result.guessed.has(other) }
   }
 
-  var told = describe(show.rehearse(child, cut, patter), guesses, child)
-  if show.could_be_ambush(child) { told.suspect = child }
-  told
+  var foreseen = describe(show.rehearse(child, cut, patter), guesses, child)
+  if show.could_be_ambush(child) { foreseen.suspect = child }
+  foreseen
 }
 
 fn describe(after: Show, guesses: [Guess], child: Child) -> Forecast {
   claim every other: Child { result.goes_by(after, guesses, other) }
   claim every other: Child { result.is_right_about(after, guesses, other) }
-  claim result.scales?.taste == supposed_taste(after.notebook, guesses, child)
-  claim if result.scales is some(told) { told.are_right(after, child) }
+  claim result.scales?.taste == knowledge_of(after.notebook, guesses, child).taste()
+  claim if result.scales is some(found) { found.are_right(after, child) }
 
   notebook = after.notebook
   Forecast {
-    scales: supposed_taste(notebook, guesses, child).map(taste => scales(after, child, taste)),
+    scales: knowledge_of(notebook, guesses, child).taste().map(taste => scales(after, child, taste)),
     jealous: children_where(other => {
-      supposed_taste(notebook, guesses, other) is some(taste)
+      knowledge_of(notebook, guesses, other).taste() is some(taste)
         and (is_jealous_by(after, taste, other) or envies_last_slice_by(after, taste, other))
     }),
     shortchanged: children_where(other => {
-      supposed_taste(notebook, guesses, other) is some(taste)
+      knowledge_of(notebook, guesses, other).taste() is some(taste)
         and is_shortchanged_by(after, taste, other)
     }),
-    unknown: children_where(other => supposed_taste(notebook, guesses, other) is none),
-    guessed: children_where(other => guess_at(notebook, guesses, other) is not none),
+    unknown: children_where(other => knowledge_of(notebook, guesses, other) == :unknown),
+    guessed: children_where(other => knowledge_of(notebook, guesses, other).is_guess()),
   }
 }
 
@@ -164,10 +164,10 @@ pub proof fn warnings_come_true(
 ) {
   require not is_misjudged(show, guesses, named)
 
-  spec told = forecast(show, guesses, child, cut, patter)
+  spec foreseen = forecast(show, guesses, child, cut, patter)
   spec served = show.after_serving(child, cut, patter)
-  claim if told.jealous.has(named) { is_bound_to_envy(served, named) }
-  claim if told.shortchanged.has(named) { is_shortchanged(served, named) }
+  claim if foreseen.jealous.has(named) { is_bound_to_envy(served, named) }
+  claim if foreseen.shortchanged.has(named) { is_shortchanged(served, named) }
 
   exposure_only_adds_envy(show.rehearse(child, cut, patter), served, named)
 }
@@ -186,7 +186,7 @@ pub proof fn sixth_warning_foretells_the_ending(
 ) {
   require show.carving.waiting.size == 2 and show.carving.allows(child, cut)
   require show.carving.waiting.has(last) and last != child and last != named
-  require supposed_taste(show.notebook, guesses, named) == show.evening.taste_of(named)
+  require knowledge_of(show.notebook, guesses, named).taste() == show.evening.taste_of(named)
 
   spec is_named = forecast(show, guesses, child, cut, patter).jealous.has(named)
   spec expected = show.rehearse(child, cut, patter)
@@ -197,13 +197,13 @@ pub proof fn sixth_warning_foretells_the_ending(
     is_named or ending.belief_of(named) != expected.belief_of(named)
   }
 
-  if forecast(show, guesses, child, cut, patter) returns told
+  if forecast(show, guesses, child, cut, patter) returns foreseen
       and show.rehearse(child, cut, patter) returns rehearsed
       and show.after_serving(child, cut, patter) returns served
       and served.after_serving(last, sliver_count, last_patter) returns over {
     prove served.carving.waiting.size == 1 and served.carving.allows(last, sliver_count)
     prove served.carving.has_served(named)
-    prove told.is_right_about(rehearsed, guesses, named)
+    prove foreseen.is_right_about(rehearsed, guesses, named)
     warnings_come_true(show, guesses, child, cut, patter, named)
     last_slice_is_envied_as_foreseen(served, over, last, last_patter, named)
     prove every plate: Child {
@@ -280,24 +280,24 @@ pub proof fn forecast_gives_nothing_away(
 ) {
   require look_alike(a, b)
 
-  spec told_a = forecast(a, guesses, child, cut, patter)
-  spec told_b = forecast(b, guesses, child, cut, patter)
-  claim told_a.jealous.has(named) == told_b.jealous.has(named)
-  claim told_a.shortchanged.has(named) == told_b.shortchanged.has(named)
-  claim told_a.unknown.has(named) == told_b.unknown.has(named)
-  claim told_a.guessed.has(named) == told_b.guessed.has(named)
-  claim told_a.scales == told_b.scales
-  claim told_a.suspect == told_b.suspect
+  spec for_a = forecast(a, guesses, child, cut, patter)
+  spec for_b = forecast(b, guesses, child, cut, patter)
+  claim for_a.jealous.has(named) == for_b.jealous.has(named)
+  claim for_a.shortchanged.has(named) == for_b.shortchanged.has(named)
+  claim for_a.unknown.has(named) == for_b.unknown.has(named)
+  claim for_a.guessed.has(named) == for_b.guessed.has(named)
+  claim for_a.scales == for_b.scales
+  claim for_a.suspect == for_b.suspect
 
   after_a = a.rehearse(child, cut, patter)
   after_b = b.rehearse(child, cut, patter)
   rehearsals_look_alike(a, b, child, cut, patter)
-  prove told_a.goes_by(after_a, guesses, named) and told_b.goes_by(after_b, guesses, named)
-  if told_a.scales is some(scales_a) and told_b.scales is some(scales_b) {
+  prove for_a.goes_by(after_a, guesses, named) and for_b.goes_by(after_b, guesses, named)
+  if for_a.scales is some(scales_a) and for_b.scales is some(scales_b) {
     scales_read_alike(after_a, after_b, child, scales_a, scales_b)
   }
 
-  if supposed_taste(after_a.notebook, guesses, named) is some(taste) {
+  if knowledge_of(after_a.notebook, guesses, named).taste() is some(taste) {
     child_feels_alike(after_a, after_b, taste, named)
   }
 }

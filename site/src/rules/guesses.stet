@@ -7,26 +7,32 @@ import ./taste { Taste }
 // Any child may be given any taste, even one that's another child's.
 pub data Guess { child: Child, taste: Taste }
 
-// What the player wrote for this child, whether or not the child has since answered.
-pub fn written_for(guesses: [Guess], child: Child) -> Taste? {
-  claim (result is none) == every guess in guesses { guess.child != child }
-  claim if result is some(taste) { guesses.has(Guess { child, taste }) }
+// What the player has to go on for one child's taste.
+pub type Knowledge = told(Taste) | guessed(Taste) | unknown
 
-  guesses.first_where(guess => guess.child == child)?.taste
-}
-
-// This is none once the child has told their taste, since their answer takes the guess's place.
-pub fn guess_at(notebook: Notebook, guesses: [Guess], child: Child) -> Taste? {
-  if notebook.taste_of(child) is none { written_for(guesses, child) } else { none }
-}
-
-// The taste that the player goes by.
-pub fn supposed_taste(notebook: Notebook, guesses: [Guess], child: Child) -> Taste? {
-  claim if notebook.taste_of(child) is some(told) {
-    result == told and guess_at(notebook, guesses, child) is none
-  } else {
-    result == written_for(guesses, child) and guess_at(notebook, guesses, child) == result
+// A child's answer takes the place of any guess.
+pub fn knowledge_of(notebook: Notebook, guesses: [Guess], child: Child) -> Knowledge {
+  claim match result {
+    :told(taste) => notebook.taste_of(child) == taste
+    :guessed(taste) => notebook.taste_of(child) is none and guesses.has(Guess { child, taste })
+    :unknown => notebook.taste_of(child) is none and every guess in guesses { guess.child != child }
   }
 
-  if notebook.taste_of(child) is some(told) { told } else { written_for(guesses, child) }
+  if notebook.taste_of(child) is some(taste) { return :told(taste) }
+  guess = guesses.first_where(guess => guess.child == child) else return :unknown
+  :guessed(guess.taste)
 }
+
+// The taste that the player goes by, right or wrong.
+pub fn Knowledge.taste(self) -> Taste? {
+  claim every taste: Taste { (result == taste) == (self == :told(taste) or self == :guessed(taste)) }
+
+  match self {
+    :told(taste) | :guessed(taste) => taste
+    :unknown => none
+  }
+}
+
+pub fn Knowledge.is_told(self) -> Bool { self is :told(_) }
+
+pub fn Knowledge.is_guess(self) -> Bool { self is :guessed(_) }

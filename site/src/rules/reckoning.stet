@@ -3,7 +3,7 @@
 import ./cake { Cake }
 import ./cast { Child, child_count }
 import ./envy { is_truly_bigger }
-import ./guesses { Guess, guess_at, supposed_taste }
+import ./guesses { Guess, knowledge_of }
 import ./notebook { Notebook }
 import ./plan { Plan }
 import ./show { Show }
@@ -31,29 +31,30 @@ pub fn reckon(
   place: Int,
 ) -> Reckoning? {
   require 0 <= place < child_count
-  claim (result is none) == (supposed_taste(notebook, guesses, plan.order[place]) is none)
-  claim if result is some(told) {
-    told.taste == supposed_taste(notebook, guesses, plan.order[place])
-      and told.is_guess == (notebook.taste_of(plan.order[place]) is none)
-      and told.own == told.taste.size_of(cake, plan.slice_at(place))
-      and (every rival in told.rivals {
-        rival.size > told.own
-          and any other in 0..child_count { rival == rival_at(plan, cake, told.taste, other) }
+  claim (result is none) == (knowledge_of(notebook, guesses, plan.order[place]) == :unknown)
+  claim if result is some(reckoning) {
+    reckoning.taste == knowledge_of(notebook, guesses, plan.order[place]).taste()
+      and reckoning.is_guess == (notebook.taste_of(plan.order[place]) is none)
+      and reckoning.own == reckoning.taste.size_of(cake, plan.slice_at(place))
+      and (every rival in reckoning.rivals {
+        rival.size > reckoning.own
+          and any other in 0..child_count { rival == rival_at(plan, cake, reckoning.taste, other) }
       })
       and every other in 0..child_count {
-        rival = rival_at(plan, cake, told.taste, other)
-        rival.size <= told.own or told.rivals.has(rival)
+        rival = rival_at(plan, cake, reckoning.taste, other)
+        rival.size <= reckoning.own or reckoning.rivals.has(rival)
       }
   }
 
-  taste = try supposed_taste(notebook, guesses, plan.order[place])
+  known = knowledge_of(notebook, guesses, plan.order[place])
+  taste = try known.taste()
   own = taste.size_of(cake, plan.slice_at(place))
   sized = List.filled_by(child_count, other => rival_at(plan, cake, taste, other))
   Reckoning {
     taste,
     own,
     rivals: sized.filter(other => other.size > own),
-    is_guess: guess_at(notebook, guesses, plan.order[place]) is not none,
+    is_guess: known.is_guess(),
   }
 }
 
@@ -72,13 +73,13 @@ pub fn Tally.is_fair(self) -> Bool { @seems_fair() and not @has_guesses }
 
 pub fn tally(plan: Plan, cake: Cake, notebook: Notebook, guesses: [Guess]) -> Tally {
   claim result.seems_fair() == every place in 0..child_count {
-    reckon(plan, cake, notebook, guesses, place) is some(told) and told.is_content()
+    reckon(plan, cake, notebook, guesses, place) is some(reckoning) and reckoning.is_content()
   }
 
   claim result.is_fair() == every place in 0..child_count {
-    reckon(plan, cake, notebook, guesses, place) is some(told)
-      and told.is_content()
-      and not told.is_guess
+    reckon(plan, cake, notebook, guesses, place) is some(reckoning)
+      and reckoning.is_content()
+      and not reckoning.is_guess
   }
 
   // No guess can talk the player into trusting a plan.
@@ -87,10 +88,10 @@ pub fn tally(plan: Plan, cake: Cake, notebook: Notebook, guesses: [Guess]) -> Ta
   }
 
   claim result.has_guesses
-    == any child in plan.order { guess_at(notebook, guesses, child) is not none }
+    == any child in plan.order { knowledge_of(notebook, guesses, child).is_guess() }
 
   var found = Tally {
-    has_guesses: plan.order.any(child => guess_at(notebook, guesses, child) is not none),
+    has_guesses: plan.order.any(child => knowledge_of(notebook, guesses, child).is_guess()),
   }
 
   for place, child in plan.order {
@@ -118,12 +119,14 @@ pub proof fn figures_are_what_serving_gives(
   require served.is_over() and plan.fits(served.carving)
 
   spec child = plan.order[place]
-  claim if reckon(plan, now.evening.cake, now.notebook, guesses, place) is some(told)
-      and (not told.is_guess or told.taste == now.evening.taste_of(child)) {
-    told.own == served.size_as_served(child, child)
-      and told.rivals.has(Rival { owner: plate, size: served.plate_size(child, plate) })
+  claim if reckon(plan, now.evening.cake, now.notebook, guesses, place) is some(reckoning)
+      and (not reckoning.is_guess or reckoning.taste == now.evening.taste_of(child)) {
+    reckoning.own == served.size_as_served(child, child)
+      and reckoning.rivals.has(Rival { owner: plate, size: served.plate_size(child, plate) })
         == is_truly_bigger(served, child, plate)
-      and every rival in told.rivals { rival.size == served.size_as_served(child, rival.owner) }
+      and every rival in reckoning.rivals {
+        rival.size == served.size_as_served(child, rival.owner)
+      }
   }
 
   prove every other in 0..child_count { plan.slice_at(other) == served.carving.slices[other] }

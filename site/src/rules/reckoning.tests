@@ -39,14 +39,14 @@ test "on any cake, a plan's figures are what serving it gives" (number: u8, seed
     plan.move_mark(0, rng.below(7), rng.below(36))
   }
 
-  told = List.filled_by(7, place => reckon(plan, show.evening.cake, show.notebook, [], place))
+  reckonings = List.filled_by(7, place => reckon(plan, show.evening.cake, show.notebook, [], place))
   for slice in plan.slices() {
     expect show.serve(slice.owner, slice.to, Patter.all[rng.below(3)])
   }
 
   for place, child in plan.order {
-    expect (told[place] is not none) == known.has(child)
-    reckoning = told[place] else continue
+    expect (reckonings[place] is not none) == known.has(child)
+    reckoning = reckonings[place] else continue
     bigger = plan.order.filter(owner => is_truly_bigger(show, child, owner))
     expect reckoning.own == show.plate_size(child, child)
     expect reckoning.rivals
@@ -70,6 +70,6 @@ test "a wrong guess is measured as it was written, and a note outranks it" {
 
 test "guesses that leave everyone content don't make a plan fair" {
   guesses = Child.all.map(child => Guess { child, taste: :width })
-  told = tally(Plan.even(Carving()), house_evening.cake, Notebook(), guesses)
-  expect told.seems_fair() and not told.is_fair()
+  tallied = tally(Plan.even(Carving()), house_evening.cake, Notebook(), guesses)
+  expect tallied.seems_fair() and not tallied.is_fair()
 }

@@ -1,6 +1,7 @@
 // Turns plain facts into words.
 import ../rules/cake { Sliver, Topping }
 import ../rules/cast { Child }
+import ../rules/guesses { Knowledge }
 import ../rules/taste { Taste, count_of }
 
 // Such as "Olga, Pip and Mimi".
@@ -12,6 +13,15 @@ pub fn in_a_list(items: [Text]) -> Text {
   last = items.last() else return ""
   others = items[..items.size - 1]
   if others.is_empty() { last } else { "{others.join(", ")} and {last}" }
+}
+
+// What a child wants, so far as the player knows. A guess always has its question mark.
+pub fn motto_of(known: Knowledge) -> Text? {
+  match known {
+    :told(taste) => "{taste.motto}"
+    :guessed(taste) => "{taste.motto}?"
+    :unknown => none
+  }
 }
 
 // All that any child could care about in a piece of cake.
