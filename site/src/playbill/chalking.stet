@@ -134,7 +134,11 @@ fn figures(reckoning: Reckoning?) -> Text {
 fn summary(tallied: Tally) -> Text {
   if tallied.is_fair() { return "This plan is fair. All seven are content." }
   if tallied.seems_fair() { return "All seven are content, if you’ve guessed right." }
-  groups = [(tallied.content, "content"), (tallied.jealous, "jealous"), (tallied.unknown, "unknown")]
+  groups = [
+    (tallied.content, "content"),
+    (tallied.jealous, "jealous"),
+    (tallied.unknown, "unknown"),
+  ]
   counts = groups
     .filter(((children, _)) => not children.is_empty())
     .map(((children, word)) => "{children.size} {word}")

@@ -25,7 +25,9 @@ pub fn knowledge_of(notebook: Notebook, guesses: [Guess], child: Child) -> Knowl
 
 // The taste that the player goes by, right or wrong.
 pub fn Knowledge.taste(self) -> Taste? {
-  claim every taste: Taste { (result == taste) == (self == :told(taste) or self == :guessed(taste)) }
+  claim every taste: Taste {
+    (result == taste) == (self == :told(taste) or self == :guessed(taste))
+  }
 
   match self {
     :told(taste) | :guessed(taste) => taste
