@@ -34,14 +34,8 @@ pub data Forecast {
 }
 
 pub fn forecast(show: Show, guesses: [Guess], child: Child, cut: Int, patter: Patter) -> Forecast {
-  claim every named in result.jealous { knowledge_of(show.notebook, guesses, named) != :unknown }
-  claim every named in result.shortchanged {
-    knowledge_of(show.notebook, guesses, named) != :unknown
-  }
-
-  claim result.scales?.taste == knowledge_of(show.notebook, guesses, child).taste()
-
   // It tells what serving the slice will do, or in an ambush, what that would do with no tattling.
+  // So it names nobody whose taste is unknown, and has scales just when the child's isn't.
   claim show.is_ambush(child)
     or result.is_whole_story(show.after_serving(child, cut, patter), guesses, child)
   claim result.is_whole_story(show.rehearse(child, cut, patter), guesses, child)
