@@ -125,6 +125,22 @@ pub fn is_jealous(show: Show, child: Child) -> Bool {
   show.carving.has_served(child) and Child.all.any(plate => covets(show, child, plate))
 }
 
+// Once only one child waits, what's on the stand is their slice. Only claims call this, so that
+// they hold the warning to the child's true taste.
+fn covets_leftovers(show: Show, child: Child) -> Bool {
+  limit = show.belief_of(child).tolerates(show.plate_size(child, child)) else return false
+  show.evening.taste_of(child).measure(show.leftovers()) > limit
+}
+
+// The child is jealous, or will be once the last slice is served.
+pub spec fn is_bound_to_envy(show: Show, child: Child) -> Bool {
+  if show.carving.waiting.size != 1 or not show.carving.has_served(child) {
+    return is_jealous(show, child)
+  }
+
+  is_jealous(show, child) or covets_leftovers(show, child)
+}
+
 // A child is talked round if they'd be jealous but for the patter.
 pub fn is_talked_round(show: Show, child: Child) -> Bool {
   show.carving.has_served(child)
@@ -172,6 +188,10 @@ pub proof fn exposure_only_adds_envy(quiet: Show, exposed: Show, child: Child) {
   require identical(quiet, exposed) or exposed.exposure is not none
   claim is_shortchanged(quiet, child) == is_shortchanged(exposed, child)
   claim if is_jealous(quiet, child) { is_jealous(exposed, child) }
+  claim if is_bound_to_envy(quiet, child) { is_bound_to_envy(exposed, child) }
+  claim if is_bound_to_envy(exposed, child) and quiet.belief_of(child) == exposed.belief_of(child) {
+    is_bound_to_envy(quiet, child)
+  }
 }
 
 // Whatever patter goes with it, the honest carving of any cake leaves no ropes.

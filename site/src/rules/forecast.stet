@@ -2,11 +2,11 @@
 // taste and no tattler that they haven't learned, nor whether a guess is right.
 import ./cake { sliver_count }
 import ./cast { Child, children_where }
-import ./envy { exposure_only_adds_envy, is_jealous, is_shortchanged }
+import ./envy { exposure_only_adds_envy, is_bound_to_envy, is_jealous, is_shortchanged }
 import ./guesses { Guess, knowledge_of }
 import ./patter { Patter }
 import ./show { Show }
-import ./supposing { envies_last_slice_by, is_jealous_by, is_shortchanged_by, plate_size_by }
+import ./supposing { is_bound_to_envy_by, is_shortchanged_by, plate_size_by }
 import ./taste { Taste }
 
 part forecast_spec, forecast_proofs
@@ -59,13 +59,12 @@ fn read_off(after: Show, guesses: [Guess], child: Child) -> Forecast {
   claim if result.scales is some(found) { found.measure_correctly(after, child) }
 
   notebook = after.notebook
+  known = knowledge_of(notebook, guesses, child)
   Forecast {
-    scales: knowledge_of(notebook, guesses, child)
-      .taste()
-      .map(taste => scales(after, child, taste)),
+    scales: known.taste().map(taste => scales(after, child, taste)),
     jealous: children_where(other => {
       knowledge_of(notebook, guesses, other).taste() is some(taste)
-        and (is_jealous_by(after, taste, other) or envies_last_slice_by(after, taste, other))
+        and is_bound_to_envy_by(after, taste, other)
     }),
     shortchanged: children_where(other => {
       knowledge_of(notebook, guesses, other).taste() is some(taste)

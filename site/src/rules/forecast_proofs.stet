@@ -12,12 +12,16 @@ pub proof fn warnings_come_true(
 ) {
   require not is_misjudged(show, guesses, named)
 
-  spec foreseen = forecast(show, guesses, child, cut, patter)
+  spec expected = forecast(show, guesses, child, cut, patter)
   spec served = show.after_serving(child, cut, patter)
-  claim if foreseen.jealous.has(named) { is_bound_to_envy(served, named) }
-  claim if foreseen.shortchanged.has(named) { is_shortchanged(served, named) }
+  claim if expected.jealous.has(named) { is_bound_to_envy(served, named) }
+  claim if expected.shortchanged.has(named) { is_shortchanged(served, named) }
 
-  exposure_only_adds_envy(show.rehearse(child, cut, patter), served, named)
+  if forecast(show, guesses, child, cut, patter) returns foreseen {
+    rehearsed = show.rehearse(child, cut, patter)
+    prove foreseen.matches_true_feelings(rehearsed, guesses, named)
+    exposure_only_adds_envy(rehearsed, served, named)
+  }
 }
 
 // The sixth cut settles the last slice too, so the ending holds no surprise for a child who has a
@@ -54,8 +58,9 @@ pub proof fn sixth_warning_foretells_the_ending(
     prove foreseen.matches_true_feelings(rehearsed, guesses, named)
     warnings_come_true(show, guesses, child, cut, patter, named)
     last_slice_is_envied_as_foreseen(served, over, last, last_patter, named)
-    prove every plate: Child {
-      rehearsed.plate_size(named, plate) == served.plate_size(named, plate)
+    exposure_only_adds_envy(rehearsed, served, named)
+    prove if over.belief_of(named) == rehearsed.belief_of(named) {
+      served.belief_of(named) == rehearsed.belief_of(named)
     }
   }
 }
@@ -78,6 +83,9 @@ proof fn last_slice_is_envied_as_foreseen(
 
   claim Int(ending.belief_of(judge)) <= Int(show.belief_of(judge))
   claim if is_bound_to_envy(show, judge) { is_jealous(ending, judge) }
+  claim if is_jealous(ending, judge) and ending.belief_of(judge) == show.belief_of(judge) {
+    is_bound_to_envy(show, judge)
+  }
 }
 
 // The player can't tell these shows apart, though unlearned tastes and tattlers may differ.
@@ -102,8 +110,7 @@ proof fn child_feels_alike(a: Show, b: Show, taste: Taste, child: Child) {
     plate_size_by(a, taste, plate) == plate_size_by(b, taste, plate)
   }
 
-  claim is_jealous_by(a, taste, child) == is_jealous_by(b, taste, child)
-  claim envies_last_slice_by(a, taste, child) == envies_last_slice_by(b, taste, child)
+  claim is_bound_to_envy_by(a, taste, child) == is_bound_to_envy_by(b, taste, child)
   claim is_shortchanged_by(a, taste, child) == is_shortchanged_by(b, taste, child)
 }
 

@@ -7,15 +7,6 @@ spec fn is_misjudged(show: Show, guesses: [Guess], child: Child) -> Bool {
     and guess != show.evening.taste_of(child)
 }
 
-// By their true taste, the child is jealous, or is bound to be once the last slice is served.
-spec fn is_bound_to_envy(show: Show, child: Child) -> Bool {
-  if show.carving.waiting.size != 1 or not show.carving.has_served(child) {
-    return is_jealous(show, child)
-  }
-
-  is_jealous(show, child) or envies_last_slice_by(show, show.evening.taste_of(child), child)
-}
-
 // Whether the forecast says all that's true of the show by the notes and guesses, and no more.
 spec fn Forecast.is_whole_story(self, show: Show, guesses: [Guess], child: Child) -> Bool {
   opaque
@@ -30,9 +21,7 @@ spec fn Forecast.is_whole_story(self, show: Show, guesses: [Guess], child: Child
 // right or wrong.
 spec fn Forecast.follows_knowledge(self, show: Show, guesses: [Guess], child: Child) -> Bool {
   supposed = knowledge_of(show.notebook, guesses, child).taste()
-  @jealous.has(child)
-      == (supposed is some(taste)
-        and (is_jealous_by(show, taste, child) or envies_last_slice_by(show, taste, child)))
+  @jealous.has(child) == (supposed is some(taste) and is_bound_to_envy_by(show, taste, child))
     and @shortchanged.has(child)
       == (supposed is some(taste) and is_shortchanged_by(show, taste, child))
     and @unknown.has(child) == (supposed is none)

@@ -1,7 +1,7 @@
 // How a child would feel if they had a given taste. The code here never looks at their true one,
 // so it can't tell the player whether a guess is right.
 import ./cast { Child }
-import ./envy { is_jealous, is_shortchanged }
+import ./envy { is_bound_to_envy, is_shortchanged }
 import ./hope { hope }
 import ./show { Show }
 import ./taste { Taste }
@@ -16,20 +16,15 @@ pub fn plate_size_by(show: Show, taste: Taste, plate: Child) -> Size {
   taste.size_of(show.evening.cake, slice)
 }
 
-pub fn is_jealous_by(show: Show, taste: Taste, child: Child) -> Bool {
-  claim if taste == show.evening.taste_of(child) { result == is_jealous(show, child) }
+// Whether a child who has a plate would envy another, by the patter as it stands. Once only one
+// child waits, what's on the stand is their slice, so that counts as a plate.
+pub fn is_bound_to_envy_by(show: Show, taste: Taste, child: Child) -> Bool {
+  claim if taste == show.evening.taste_of(child) { result == is_bound_to_envy(show, child) }
 
   if not show.carving.has_served(child) { return false }
   limit = show.belief_of(child).tolerates(plate_size_by(show, taste, child)) else return false
   Child.all.any(plate => plate_size_by(show, taste, plate) > limit)
-}
-
-// Once only one child waits, what's on the stand is their slice. This is whether a child who has a
-// plate would envy it, by the patter as it stands.
-pub fn envies_last_slice_by(show: Show, taste: Taste, child: Child) -> Bool {
-  if show.carving.waiting.size != 1 or not show.carving.has_served(child) { return false }
-  limit = show.belief_of(child).tolerates(plate_size_by(show, taste, child)) else return false
-  taste.measure(show.leftovers()) > limit
+    or (show.carving.waiting.size == 1 and taste.measure(show.leftovers()) > limit)
 }
 
 pub fn is_shortchanged_by(show: Show, taste: Taste, child: Child) -> Bool {
