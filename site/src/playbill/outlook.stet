@@ -1,4 +1,4 @@
-// The forecast for the slice that's under the knife.
+// The gauges and the warning for the slice that's under the knife.
 import ../rules/cast { Child, child_count }
 import ../rules/forecast { Forecast, Scales }
 import ../script/wording { names }
@@ -43,7 +43,7 @@ pub view Outlook(forecast: Forecast) {
     class.stormy={not @is_calm}
     role="status"
   >
-    {warnings(forecast).join(" ")}
+    {warning(forecast)}
   </p>
 }
 
@@ -51,33 +51,40 @@ fn names_nobody(forecast: Forecast) -> Bool {
   forecast.jealous.is_empty() and forecast.shortchanged.is_empty()
 }
 
-fn warnings(forecast: Forecast) -> List<Text> {
-  var said = List<Text>()
-  if forecast.suspect is some(child) { said.push("{child.called} may repeat your fib.") }
-  if forecast.unknown.size == child_count {
-    return said + ["You know nobody’s taste, so you’re cutting blind."]
+fn warning(forecast: Forecast) -> Text {
+  fib = forecast.suspect.map(child => "{child.called} may repeat your fib.")
+  sentences: List<Text?> = if forecast.unknown.size == child_count {
+    [fib, "You know nobody’s taste, so you’re cutting blind."]
+  } else if names_nobody(forecast) {
+    [fib, all_clear(fib is not none, not forecast.guessed.is_empty()), mystery(forecast)]
+  } else {
+    [fib, jealousy(forecast), shortage(forecast), mystery(forecast)]
   }
 
-  if not forecast.jealous.is_empty() {
-    said.push("{names(forecast.jealous)} would be jealous{hedge(forecast, forecast.jealous)}.")
-  }
+  sentences.filter_map(sentence => sentence).join(" ")
+}
 
-  if not forecast.shortchanged.is_empty() {
-    said.push(
-      "What’s left is too little for {names(forecast.shortchanged)}{hedge(forecast, forecast.shortchanged)}."
-    )
-  }
+table all_clear(may_repeat_fib: Bool, rests_on_guess: Bool) -> Text? {
+  false | false => "No trouble, going by your notes."
+  false | true  => "No trouble, if you’ve guessed right."
+  true  | true  => "No other trouble, if you’ve guessed right."
+  true  | false => none
+}
 
-  if names_nobody(forecast) and not forecast.guessed.is_empty() {
-    said.push("No {if said.is_empty() { "" } else { "other " }}trouble, if you’ve guessed right.")
-  }
+fn jealousy(forecast: Forecast) -> Text? {
+  if forecast.jealous.is_empty() { return none }
+  "{names(forecast.jealous)} would be jealous{hedge(forecast, forecast.jealous)}."
+}
 
-  if said.is_empty() { said.push("No trouble, going by your notes.") }
-  if not forecast.unknown.is_empty() {
-    said.push("{forecast.unknown.size.with_noun("taste is", "tastes are")} still a mystery.")
-  }
+fn shortage(forecast: Forecast) -> Text? {
+  named = forecast.shortchanged
+  if named.is_empty() { return none }
+  "What’s left is too little for {names(named)}{hedge(forecast, named)}."
+}
 
-  said
+fn mystery(forecast: Forecast) -> Text? {
+  if forecast.unknown.is_empty() { return none }
+  "{forecast.unknown.size.with_noun("taste is", "tastes are")} still a mystery."
 }
 
 fn hedge(forecast: Forecast, named: [Child]) -> Str {

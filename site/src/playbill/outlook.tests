@@ -202,7 +202,7 @@ test "the warning says that it rests on a guess just when it does, whatever else
     named.any(child => guessed.has(child))
   }
 
-  words = warnings(forecast).join(" ")
+  words = warning(forecast)
   expect words.contains("if you’ve guessed right") == rests_on_guess
   expect words.contains("may repeat your fib") == (forecast.suspect is not none)
   expect words.contains("No trouble") == (named.is_empty() and forecast.suspect is none)
