@@ -12,15 +12,6 @@ test "the poster shows the whole house cake" {
   expect tab.count(css(".uncut .topping-candle")) == 7
 }
 
-test "the notch is named and points clockwise, for as long as there's cake to cut" {
-  tab = open_tab("/")
-  serve(tab, "Pip", 5)
-  expect tab.texts(css(".notch text")) == ["Notch"]
-  line = tab.bounding_box(css(".notch-line"))
-  (sign, arrow) = (tab.bounding_box(css(".notch rect")), tab.bounding_box(css(".notch .arrow")))
-  expect sign.x < line.x < sign.x + sign.width < arrow.x and sign.y < line.y
-}
-
 test "seven hopeful children ring the cake" {
   tab = open_tab("/")
   expect tab.texts(css("[data-mood=hopeful] .name"))

@@ -1,5 +1,5 @@
 // What the player has learned, marked on the cake that's still on the stand.
-import ./art/flag { Banner, Flag }
+import ./art/flag { Flag, FlagBanner }
 import ./art/geometry { Point, feet_of, hub }
 import ./art/sponge { placed_toppings }
 import ./rules/cake { Topping, sliver_count }
@@ -38,5 +38,5 @@ pub view Clues(show: Show) {
     />
     <circle class="line glance" cx={animal.x} cy={animal.y} r="30"/>
   }
-  for flag in flags(show) { <Banner cake={show.evening.cake} flag={flag}/> }
+  for flag in flags(show) { <FlagBanner cake={show.evening.cake} flag={flag}/> }
 }

@@ -133,8 +133,15 @@ test "a flag is planted in the middle of its child's fair share" {
   ask(tab, "Presto", :spot)
 
   // That's sliver 17, which points straight down from the hub. Its 19 cm look like 179 units.
-  planted = hub(house_evening.cake).moved(0.0, 179.36 * 0.97)
-  expect tab.attribute(css(".flag"), "transform") == "translate({planted.xy()})"
+  foot = css(".uncut .pole circle")
+  (x, y) = (tab.attribute(foot, "cx")?.to_float(), tab.attribute(foot, "cy")?.to_float())
+  expect x is some(across) and y is some(down) and across.hypot(down - 179.36 * 0.97) < 0.01
+
+  // The foot is measured from the hub, and the banner flies at the pole's other end.
+  (center, flag) = (hub(house_evening.cake), Flag(house_evening.cake, :presto, 17))
+  expect tab.attribute(css(".uncut"), "transform") == "translate({center.xy()})"
+  expect tab.attribute(css(".flag"), "transform")
+    == "translate({center.moved(flag.banner.x, flag.banner.y).xy()})"
 }
 
 // How many of the things that match are clear of every flag's banner.

@@ -1,8 +1,8 @@
 // A division that's marked on the cake, in such a way that every topping can still be seen.
 import ./art/geometry { Lettering, Point, beside_crust, crust_at, hub, outline, stand }
+import ./art/notch { NotchLine, NotchSign, under_sign }
 import ./art/sponge { Piece }
 import ./clues { flags }
-import ./notch { NotchLine, NotchSign, under_sign }
 import ./rules/cake { Cake, sliver_count }
 import ./rules/carving { Carving, Slice }
 import ./rules/cast { Child }

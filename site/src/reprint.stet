@@ -20,7 +20,7 @@ pub view Medallion(billing: Billing) {
   if billing.is_marvel { <Confetti/> } else { <Debris/> }
 }
 
-pub view Banner(billing: Billing) {
+pub view BillingBanner(billing: Billing) {
   live title = title_of(billing)
 
   <g

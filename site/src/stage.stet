@@ -1,15 +1,15 @@
 // The poster's picture, and the unseen controls that lie over it.
-import ./art/flag { Pole }
+import ./art/flag { FlagPole }
 import ./art/geometry { booth_of, bounds, helping_of, hub, stage_height, stage_width }
+import ./art/notch { NotchLine, NotchSign }
 import ./art/sponge { Piece, Stand }
 import ./booth { Booth, Nameplate }
 import ./clues { Clues, flags }
 import ./division { HonestDivision, Names, Wedges }
 import ./game
 import ./knife { ChalkArea, Knife, SwingArea }
-import ./notch { NotchLine, NotchSign }
 import ./presses
-import ./reprint { Banner, Medallion }
+import ./reprint { BillingBanner, Medallion }
 import ./rules/billing { Billing }
 import ./rules/cake { Cake, sliver_count }
 import ./rules/carving { Slice }
@@ -41,7 +41,7 @@ pub view Stage(show: Show, billing: Billing?) {
       }
       <Tightropes ropes={ropes(show)} in_spotlight={game.in_spotlight}/>
       for rope in game.snapped key rope.ends() { <SnappedRope rope={rope}/> }
-      if billing is some(earned) { <Banner billing={earned}/> }
+      if billing is some(earned) { <BillingBanner billing={earned}/> }
       if not show.is_over() { <NotchSign cake={show.evening.cake}/> }
       <Names show={show} slices={game.chalked}/>
       for child in Child.all {
@@ -76,7 +76,7 @@ view Uncut(show: Show) {
     >
       <g class="chalk"><Wedges cake={@cake} slices={game.chalked} has_knobs={game.is_chalking}/></g>
       <NotchLine cake={@cake}/>
-      for planted in flags(show) { <Pole flag={planted}/> }
+      for planted in flags(show) { <FlagPole flag={planted}/> }
     </Piece>
   </g>
 }

@@ -29,6 +29,27 @@ pub data Bounds { center: Point, width: F64, height: F64 }
 
 pub fn Point.box(self, width: F64, height: F64) -> Bounds { Bounds { center: self, width, height } }
 
+// The same box, where what was its origin is now at this point.
+pub fn Bounds.placed_at(self, origin: Point) -> Bounds {
+  Bounds { ..self, center: origin.moved(@center.x, @center.y) }
+}
+
+pub fn Bounds.grown(self, wider: F64, taller: F64) -> Bounds {
+  @center.box(@width + wider, @height + taller)
+}
+
+pub fn Bounds.left(self) -> F64 { @center.x - @width / 2.0 }
+
+pub fn Bounds.right(self) -> F64 { @center.x + @width / 2.0 }
+
+pub fn Bounds.top(self) -> F64 { @center.y - @height / 2.0 }
+
+pub fn Bounds.bottom(self) -> F64 { @center.y + @height / 2.0 }
+
+pub fn between(left: F64, top: F64, right: F64, bottom: F64) -> Bounds {
+  Point { x: (left + right) / 2.0, y: (top + bottom) / 2.0 }.box(right - left, bottom - top)
+}
+
 // How deep two boxes are in each other, which is 0 if they're apart.
 pub fn Bounds.overlap(self, other: Bounds) -> F64 {
   across = (@width + other.width) / 2.0 - (@center.x - other.center.x).abs()
@@ -107,8 +128,7 @@ pub fn bounds(cake: Cake, from: Cut, to: Cut) -> Bounds {
     (top, bottom) = (min(top, point.y), max(bottom, point.y + cake_depth))
   }
 
-  center = Point { x: (left + right) / 2.0, y: (top + bottom) / 2.0 }
-  Bounds { center, width: right - left, height: bottom - top }
+  between(left, top, right, bottom)
 }
 
 // The hub is off center, by as much as it takes to keep a lopsided cake on its stand.
@@ -140,6 +160,9 @@ pub fn plate_of(child: Child) -> Point { booth_of(child).moved(54.0 * inward(chi
 // A served slice is shrunk to fit this box, which is just above the middle of its plate.
 pub fn helping_of(child: Child) -> Bounds { plate_of(child).moved(0.0, -12.0).box(116.0, 100.0) }
 
+// A nameplate's paper, measured from its booth.
+pub const nameplate_box = between(-108.0, 0.0, 108.0, 52.0)
+
 // A badge is over its child's plate, except in front of the stand, which would hide it there.
 pub fn badge_of(child: Child) -> Point {
   if child is :tuppence | :mimi {
@@ -147,4 +170,12 @@ pub fn badge_of(child: Child) -> Point {
   } else {
     plate_of(child).moved(0.0, -80.0)
   }
+}
+
+// A tattler's badge, measured from its place.
+pub const badge_box = between(-34.0, -12.0, 34.0, 11.0)
+
+// A badge is tilted, and it grows on a phone, so it needs more room than its box.
+pub fn room_for_badge(child: Child) -> Bounds {
+  badge_of(child).box(badge_box.width + 40.0, badge_box.height + 15.0)
 }

@@ -1,5 +1,10 @@
 // Each topping is drawn standing on the origin.
 import ../rules/cake { Topping }
+import ./geometry { between }
+
+// Every topping fits in this. An elephant's trunk, a seal's ball and a star's points reach
+// farthest.
+pub const topping_box = between(-27.0, -36.0, 27.0, 11.0)
 
 pub view ToppingArt(topping: Topping) {
   <g class="topping topping-{topping.name}" stroke-width="1.6">
