@@ -1,16 +1,6 @@
 .wedge { fill: var(--costume); fill-opacity: 0.4; stroke: none }
 .divide { stroke-width: 3 }
 
-text {
-  fill: color-mix(in srgb, var(--costume) 55%, white);
-  stroke-width: 8;
-  paint-order: stroke;
-  font: 700 30px var(--font-sans);
-  text-anchor: middle;
-}
-
-.tight { font-size: 26px }
-
 :global(.chalk) .divide { stroke: #1d4a54; stroke-width: 4; stroke-dasharray: 9 9 }
 
 /* In a scene, the only tint is the slice that's under the knife. */

@@ -1,15 +1,20 @@
 // A division that's marked on the cake, in such a way that every topping can still be seen.
-import ./art/geometry { Lettering, Point, beside_crust, crust_at, hub, outline, stand }
+import ./art/flag { banner_box }
+import ./art/geometry { Point, crust_at, hub, outline, stand }
+import ./art/lettering {
+  Label, Lettering, beside_crust, has_room, letter_height, name_on, width_of,
+}
 import ./art/notch { NotchLine, NotchSign, under_sign }
 import ./art/sponge { Piece }
 import ./clues { flags }
 import ./rules/cake { Cake, sliver_count }
 import ./rules/carving { Carving, Slice }
-import ./rules/cast { Child }
 import ./rules/show { Show }
 
 // A cake that's drawn small shrinks toward the front of the stand.
 const front = stand.y + 180.0
+
+const banner_gap = 4.0
 
 // The cake is put back together, to show where each slice was cut from.
 pub view HonestDivision(cake: Cake, carving: Carving) {
@@ -38,13 +43,6 @@ pub view HonestDivision(cake: Cake, carving: Carving) {
 }
 
 fn caption(slice: Slice) -> Text { "{name_on(slice)} {slice.width()}" }
-
-fn name_on(slice: Slice) -> Text {
-  if has_room(slice, slice.owner.called) { slice.owner.called } else { slice.owner.monogram() }
-}
-
-// Words take about a sliver of crust for every two letters.
-fn has_room(slice: Slice, words: Str) -> Bool { words.size <= 2 * slice.width() }
 
 // A tall cake leaves its names no room under the notch's sign, so it's drawn just small enough.
 fn scale_under_sign(cake: Cake, slices: [Slice]) -> F64 {
@@ -86,22 +84,15 @@ fn clear_of(banners: [Point], cake: Cake, slice: Slice, words: Str) -> Lettering
   spare = min(slice.width() - 1, 3)
   steps = List.filled_by(2 * spare + 1, i => i - spare).sorted_by(step => step.abs())
   places = steps.map(step => beside_crust(cake, slice.from + slice.to + step))
-  room = 8.0 * F64(words.size) + 22.0
+
+  // A name and a banner are apart once their middles are this far apart, along the name or across
+  // it.
+  clear_along = (width_of(words) + banner_box.width) / 2.0 + banner_gap
+  clear_across = (letter_height + banner_box.height) / 2.0
   clearest = places.min_by(place => banners.sum(banner => {
     (along, across) = place.distances_to(banner)
-    if across < 26.0 { max(room - along, 0.0) } else { 0.0 }
+    if across < clear_across { max(clear_along - along, 0.0) } else { 0.0 }
   }))
 
   clearest else panic("a slice has no middle")
-}
-
-view Label(owner: Child, place: Lettering, words: Str, is_tight: Bool = false) {
-  <text
-    class="child-{owner.name}"
-    class.tight={is_tight}
-    y="9"
-    transform="translate({place.center.xy()}) rotate({place.degrees})"
-  >
-    {words}
-  </text>
 }

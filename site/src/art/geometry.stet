@@ -85,33 +85,6 @@ pub fn radius_at(cake: Cake, cut: Int) -> F64 {
 
 pub fn crust_at(cake: Cake, cut: Int) -> Point { on_top(F64(cut), radius_at(cake, cut)) }
 
-// Where a line of words is centered, and how far it's turned clockwise.
-pub data Lettering { center: Point, degrees: F64 }
-
-// How far a point is from the middle of the words, along their line and across it.
-pub fn Lettering.distances_to(self, point: Point) -> (F64, F64) {
-  (x, y, turn) = (point.x - @center.x, point.y - @center.y, @degrees * tau / 360.0)
-  ((x * turn.cos() + y * turn.sin()).abs(), (y * turn.cos() - x * turn.sin()).abs())
-}
-
-// How high the words reach at most, where one end is tipped up.
-pub fn Lettering.top_of(self, words: Str) -> F64 {
-  @center.y - 20.0 - 9.0 * F64(words.size) * (@degrees * tau / 360.0).sin().abs()
-}
-
-// Words run along the crust, just outside the cake, where they cover no topping. Their place is
-// counted in half slivers from the notch.
-pub fn beside_crust(cake: Cake, halves: Int) -> Lettering {
-  around = F64(halves) / 2.0
-  var radius = 0.0
-  for sliver in halves / 2 - 2..=halves / 2 + 2 { radius = max(radius, radius_of(cake, sliver)) }
-
-  // Toppings at the back stand up past the crust.
-  along = on_top(around + F64(sliver_count) / 4.0, 1.0)
-  center = on_top(around, radius + 27.0).moved(0.0, -10.0 * max(along.x, 0.0))
-  Lettering { center, degrees: (along.y / along.x).atan() * 360.0 / tau }
-}
-
 // The path round the top of a piece.
 pub fn outline(cake: Cake, from: Cut, to: Cut) -> Text {
   var path = "M 0 0"
