@@ -1,31 +1,8 @@
 import test_tabs { css, open_tab }
-import ./helpers { ask, chalk_the_good_plan, open_quietly, perform, serve }
+import ./helpers { open_quietly, perform, serve }
 import ./rules/bakery { bake }
-import ./rules/house { usual_order }
 
 with test_tabs
-
-test "the chalk names the slices on the stand, and lies under every topping and flag" {
-  tab = open_quietly()
-  ask(tab, "Mimi", :spot)
-  tab.click("Not yet")
-  expect tab.count(css(".wedge, .chalked-names text")) == 0
-  chalk_the_good_plan(tab)
-  expect tab.texts(css(".chalked-names text")) == usual_order.map(child => "{child.called}")
-  expect tab.count(css(".divide")) == 6
-  expect tab.count(css(".chalk ~ * .topping")) == tab.count(css(".topping:not(.booth *)"))
-  expect tab.count(css(".chalked-names ~ .flag")) == 1
-
-  serve(tab, "Olga", 10)
-  expect tab.texts(css(".chalked-names text"))
-    == ["Pi", "Lo", "Presto", "Tuppence", "Cinder", "Mimi"]
-
-  // The wedge that's chalked is the one that's served.
-  wedge = tab.attribute(css(".wedge.child-pip"), "d") else panic("Pip has no wedge")
-  tab.click("Call Pip")
-  tab.click("Cut and serve")
-  expect tab.attribute(css("[data-owner=pip] .icing"), "d") == wedge
-}
 
 // Of the first 1,500 cakes, no. 46 has the name that reaches highest.
 test "the honest division's names are clear of the notch's sign and arrow, and its post meets the cake" {

@@ -1,4 +1,4 @@
-import test_tabs { BrowserTab, css, open_blank_tab, open_tab, role }
+import test_tabs { BrowserTab, css, open_blank_tab, open_tab, role, wait }
 import ./rules/cast { Child }
 import ./rules/house { usual_order }
 import ./rules/notebook { Question }
@@ -124,3 +124,18 @@ pub fn is_in_view(tab: BrowserTab, parts: Str) -> Bool {
 }
 
 pub fn guesses_on_nameplates(tab: BrowserTab) -> List<Text> { tab.texts(css(".motto.guessed")) }
+
+// Points at a place in the swing area, given as shares of its width and height.
+pub fn point(tab: BrowserTab, across: F64, down: F64) {
+  box = tab.bounding_box(css(".swing-area"))
+  tab.point_at(css(".swing-area"), across * box.width, down * box.height)
+}
+
+// Presses the middle of something in the picture, whichever unseen control lies over it.
+pub fn press_on(tab: BrowserTab, part: Str) {
+  // The knife takes a moment to settle, and a press that came sooner would count as a double one.
+  wait(1s)
+  (stage, box) = (tab.bounding_box(css(".stage")), tab.bounding_box(css(part)))
+  tab.point_at(css(".stage"), box.x + box.width / 2.0 - stage.x, box.y + box.height / 2.0 - stage.y)
+  tab.pointer_down()
+}

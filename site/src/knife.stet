@@ -1,15 +1,8 @@
-// The knife, which swings about the cake's hub like the hand of a clock, and the chalk marks, which
-// are dragged in the same way.
-import ./art/geometry {
-  Point, cut_toward, hub, on_top, radius_at, squash, stage_height, stage_width, stand,
-}
+// The knife, which swings about the cake's hub like the hand of a clock.
+import ./art/geometry { Point, cut_toward, hub, on_top, radius_at, squash }
 import ./game
+import ./oval { Oval, swing_corner, swing_height, swing_width }
 import ./rules/cake { Cake, Cut, sliver_count }
-import ./rules/plan { Plan }
-
-const swing_width = 640.0
-const swing_height = 560.0
-const swing_corner = stand.moved(-swing_width / 2.0, -swing_height / 2.0)
 
 // From the crust to the far side of the knob.
 const handle_length = 88.0
@@ -50,55 +43,4 @@ pub view SwingArea(cake: Cake, cut: Cut) {
 fn swing_toward(pointer: Point) {
   carving = game.show.carving
   game.swing_knife(cut_toward(pointer, carving.nearest_cut(), carving.farthest_cut()))
-}
-
-// A press on the cake takes hold of the nearest mark that can move, until it's let go.
-pub view ChalkArea(plan: Plan) {
-  var held: Int? = none
-
-  fn grab(pointer: Point) {
-    cut = cut_toward(pointer, 0, sliver_count)
-    movable = game.chalked.filter(slice => slice.to < sliver_count)
-    nearest = movable.min_by(slice => (cut - slice.to).abs())
-    @held = plan.marks.find_where(mark => mark == nearest?.to)
-    pull(pointer)
-  }
-
-  fn pull(pointer: Point) {
-    place = @held else return
-    game.chalk(:move_mark(place, cut_toward(pointer, plan.start_of(place), plan.marks[place + 1])))
-  }
-
-  <Oval on.grab={grab(value)} on.pull={pull(value)}/>
-}
-
-// An unseen oval over the cake. It tells where a press is, and then where that's dragged to.
-view Oval(on.grab: Point, on.pull: Point, children: view() = view() {}) {
-  var is_held = false
-
-  <div
-    class="swing-area"
-    class.held={@is_held}
-    style.left="{100.0 * swing_corner.x / stage_width}%"
-    style.top="{100.0 * swing_corner.y / stage_height}%"
-    style.width="{100.0 * swing_width / stage_width}%"
-    style.height="{100.0 * swing_height / stage_height}%"
-    on.pointerdown={
-      @is_held = event.button == 0
-      if @is_held { on.grab(from_hub(event)) }
-    }
-    on.pointermove={if @is_held { on.pull(from_hub(event)) }}
-    on.pointerup={@is_held = false}
-    on.pointercancel={@is_held = false}
-  >
-    children()
-  </div>
-}
-
-fn from_hub(event: PointerEvent) -> Point {
-  center = hub(game.show.evening.cake)
-  Point {
-    x: stand.x - center.x + (event.x / event.width - 0.5) * swing_width,
-    y: stand.y - center.y + (event.y / event.height - 0.5) * swing_height,
-  }
 }

@@ -1,16 +1,10 @@
-import test_tabs { BrowserTab, css, open_tab, wait }
-import ./helpers { chalked, serve }
+import test_tabs { BrowserTab, css, open_tab }
+import ./helpers { point, press_on, serve }
 import ./rules/cast { Child }
 
 with test_tabs
 
 fn facts(tab: BrowserTab) -> Text { tab.texts(css(".facts li")).join(", ") }
-
-// Points at a place in the swing area, given as shares of its width and height.
-fn point(tab: BrowserTab, across: F64, down: F64) {
-  box = tab.bounding_box(css(".swing-area"))
-  tab.point_at(css(".swing-area"), across * box.width, down * box.height)
-}
 
 test "the slice under the knife is described, and then lands on the child's plate" {
   tab = open_tab("/")
@@ -73,15 +67,6 @@ test "the knife points at its cut, and the tinted wedge is the one that's served
   expect tab.attribute(css("[data-owner=olga] .icing"), "d") == tinted
 }
 
-// Presses the middle of something in the picture, whichever unseen control lies over it.
-fn press_on(tab: BrowserTab, part: Str) {
-  // The knife takes a moment to settle, and a press that came sooner would count as a double one.
-  wait(1s)
-  (stage, box) = (tab.bounding_box(css(".stage")), tab.bounding_box(css(part)))
-  tab.point_at(css(".stage"), box.x + box.width / 2.0 - stage.x, box.y + box.height / 2.0 - stage.y)
-  tab.pointer_down()
-}
-
 test "a press on Olga's name calls her up, and leaves the knife where it was" {
   tab = open_tab("/")
   tab.click("Call Mimi")
@@ -130,22 +115,4 @@ test "wherever the knife stands, a press on its knob takes hold of it there" {
   }
 
   expect missed == []
-}
-
-test "a chalk mark is dragged by its knob, stops short of its neighbors, and stays when let go" {
-  tab = open_tab("/")
-  serve(tab, "Pip", 5)
-  tab.click("Chalk a plan")
-  expect tab.count(css(".knob")) == 5
-  press_on(tab, ".knob:first-of-type")
-  expect chalked(tab).starts_with("Pip 5, Olga 10, Cinder 15,")
-  point(tab, 0.5, 0.2)
-  expect chalked(tab).starts_with("Pip 5, Olga 6, Cinder 15,")
-  point(tab, 0.5, 0.9)
-  tab.pointer_up()
-  point(tab, 0.9, 0.41)
-  expect chalked(tab) == "Pip 5, Olga 14, Cinder 15, Tuppence 20, Mimi 25, Presto 30, Lofty 35"
-
-  tab.click("Back to the queue")
-  expect tab.count(css(".knob, .swing-area")) == 0
 }

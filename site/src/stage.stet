@@ -4,10 +4,11 @@ import ./art/geometry { booth_of, bounds, helping_of, hub, stage_height, stage_w
 import ./art/notch { NotchLine, NotchSign }
 import ./art/sponge { Piece, Stand }
 import ./booth { Booth, Nameplate }
+import ./chalk { ChalkArea, ChalkMarks, ChalkedNames }
 import ./clues { Clues, flags }
-import ./division { HonestDivision, Names, Wedges }
+import ./division { HonestDivision }
 import ./game
-import ./knife { ChalkArea, Knife, SwingArea }
+import ./knife { Knife, SwingArea }
 import ./presses
 import ./reprint { BillingBanner, Medallion }
 import ./rules/billing { Billing }
@@ -43,7 +44,7 @@ pub view Stage(show: Show, billing: Billing?) {
       for rope in game.snapped key rope.ends() { <SnappedRope rope={rope}/> }
       if billing is some(earned) { <BillingBanner billing={earned}/> }
       if not show.is_over() { <NotchSign cake={show.evening.cake}/> }
-      <Names show={show} slices={game.chalked}/>
+      <ChalkedNames show={show} slices={game.chalked}/>
       for child in Child.all {
         <Nameplate show={show} child={child} known={game.known_about(child)}/>
       }
@@ -74,7 +75,7 @@ view Uncut(show: Show) {
       to={sliver_count}
       marked_to={game.in_spotlight.map(_ => game.knife)}
     >
-      <g class="chalk"><Wedges cake={@cake} slices={game.chalked} has_knobs={game.is_chalking}/></g>
+      <ChalkMarks cake={@cake} slices={game.chalked} has_knobs={game.is_chalking}/>
       <NotchLine cake={@cake}/>
       for planted in flags(show) { <FlagPole flag={planted}/> }
     </Piece>
