@@ -37,13 +37,4 @@ ul small { color: var(--guess); font-size: 0.85em; font-style: italic }
   ul { gap: 0; font-size: 0.92em; line-height: 1.15 }
 }
 
-.tally {
-  flex: 0 0 100%;
-  box-sizing: border-box;
-  padding: 0.35em 0.7em;
-  border-left: 4px solid var(--dark-gold);
-  background: #f0dcae;
-  font-size: 0.92em;
-}
-
-.fair { border-color: #1d4a54; background: #d9e6dc; font-weight: 700 }
+.fair { font-weight: 700 }

@@ -8,7 +8,7 @@ import ../rules/plan { Plan }
 import ../rules/reckoning { Reckoning, Tally, reckon, tally }
 import ../script/wording { in_a_list }
 import ./guessing { TastePicker }
-import ./parts { Actions, Sheet }
+import ./parts { Actions, Bulletin, Sheet }
 
 pub view ChalkButton() {
   if game.plan is not none or game.show.carving.waiting.size >= 2 {
@@ -64,7 +64,9 @@ pub view Chalking(plan: Plan) {
       }
     </ul>
     <Actions>
-      <p class="tally" class.fair={@tallied.is_fair()} role="status">{summary(@tallied)}</p>
+      <Bulletin class="tally" class.fair={@tallied.is_fair()} is_calm={@tallied.is_fair()}>
+        {summary(@tallied)}
+      </Bulletin>
       <button on.click={game.chalk(:rub_out)}>"Rub it out"</button>
       <button class="primary" on.click={game.put_down_chalk()}>"Back to the queue"</button>
     </Actions>

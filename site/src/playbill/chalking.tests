@@ -1,5 +1,8 @@
 import test_tabs { css }
-import ../helpers { ask, chalk_the_good_plan, chalked, fill_in, guesses_on_nameplates, is_in_view, nudge, open_on_phone, open_quietly, reckonings, serve, serve_in_order, takes_a_question, tally_line }
+import ../helpers {
+  ask, chalk_the_good_plan, chalked, fill_in, guesses_on_nameplates, is_in_view, nudge,
+  open_on_phone, open_quietly, reckonings, serve, serve_in_order, takes_a_question, tally_line,
+}
 import ../rules/house { honest_cuts, usual_order }
 
 with test_tabs

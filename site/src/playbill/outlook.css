@@ -21,15 +21,3 @@ dd {
 .bar { background: var(--costume) }
 .puff { background: repeating-linear-gradient(-45deg, var(--dark-gold) 0 3px, transparent 0 6px) }
 .amount { min-width: 5.5em; font-weight: 700 }
-
-.outlook {
-  flex: 0 0 100%;
-  box-sizing: border-box;
-  padding: 0.35em 0.7em;
-  border-left: 4px solid var(--dark-gold);
-  background: #f0dcae;
-  font-size: 0.92em;
-}
-
-.calm { border-color: #1d4a54; background: #d9e6dc }
-.stormy { border-color: var(--red); background: #f8cdb8 }

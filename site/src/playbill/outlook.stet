@@ -2,6 +2,7 @@
 import ../rules/cast { Child, child_count }
 import ../rules/forecast { Forecast, Scales }
 import ../script/wording { names }
+import ./parts { Bulletin }
 
 pub view Gauges(child: Child, scales: Scales) {
   live longest =
@@ -37,14 +38,13 @@ view Gauge(size: Int, seems: Int, longest: Int, children: view()) {
 pub view Outlook(forecast: Forecast) {
   live is_calm = names_nobody(forecast)
 
-  <p
+  <Bulletin
     class="outlook"
-    class.calm={@is_calm and forecast.scales is not none and forecast.suspect is none}
-    class.stormy={not @is_calm}
-    role="status"
+    is_calm={@is_calm and forecast.scales is not none and forecast.suspect is none}
+    is_stormy={not @is_calm}
   >
     {warning(forecast)}
-  </p>
+  </Bulletin>
 }
 
 fn names_nobody(forecast: Forecast) -> Bool {

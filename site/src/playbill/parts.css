@@ -54,6 +54,18 @@ h3::before, h3::after { content: ""; flex: 1; border-top: 3px double var(--dark-
 
 .actions :global(button) { flex: auto; padding-block: 0.55em }
 
+.bulletin {
+  flex: 0 0 100%;
+  box-sizing: border-box;
+  padding: 0.35em 0.7em;
+  border-left: 4px solid var(--dark-gold);
+  background: #f0dcae;
+  font-size: 0.92em;
+}
+
+.calm { border-color: #1d4a54; background: #d9e6dc }
+.stormy { border-color: var(--red); background: #f8cdb8 }
+
 .foot {
   position: sticky;
   bottom: 0;

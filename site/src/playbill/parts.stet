@@ -31,6 +31,11 @@ pub view Actions(children: view()) {
   <div class="actions">children()</div>
 }
 
+// A line above the actions that says how things stand, and is read out as it changes.
+pub view Bulletin(is_calm: Bool, is_stormy: Bool = false, children: view(), ...p) {
+  <p class="bulletin" class.calm={is_calm} class.stormy={is_stormy} role="status" ...>children()</p>
+}
+
 // This keeps a step in view along with the actions, while whatever is above them scrolls.
 pub view Foot(children: view(), ...div) {<div class="foot" ...>children()</div>}
 
