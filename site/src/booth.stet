@@ -1,7 +1,9 @@
 // A child's place in the ring, with their plate and their name.
 import ./art/faces { Mood }
 import ./art/figures { Figure }
-import ./art/geometry { Point, badge_box, badge_of, booth_of, feet_of, nameplate_box, plate_of, stand }
+import ./art/geometry {
+  Point, badge_box, badge_of, booth_of, feet_of, nameplate_box, plate_of, stand,
+}
 import ./clues { watched_animal }
 import ./rules/cast { Child }
 import ./rules/envy { is_jealous, is_shortchanged, ropes_from }
@@ -53,7 +55,14 @@ pub view Nameplate(show: Show, child: Child, known: Knowledge) {
     transform="translate({booth_of(child).xy()})"
   >
     <path class="costume" d="M -128 8 H 128 l -11 18 l 11 18 H -128 l 11 -18 Z"/>
-    <rect class="paper" x={nameplate_box.left()} y={nameplate_box.top()} width={nameplate_box.width} height={nameplate_box.height} rx="3"/>
+    <rect
+      class="paper"
+      x={nameplate_box.left()}
+      y={nameplate_box.top()}
+      width={nameplate_box.width}
+      height={nameplate_box.height}
+      rx="3"
+    />
     <text class="name" y="24">{child.called}</text>
     if motto_of(known) is some(motto) {
       <text class="motto" class.known={known.is_told()} class.guessed={known.is_guess()} y="44">
@@ -67,7 +76,14 @@ pub view Nameplate(show: Show, child: Child, known: Knowledge) {
 
 view TattlerBadge(child: Child) {
   <g class="tattler" transform="translate({badge_of(child).xy()}) rotate(-6)">
-    <rect class="ink" x={badge_box.left()} y={badge_box.top()} width={badge_box.width} height={badge_box.height} rx="11"/>
+    <rect
+      class="ink"
+      x={badge_box.left()}
+      y={badge_box.top()}
+      width={badge_box.width}
+      height={badge_box.height}
+      rx="11"
+    />
     <text y="5">"tattler"</text>
   </g>
 }

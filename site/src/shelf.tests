@@ -1,6 +1,9 @@
 import random
 import test_tabs { BrowserTab, css, open_tab }
-import ./helpers { ask, chalked, drawn_ropes, fill_in, guesses_on_nameplates, nudge, open_quietly, perform, serve, serve_in_order, takes_a_question }
+import ./helpers {
+  ask, chalked, drawn_ropes, fill_in, guesses_on_nameplates, nudge, open_quietly, perform, serve,
+  serve_in_order, takes_a_question,
+}
 import ./rules/cast { Child }
 import ./rules/house { honest_cuts }
 

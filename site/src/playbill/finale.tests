@@ -1,5 +1,7 @@
 import test_tabs { BrowserTab, css }
-import ../helpers { ask, chalk_the_good_plan, chalked, open_quietly, perform, serve, serve_in_order, takes_a_question }
+import ../helpers {
+  ask, chalk_the_good_plan, chalked, open_quietly, perform, serve, serve_in_order, takes_a_question,
+}
 import ../rules/house { honest_cuts }
 
 with test_tabs

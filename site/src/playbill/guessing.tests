@@ -1,5 +1,8 @@
 import test_tabs { BrowserTab, css, role }
-import ../helpers { ask, chalk_the_good_plan, chalked, drawn_ropes, fill_in, guesses_on_nameplates, is_in_view, nudge, open_on_phone, open_quietly, perform, reckonings, serve, takes_a_question, tally_line }
+import ../helpers {
+  ask, chalk_the_good_plan, chalked, drawn_ropes, fill_in, guesses_on_nameplates, is_in_view, nudge,
+  open_on_phone, open_quietly, perform, reckonings, serve, takes_a_question, tally_line,
+}
 
 with test_tabs
 
