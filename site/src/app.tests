@@ -1,4 +1,4 @@
-import test_tabs { css, open_tab }
+import test_tabs { BrowserTab, css, open_tab }
 import ./helpers { ask, is_in_view, serve }
 import ./rules/cast { Child }
 
@@ -63,4 +63,39 @@ test "the band can be silenced, and stays so for the next cake" {
   tab.click("Sound")
   tab.click("Send for another")
   expect tab.attribute("Sound", "aria-pressed") == "false" and tab.address() == "/?cake=2"
+}
+
+fn slivers_wide(tab: BrowserTab) -> Int {
+  tab.texts(css(".facts li"))[0].cut(' ').0.to_int() else panic("the slice has no width")
+}
+
+// The table is README.md's, so it's written out as it stands there.
+test "README.md's example earns five stars" {
+  set_time_limit(120s)
+  tab = open_tab("/")
+  rows = [
+    ("Pip", 5, "5 cherries"),
+    ("Lofty", 4, "25 centimeters"),
+    ("Olga", 6, "296 grams"),
+    ("Presto", 4, "4 stars"),
+    ("Tuppence", 4, "1 elephant"),
+    ("Cinder", 4, "4 candles"),
+    ("Mimi", 8, "8 slivers"),
+  ]
+
+  for (name, slivers, _) in rows {
+    tab.click("Call {name}")
+    spare = slivers_wide(tab) - slivers
+    for _ in 0..spare.abs() {
+      tab.click(if spare > 0 { "Thinner" } else { "Wider" })
+    }
+
+    tab.click("Cut and serve")
+  }
+
+  tab.click("Take your bow")
+  expect tab.texts(css(".banner text")).join(" ") == "The eighth marvel of the world"
+  expect tab.count(css(".earned")) == 5
+  verdicts = tab.texts(css(".verdicts li"))
+  expect rows.all(((name, _, amount)) => verdicts.has("{name} wins, with {amount}."))
 }
