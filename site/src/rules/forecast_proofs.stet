@@ -114,6 +114,24 @@ proof fn child_feels_alike(a: Show, b: Show, taste: Taste, child: Child) {
   claim is_shortchanged_by(a, taste, child) == is_shortchanged_by(b, taste, child)
 }
 
+proof fn child_is_named_alike(
+  a: Show,
+  b: Show,
+  guesses: [Guess],
+  child: Child,
+  of_a: Forecast,
+  of_b: Forecast,
+) {
+  require look_alike(a, b)
+  require of_a.follows_knowledge(a, guesses, child) and of_b.follows_knowledge(b, guesses, child)
+  claim of_a.jealous.has(child) == of_b.jealous.has(child)
+  claim of_a.shortchanged.has(child) == of_b.shortchanged.has(child)
+
+  if knowledge_of(a.notebook, guesses, child).taste() is some(taste) {
+    child_feels_alike(a, b, taste, child)
+  }
+}
+
 proof fn scales_read_alike(a: Show, b: Show, child: Child, of_a: Scales, of_b: Scales) {
   require look_alike(a, b) and of_a.taste == of_b.taste
   require of_a.measure_correctly(a, child) and of_b.measure_correctly(b, child)
@@ -147,13 +165,8 @@ pub proof fn forecast_gives_nothing_away(
   after_a = a.rehearse(child, cut, patter)
   after_b = b.rehearse(child, cut, patter)
   rehearsals_look_alike(a, b, child, cut, patter)
-  prove for_a.follows_knowledge(after_a, guesses, named)
-    and for_b.follows_knowledge(after_b, guesses, named)
+  child_is_named_alike(after_a, after_b, guesses, named, for_a, for_b)
   if for_a.scales is some(scales_a) and for_b.scales is some(scales_b) {
     scales_read_alike(after_a, after_b, child, scales_a, scales_b)
-  }
-
-  if knowledge_of(after_a.notebook, guesses, named).taste() is some(taste) {
-    child_feels_alike(after_a, after_b, taste, named)
   }
 }
