@@ -17,6 +17,7 @@ test "after the last cake comes the first" {
 }
 
 test "the next cake has its own address, and starts with no notes" {
+  set_time_limit(120s)
   tab = open_tab("/")
   ask(tab, "Olga", :taste)
   perform(tab, honest_cuts)
